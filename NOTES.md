@@ -1,0 +1,53 @@
+# Notes
+
+## Open questions
+- **When do writers see their comparisons?** The brief doesn't say. Here the teacher ends the judging, and that shares them. Reasons that arrived one by one would show who had just pressed a button, would sway a writer who is still judging, and couldn't be read by the teacher first.
+- **How many pairs does a student judge?** The teacher sets a number for each task, and it's a limit too, so that one keen student can't outvote the class.
+- **May a student who handed nothing in judge?** Here they may.
+- **Are judges anonymous?** Here they are to students, and not to the teacher.
+- **Is a pair "seen" if its judge walks away?** Here it is, from the moment that it's dealt. Otherwise a class that starts together would all get the same pair. So a piece can end with fewer comparisons than showings.
+
+## Rules that always hold
+From the brief:
+1. No student judges a pair that has their own piece in it.
+2. No student judges the same pair twice, whichever way round it's shown.
+3. A student is never told who wrote another piece.
+4. A writer sees only the comparisons that their own piece was in. Only the teacher sees the order.
+5. The app chooses each pair. Of those that the student may judge, it takes one whose two pieces have been seen least in total.
+6. Pieces are ordered by their share of wins. Equal shares tie, and a piece with no comparisons is unranked.
+7. Nobody judges before the teacher closes the writing, and no piece is handed in or reworded while it's closed.
+8. Every verdict has a reason.
+
+Added here:
+
+9. A verdict is given by the student who was dealt the pair, and is never changed or removed.
+10. A student has one piece in a task, and nobody else can reword it.
+11. A student is never told who judged their piece.
+12. Only a class's teacher changes the class and its tasks, and they're never a student in it.
+13. Someone outside a class sees nothing of it, even another teacher or an admin.
+
+## Other rules
+**Accounts**
+- Anyone can create an account, and starts as a student. An admin makes teachers, and can teach too.
+- Teachers see the list of all accounts, and can invite or disable students. Admins can demote or disable each other.
+- A teacher who is made a student can't open the classes that they taught, until they're a teacher again.
+
+**Classes**
+- Students join with the class's code, in which case, spaces and hyphens don't matter. A new code ends the old one.
+- A student who is removed loses the class, and no code lets them back in. The teacher can. Their pieces and verdicts still count.
+- Students don't see the code, who is in the class, or who has handed in.
+
+**Tasks**
+- A task goes from writing to judging to feedback. The teacher can reopen the writing until the first pair is dealt, and can always reopen the judging, which hides the feedback again.
+- The teacher can edit a task at any stage. A lower limit on words or pairs leaves alone what's been handed in or dealt.
+- A task can be deleted until its first piece is handed in.
+- A piece has to fit the task's word limit, and 20,000 characters. A word is whatever stands between spaces.
+
+**Judging**
+- A student has one pair at a time, and can't skip it. Reloading shows the same one.
+- Among pairs that have been seen equally, the app prefers pieces that this student has read least, then pieces that have met least, and then draws lots.
+- Pieces that tie share a place, and the next place is skipped: 1, 2, 2, 4. Shares are compared exactly, and only rounded to be shown.
+
+**Keeping it kind**
+- The teacher can hide a reason from the writers. Its verdict still counts.
+- The teacher can withhold a piece, such as one that names its writer. It's then dealt to nobody, unjudged pairs that have it are taken back, and its rivals' feedback leaves out its text. Its verdicts still count, and its writer is told.
