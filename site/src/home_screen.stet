@@ -1,0 +1,55 @@
+// The first screen has the classes that the user is in.
+import icons { Icon }
+import widgets/dialog
+import ../../src/account
+import ../../src/classes { ClassSummary }
+import ./layout { Field, Shell }
+
+view HomeScreen() at "/" in Shell {
+  live my_classes = await Server.classes.mine()
+  live may_teach = await Server.account.is_staff()
+  var is_starting = false
+
+  <title>"Your classes"</title>
+  <header>
+    <h1>"Your classes"</h1>
+    if @may_teach {
+      <button class="primary" on.click={@is_starting = true}>
+        <Icon name={icons.plus}/>"Start a class"
+      </button>
+    }
+  </header>
+  <div class="tiles">
+    for summary in @my_classes { <ClassCard summary={summary}/> }
+  </div>
+  if @is_starting { <NewClassDialog on.close={@is_starting = false}/> }
+}
+
+view ClassCard(summary: ClassSummary) {
+  <article class="card stack class-card">
+    <hgroup>
+      <h2>{summary.name}</h2>
+      <p>
+        if summary.is_teacher { "You teach this class" } else { "Taught by {summary.teacher}" }
+      </p>
+    </hgroup>
+  </article>
+}
+
+view NewClassDialog(on.close) {
+  <dialog.Dialog aria-label="New class" on.close={on.close()}>
+    <form
+      on.submit={
+        _ = await Server.classes.start(form)
+        on.close()
+      }
+    >
+      <h2>"New class"</h2>
+      <Field label="Class name" name="name" required autofocus autocomplete="off"/>
+      <footer>
+        <button type="button" on.click={on.close()}>"Cancel"</button>
+        <button class="primary">"Start the class"</button>
+      </footer>
+    </form>
+  </dialog.Dialog>
+}

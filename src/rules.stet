@@ -1,0 +1,40 @@
+// The rules that every change has to follow. Each is tested as a change is saved, and a
+// `proved require` has `stet prove` show that no mutation can break it.
+part of state
+
+pub State is saved_state.Stored {
+  keeps_members = true
+  keeps_jobs = true
+  staff_role = Role.teacher.rank()  // The lowest rank for an export that takes `Staff`.
+
+  // This runs after every change, whichever mutation, job or sign-up made it. If a rule is broken,
+  // nothing is saved. Test each rule in state.tests.
+  fn rules(before: State, after: State, edit tx: saved_state.Tx) {
+    // A new table won't compile until it's listed here.
+    State { names, classes: _ } = after
+
+    only_own_name = names.all_changes(before.names, (user_id, _, _) => user_id == tx.user_id)
+    tx.guard_rule(
+      "only staff can set someone else's name",
+      only_own_name or tx.role >= Role.teacher.rank(),
+    )
+
+    kept_classes = tx.keeps_rule(
+      "only its teacher starts or changes a class",
+      classes_are_changed_by_teacher(before, after, tx),
+    )
+    proved require kept_classes
+  }
+}
+
+fn State.is_taught_by(self, class_id: Str, tx: saved_state.Tx) -> Bool {
+  @classes.get(class_id) is some(class)
+    and class.teacher_id == tx.user_id
+    and tx.role >= Role.teacher.rank()
+}
+
+fn classes_are_changed_by_teacher(before: State, after: State, tx: saved_state.Tx) -> Bool {
+  after.classes.all_changes(before.classes, (id, old_class, _) => {
+    after.is_taught_by(id, tx) and (old_class is none or before.is_taught_by(id, tx))
+  })
+}
