@@ -27,3 +27,12 @@ h2 { font-size: 1.35rem }
 .sign-in-again > .row { order: -1 }
 .sign-in-again::backdrop { background: var(--background) }
 fieldset[name=code] { display: contents }
+
+/* Classes */
+.class-card h2 a { color: inherit; text-decoration: none }
+.class-card h2 a:hover { color: var(--primary-text); text-decoration: underline }
+.card.join { background: none; border-style: dashed; box-shadow: none }
+.join input { text-transform: uppercase; letter-spacing: 0.08em }
+.join .row { align-items: start }
+.code-card { display: grid; gap: 0.5rem; justify-items: center; text-align: center }
+.class-code { font: 700 1.9rem ui-monospace, monospace; letter-spacing: 0.08em; color: var(--primary-text); user-select: all }

@@ -16,20 +16,47 @@ pub check Member {
   pub readonly is_teacher: Bool,
 }
 
+fn State.is_enrolled(self, class_id: Str, user_id: Str) -> Bool {
+  @enrollments.get((class_id, user_id)) is some(enrollment) and not enrollment.is_removed
+}
+
 fn State.find_member(self, user: User, class_id: Str) -> Member? {
   class = try @classes.get(class_id)
   is_teacher = class.teacher_id == user.id and may_teach(user)
-  if not is_teacher { return none }
+  if not is_teacher and not @is_enrolled(class_id, user.id) { return none }
   Member { user_id: user.id, class_id, class, is_teacher }
 }
 
 // The ids of the classes that the user is in, newest first.
 pub fn State.classes_of(self, user: User) -> List<Text> {
   taught = @classes.all_with_key(it => it.teacher, user.id).keys()
-  taught.filter(id => @find_member(user, id) is not none).sorted().reversed()
+  joined = @enrollments.all_with_key(it => it.student, user.id).keys().map(key => key.0)
+  (taught + joined).filter(id => @find_member(user, id) is not none).sorted().reversed()
 }
 
 // A stranger gets the same answer whether or not the class exists.
 pub fn State.member(self, user: User, class_id: Str) -> Member {
   @find_member(user, class_id) else fail calls.not_found("You aren't in that class.")
+}
+
+// Returns the class if the user teaches it.
+pub fn State.taught_class(self, user: User, class_id: Str) -> Class {
+  member = @member(user, class_id)
+  if not member.is_teacher { fail calls.forbidden("That's only for the class's teacher.") }
+  member.class
+}
+
+// Returns the id of the class that has this code, if the user may join it.
+pub fn State.class_to_join(self, user: User, code: Str) -> Text {
+  (id, class) = @classes.find(it => it.code, code)
+    else fail calls.invalid("No class has that code. Check it with your teacher.", field: "code")
+  if class.teacher_id == user.id {
+    fail calls.forbidden("You can't be a student in your own class.")
+  }
+
+  if @enrollments.get((id, user.id))?.is_removed == true {
+    fail calls.forbidden("You were removed from that class. Ask its teacher to let you back in.")
+  }
+
+  id
 }

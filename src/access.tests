@@ -4,6 +4,8 @@ import server/two_worlds
 import ./account { joined, signed_in }
 import ./main { play }
 import ./people { invited }
+import ./classes
+import ./roster
 
 // This fails if a user can see or change what's another's, or use what's only for staff. It finds
 // each export by itself. If the app is meant to share something, list that here.
@@ -12,7 +14,8 @@ test "each route keeps users apart" with scenarios {
   access_test.run(play, set_up_users, [
     :shared("/_calls/account/join"),
     :shared("/_calls/reset/*"),
-    :shared("/_calls/people/*"),  // Every teacher has the list of accounts.
+    :shared("/_calls/people/*"),                    // Every teacher has the list of accounts.
+    :shared_input("/_calls/classes/join", "code"),  // A code works for whoever has it.
   ])
 }
 
@@ -45,13 +48,17 @@ fn set_up_users(name: Str) -> Customer {
   expect signed_out.post("/_calls/sign_out", "").status() == 204
   ((teacher, _), (leaver, leaver_id)) =
     (invited("teacher-{name}", :teacher), invited("left-{name}", :teacher))
+  _ = leaver.send(Server.classes.start("Class of left-{name}"))
+  class_id = teacher.send(Server.classes.start("Class of {name}"))
+  code = teacher.send(Server.roster.of_class(class_id)).code
+  _ = student.send(Server.classes.join(code))
   Customer {
     people: [copy teacher, copy student],
     staff: [copy admin],
     refused: [
       (signed_out, "/_calls/account/my_name"),
       (teacher, only_for_admins),
-      (student, "/_calls/people/*"),
+      (student, "/_calls/people/* /_calls/roster/*"),
     ],
     leavers: [(leaver, admin.new_call(Server.people.set_disabled(leaver_id, true)))],
   }

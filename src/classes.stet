@@ -1,8 +1,9 @@
-// Starting a class, and finding the ones that you're in.
+// Starting a class, joining one, and finding the ones that you're in.
+import calls { Edit }
 import server/backend { Tx, User }
 import ./account
 import ./class_codes
-import ./state { Class, Member, State }
+import ./state { Class, Enrollment, Member, State }
 
 pub type ClassName = state.ClassName
 
@@ -21,10 +22,33 @@ export query mine(user: User, db: State) -> List<ClassSummary> {
   db.classes_of(user).map(id => summary(db, db.member(user, id)))
 }
 
+export query one(user: User, db: State, class_id: Text) -> ClassSummary {
+  summary(db, db.member(user, class_id))
+}
+
 // Returns the new class's id.
 export mutation start(user: User, edit db: State, edit tx: Tx, name: ClassName) -> Text {
   state.check_may_teach(user)
   id = tx.new_id()
   db.classes.insert(id, Class { name, teacher_id: user.id, code: class_codes.draw(edit tx) })
+  id
+}
+
+export mutation rename(
+  user: User,
+  edit db: State,
+  class_id: Text,
+  name: Edit<ClassName>,
+) -> ClassName {
+  class = db.taught_class(user, class_id)
+  new_name = name.over(class.name)
+  db.classes.put(class_id, Class { ..class, name: new_name })
+  new_name
+}
+
+// Returns the class's id. Joining again changes nothing.
+export mutation join(user: User, edit db: State, code: Text) -> Text {
+  id = db.class_to_join(user, class_codes.tidy(code))
+  if not db.enrollments.has((id, user.id)) { db.enrollments.insert((id, user.id), Enrollment {}) }
   id
 }

@@ -11,7 +11,7 @@ pub State is saved_state.Stored {
   // nothing is saved. Test each rule in state.tests.
   fn rules(before: State, after: State, edit tx: saved_state.Tx) {
     // A new table won't compile until it's listed here.
-    State { names, classes: _ } = after
+    State { names, classes: _, enrollments: _ } = after
 
     only_own_name = names.all_changes(before.names, (user_id, _, _) => user_id == tx.user_id)
     tx.guard_rule(
@@ -24,6 +24,12 @@ pub State is saved_state.Stored {
       classes_are_changed_by_teacher(before, after, tx),
     )
     proved require kept_classes
+
+    kept_enrollments = tx.keeps_rule(
+      "students join by themselves, and only their teacher removes or readmits them",
+      enrollments_are_changed_by_right(before, after, tx),
+    )
+    proved require kept_enrollments
   }
 }
 
@@ -36,5 +42,15 @@ fn State.is_taught_by(self, class_id: Str, tx: saved_state.Tx) -> Bool {
 fn classes_are_changed_by_teacher(before: State, after: State, tx: saved_state.Tx) -> Bool {
   after.classes.all_changes(before.classes, (id, old_class, _) => {
     after.is_taught_by(id, tx) and (old_class is none or before.is_taught_by(id, tx))
+  })
+}
+
+fn enrollments_are_changed_by_right(before: State, after: State, tx: saved_state.Tx) -> Bool {
+  after.enrollments.all_changes(before.enrollments, (key, old_enrollment, _) => {
+    (class_id, student_id) = key
+    if old_enrollment is not none { return before.is_taught_by(class_id, tx) }
+    student_id == tx.user_id
+      and after.classes.get(class_id) is some(class)
+      and class.teacher_id != student_id
   })
 }

@@ -1,10 +1,12 @@
 // These tests break each rule in rules.stet on purpose. The mutations never do, so nothing else
 // would notice if a rule were weakened or removed.
 
-// Tess teaches a class.
+// Tess teaches a class. Ann, Bo and Cy are in it, and Rex has been removed.
 fn sample() -> State {
   var db = State {}
   db.classes.insert("class", class_of("tess"))
+  for id in ["ann", "bo", "cy"] { db.enrollments.insert(("class", id), Enrollment {}) }
+  db.enrollments.insert(("class", "rex"), Enrollment { is_removed: true })
   db
 }
 
@@ -35,4 +37,19 @@ test "only its teacher starts or changes a class" {
   expect broken_by("ulla", sample(), db => db.classes.put("new", class_of("tess", "NEW"))) == rule
   expect broken_by("ulla", sample(), db => db.classes.put("class", class_of("ulla"))) == rule
   expect broken_by("ulla", sample(), db => db.classes.remove("class")) == rule
+}
+
+fn enroll(edit db: State, student_id: Str, is_removed: Bool = false) {
+  db.enrollments.put(("class", student_id), Enrollment { is_removed })
+}
+
+test "students join by themselves, and only their teacher removes or readmits them" {
+  rule = "students join by themselves, and only their teacher removes or readmits them"
+  expect broken_by("di", sample(), db => enroll(edit db, "di")) is none
+  expect broken_by("tess", sample(), db => enroll(edit db, "rex")) is none
+  expect broken_by("ann", sample(), db => enroll(edit db, "di")) == rule
+  expect broken_by("tess", sample(), db => enroll(edit db, "tess")) == rule
+  expect broken_by("rex", sample(), db => enroll(edit db, "rex")) == rule
+  expect broken_by(each("bo", "ulla"), sample(), db => enroll(edit db, "ann", is_removed: true))
+    == rule
 }

@@ -1,5 +1,6 @@
 // The first screen has the classes that the user is in.
 import icons { Icon }
+import router
 import widgets/dialog
 import ../../src/account
 import ../../src/classes { ClassSummary }
@@ -21,6 +22,10 @@ view HomeScreen() at "/" in Shell {
   </header>
   <div class="tiles">
     for summary in @my_classes { <ClassCard summary={summary}/> }
+    if @may_teach and @my_classes.is_empty() {
+      <p class="empty">"Start a class, and you'll get a code for your students to join with."</p>
+    }
+    <JoinForm/>
   </div>
   if @is_starting { <NewClassDialog on.close={@is_starting = false}/> }
 }
@@ -28,7 +33,7 @@ view HomeScreen() at "/" in Shell {
 view ClassCard(summary: ClassSummary) {
   <article class="card stack class-card">
     <hgroup>
-      <h2>{summary.name}</h2>
+      <h2><a href="/classes/{summary.id}">{summary.name}</a></h2>
       <p>
         if summary.is_teacher { "You teach this class" } else { "Taught by {summary.teacher}" }
       </p>
@@ -36,12 +41,36 @@ view ClassCard(summary: ClassSummary) {
   </article>
 }
 
+view JoinForm() {
+  <form
+    class="card join"
+    on.submit={
+      id = await Server.classes.join(form)
+      router.push("/classes/{id}")
+    }
+  >
+    <hgroup><h2>"Join a class"</h2><p>"Enter the code that its teacher gave you."</p></hgroup>
+    <div class="row">
+      <div>
+        <input
+          name="code"
+          aria-label="Class code"
+          placeholder="XXXX-XXXX"
+          required
+          autocomplete="off"
+        />
+      </div>
+      <button>"Join the class"</button>
+    </div>
+  </form>
+}
+
 view NewClassDialog(on.close) {
   <dialog.Dialog aria-label="New class" on.close={on.close()}>
     <form
       on.submit={
-        _ = await Server.classes.start(form)
-        on.close()
+        id = await Server.classes.start(form)
+        router.push("/classes/{id}")
       }
     >
       <h2>"New class"</h2>

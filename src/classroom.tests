@@ -1,0 +1,27 @@
+// A class for scenes to start from.
+import server/scenarios { TestClient }
+import ./account { joined }
+import ./classes
+import ./people { invited }
+import ./roster
+
+pub data Room { id: Text, code: Text, teacher: TestClient }
+
+// Tess starts a class.
+pub fn Room.new() -> Room {
+  (teacher, _) = invited("Tess", :teacher)
+  id = teacher.send(Server.classes.start("Fiction"))
+  Room { id, code: teacher.send(Server.roster.of_class(id)).code, teacher }
+}
+
+// Has someone create an account, and join the class.
+pub fn Room.enroll(self, name: Str) -> TestClient {
+  student = joined(name)
+  _ = student.send(Server.classes.join(@code))
+  student
+}
+
+pub fn Room.id_of(self, name: Str) -> Text {
+  students = @teacher.send(Server.roster.of_class(@id)).students
+  (students.first_where(it => it.name == name) else panic("they haven't joined")).id
+}
