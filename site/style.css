@@ -36,3 +36,21 @@ fieldset[name=code] { display: contents }
 .join .row { align-items: start }
 .code-card { display: grid; gap: 0.5rem; justify-items: center; text-align: center }
 .class-code { font: 700 1.9rem ui-monospace, monospace; letter-spacing: 0.08em; color: var(--primary-text); user-select: all }
+
+/* Tasks */
+.with-aside { display: grid; grid-template-columns: minmax(0, 1fr) 20rem; gap: 2.5rem; align-items: start }
+.halves { display: grid; grid-template-columns: repeat(2, minmax(0, 1fr)); gap: 1.25rem }
+@media (max-width: 50rem) {
+  .with-aside, .halves { grid-template-columns: minmax(0, 1fr) }
+}
+.task-card { position: relative; display: grid; gap: 0.4rem; overflow-wrap: anywhere }
+.task-card:hover { border-color: var(--primary) }
+.task-card h2 a { color: inherit; text-decoration: none }
+.task-card h2 a::after { content: ""; position: absolute; inset: 0 }
+.excerpt { display: -webkit-box; -webkit-box-orient: vertical; -webkit-line-clamp: 2; overflow: hidden }
+.task-form { max-width: 44rem }
+.task-form textarea { min-height: 7rem }
+.back { display: inline-flex; align-items: center; gap: 0.35rem; color: var(--muted-foreground); text-decoration: none }
+.back:hover { color: var(--primary-text) }
+.brief { display: grid; gap: 0.35rem; max-width: 48rem; overflow-wrap: anywhere }
+.brief p { font-size: 1.05rem; white-space: pre-wrap }

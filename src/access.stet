@@ -60,3 +60,32 @@ pub fn State.class_to_join(self, user: User, code: Str) -> Text {
 
   id
 }
+
+// The ids of a class's tasks, newest first.
+pub fn State.tasks_of(self, member: Member) -> List<Text> {
+  @tasks.all_with_key(it => it.class, member.class_id).reversed().keys()
+}
+
+// Returns a task, and the user's place in its class.
+pub fn State.task_for(self, user: User, task_id: Str) -> (Task, Member) {
+  if @tasks.get(task_id) is some(task) and @find_member(user, task.class_id) is some(member) {
+    return (task, member)
+  }
+
+  fail calls.not_found("That task has been deleted, or you aren't in its class.")
+}
+
+// The teacher of a task.
+pub check Teacher { pub readonly task_id: Text, pub readonly task: Task }
+
+pub fn State.teacher(self, user: User, task_id: Str) -> Teacher {
+  claim if succeeds {
+    result.task_id == task_id
+      and @tasks.row(task_id) is some(saved)
+      and @classes.row(saved.class_id)?.teacher_id == user.id
+  }
+
+  (task, member) = @task_for(user, task_id)
+  if not member.is_teacher { fail calls.forbidden("That's only for the class's teacher.") }
+  Teacher { task_id, task }
+}

@@ -4,8 +4,10 @@ import server/two_worlds
 import ./account { joined, signed_in }
 import ./main { play }
 import ./people { invited }
+import ./briefs { Brief }
 import ./classes
 import ./roster
+import ./writing_tasks
 
 // This fails if a user can see or change what's another's, or use what's only for staff. It finds
 // each export by itself. If the app is meant to share something, list that here.
@@ -52,6 +54,8 @@ fn set_up_users(name: Str) -> Customer {
   class_id = teacher.send(Server.classes.start("Class of {name}"))
   code = teacher.send(Server.roster.of_class(class_id)).code
   _ = student.send(Server.classes.join(code))
+  brief = Brief { title: "Task of {name}", prompt: "Write about {name}." }
+  _ = teacher.send(Server.writing_tasks.set(class_id, brief))
   Customer {
     people: [copy teacher, copy student],
     staff: [copy admin],

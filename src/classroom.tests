@@ -1,9 +1,11 @@
 // A class for scenes to start from.
 import server/scenarios { TestClient }
 import ./account { joined }
+import ./briefs { Brief, PairLimit }
 import ./classes
 import ./people { invited }
 import ./roster
+import ./writing_tasks
 
 pub data Room { id: Text, code: Text, teacher: TestClient }
 
@@ -24,4 +26,10 @@ pub fn Room.enroll(self, name: Str) -> TestClient {
 pub fn Room.id_of(self, name: Str) -> Text {
   students = @teacher.send(Server.roster.of_class(@id)).students
   (students.first_where(it => it.name == name) else panic("they haven't joined")).id
+}
+
+// Sets a task of up to 10 words, and returns its id.
+pub fn Room.set_task(self, pairs_each: PairLimit = 5) -> Text {
+  brief = Brief { title: "Openings", prompt: "Begin a story.", word_limit: 10, pairs_each }
+  @teacher.send(Server.writing_tasks.set(@id, brief))
 }

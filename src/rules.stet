@@ -11,7 +11,7 @@ pub State is saved_state.Stored {
   // nothing is saved. Test each rule in state.tests.
   fn rules(before: State, after: State, edit tx: saved_state.Tx) {
     // A new table won't compile until it's listed here.
-    State { names, classes: _, enrollments: _ } = after
+    State { names, classes: _, enrollments: _, tasks: _ } = after
 
     only_own_name = names.all_changes(before.names, (user_id, _, _) => user_id == tx.user_id)
     tx.guard_rule(
@@ -30,6 +30,12 @@ pub State is saved_state.Stored {
       enrollments_are_changed_by_right(before, after, tx),
     )
     proved require kept_enrollments
+
+    kept_tasks = tx.keeps_rule(
+      "only a class's teacher sets or changes its tasks",
+      tasks_are_changed_by_teacher(before, after, tx),
+    )
+    proved require kept_tasks
   }
 }
 
@@ -52,5 +58,13 @@ fn enrollments_are_changed_by_right(before: State, after: State, tx: saved_state
     student_id == tx.user_id
       and after.classes.get(class_id) is some(class)
       and class.teacher_id != student_id
+  })
+}
+
+// A task also stays in its class, or its pieces would go to other readers.
+fn tasks_are_changed_by_teacher(before: State, after: State, tx: saved_state.Tx) -> Bool {
+  after.tasks.all_changes(before.tasks, (_, old_task, new_task) => {
+    class_id = old_task?.class_id else new_task?.class_id else return true
+    before.is_taught_by(class_id, tx) and (new_task is none or new_task?.class_id == class_id)
   })
 }

@@ -8,6 +8,7 @@ import server/backend { User }
 import server/members
 import server/saved_state
 import server/store
+import ./briefs { Brief }
 import ./roles { Role }
 
 // A form shows the message that follows each `where`.
@@ -38,6 +39,16 @@ pub EnrollmentIndexes is store.Indexes<(Text, Text), Enrollment> {
   fn add_keys(edit self, key: (Text, Text), _enrollment: Enrollment) { @student.add(key.1) }
 }
 
+pub type Stage = writing | judging | feedback
+
+pub data Task { class_id: Text, brief: Brief, set_at: Moment, stage: Stage = :writing }
+
+pub data TaskIndexes { class: store.Index<Text> }
+
+pub TaskIndexes is store.Indexes<Text, Task> {
+  fn add_keys(edit self, _id: Text, task: Task) { @class.add(task.class_id) }
+}
+
 pub type State {
   // By user id. Show these to others, and not email addresses.
   pub names: store.Table<Text, UserName> = store.Table(),
@@ -46,6 +57,7 @@ pub type State {
   // By class and student.
   pub enrollments: store.Table<(Text, Text), Enrollment, store.InMemory, EnrollmentIndexes> =
     store.Table(),
+  pub tasks: store.Table<Text, Task, store.InMemory, TaskIndexes> = store.Table(),
 }
 
 pub State is store.Tables

@@ -2,12 +2,22 @@
 // would notice if a rule were weakened or removed.
 
 // Tess teaches a class. Ann, Bo and Cy are in it, and Rex has been removed.
-fn sample() -> State {
+fn sample(stage: Stage = :writing) -> State {
   var db = State {}
   db.classes.insert("class", class_of("tess"))
   for id in ["ann", "bo", "cy"] { db.enrollments.insert(("class", id), Enrollment {}) }
   db.enrollments.insert(("class", "rex"), Enrollment { is_removed: true })
+  db.tasks.insert("task", task_in("class", stage))
   db
+}
+
+fn task_in(class_id: Str, stage: Stage = :writing) -> Task {
+  Task {
+    class_id,
+    brief: Brief { title: "Openings", prompt: "Begin." },
+    set_at: Moment.epoch(),
+    stage,
+  }
 }
 
 fn class_of(teacher_id: Str, code: Str = "CODE") -> Class {
@@ -52,4 +62,13 @@ test "students join by themselves, and only their teacher removes or readmits th
   expect broken_by("rex", sample(), db => enroll(edit db, "rex")) == rule
   expect broken_by(each("bo", "ulla"), sample(), db => enroll(edit db, "ann", is_removed: true))
     == rule
+}
+
+test "only a class's teacher sets or changes its tasks" {
+  rule = "only a class's teacher sets or changes its tasks"
+  (id, outsider) = (each("task", "new"), each("ann", "ulla"))
+  expect broken_by("tess", sample(), db => db.tasks.put(id, task_in("class", :judging))) is none
+  expect broken_by(outsider, sample(), db => db.tasks.put(id, task_in("class", :judging))) == rule
+  expect broken_by(outsider, sample(), db => db.tasks.remove("task")) == rule
+  expect broken_by("tess", sample(), db => db.tasks.put(id, task_in("another class"))) == rule
 }

@@ -1,13 +1,16 @@
-// One class. Its teacher also sees who is in it.
+// A class and its tasks. Its teacher also sees who is in it.
 import editing { Draft }
 import icons { Icon }
 import widgets/dialog
+import widgets/relative_time
 import ../../src/classes { ClassSummary }
+import ../../src/writing_tasks { TaskDetails }
 import ./layout { Field, Shell }
 import ./roster_panel { RosterPanel }
 
 view ClassScreen(id: Text) at "/classes/{id}" in Shell {
   live summary = await Server.classes.one(id)
+  live class_tasks = await Server.writing_tasks.of_class(id)
   var is_renaming = false
 
   <title>{@summary.name}</title>
@@ -17,12 +20,33 @@ view ClassScreen(id: Text) at "/classes/{id}" in Shell {
       <button class="ghost" on.click={@is_renaming = true}>
         <Icon name={icons.pencil}/>"Rename"
       </button>
+      <a class="button primary" href="/classes/{id}/new-task">
+        <Icon name={icons.plus}/>"Set a task"
+      </a>
     }
   </header>
-  if @summary.is_teacher { <RosterPanel class_id={id}/> }
+  <div class="with-aside">
+    <div class="stack">
+      if @class_tasks.is_empty() { <p class="empty">"No task has been set yet."</p> }
+      for details in @class_tasks { <TaskCard details={details}/> }
+    </div>
+    if @summary.is_teacher { <RosterPanel class_id={id}/> }
+  </div>
   if @is_renaming {
     <RenameDialog summary={@summary} on.close={@is_renaming = false}/>
   }
+}
+
+view TaskCard(details: TaskDetails) {
+  <article class="card task-card">
+    <div class="row">
+      <h2><a href="/tasks/{details.id}">{details.brief.title}</a></h2>
+    </div>
+    <p class="excerpt">{details.brief.prompt}</p>
+    <small class="muted">
+      "Set "<relative_time.RelativeTime at={details.set_at} is_past={true}/>
+    </small>
+  </article>
 }
 
 view RenameDialog(summary: ClassSummary, on.close) {

@@ -1,0 +1,32 @@
+// A task has one address for the whole class. What it shows depends on its stage, and on who looks.
+import icons { Icon }
+import ../../src/briefs { Brief }
+import ../../src/writing_tasks
+import ./layout { Shell }
+import ./task_controls { TaskControls }
+
+view TaskScreen(id: Text) at "/tasks/{id}" in Shell {
+  live details = await Server.writing_tasks.one(id)
+
+  <title>{@details.brief.title}</title>
+  <header>
+    <hgroup>
+      <a class="back" href="/classes/{@details.class_id}">
+        <Icon name={icons.arrow_left}/>{@details.class_name}
+      </a>
+      <h1>{@details.brief.title}</h1>
+    </hgroup>
+    if @details.is_teacher { <TaskControls details={@details}/> }
+  </header>
+  <BriefText brief={@details.brief}/>
+}
+
+view BriefText(brief: Brief) {
+  <div class="brief">
+    <p>{brief.prompt}</p>
+    <small class="muted">
+      <span>"Up to {brief.word_limit.with_noun("word", "words")}"</span>
+      " · Judges are asked “{brief.question}”"
+    </small>
+  </div>
+}

@@ -1,0 +1,59 @@
+// The tasks that a teacher sets a class.
+import calls { Edit, Seen }
+import server/backend { Tx, User }
+import ./briefs { Brief }
+import ./state { State, Task }
+
+pub type Stage = state.Stage
+
+// A task as everyone in its class may see it.
+pub data TaskDetails {
+  key id: Text,
+  class_id: Text,
+  class_name: Text,
+  brief: Brief,
+  stage: Stage,
+  set_at: Moment,
+  is_teacher: Bool,
+}
+
+fn details(db: State, user: User, id: Str) -> TaskDetails {
+  (task, member) = db.task_for(user, id)
+  Task { class_id, brief, set_at, stage } = task
+  TaskDetails {
+    id,
+    class_id,
+    class_name: member.class.name,
+    brief,
+    stage,
+    set_at,
+    is_teacher: member.is_teacher,
+  }
+}
+
+export query of_class(user: User, db: State, class_id: Text) -> List<TaskDetails> {
+  db.tasks_of(db.member(user, class_id)).map(id => details(db, user, id))
+}
+
+export query one(user: User, db: State, task_id: Text) -> TaskDetails { details(db, user, task_id) }
+
+// Returns the new task's id.
+export mutation set(user: User, edit db: State, edit tx: Tx, class_id: Text, brief: Brief) -> Text {
+  _ = db.taught_class(user, class_id)
+  id = tx.new_id()
+  db.tasks.insert(id, Task { class_id, brief, set_at: tx.now })
+  id
+}
+
+export mutation update(user: User, edit db: State, task_id: Text, change: Edit<Brief>) -> Brief {
+  task = db.teacher(user, task_id).task
+  brief = change.over(task.brief)
+  db.tasks.put(task_id, Task { ..task, brief })
+  brief
+}
+
+export mutation delete(user: User, edit db: State, seen: Seen<TaskDetails>) {
+  teacher = db.teacher(user, seen.value.id)
+  seen.check_unchanged(details(db, user, teacher.task_id))
+  db.tasks.remove(teacher.task_id)
+}
