@@ -54,3 +54,9 @@ fieldset[name=code] { display: contents }
 .back:hover { color: var(--primary-text) }
 .brief { display: grid; gap: 0.35rem; max-width: 48rem; overflow-wrap: anywhere }
 .brief p { font-size: 1.05rem; white-space: pre-wrap }
+
+/* Pieces */
+.paper { padding: clamp(1rem, 3vw, 1.75rem); border: 1px solid var(--border); border-radius: var(--radius); background: var(--paper); box-shadow: 0 1px 2px #0000000d, 0 8px 20px -14px #0003 }
+.prose { font: 1.2rem/1.65 var(--font-serif); white-space: pre-wrap; overflow-wrap: anywhere }
+.desk { max-width: 48rem }
+.desk textarea { width: 100%; min-height: 17rem; max-height: none }

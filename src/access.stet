@@ -89,3 +89,15 @@ pub fn State.teacher(self, user: User, task_id: Str) -> Teacher {
   if not member.is_teacher { fail calls.forbidden("That's only for the class's teacher.") }
   Teacher { task_id, task }
 }
+
+// A student in a task's class.
+pub check Student { pub readonly id: Text, pub readonly task_id: Text, pub readonly task: Task }
+
+pub fn State.student(self, user: User, task_id: Str) -> Student {
+  (task, member) = @task_for(user, task_id)
+  if member.is_teacher {
+    fail calls.forbidden("Only the class's students write and judge.")
+  }
+
+  Student { id: user.id, task_id, task }
+}

@@ -1,7 +1,9 @@
+import calls { Seen }
 import server/access_test { Customer }
 import server/scenarios { anonymous }
 import server/two_worlds
 import ./account { joined, signed_in }
+import ./classroom { hand_in }
 import ./main { play }
 import ./people { invited }
 import ./briefs { Brief }
@@ -55,7 +57,11 @@ fn set_up_users(name: Str) -> Customer {
   code = teacher.send(Server.roster.of_class(class_id)).code
   _ = student.send(Server.classes.join(code))
   brief = Brief { title: "Task of {name}", prompt: "Write about {name}." }
-  _ = teacher.send(Server.writing_tasks.set(class_id, brief))
+  spare_id = teacher.send(Server.writing_tasks.set(class_id, brief))
+  teacher.send(
+    Server.writing_tasks.delete(Seen.of(teacher.send(Server.writing_tasks.one(spare_id))))
+  )
+  hand_in(student, teacher.send(Server.writing_tasks.set(class_id, brief)), "Piece of {name}.")
   Customer {
     people: [copy teacher, copy student],
     staff: [copy admin],

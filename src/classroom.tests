@@ -1,4 +1,5 @@
 // A class for scenes to start from.
+import calls { Edit }
 import server/scenarios { TestClient }
 import ./account { joined }
 import ./briefs { Brief, PairLimit }
@@ -6,6 +7,7 @@ import ./classes
 import ./people { invited }
 import ./roster
 import ./writing_tasks
+import ./writing
 
 pub data Room { id: Text, code: Text, teacher: TestClient }
 
@@ -32,4 +34,8 @@ pub fn Room.id_of(self, name: Str) -> Text {
 pub fn Room.set_task(self, pairs_each: PairLimit = 5) -> Text {
   brief = Brief { title: "Openings", prompt: "Begin a story.", word_limit: 10, pairs_each }
   @teacher.send(Server.writing_tasks.set(@id, brief))
+}
+
+pub fn hand_in(student: TestClient, task_id: Str, text: Text) {
+  _ = student.send(Server.writing.hand_in(task_id, Edit.of("", text)))
 }

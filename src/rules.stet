@@ -11,7 +11,7 @@ pub State is saved_state.Stored {
   // nothing is saved. Test each rule in state.tests.
   fn rules(before: State, after: State, edit tx: saved_state.Tx) {
     // A new table won't compile until it's listed here.
-    State { names, classes: _, enrollments: _, tasks: _ } = after
+    State { names, classes: _, enrollments: _, tasks: _, pieces: _, authorship: _ } = after
 
     only_own_name = names.all_changes(before.names, (user_id, _, _) => user_id == tx.user_id)
     tx.guard_rule(
@@ -36,6 +36,22 @@ pub State is saved_state.Stored {
       tasks_are_changed_by_teacher(before, after, tx),
     )
     proved require kept_tasks
+
+    kept_work =
+      tx.keeps_rule("a piece is never removed, and nor is its task", pieces_are_kept(before, after))
+    proved require kept_work
+
+    kept_authorship = tx.keeps_rule(
+      "a student signs only the new piece that they hand in",
+      authorship_is_true(before, after, tx),
+    )
+    proved require kept_authorship
+
+    kept_wording = tx.keeps_rule(
+      "only its writer words a piece, and only while the writing is open",
+      pieces_are_worded_by_writer(before, after, tx),
+    )
+    proved require kept_wording
   }
 }
 
@@ -43,6 +59,13 @@ fn State.is_taught_by(self, class_id: Str, tx: saved_state.Tx) -> Bool {
   @classes.get(class_id) is some(class)
     and class.teacher_id == tx.user_id
     and tx.role >= Role.teacher.rank()
+}
+
+// Whether this user is a student in the task's class, and the task is at that stage.
+fn State.is_open_to(self, task_id: Str, user_id: Str, stage: Stage) -> Bool {
+  @tasks.get(task_id) is some(task)
+    and task.stage == stage
+    and @enrollments.get((task.class_id, user_id))?.is_removed == false
 }
 
 fn classes_are_changed_by_teacher(before: State, after: State, tx: saved_state.Tx) -> Bool {
@@ -66,5 +89,32 @@ fn tasks_are_changed_by_teacher(before: State, after: State, tx: saved_state.Tx)
   after.tasks.all_changes(before.tasks, (_, old_task, new_task) => {
     class_id = old_task?.class_id else new_task?.class_id else return true
     before.is_taught_by(class_id, tx) and (new_task is none or new_task?.class_id == class_id)
+  })
+}
+
+fn pieces_are_kept(before: State, after: State) -> Bool {
+  after.pieces.all_changes(before.pieces, (_, _, new_piece) => new_piece is not none)
+    and after.tasks.all_changes(before.tasks, (id, _, new_task) => {
+      new_task is not none or before.pieces.count_under(id) == 0
+    })
+}
+
+fn authorship_is_true(before: State, after: State, tx: saved_state.Tx) -> Bool {
+  after.authorship.all_changes(before.authorship, (key, old_id, new_id) => {
+    (task_id, writer_id) = key
+    old_id is none
+      and new_id is some(id)
+      and writer_id == tx.user_id
+      and not before.pieces.has((task_id, id))
+      and after.pieces.has((task_id, id))
+  })
+}
+
+fn pieces_are_worded_by_writer(before: State, after: State, tx: saved_state.Tx) -> Bool {
+  after.pieces.all_changes(before.pieces, (key, old_piece, new_piece) => {
+    (task_id, id) = key
+    old_piece?.text == new_piece?.text
+      or (after.authorship.get((task_id, tx.user_id)) == id
+        and before.is_open_to(task_id, tx.user_id, :writing))
   })
 }

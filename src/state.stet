@@ -2,12 +2,15 @@
 // the reply is sent. rules.stet says how rows may change, and access.stet who may see them.
 part access
 part rules
+part student_access
+part teacher_access
 
 import calls
 import server/backend { User }
 import server/members
 import server/saved_state
 import server/store
+import ../share/words { word_count }
 import ./briefs { Brief }
 import ./roles { Role }
 
@@ -49,6 +52,13 @@ pub TaskIndexes is store.Indexes<Text, Task> {
   fn add_keys(edit self, _id: Text, task: Task) { @class.add(task.class_id) }
 }
 
+pub type PieceText = Text
+  where word_count(it) > 0 and it.char_count() <= 20_000,
+    "Write something, in up to 20,000 characters."
+
+// A piece doesn't say who wrote it, so code that shows one has no name to give away.
+pub data Piece { text: PieceText }
+
 pub type State {
   // By user id. Show these to others, and not email addresses.
   pub names: store.Table<Text, UserName> = store.Table(),
@@ -58,6 +68,11 @@ pub type State {
   pub enrollments: store.Table<(Text, Text), Enrollment, store.InMemory, EnrollmentIndexes> =
     store.Table(),
   pub tasks: store.Table<Text, Task, store.InMemory, TaskIndexes> = store.Table(),
+
+  // The rest are private. An export can reach them only through student_access.stet and
+  // teacher_access.stet.
+  pieces: store.Table<(Text, Text), Piece> = store.Table(),     // by task and id
+  authorship: store.Table<(Text, Text), Text> = store.Table(),  // a piece's id, by task and writer
 }
 
 pub State is store.Tables

@@ -1,14 +1,21 @@
 // These tests break each rule in rules.stet on purpose. The mutations never do, so nothing else
 // would notice if a rule were weakened or removed.
 
-// Tess teaches a class. Ann, Bo and Cy are in it, and Rex has been removed.
+// Tess has set her class a task. Ann, Bo and Cy have handed in, and Rex has been removed.
 fn sample(stage: Stage = :writing) -> State {
   var db = State {}
   db.classes.insert("class", class_of("tess"))
   for id in ["ann", "bo", "cy"] { db.enrollments.insert(("class", id), Enrollment {}) }
   db.enrollments.insert(("class", "rex"), Enrollment { is_removed: true })
   db.tasks.insert("task", task_in("class", stage))
+  for id in ["ann", "bo", "cy"] { hand_in(edit db, id) }
   db
+}
+
+// A piece's id is its writer's first letter.
+fn hand_in(edit db: State, writer_id: Str, text: PieceText = "Once.") {
+  db.pieces.put(("task", writer_id[..1]), Piece { text })
+  db.authorship.put(("task", writer_id), writer_id[..1])
 }
 
 fn task_in(class_id: Str, stage: Stage = :writing) -> Task {
@@ -71,4 +78,37 @@ test "only a class's teacher sets or changes its tasks" {
   expect broken_by(outsider, sample(), db => db.tasks.put(id, task_in("class", :judging))) == rule
   expect broken_by(outsider, sample(), db => db.tasks.remove("task")) == rule
   expect broken_by("tess", sample(), db => db.tasks.put(id, task_in("another class"))) == rule
+}
+
+test "a piece is never removed, and nor is its task" {
+  rule = "a piece is never removed, and nor is its task"
+  expect broken_by(each("ann", "tess"), sample(), db => db.pieces.remove(("task", "a"))) == rule
+  expect broken_by("tess", sample(), db => db.tasks.remove("task")) == rule
+}
+
+test "a student signs only the new piece that they hand in" {
+  rule = "a student signs only the new piece that they hand in"
+  var before = sample()
+  enroll(edit before, "di")
+  expect broken_by("di", before, db => hand_in(edit db, "di")) is none
+  expect broken_by("ann", before, db => hand_in(edit db, "di")) == rule
+  piece_id = each("a", "no such piece")
+  expect broken_by("di", before, db => db.authorship.put(("task", "di"), piece_id)) == rule
+  expect broken_by("ann", before, db => db.authorship.remove(("task", "ann"))) == rule
+  expect rule == broken_by("ann", before, db => {
+    db.pieces.put(("task", "second"), Piece { text: "Twice." })
+    db.authorship.put(("task", "ann"), "second")
+  })
+}
+
+test "only its writer words a piece, and only while the writing is open" {
+  rule = "only its writer words a piece, and only while the writing is open"
+  expect broken_by("ann", sample(), db => hand_in(edit db, "ann", "Twice.")) is none
+  expect broken_by(each("bo", "tess"), sample(), db => hand_in(edit db, "ann", "Twice.")) == rule
+  expect broken_by(
+    "ann",
+    sample(each(:judging, :feedback)),
+    db => hand_in(edit db, "ann", "Twice."),
+  ) == rule
+  expect broken_by("rex", sample(), db => hand_in(edit db, "rex")) == rule
 }

@@ -55,5 +55,9 @@ export mutation update(user: User, edit db: State, task_id: Text, change: Edit<B
 export mutation delete(user: User, edit db: State, seen: Seen<TaskDetails>) {
   teacher = db.teacher(user, seen.value.id)
   seen.check_unchanged(details(db, user, teacher.task_id))
+  if db.piece_count(teacher) > 0 {
+    fail calls.invalid("A piece has been handed in, so this task can't be deleted.")
+  }
+
   db.tasks.remove(teacher.task_id)
 }

@@ -4,6 +4,7 @@ import ../../src/briefs { Brief }
 import ../../src/writing_tasks
 import ./layout { Shell }
 import ./task_controls { TaskControls }
+import ./writing_desk { WritingDesk }
 
 view TaskScreen(id: Text) at "/tasks/{id}" in Shell {
   live details = await Server.writing_tasks.one(id)
@@ -19,6 +20,7 @@ view TaskScreen(id: Text) at "/tasks/{id}" in Shell {
     if @details.is_teacher { <TaskControls details={@details}/> }
   </header>
   <BriefText brief={@details.brief}/>
+  if not @details.is_teacher { <WritingDesk details={@details}/> }
 }
 
 view BriefText(brief: Brief) {

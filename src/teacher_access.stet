@@ -1,0 +1,14 @@
+// All that a task's teacher can read or change in the private tables.
+part of state
+
+pub data SignedPiece { id: Text, writer_id: Text, piece: Piece }
+
+pub fn State.signed_pieces(self, teacher: Teacher) -> List<SignedPiece> {
+  @authorship.all().under(teacher.task_id).map(row => SignedPiece {
+    id: row.value(),
+    writer_id: row.key().1,
+    piece: @pieces.get((teacher.task_id, row.value())) else panic("a piece is never removed"),
+  })
+}
+
+pub fn State.piece_count(self, teacher: Teacher) -> Int { @pieces.count_under(teacher.task_id) }

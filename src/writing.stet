@@ -1,0 +1,40 @@
+// A student's own piece.
+import calls { Edit }
+import server/backend { Tx, User }
+import ../share/words { word_count }
+import ./state { PieceText, State }
+
+// The text is empty until something has been handed in.
+pub data OwnPiece { text: Text = "" }
+
+export query own_piece(user: User, db: State, task_id: Text) -> OwnPiece {
+  piece = db.own_piece(db.student(user, task_id)) else return OwnPiece {}
+  OwnPiece { text: piece.text }
+}
+
+// Hands in a piece, or a new version of it.
+export mutation hand_in(
+  user: User,
+  edit db: State,
+  edit tx: Tx,
+  task_id: Text,
+  change: Edit<Text>,
+) -> Text {
+  student = db.student(user, task_id)
+  if student.task.stage is not :writing {
+    fail calls.invalid("Your teacher has closed the writing, so this wasn't handed in.")
+  }
+
+  typed = change.over(db.own_piece(student)?.text else "")
+  db.save_piece(edit tx, student, within_limit(typed, student.task.brief.word_limit))
+  typed
+}
+
+fn within_limit(typed: Text, word_limit: Int) -> PieceText {
+  words = word_count(typed)
+  if words > word_limit {
+    fail calls.invalid("That's {words} words, and the limit is {word_limit}.")
+  }
+
+  PieceText.of(typed) else fail calls.invalid("Write something, in up to 20,000 characters.")
+}

@@ -1,0 +1,84 @@
+import calls { Seen }
+import test_tabs { css }
+import server/scenarios { becomes_true, kill, start, wait }
+import ./account { joined }
+import ./classroom { Room }
+import ./main { play }
+import ./writing_tasks
+
+with scenarios
+
+test "a student is held to the word limit, hands in, and revises" with test_tabs {
+  play(() => {
+    room = Room()
+    (task_id, ann) = (room.set_task(), room.enroll("Ann"))
+    tab = ann.open_tab("/tasks/{task_id}")
+    tab.type("Your piece", "word ".repeat(11))
+    expect tab.is_visible("11 of 10 words")
+    tab.click("Hand it in")
+    expect tab.is_visible("That's 11 words, and the limit is 10.")
+      and tab.is_visible("Not handed in yet")
+    tab.type("Your piece", "word ".repeat(10))
+    tab.click("Hand it in")
+    expect tab.is_visible("Handed in")
+
+    tab.type("Your piece", "It was snowing.")
+    expect tab.is_visible("3 of 10 words") and tab.is_visible("Changes not handed in")
+    tab.click("Hand in this version")
+    expect ann.send(Server.writing.own_piece(task_id)).text == "It was snowing."
+    expect room.enroll("Bo").send(Server.writing.own_piece(task_id)).text == ""
+  })
+}
+
+test "a draft lasts through a reload, and a piece through a lost reply and a restart"
+    with test_tabs {
+  play(() => {
+    room = Room()
+    (task_id, ann) = (room.set_task(), room.enroll("Ann"))
+    tab = ann.open_tab("/tasks/{task_id}")
+    tab.type("Your piece", "It was snowing.")
+    wait(5s)
+    tab.reload()
+    expect tab.value("Your piece") == "It was snowing."
+    tab.set_network(:lost_reply(1))
+    tab.click("Hand it in")
+    expect becomes_true(45s, () => tab.is_visible("Handed in"))
+    kill()
+    start([])
+    expect ann.send(Server.writing.own_piece(task_id)).text == "It was snowing."
+  })
+}
+
+test "a blank piece, a huge one and one from a screen that's behind are refused" {
+  play(() => {
+    room = Room()
+    (task_id, ann) = (room.set_task(), room.enroll("Ann"))
+    for text in [" \u{a0}".repeat(2), "a".repeat(20_001)] {
+      expect classroom.hand_in(ann, task_id, text) fails e
+        and e.message.starts_with("Write something")
+    }
+
+    classroom.hand_in(ann, task_id, "From my laptop.")
+    expect classroom.hand_in(ann, task_id, "From my phone.") fails e
+      and e.code == "changed_elsewhere"
+  })
+}
+
+test "neither the teacher nor a stranger can hand in" {
+  play(() => {
+    room = Room()
+    task_id = room.set_task()
+    expect classroom.hand_in(room.teacher, task_id, "Mine.") fails e and e.kind is :forbidden
+    expect classroom.hand_in(joined("Mal"), task_id, "Mine.") fails e and e.kind is :not_found
+  })
+}
+
+test "a task can't be deleted once a piece is in" {
+  play(() => {
+    room = Room()
+    task = room.teacher.send(Server.writing_tasks.one(room.set_task()))
+    classroom.hand_in(room.enroll("Ann"), task.id, "Mine.")
+    expect room.teacher.send(Server.writing_tasks.delete(Seen.of(task))) fails e
+      and e.message == "A piece has been handed in, so this task can't be deleted."
+  })
+}
