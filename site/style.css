@@ -54,6 +54,11 @@ fieldset[name=code] { display: contents }
 .back:hover { color: var(--primary-text) }
 .brief { display: grid; gap: 0.35rem; max-width: 48rem; overflow-wrap: anywhere }
 .brief p { font-size: 1.05rem; white-space: pre-wrap }
+.stages { display: flex; flex-wrap: wrap; gap: 1rem; margin: 0 0.75rem 0 0; padding: 0; list-style: none; counter-reset: stage; color: var(--muted-foreground) }
+.stages li { display: flex; align-items: center; gap: 0.4rem; margin: 0; counter-increment: stage }
+.stages li::before { content: counter(stage); display: grid; place-items: center; width: 1.5rem; height: 1.5rem; border: 1px solid var(--border); border-radius: 50%; font-size: 0.8rem }
+.stages [aria-current] { color: var(--foreground); font-weight: 600 }
+.stages [aria-current]::before { border-color: var(--primary); background: var(--primary); color: var(--primary-foreground) }
 
 /* Pieces */
 .paper { padding: clamp(1rem, 3vw, 1.75rem); border: 1px solid var(--border); border-radius: var(--radius); background: var(--paper); box-shadow: 0 1px 2px #0000000d, 0 8px 20px -14px #0003 }

@@ -1,5 +1,5 @@
 // A class for scenes to start from.
-import calls { Edit }
+import calls { Edit, Seen }
 import server/scenarios { TestClient }
 import ./account { joined }
 import ./briefs { Brief, PairLimit }
@@ -38,4 +38,9 @@ pub fn Room.set_task(self, pairs_each: PairLimit = 5) -> Text {
 
 pub fn hand_in(student: TestClient, task_id: Str, text: Text) {
   _ = student.send(Server.writing.hand_in(task_id, Edit.of("", text)))
+}
+
+pub fn Room.move_to(self, task_id: Str, stage: writing_tasks.Stage) {
+  seen = Seen.of(@teacher.send(Server.writing_tasks.one(task_id)).stage)
+  @teacher.send(Server.writing_tasks.move_to(task_id, seen, stage))
 }

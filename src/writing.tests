@@ -82,3 +82,20 @@ test "a task can't be deleted once a piece is in" {
       and e.message == "A piece has been handed in, so this task can't be deleted."
   })
 }
+
+test "a version that arrives after the close is refused, and its writer is told" with test_tabs {
+  play(() => {
+    room = Room()
+    (task_id, ann) = (room.set_task(), room.enroll("Ann"))
+    classroom.hand_in(ann, task_id, "In time.")
+    tab = ann.open_tab("/tasks/{task_id}")
+    tab.type("Your piece", "Too late.")
+    tab.set_network(:late_request(2s))
+    tab.click("Hand in this version")
+    room.move_to(task_id, :judging)
+    wait(10s)
+    expect tab.has_text(css("body"), "Your teacher has closed the writing")
+    expect tab.has_text(css("body"), "Too late.")
+    expect ann.send(Server.writing.own_piece(task_id)).text == "In time."
+  })
+}

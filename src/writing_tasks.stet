@@ -52,6 +52,23 @@ export mutation update(user: User, edit db: State, task_id: Text, change: Edit<B
   brief
 }
 
+// Moves a task on to its next stage, or back to the one before.
+export mutation move_to(
+  user: User,
+  edit db: State,
+  task_id: Text,
+  seen: Seen<Stage>,
+  stage: Stage,
+) {
+  teacher = db.teacher(user, task_id)
+  seen.check_unchanged(teacher.task.stage)
+  if (Int(stage) - Int(teacher.task.stage)).abs() != 1 {
+    fail calls.invalid("A task moves one stage at a time.")
+  }
+
+  db.tasks.put(task_id, Task { ..teacher.task, stage })
+}
+
 export mutation delete(user: User, edit db: State, seen: Seen<TaskDetails>) {
   teacher = db.teacher(user, seen.value.id)
   seen.check_unchanged(details(db, user, teacher.task_id))

@@ -58,9 +58,44 @@ test "a student can't change a task, and an outsider can't even see it" {
       expect person.send(
         Server.writing_tasks.update(task.id, Edit.of(task.brief, task.brief))
       ) fails e and e.kind == kind
+      expect person.send(
+        Server.writing_tasks.move_to(task.id, Seen.of(task.stage), :judging)
+      ) fails e and e.kind == kind
       expect person.send(Server.writing_tasks.delete(Seen.of(task))) fails e and e.kind == kind
     }
 
     expect ulla.send(Server.writing_tasks.one(task.id)) fails e and e.kind is :not_found
+  })
+}
+
+test "a teacher takes a task through its stages, and back" with test_tabs {
+  play(() => {
+    room = Room()
+    tab = room.teacher.open_tab("/tasks/{room.set_task()}")
+    moves = [
+      ("Close the writing", "Start the judging", "Judging"),
+      ("End the judging", "Share the feedback", "Feedback"),
+      ("Task options", "Reopen the judging", "Judging"),
+      ("Task options", "Reopen the writing", "Writing"),
+    ]
+
+    for (first_press, second_press, stage) in moves {
+      tab.click(first_press)
+      tab.click(second_press)
+      expect tab.texts(css(".stages [aria-current]")) == [stage]
+    }
+  })
+}
+
+test "a task can't skip a stage, or be moved from a screen that's behind" {
+  play(() => {
+    room = Room()
+    task_id = room.set_task()
+    expect room.move_to(task_id, :feedback) fails e
+      and e.message == "A task moves one stage at a time."
+    room.move_to(task_id, :judging)
+    room.move_to(task_id, :feedback)
+    closing = Server.writing_tasks.move_to(task_id, Seen.of(Stage.writing), :judging)
+    expect room.teacher.send(closing) fails e and e.code == "changed_elsewhere"
   })
 }

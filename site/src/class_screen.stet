@@ -7,6 +7,7 @@ import ../../src/classes { ClassSummary }
 import ../../src/writing_tasks { TaskDetails }
 import ./layout { Field, Shell }
 import ./roster_panel { RosterPanel }
+import ./stages { StageBadge }
 
 view ClassScreen(id: Text) at "/classes/{id}" in Shell {
   live summary = await Server.classes.one(id)
@@ -41,6 +42,7 @@ view TaskCard(details: TaskDetails) {
   <article class="card task-card">
     <div class="row">
       <h2><a href="/tasks/{details.id}">{details.brief.title}</a></h2>
+      <StageBadge stage={details.stage}/>
     </div>
     <p class="excerpt">{details.brief.prompt}</p>
     <small class="muted">

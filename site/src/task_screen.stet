@@ -3,6 +3,7 @@ import icons { Icon }
 import ../../src/briefs { Brief }
 import ../../src/writing_tasks
 import ./layout { Shell }
+import ./stages { StageTrack }
 import ./task_controls { TaskControls }
 import ./writing_desk { WritingDesk }
 
@@ -17,10 +18,11 @@ view TaskScreen(id: Text) at "/tasks/{id}" in Shell {
       </a>
       <h1>{@details.brief.title}</h1>
     </hgroup>
+    <StageTrack current={@details.stage}/>
     if @details.is_teacher { <TaskControls details={@details}/> }
   </header>
   <BriefText brief={@details.brief}/>
-  if not @details.is_teacher { <WritingDesk details={@details}/> }
+  if not @details.is_teacher and @details.stage is :writing { <WritingDesk details={@details}/> }
 }
 
 view BriefText(brief: Brief) {
