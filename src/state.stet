@@ -12,6 +12,7 @@ import server/saved_state
 import server/store
 import ../share/words { word_count }
 import ./briefs { Brief }
+import ./pairing { Pair }
 import ./roles { Role }
 
 // A form shows the message that follows each `where`.

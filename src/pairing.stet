@@ -1,0 +1,94 @@
+// Chooses the pair that a student judges next. Pieces are known here only by their ids.
+
+// Two pieces. The lower id is first, so that there's just one way to write each pair.
+pub type Pair = (Text, Text)
+
+// `dealt` has the pairs that this student has had already.
+pub data Judge { own_piece: Text?, dealt: List<Pair> }
+
+fn times_seen(dealt: [Pair], piece: Str) -> Int {
+  dealt.count(pair => pair.0 == piece or pair.1 == piece)
+}
+
+spec fn may_judge(judge: Judge, a: Text, b: Text) -> Bool {
+  a < b and judge.own_piece != a and judge.own_piece != b and not judge.dealt.has((a, b))
+}
+
+spec fn showings(dealt: [Pair], piece: Str) -> Int {
+  dealt.count(pair => pair.0 == piece or pair.1 == piece)
+}
+
+// `dealt` has every pair that anyone has been dealt. This takes the pieces that have been seen
+// least, then those that the student has read least, and then those that have met least. Of equally
+// good pairs it takes the first, so shuffle `pieces` to draw lots.
+pub fn choose(pieces: [Text], dealt: [Pair], judge: Judge) -> Pair? {
+  claim if result is some((a, b)) { pieces.has(a) and pieces.has(b) and may_judge(judge, a, b) }
+
+  // If the student may judge any pair, they get one, and no other that they may judge has been seen
+  // less.
+  claim every a in pieces {
+    every b in pieces {
+      if may_judge(judge, a, b) {
+        result is some(pair)
+          and showings(dealt, pair.0) + showings(dealt, pair.1)
+            <= showings(dealt, a) + showings(dealt, b)
+      }
+    }
+  }
+
+  // A piece that nobody has seen is never passed over for two that have been.
+  claim every piece in pieces {
+    if showings(dealt, piece) == 0
+        and showings(judge.dealt, piece) == 0
+        and judge.own_piece != piece
+        and result is some((a, b)) {
+      showings(dealt, a) == 0 or showings(dealt, b) == 0
+    }
+  }
+
+  meetings = count_meetings(dealt)
+  seen = pieces.map(piece => times_seen(dealt, piece))
+  reread = pieces.map(piece => times_seen(judge.dealt, piece))
+  (first, second) = try open_pairs(pieces, judge).min_by(((i, j)) => {
+    (seen[i] + seen[j], reread[i] + reread[j], meetings.get((pieces[i], pieces[j])) else 0)
+  })
+
+  (pieces[first], pieces[second])
+}
+
+// Returns the pairs that this student may judge, as positions in `pieces`.
+fn open_pairs(pieces: [Text], judge: Judge) -> List<(Int, Int)> {
+  claim every (i, j) in result { is_open(pieces, judge, i, j) }
+  claim every i: Int, j: Int {
+    if is_open(pieces, judge, i, j) { result.has((i, j)) }
+  }
+
+  var open = List<(Int, Int)>()
+  for first, a in pieces {
+    invariant every i: Int, j: Int {
+      if i < first and is_open(pieces, judge, i, j) { open.has((i, j)) }
+    }
+
+    for second, b in pieces {
+      invariant every i: Int, j: Int {
+        if (i, j) < (first, second) and is_open(pieces, judge, i, j) { open.has((i, j)) }
+      }
+
+      has_own_piece = judge.own_piece == a or judge.own_piece == b
+      if a < b and not has_own_piece and not judge.dealt.has((a, b)) { open.push((first, second)) }
+    }
+  }
+
+  open
+}
+
+spec fn is_open(pieces: [Text], judge: Judge, i: Int, j: Int) -> Bool {
+  0 <= i < pieces.size and 0 <= j < pieces.size and may_judge(judge, pieces[i], pieces[j])
+}
+
+fn count_meetings(dealt: [Pair]) -> Map<Pair, Int> {
+  var meetings = Map<Pair, Int>()
+  for pair in dealt { meetings.get_or_insert(pair, 0) += 1 }
+
+  meetings
+}
