@@ -1,9 +1,9 @@
 import calls { Seen }
 import server/access_test { Customer }
-import server/scenarios { anonymous }
+import server/scenarios { TestClient, anonymous }
 import server/two_worlds
 import ./account { joined, signed_in }
-import ./classroom { hand_in }
+import ./classroom { Room, hand_in, judge_all }
 import ./main { play }
 import ./people { invited }
 import ./briefs { Brief }
@@ -61,9 +61,11 @@ fn set_up_users(name: Str) -> Customer {
   teacher.send(
     Server.writing_tasks.delete(Seen.of(teacher.send(Server.writing_tasks.one(spare_id))))
   )
-  hand_in(student, teacher.send(Server.writing_tasks.set(class_id, brief)), "Piece of {name}.")
+  room = Room { id: class_id, code, teacher: copy teacher }
+  judge = room.enroll("judge-{name}")
+  set_up_tasks(room, name, [copy student, room.enroll("second-{name}")], judge)
   Customer {
-    people: [copy teacher, copy student],
+    people: [copy teacher, copy student, judge],
     staff: [copy admin],
     refused: [
       (signed_out, "/_calls/account/my_name"),
@@ -71,5 +73,17 @@ fn set_up_users(name: Str) -> Customer {
       (student, "/_calls/people/* /_calls/roster/*"),
     ],
     leavers: [(leaver, admin.new_call(Server.people.set_disabled(leaver_id, true)))],
+  }
+}
+
+// Leaves a task at each stage.
+fn set_up_tasks(room: Room, name: Str, writers: [TestClient], judge: TestClient) {
+  for stage in writing_tasks.Stage.all {
+    task_id = room.set_task()
+    for i, writer in writers { hand_in(writer, task_id, "{i} is a piece of {name}.") }
+    if stage is :writing { continue }
+    room.move_to(task_id, :judging)
+    _ = judge_all(judge, task_id, "01")
+    if stage is :feedback { room.move_to(task_id, :feedback) }
   }
 }

@@ -4,6 +4,7 @@ import server/scenarios { TestClient }
 import ./account { joined }
 import ./briefs { Brief, PairLimit }
 import ./classes
+import ./judging
 import ./people { invited }
 import ./roster
 import ./writing_tasks
@@ -43,4 +44,54 @@ pub fn hand_in(student: TestClient, task_id: Str, text: Text) {
 pub fn Room.move_to(self, task_id: Str, stage: writing_tasks.Stage) {
   seen = Seen.of(@teacher.send(Server.writing_tasks.one(task_id)).stage)
   @teacher.send(Server.writing_tasks.move_to(task_id, seen, stage))
+}
+
+// Has someone join, and hand in a piece.
+pub fn Room.writer(self, name: Str, task_id: Str, text: Text) -> TestClient {
+  student = @enroll(name)
+  hand_in(student, task_id, text)
+  student
+}
+
+// A task whose writing has been closed.
+pub data Contest {
+  room: Room,
+  id: Text,
+  ann: TestClient,
+  bo: TestClient,
+  cy: TestClient,
+  di: TestClient,
+}
+
+// Each piece begins with the same letter as its writer's name.
+pub fn Contest.new(pairs_each: PairLimit = 5) -> Contest {
+  room = Room()
+  id = room.set_task(pairs_each)
+  (ann, bo) = (room.writer("Ann", id, "Apples."), room.writer("Bo", id, "Bells."))
+  (cy, di) = (room.writer("Cy", id, "Crows."), room.writer("Di", id, "Dust."))
+  room.move_to(id, :judging)
+  Contest { room, id, ann, bo, cy, di }
+}
+
+// Returns the student's pair, which is dealt if they have none.
+pub fn next_pair(student: TestClient, task_id: Str) -> judging.ShownPair? {
+  student.send(Server.judging.ask_for_pair(task_id))
+  student.send(Server.judging.turn(task_id)).pair
+}
+
+// Has a student judge all of their pairs. `taste` has the pieces' first letters, from their
+// favorite down. Returns the reasons that they gave, such as "B beats D", in order of the alphabet.
+pub fn judge_all(student: TestClient, task_id: Str, taste: Str) -> List<Text> {
+  var reasons = List<Text>()
+  while next_pair(student, task_id) is some(pair) {
+    (left, right) = (pair.left[..1], pair.right[..1])
+    prefers_left = taste.cut_text(right).0.contains(left)
+    reason: Text = if prefers_left { "{left} beats {right}" } else { "{right} beats {left}" }
+    student.send(
+      Server.judging.judge(task_id, pair.id, if prefers_left { :left } else { :right }, reason)
+    )
+    reasons.push(reason)
+  }
+
+  reasons.sorted()
 }

@@ -56,6 +56,14 @@ pub fn choose(pieces: [Text], dealt: [Pair], judge: Judge) -> Pair? {
   (pieces[first], pieces[second])
 }
 
+// Returns how many more pairs this student could be dealt. Every open screen asks for this after
+// every change, so it doesn't list them.
+pub fn count_left(pieces: [Text], judge: Judge) -> Int {
+  rivals = Set.of(pieces.filter(piece => judge.own_piece != piece))
+  used = judge.dealt.count(pair => rivals.has(pair.0) and rivals.has(pair.1))
+  Int(rivals.size) * (rivals.size - 1) / 2 - used
+}
+
 // Returns the pairs that this student may judge, as positions in `pieces`.
 fn open_pairs(pieces: [Text], judge: Judge) -> List<(Int, Int)> {
   claim every (i, j) in result { is_open(pieces, judge, i, j) }

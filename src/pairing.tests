@@ -28,6 +28,12 @@ test "of pieces that are seen equally, unread ones go first, and then those that
   expect next("ab cd") == "ac"
 }
 
+test "the pairs that are left leave out the student's own piece, and those that they've had" {
+  expect count_left([], Judge { own_piece: none, dealt: [] }) == 0
+  expect count_left(four, Judge { own_piece: none, dealt: [] }) == 6
+  expect count_left(four, Judge { own_piece: "a", dealt: pairs("bc bz") }) == 2
+}
+
 type ClassSize = Int where 5 <= it <= 30
 
 // Every student writes, and judges five pairs. They take their turns in any order.

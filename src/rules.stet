@@ -11,7 +11,15 @@ pub State is saved_state.Stored {
   // nothing is saved. Test each rule in state.tests.
   fn rules(before: State, after: State, edit tx: saved_state.Tx) {
     // A new table won't compile until it's listed here.
-    State { names, classes: _, enrollments: _, tasks: _, pieces: _, authorship: _ } = after
+    State {
+      names,
+      classes: _,
+      enrollments: _,
+      tasks: _,
+      pieces: _,
+      authorship: _,
+      comparisons: _,
+    } = after
 
     only_own_name = names.all_changes(before.names, (user_id, _, _) => user_id == tx.user_id)
     tx.guard_rule(
@@ -52,6 +60,25 @@ pub State is saved_state.Stored {
       pieces_are_worded_by_writer(before, after, tx),
     )
     proved require kept_wording
+
+    kept_closed = tx.keeps_rule(
+      "the writing stays closed once a pair is dealt",
+      writing_stays_closed(before, after),
+    )
+    proved require kept_closed
+
+    kept_not_own =
+      tx.keeps_rule("nobody is dealt their own piece", pairs_leave_out_judge(before, after))
+    proved require kept_not_own
+
+    kept_once = tx.keeps_rule("nobody judges a pair twice", pairs_are_judged_once(before, after))
+    proved require kept_once
+
+    kept_judge = tx.keeps_rule(
+      "students judge only for themselves, while the judging is open",
+      pairs_are_judged_in_person(before, after, tx),
+    )
+    proved require kept_judge
   }
 }
 
@@ -116,5 +143,42 @@ fn pieces_are_worded_by_writer(before: State, after: State, tx: saved_state.Tx) 
     old_piece?.text == new_piece?.text
       or (after.authorship.get((task_id, tx.user_id)) == id
         and before.is_open_to(task_id, tx.user_id, :writing))
+  })
+}
+
+fn writing_stays_closed(before: State, after: State) -> Bool {
+  after.tasks.all_changes(before.tasks, (id, old_task, new_task) => {
+    is_reopened = old_task is some(task) and task.stage != :writing and new_task?.stage == :writing
+    not is_reopened or after.comparisons.count_under(id) == 0
+  })
+}
+
+// Both pieces have to exist. Since a student can only sign a new piece, neither can then become the
+// judge's later.
+fn pairs_leave_out_judge(before: State, after: State) -> Bool {
+  after.comparisons.all_changes(before.comparisons, (key, old_comparison, _) => {
+    if old_comparison is not none { return true }
+    (task_id, judge_id, first, second) = key
+    own = after.authorship.get((task_id, judge_id))
+    own != first
+      and own != second
+      and after.pieces.has((task_id, first))
+      and after.pieces.has((task_id, second))
+  })
+}
+
+// A pair has only one key, since its ids are in order, and the verdict under that key is final.
+fn pairs_are_judged_once(before: State, after: State) -> Bool {
+  after.comparisons.all_changes(before.comparisons, (key, old_comparison, new_comparison) => {
+    (_, _, first, second) = key
+    earlier = old_comparison else return first < second
+    earlier.verdict is none or earlier.verdict == new_comparison?.verdict
+  })
+}
+
+fn pairs_are_judged_in_person(before: State, after: State, tx: saved_state.Tx) -> Bool {
+  after.comparisons.all_changes(before.comparisons, (key, _, _) => {
+    (task_id, judge_id, _, _) = key
+    judge_id == tx.user_id and before.is_open_to(task_id, judge_id, :judging)
   })
 }

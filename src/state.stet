@@ -1,6 +1,7 @@
 // What the server saves. Rows are held in memory, and each change is synced to a log on disk before
 // the reply is sent. rules.stet says how rows may change, and access.stet who may see them.
 part access
+part dealing
 part rules
 part student_access
 part teacher_access
@@ -12,6 +13,7 @@ import server/saved_state
 import server/store
 import ../share/words { word_count }
 import ./briefs { Brief }
+import ./luck
 import ./pairing { Pair }
 import ./roles { Role }
 
@@ -60,6 +62,19 @@ pub type PieceText = Text
 // A piece doesn't say who wrote it, so code that shows one has no name to give away.
 pub data Piece { text: PieceText }
 
+pub type Reason = Text
+  where word_count(it) > 0 and it.char_count() <= 1_000, "Give a reason, in up to 1,000 characters."
+
+pub data Verdict { first_won: Bool, reason: Reason }
+
+// The task, the judge, and the pair's first and second piece. So a judge has room for only one
+// verdict on each pair.
+pub type ComparisonKey = (Text, Text, Text, Text)
+
+// A pair that has been dealt to a student. They know it only by its `id`, and never learn a
+// piece's.
+pub data Comparison { id: Text, is_first_on_left: Bool, verdict: Verdict? = none }
+
 pub type State {
   // By user id. Show these to others, and not email addresses.
   pub names: store.Table<Text, UserName> = store.Table(),
@@ -74,6 +89,7 @@ pub type State {
   // teacher_access.stet.
   pieces: store.Table<(Text, Text), Piece> = store.Table(),     // by task and id
   authorship: store.Table<(Text, Text), Text> = store.Table(),  // a piece's id, by task and writer
+  comparisons: store.Table<ComparisonKey, Comparison> = store.Table(),
 }
 
 pub State is store.Tables

@@ -112,3 +112,50 @@ test "only its writer words a piece, and only while the writing is open" {
   ) == rule
   expect broken_by("rex", sample(), db => hand_in(edit db, "rex")) == rule
 }
+
+// `pair` has a letter for each piece, as in "bc".
+fn force_pair(edit db: State, judge_id: Str, pair: Str, first_won: Bool? = none) {
+  verdict = first_won.map(won => Verdict { first_won: won, reason: "Vivid." })
+  db.comparisons.put(key_of(judge_id, pair), Comparison {
+    id: "id",
+    is_first_on_left: true,
+    verdict,
+  })
+}
+
+fn key_of(judge_id: Str, pair: Str) -> ComparisonKey { ("task", judge_id, pair[..1], pair[1..]) }
+
+// Ann has preferred Bo's piece to Cy's.
+fn judged_sample() -> State {
+  var db = sample(:judging)
+  force_pair(edit db, "ann", "bc", first_won: true)
+  db
+}
+
+test "the writing stays closed once a pair is dealt" {
+  expect broken_by("tess", sample(:judging), db => db.tasks.put("task", task_in("class"))) is none
+  expect broken_by("tess", judged_sample(), db => db.tasks.put("task", task_in("class")))
+    == "the writing stays closed once a pair is dealt"
+}
+
+test "nobody is dealt their own piece" {
+  expect broken_by("bo", sample(:judging), db => force_pair(edit db, "bo", "ac")) is none
+  expect broken_by("bo", sample(:judging), db => force_pair(edit db, "bo", each("ab", "bc", "az")))
+    == "nobody is dealt their own piece"
+}
+
+test "nobody judges a pair twice" {
+  rule = "nobody judges a pair twice"
+  pair = each("bc", "cb", "bb")
+  expect broken_by("ann", judged_sample(), db => force_pair(edit db, "ann", pair, false)) == rule
+  expect broken_by("ann", judged_sample(), db => db.comparisons.remove(key_of("ann", "bc"))) == rule
+}
+
+test "students judge only for themselves, while the judging is open" {
+  rule = "students judge only for themselves, while the judging is open"
+  expect broken_by("ann", sample(:judging), db => force_pair(edit db, "ann", "bc", true)) is none
+  expect broken_by("rex", sample(:judging), db => force_pair(edit db, "rex", "bc", true)) == rule
+  (other, closed) = (each("bo", "tess"), sample(each(:writing, :feedback)))
+  expect broken_by(other, sample(:judging), db => force_pair(edit db, "ann", "bc", true)) == rule
+  expect broken_by("ann", closed, db => force_pair(edit db, "ann", "bc", true)) == rule
+}

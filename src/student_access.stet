@@ -21,3 +21,49 @@ pub fn State.save_piece(edit self, edit tx: saved_state.Tx, student: Student, te
     @authorship.insert((student.task_id, student.id), new_id)
   }
 }
+
+// ## Judging
+
+pub type Side = left | right
+
+// All that a judge is told of a pair.
+pub data ShownPair { id: Text, left: Text, right: Text }
+
+fn State.piece(self, task_id: Str, id: Str) -> Piece {
+  @pieces.get((task_id, id)) else panic("a piece is never removed")
+}
+
+fn State.dealt_to(self, student: Student) -> List<(ComparisonKey, Comparison)> {
+  @comparisons.all().under((student.task_id, student.id)).to_list()
+}
+
+pub fn State.own_progress(self, student: Student) -> Progress {
+  @progress(student.task_id, student.task.brief, student.id)
+}
+
+// The pair that the student has been dealt, and hasn't judged yet.
+pub fn State.open_pair(self, student: Student) -> ShownPair? {
+  ((task_id, _, first, second), comparison) =
+    try @dealt_to(student).first_where(it => it.1.verdict is none)
+  (left, right) = if comparison.is_first_on_left { (first, second) } else { (second, first) }
+  ShownPair {
+    id: comparison.id,
+    left: @piece(task_id, left).text,
+    right: @piece(task_id, right).text,
+  }
+}
+
+pub fn State.give_verdict(
+  edit self,
+  student: Student,
+  pair_id: Str,
+  stronger: Side,
+  reason: Reason,
+) {
+  (key, comparison) = @dealt_to(student).first_where(it => it.1.id == pair_id)
+    else fail calls.not_found("That pair isn't yours to judge.")
+  if comparison.verdict is not none { fail calls.invalid("You've already judged that pair.") }
+
+  verdict = Verdict { first_won: (stronger is :left) == comparison.is_first_on_left, reason }
+  @comparisons.put(key, Comparison { ..comparison, verdict })
+}

@@ -7,8 +7,12 @@ pub fn State.signed_pieces(self, teacher: Teacher) -> List<SignedPiece> {
   @authorship.all().under(teacher.task_id).map(row => SignedPiece {
     id: row.value(),
     writer_id: row.key().1,
-    piece: @pieces.get((teacher.task_id, row.value())) else panic("a piece is never removed"),
+    piece: @piece(teacher.task_id, row.value()),
   })
 }
 
 pub fn State.piece_count(self, teacher: Teacher) -> Int { @pieces.count_under(teacher.task_id) }
+
+pub fn State.has_dealt_pairs(self, teacher: Teacher) -> Bool {
+  @comparisons.count_under(teacher.task_id) > 0
+}

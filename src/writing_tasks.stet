@@ -66,6 +66,10 @@ export mutation move_to(
     fail calls.invalid("A task moves one stage at a time.")
   }
 
+  if stage is :writing and db.has_dealt_pairs(teacher) {
+    fail calls.invalid("Students have begun judging, so the pieces have to stay as they are.")
+  }
+
   db.tasks.put(task_id, Task { ..teacher.task, stage })
 }
 

@@ -1,0 +1,102 @@
+import tasks
+import server/scenarios { kill, start }
+import ./account { joined }
+import ./classroom { Contest, Room, judge_all, next_pair }
+import ./main { play }
+import ./roster
+
+with scenarios
+
+test "a student judges every pair of the others' pieces, once" {
+  play(() => {
+    Contest { id, ann, cy, .. } = Contest()
+    expect judge_all(ann, id, "ABCD") == ["B beats C", "B beats D", "C beats D"]
+    expect judge_all(cy, id, "ABCD") == ["A beats B", "A beats D", "B beats D"]
+    expect ann.send(Server.judging.turn(id)).progress == Progress { judged: 3, goal: 3 }
+  })
+}
+
+test "a student who handed nothing in judges too, up to the teacher's limit" {
+  play(() => {
+    Contest { room, id, .. } = Contest(pairs_each: 4)
+    reasons = judge_all(room.enroll("Ed"), id, "ABCD")
+    expect reasons.size == 4
+    for piece in ["A", "B", "C", "D"] { expect reasons.count(it => it.contains(piece)) == 2 }
+  })
+}
+
+test "neither asking again nor a restart changes a student's pair" {
+  play(() => {
+    Contest { id, ann, .. } = Contest()
+    pair = next_pair(ann, id)
+    kill()
+    start([])
+    for _ in 0..3 { expect pair is not none and next_pair(ann, id) == pair }
+  })
+}
+
+test "students who start at the same moment see the pieces equally" {
+  play(() => {
+    Contest { room, id, .. } = Contest()
+    judges = ["Ed", "Flo", "Gus", "Hal"].map(name => room.enroll(name))
+    simulate(only: [], () => {
+      pairs = tasks.map_index(judges.size, i => next_pair(judges[i], id))
+      for piece in ["Apples.", "Bells.", "Crows.", "Dust."] {
+        expect pairs.count(it => it?.left == piece or it?.right == piece) == 2
+      }
+    })
+  })
+}
+
+test "of two verdicts that are sent on one pair at once, only one counts" {
+  play(() => {
+    Contest { id, ann, .. } = Contest()
+    pair = next_pair(ann, id) else never
+    simulate(only: [], () => {
+      replies = tasks.map_index(
+        2,
+        i => ann.post_call(Server.judging.judge(id, pair.id, Side.all[i], "Vivid.")),
+      )
+      expect replies.count(it => it.contains("You've already judged that pair.")) == 1
+      expect ann.send(Server.judging.turn(id)).progress.judged == 1
+    })
+  })
+}
+
+test "a verdict is saved once, even if the server crashes or its disk fails" {
+  play(() => {
+    Contest { id, ann, .. } = Contest()
+    verdict = Server.judging.judge(id, (next_pair(ann, id) else never).id, :left, "Vivid.")
+    same_call = ann.with_header("idempotency-key", "first-verdict")
+    _ = simulate(() => same_call.post_call(verdict))
+    same_call.send(verdict)
+    expect ann.send(Server.judging.turn(id)).progress.judged == 1
+  })
+}
+
+test "a pair can only be judged by its student, while they're in the class" {
+  play(() => {
+    Contest { room, id, ann, bo, .. } = Contest()
+    verdict = Server.judging.judge(id, (next_pair(ann, id) else never).id, :left, "Vivid.")
+    expect bo.send(verdict) fails e and e.kind is :not_found
+    expect room.teacher.send(verdict) fails e and e.kind is :forbidden
+    expect next_pair(joined("Mal"), id) fails e and e.kind is :not_found
+    room.teacher.send(Server.roster.set_removed(room.id, room.id_of("Ann"), true))
+    expect ann.send(verdict) fails e and e.kind is :not_found
+    expect ann.send(Server.judging.turn(id)) fails e and e.kind is :not_found
+  })
+}
+
+test "pairs are dealt only during the judging, and then the writing can't be reopened" {
+  play(() => {
+    Contest { room, id, ann, bo, .. } = Contest()
+    room.move_to(id, :writing)
+    expect next_pair(ann, id) fails e and e.message.starts_with("The judging starts when")
+    room.move_to(id, :judging)
+    expect next_pair(ann, id) is not none
+    expect room.move_to(id, :writing) fails e and e.message.starts_with("Students have begun")
+    room.move_to(id, :feedback)
+    expect next_pair(bo, id) fails e and e.message == "Your teacher has ended the judging."
+    expect ann.send(Server.judging.turn(id)).pair is none
+  })
+}
