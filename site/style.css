@@ -65,3 +65,18 @@ fieldset[name=code] { display: contents }
 .prose { font: 1.2rem/1.65 var(--font-serif); white-space: pre-wrap; overflow-wrap: anywhere }
 .desk { max-width: 48rem }
 .desk textarea { width: 100%; min-height: 17rem; max-height: none }
+.eyebrow { font: 600 0.78rem var(--font-sans); letter-spacing: 0.09em; text-transform: uppercase; color: var(--muted-foreground) }
+
+/* Judging */
+.bench-top { padding-top: 1.25rem; border-top: 1px solid var(--border) }
+.bench-top h2 { font-size: 1.6rem; outline: none }
+.bench-top progress { width: 8rem }
+.contender { display: grid; grid-template-rows: auto 1fr auto; gap: 0.9rem }
+.contender label { justify-content: center; padding: 0.7rem; border: 1px solid var(--border); border-radius: var(--radius); font-weight: 600; cursor: pointer }
+.contender label:hover { border-color: var(--primary) }
+.contender:has(:checked) { border-color: var(--primary); box-shadow: 0 0 0 2px var(--primary) }
+.contender:has(:checked) label { border-color: transparent; background: color-mix(in srgb, var(--primary) 12%, transparent); color: var(--primary-text) }
+#reason { width: 100%; min-height: 5rem; margin-top: 0.4rem }
+.card.callout { display: grid; justify-items: center; gap: 0.75rem; padding: 3rem 1.5rem; text-align: center }
+.callout > svg { width: 2.5rem; height: 2.5rem; color: var(--primary-text) }
+.callout p { max-width: 30rem; color: var(--muted-foreground) }

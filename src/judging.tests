@@ -1,5 +1,6 @@
 import tasks
-import server/scenarios { kill, start }
+import test_tabs { css }
+import server/scenarios { becomes_true, kill, start, wait }
 import ./account { joined }
 import ./classroom { Contest, Room, judge_all, next_pair }
 import ./main { play }
@@ -98,5 +99,59 @@ test "pairs are dealt only during the judging, and then the writing can't be reo
     room.move_to(id, :feedback)
     expect next_pair(bo, id) fails e and e.message == "Your teacher has ended the judging."
     expect ann.send(Server.judging.turn(id)).pair is none
+  })
+}
+
+// ## Through the page
+
+test "a student is taken through their pairs, and has to give a reason for each" with test_tabs {
+  play(() => {
+    Contest { id, ann, .. } = Contest(pairs_each: 2)
+    tab = ann.open_tab("/tasks/{id}")
+    expect tab.is_visible("You have 2 pairs to judge")
+    tab.click("Show me a pair")
+    for number in 1..=2 {
+      pair = next_pair(ann, id) else never
+      expect tab.is_visible("Pair {number} of 2")
+      expect tab.texts(css(".contender .prose")) == [pair.left, pair.right]
+      expect not tab.is_checked("B is stronger") and tab.value("Why is it stronger?") == ""
+      tab.click("B is stronger")
+      tab.type("Why is it stronger?", " ")
+      tab.click("Send my verdict")
+      expect tab.is_visible("Give a reason, in up to 1,000 characters.")
+      tab.type("Why is it stronger?", "I could hear it.")
+      tab.set_network(:lost_reply(1))
+      tab.click("Send my verdict")
+      wait(45s)
+    }
+
+    expect tab.is_visible("You've judged 2 pairs")
+  })
+}
+
+test "a student's screen follows the close, and says if there are too few pieces" with test_tabs {
+  play(() => {
+    room = Room()
+    id = room.set_task()
+    _ = room.writer("Bo", id, "Bells.")
+    tab = room.writer("Ann", id, "Apples.").open_tab("/tasks/{id}")
+    room.move_to(id, :judging)
+    expect becomes_true(5s, () => tab.is_visible("There's no pair for you to judge"))
+  })
+}
+
+test "a verdict that arrives after the end is refused, and its judge is told" with test_tabs {
+  play(() => {
+    Contest { room, id, ann, .. } = Contest()
+    tab = ann.open_tab("/tasks/{id}")
+    tab.click("Show me a pair")
+    tab.click("A is stronger")
+    tab.type("Why is it stronger?", "I could hear it.")
+    tab.set_network(:late_request(2s))
+    tab.click("Send my verdict")
+    room.move_to(id, :feedback)
+    wait(10s)
+    expect tab.has_text(css("body"), "Your teacher has ended the judging.")
+    expect ann.send(Server.judging.turn(id)).progress.judged == 0
   })
 }

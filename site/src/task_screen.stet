@@ -2,6 +2,7 @@
 import icons { Icon }
 import ../../src/briefs { Brief }
 import ../../src/writing_tasks
+import ./judging_bench { JudgingBench }
 import ./layout { Shell }
 import ./stages { StageTrack }
 import ./task_controls { TaskControls }
@@ -22,7 +23,10 @@ view TaskScreen(id: Text) at "/tasks/{id}" in Shell {
     if @details.is_teacher { <TaskControls details={@details}/> }
   </header>
   <BriefText brief={@details.brief}/>
-  if not @details.is_teacher and @details.stage is :writing { <WritingDesk details={@details}/> }
+  if not @details.is_teacher {
+    if @details.stage is :writing { <WritingDesk details={@details}/> }
+    if @details.stage is :judging { <JudgingBench details={@details}/> }
+  }
 }
 
 view BriefText(brief: Brief) {
