@@ -10,6 +10,7 @@ import ./briefs { Brief }
 import ./classes
 import ./roster
 import ./writing_tasks
+import ./results
 
 // This fails if a user can see or change what's another's, or use what's only for staff. It finds
 // each export by itself. If the app is meant to share something, list that here.
@@ -52,6 +53,8 @@ fn set_up_users(name: Str) -> Customer {
   expect signed_out.post("/_calls/sign_out", "").status() == 204
   ((teacher, _), (leaver, leaver_id)) =
     (invited("teacher-{name}", :teacher), invited("left-{name}", :teacher))
+  teacher.send(Server.people.invite("late-{name}", "late-{name}@example.com", :student))
+  teacher.send(Server.people.withdraw(people.id_of(teacher, "late-{name}")))
   _ = leaver.send(Server.classes.start("Class of left-{name}"))
   class_id = teacher.send(Server.classes.start("Class of {name}"))
   code = teacher.send(Server.roster.of_class(class_id)).code
@@ -70,7 +73,7 @@ fn set_up_users(name: Str) -> Customer {
     refused: [
       (signed_out, "/_calls/account/my_name"),
       (teacher, only_for_admins),
-      (student, "/_calls/people/* /_calls/roster/*"),
+      (student, "/_calls/people/* /_calls/roster/* /_calls/results/*"),
     ],
     leavers: [(leaver, admin.new_call(Server.people.set_disabled(leaver_id, true)))],
   }
@@ -84,6 +87,9 @@ fn set_up_tasks(room: Room, name: Str, writers: [TestClient], judge: TestClient)
     if stage is :writing { continue }
     room.move_to(task_id, :judging)
     _ = judge_all(judge, task_id, "01")
-    if stage is :feedback { room.move_to(task_id, :feedback) }
+    if stage is :judging { continue }
+    room.move_to(task_id, :feedback)
+    _ = room.teacher.send(Server.results.order(task_id))
+    _ = room.teacher.send(Server.results.verdicts(task_id))
   }
 }

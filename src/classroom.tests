@@ -95,3 +95,12 @@ pub fn judge_all(student: TestClient, task_id: Str, taste: Str) -> List<Text> {
 
   reasons.sorted()
 }
+
+// Ann and Bo judge three pairs each. Dust wins 3 of 4, Crows 2 of 4, Bells 1 of 2, and Apples 0
+// of 2.
+pub fn Contest.judged() -> Contest {
+  contest = Contest()
+  expect judge_all(contest.ann, contest.id, "DBC") == ["B beats C", "D beats B", "D beats C"]
+  expect judge_all(contest.bo, contest.id, "CDA") == ["C beats A", "C beats D", "D beats A"]
+  contest
+}

@@ -7,6 +7,7 @@ import ./classes
 import ./judging
 import ./people
 import ./reset
+import ./results
 import ./roster
 import ./state { database }
 import ./writing
@@ -26,6 +27,7 @@ pub fn add(edit router: backend.Router) {
   judging.add_routes(edit router)
   people.add_routes(edit router)
   reset.add_routes(edit router)
+  results.add_routes(edit router)
   roster.add_routes(edit router)
   writing.add_routes(edit router)
   writing_tasks.add_routes(edit router)
