@@ -11,7 +11,8 @@
 }
 
 h1 { font-size: 2.1rem }
-h2 { font-size: 1.35rem }
+h2 { font: 700 1.4rem/1.25 var(--font-serif) }
+:is(.brief, .task-card, .code-card, .contender, .callout) > * { margin-block: 0 }
 .brand, .wordmark { font: 700 1.2rem var(--font-serif); color: var(--primary-text) }
 .short-form { max-width: 30rem }
 .tiles { display: grid; grid-template-columns: repeat(auto-fill, minmax(min(100%, 24rem), 1fr)); gap: 1.25rem; align-items: start }
@@ -71,6 +72,7 @@ fieldset[name=code] { display: contents }
 .bench-top { padding-top: 1.25rem; border-top: 1px solid var(--border) }
 .bench-top h2 { font-size: 1.6rem; outline: none }
 .bench-top progress { width: 8rem }
+.verdict-form { max-width: none }
 .contender { display: grid; grid-template-rows: auto 1fr auto; gap: 0.9rem }
 .contender label { justify-content: center; padding: 0.7rem; border: 1px solid var(--border); border-radius: var(--radius); font-weight: 600; cursor: pointer }
 .contender label:hover { border-color: var(--primary) }
@@ -80,3 +82,13 @@ fieldset[name=code] { display: contents }
 .card.callout { display: grid; justify-items: center; gap: 0.75rem; padding: 3rem 1.5rem; text-align: center }
 .callout > svg { width: 2.5rem; height: 2.5rem; color: var(--primary-text) }
 .callout p { max-width: 30rem; color: var(--muted-foreground) }
+
+/* The teacher's results */
+.place { font: 700 1.25rem var(--font-serif) }
+td.wrap { grid-column: 1 / -1; flex-basis: 100%; padding-block: 0.6rem; overflow-wrap: anywhere }
+.opening { font: 1.05rem/1.4 var(--font-serif); text-align: start; white-space: normal; overflow-wrap: anywhere }
+.opening:hover { color: var(--primary-text); text-decoration: underline }
+.bar { display: inline-flex; align-items: center; gap: 0.5rem }
+.bar progress { width: 6rem }
+.bar span { min-width: 3rem }
+dialog.piece-sheet { width: min(38rem, 100vw); overflow-wrap: anywhere }

@@ -1,4 +1,5 @@
 // What the teacher sees of a task: the order, the verdicts and each student's progress.
+import fields
 import unicode
 import server/backend { User }
 import ./account { name_of }
@@ -29,6 +30,10 @@ pub data ListedVerdict {
 }
 
 pub data StudentProgress { key id: Text, name: Text, has_handed_in: Bool, judged: Int, goal: Int }
+
+pub Standing is fields.Fields
+pub ListedVerdict is fields.Fields
+pub StudentProgress is fields.Fields
 
 // The best piece is first, and the unranked ones are last. Those that tie go by their writers'
 // names.

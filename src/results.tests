@@ -1,5 +1,6 @@
-import server/scenarios
-import ./classroom { Contest, next_pair }
+import test_tabs { BrowserTab, css }
+import server/scenarios { becomes_true, wait }
+import ./classroom { Contest, Room, judge_all, next_pair }
 import ./main { play }
 import ./people { invited }
 
@@ -25,5 +26,67 @@ test "nobody but the class's teacher sees the results" {
       expect person.post_call(Server.results.verdicts(id)).status() == status
       expect person.post_call(Server.results.students(id)).status() == status
     }
+  })
+}
+
+// ## Through the page
+
+fn column(tab: BrowserTab, number: Int) -> List<Text> {
+  tab.texts(css("tbody td:nth-child({number})"))
+}
+
+test "the teacher reads the order, the totals and each student's progress" with test_tabs {
+  play(() => {
+    Contest { room, id, .. } = Contest.judged()
+    _ = room.enroll("Ed")
+    tab = room.teacher.open_tab("/tasks/{id}")
+    expect tab.texts(css(".stats dd")) == ["4 of 5", "2 of 5", "6", "2 to 4"]
+    expect column(tab, 1) == ["1", "2 tied", "2 tied", "4"]
+    expect column(tab, 2) == ["Di", "Bo", "Cy", "Ann"]
+    expect column(tab, 4) == ["3 of 4", "1 of 2", "2 of 4", "0 of 2"]
+    expect column(tab, 5) == ["75%", "50%", "50%", "0%"]
+
+    tab.click("Students")
+    expect column(tab, 1) == ["Ann", "Bo", "Cy", "Di", "Ed"]
+    expect column(tab, 2)[3..] == ["Handed in", "Not handed in"]
+    expect column(tab, 3) == ["3 of 3", "3 of 3", "0 of 3", "0 of 3", "0 of 5"]
+  })
+}
+
+test "the teacher reads a piece with its verdicts" with test_tabs {
+  play(() => {
+    Contest { room, id, .. } = Contest.judged()
+    tab = room.teacher.open_tab("/tasks/{id}")
+    tab.click("Read Bo's piece")
+    expect tab.texts(css("dialog .prose")) == ["Bells."]
+    expect tab.texts(css("dialog q")) == ["B beats C", "D beats B"]
+    expect tab.texts(css("dialog small"))
+      == ["Won against Cy, as judged by Ann", "Lost to Di, as judged by Ann"]
+  })
+}
+
+test "a verdict goes from a student's screen to the teacher's, and the third piece stays unranked"
+    with test_tabs {
+  play(() => {
+    room = Room()
+    id = room.set_task()
+    board = room.teacher.open_tab("/tasks/{id}")
+    expect board.is_visible("No piece has been handed in.")
+    ann = room.writer("Ann", id, "Apples.")
+    _ = (room.writer("Bo", id, "Bells."), room.writer("Cy", id, "Crows."))
+    room.move_to(id, :judging)
+
+    bench = ann.open_tab("/tasks/{id}")
+    bench.click("Show me a pair")
+    letter = if bench.texts(css(".contender .prose"))[0] == "Crows." { "A" } else { "B" }
+    bench.click("{letter} is stronger")
+    bench.type("Why is it stronger?", "It's darker.")
+    bench.click("Send my verdict")
+
+    expect becomes_true(5s, () => column(board, 1) == ["1", "2", "Unranked"])
+    expect column(board, 2) == ["Cy", "Bo", "Ann"] and column(board, 5) == ["100%", "0%", ""]
+    wait(1s)
+    board.click("Reasons")
+    expect board.texts(css("tbody td"))[..4] == ["Ann", "Cy", "Bo", "It's darker."]
   })
 }

@@ -4,6 +4,7 @@ import ../../src/briefs { Brief }
 import ../../src/writing_tasks
 import ./judging_bench { JudgingBench }
 import ./layout { Shell }
+import ./results_board { ResultsBoard }
 import ./stages { StageTrack }
 import ./task_controls { TaskControls }
 import ./writing_desk { WritingDesk }
@@ -23,7 +24,9 @@ view TaskScreen(id: Text) at "/tasks/{id}" in Shell {
     if @details.is_teacher { <TaskControls details={@details}/> }
   </header>
   <BriefText brief={@details.brief}/>
-  if not @details.is_teacher {
+  if @details.is_teacher {
+    <ResultsBoard details={@details}/>
+  } else {
     if @details.stage is :writing { <WritingDesk details={@details}/> }
     if @details.stage is :judging { <JudgingBench details={@details}/> }
   }

@@ -1,0 +1,81 @@
+// The teacher's view of a task, which follows the class as it works.
+import widgets/tabs
+import ../../src/results { ListedVerdict, Standing, StudentProgress }
+import ../../src/writing_tasks { TaskDetails }
+import ./piece_sheet { PieceSheet }
+import ./results_tables { OrderTable, StudentTable, VerdictTable }
+
+type Tab = pieces | verdicts | students
+
+table label_of(tab: Tab, is_writing: Bool) -> Str {
+  :pieces   | true  => "Pieces"
+  :pieces   | false => "The order"
+  :verdicts | _     => "Reasons"
+  :students | _     => "Students"
+}
+
+pub view ResultsBoard(details: TaskDetails) {
+  live standings = Server.results.order(details.id)
+  live verdicts = Server.results.verdicts(details.id)
+  live students = Server.results.students(details.id)
+  live is_writing = details.stage is :writing
+  var selected = Tab.pieces
+  var open_piece: Text? = none
+
+  if @standings is some(standings) and @verdicts is some(verdicts) and @students is some(students) {
+    <Totals is_writing={@is_writing} standings={standings} verdicts={verdicts} students={students}/>
+    <tabs.Tabs
+      id="results"
+      aria-label="Results"
+      items={Tab.all}
+      selected={@selected}
+      on.select={@selected = value}
+    >
+      view label(tab) { {label_of(tab, @is_writing)} }
+    </tabs.Tabs>
+    <tabs.Panel id="results" class="stack">
+      match @selected {
+        :pieces => <OrderTable
+          standings={standings}
+          is_writing={@is_writing}
+          on.open={@open_piece = value}
+        />
+        :verdicts => <VerdictTable verdicts={verdicts}/>
+        :students => <StudentTable students={students} is_writing={@is_writing}/>
+      }
+    </tabs.Panel>
+    if standings.first_where(it => @open_piece == it.id) is some(standing) {
+      <PieceSheet standing={standing} verdicts={verdicts} on.close={@open_piece = none}/>
+    }
+  }
+}
+
+view Totals(
+  is_writing: Bool,
+  standings: [Standing],
+  verdicts: [ListedVerdict],
+  students: [StudentProgress],
+) {
+  live counts = standings.map(it => it.comparisons)
+  live fewest = @counts.min() else 0
+  live most = @counts.max() else 0
+
+  <dl class="stats">
+    <div>
+      <dt>"Handed in"</dt><dd>"{students.count(it => it.has_handed_in)} of {students.size}"</dd>
+    </div>
+    if not is_writing {
+      <div>
+        <dt>"Finished judging"</dt>
+        <dd>"{students.count(it => it.judged == it.goal)} of {students.size}"</dd>
+      </div>
+      <div><dt>"Verdicts"</dt><dd>"{verdicts.size}"</dd></div>
+      <div>
+        <dt>"Comparisons per piece"</dt>
+        <dd>
+          if @fewest == @most { "{@most}" } else { "{@fewest} to {@most}" }
+        </dd>
+      </div>
+    }
+  </dl>
+}

@@ -1,0 +1,87 @@
+// The tables on the teacher's view of a task.
+import extra/data_table { DataTable, column }
+import ../../src/results { ListedVerdict, Standing, StudentProgress }
+
+// `on.open` has a piece's id.
+pub view OrderTable(standings: List<Standing>, is_writing: Bool, on.open: Text) {
+  live columns = [
+    column("place", "Place", width: 90, cell_class: "card-top"),
+    column("writer", "Writer", width: 190, cell_class: "card-top"),
+    column("text", "Piece", sortable: false, cell_class: "wrap"),
+    column("wins", "Wins", width: 100),
+    column("percent", "Share of wins", width: 190),
+  ].filter(it => not is_writing or it.field is "writer" | "text")
+  live table = data_table.table(standings, it => it.id, @columns)
+
+  <DataTable table={@table} label="Pieces" empty="No piece has been handed in.">
+    view cell(standing, field) {
+      match field {
+        "place" => <Place standing={standing}/>
+        "text" => <button
+          class="plain opening"
+          aria-label="Read {standing.writer}'s piece"
+          on.click={on.open(standing.id)}
+        >
+          <span class="excerpt">{standing.text}</span>
+        </button>
+        "wins" => "{standing.wins} of {standing.comparisons}"
+        "percent" => if standing.percent is some(percent) {
+          <Bar value={percent} max={100} text="{percent}%"/>
+        }
+        else => "{@table.cell_text(standing, field)}"
+      }
+    }
+  </DataTable>
+}
+
+view Place(standing: Standing) {
+  if standing.place is some(place) {
+    <span class="place">"{place}"</span>
+    if standing.is_tied { <small class="muted">" tied"</small> }
+  } else {
+    <span class="muted">"Unranked"</span>
+  }
+}
+
+view Bar(value: Int, max: Int, text: Str) {
+  <span class="bar">
+    <progress aria-hidden="true" max={max} value={value}></progress><span>{text}</span>
+  </span>
+}
+
+pub view VerdictTable(verdicts: List<ListedVerdict>) {
+  live columns = [
+    column("judge", "Judge", width: 160),
+    column("winner", "Preferred", width: 160),
+    column("loser", "Over", width: 160),
+    column("reason", "Reason", sortable: false, cell_class: "wrap"),
+  ]
+  live table = data_table.table(verdicts, it => it.id, @columns)
+
+  <DataTable table={@table} label="Verdicts" empty="Nobody has judged a pair yet."/>
+}
+
+pub view StudentTable(students: List<StudentProgress>, is_writing: Bool) {
+  live columns = [
+    column("name", "Student"),
+    column("has_handed_in", "Piece"),
+    column("judged", "Pairs judged"),
+  ].filter(it => not is_writing or it.field != "judged")
+  live table = data_table.table(students, it => it.id, @columns, default_sort: "name")
+
+  <DataTable table={@table} label="Progress" empty="Nobody has joined the class yet.">
+    view cell(student, field) {
+      match field {
+        "name" => "{student.name}"
+        "judged" => <Bar
+          value={student.judged}
+          max={student.goal}
+          text="{student.judged} of {student.goal}"
+        />
+        else => <span class="status" class.success={student.has_handed_in}>
+          if student.has_handed_in { "Handed in" } else { "Not handed in" }
+        </span>
+      }
+    }
+  </DataTable>
+}
