@@ -83,6 +83,16 @@ fieldset[name=code] { display: contents }
 .callout > svg { width: 2.5rem; height: 2.5rem; color: var(--primary-text) }
 .callout p { max-width: 30rem; color: var(--muted-foreground) }
 
+/* Feedback */
+.own-piece { align-self: start; border-top: 3px solid var(--primary) }
+@media screen and (min-width: 50.01rem) {
+  .own-piece { position: sticky; top: 4.5rem; max-height: calc(100dvh - 6rem); overflow-y: auto }
+}
+.rival .prose { font-size: 1.1rem }
+.remark { --tone: light-dark(#8a5a00, #e8bb62); display: grid; gap: 0.25rem; padding: 0.75rem 1rem; border-radius: var(--radius); background: color-mix(in srgb, var(--tone) 9%, transparent); white-space: pre-wrap; overflow-wrap: anywhere }
+.remark.won { --tone: light-dark(#1c6b43, #7fd1a3) }
+.remark strong { display: flex; align-items: center; gap: 0.4rem; font-size: 0.88rem; color: var(--tone) }
+
 /* The teacher's results */
 .place { font: 700 1.25rem var(--font-serif) }
 td.wrap { grid-column: 1 / -1; flex-basis: 100%; padding-block: 0.6rem; overflow-wrap: anywhere }

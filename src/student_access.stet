@@ -67,3 +67,32 @@ pub fn State.give_verdict(
   verdict = Verdict { first_won: (stronger is :left) == comparison.is_first_on_left, reason }
   @comparisons.put(key, Comparison { ..comparison, verdict })
 }
+
+// ## Feedback
+
+// All that a writer is told of a comparison.
+pub data Outcome { rival: Text, won: Bool, reason: Text }
+
+// The comparisons that the student's piece was in, once the teacher has shared them.
+pub fn State.own_outcomes(self, student: Student) -> List<Outcome> {
+  claim if student.task.stage != :feedback { result.is_empty() }
+
+  if student.task.stage is not :feedback { return [] }
+  own_id = @own_piece_id(student) else return []
+  rows = @comparisons.all().under(student.task_id).to_list()
+  outcomes = rows.filter_map(((key, comparison)) => @outcome_for(own_id, key, comparison))
+
+  // The table is in the order of the judges, which mustn't show.
+  outcomes.sorted_by(it => (it.rival[..], not it.won, it.reason[..]))
+}
+
+fn State.outcome_for(self, own_id: Str, key: ComparisonKey, comparison: Comparison) -> Outcome? {
+  claim (result is not none)
+    == (comparison.verdict is not none and (key.2 == own_id or key.3 == own_id))
+
+  (task_id, _, first, second) = key
+  if own_id != first and own_id != second { return none }
+  verdict = try comparison.verdict
+  rival = @piece(task_id, if own_id == first { second } else { first })
+  Outcome { rival: rival.text, won: verdict.first_won == (own_id == first), reason: verdict.reason }
+}

@@ -1,8 +1,10 @@
-// A student's own piece.
+// A student's own piece, and what readers made of it.
 import calls { Edit }
 import server/backend { Tx, User }
 import ../share/words { word_count }
 import ./state { PieceText, State }
+
+pub type Outcome = state.Outcome
 
 // The text is empty until something has been handed in.
 pub data OwnPiece { text: Text = "" }
@@ -10,6 +12,10 @@ pub data OwnPiece { text: Text = "" }
 export query own_piece(user: User, db: State, task_id: Text) -> OwnPiece {
   piece = db.own_piece(db.student(user, task_id)) else return OwnPiece {}
   OwnPiece { text: piece.text }
+}
+
+export query feedback(user: User, db: State, task_id: Text) -> List<Outcome> {
+  db.own_outcomes(db.student(user, task_id))
 }
 
 // Hands in a piece, or a new version of it.

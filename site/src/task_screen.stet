@@ -2,6 +2,7 @@
 import icons { Icon }
 import ../../src/briefs { Brief }
 import ../../src/writing_tasks
+import ./feedback { Feedback }
 import ./judging_bench { JudgingBench }
 import ./layout { Shell }
 import ./results_board { ResultsBoard }
@@ -27,8 +28,11 @@ view TaskScreen(id: Text) at "/tasks/{id}" in Shell {
   if @details.is_teacher {
     <ResultsBoard details={@details}/>
   } else {
-    if @details.stage is :writing { <WritingDesk details={@details}/> }
-    if @details.stage is :judging { <JudgingBench details={@details}/> }
+    match @details.stage {
+      :writing => <WritingDesk details={@details}/>
+      :judging => <JudgingBench details={@details}/>
+      :feedback => <Feedback task_id={id}/>
+    }
   }
 }
 

@@ -1,0 +1,44 @@
+import test_tabs { css }
+import server/scenarios
+import ./classroom { Contest, next_pair }
+import ./main { play }
+import ./writing
+
+with scenarios
+
+test "a writer reads the comparisons that their piece was in, and no others" with test_tabs {
+  play(() => {
+    Contest { room, id, cy, .. } = Contest.judged()
+    room.move_to(id, :feedback)
+    tab = cy.open_tab("/tasks/{id}")
+    expect tab.is_visible("Readers preferred yours in 2 of 4 comparisons")
+    expect tab.texts(css(".own-piece .prose")) == ["Crows."]
+    expect tab.texts(css(".rival .prose")) == ["Apples.", "Bells.", "Dust."]
+    expect tab.texts(css(".remark q")) == ["C beats A", "B beats C", "C beats D", "D beats C"]
+    (won, lost) = ("A reader preferred yours", "A reader preferred this rival")
+    expect tab.texts(css(".remark strong")) == [won, lost, won, lost]
+    expect tab.texts(css(".rival:last-child q")) == ["C beats D", "D beats C"]
+  })
+}
+
+test "feedback shows only while the teacher has it shared" with test_tabs {
+  play(() => {
+    Contest { room, id, di, .. } = Contest.judged()
+    expect di.send(Server.writing.feedback(id)).is_empty()
+    room.move_to(id, :feedback)
+    expect di.open_tab("/tasks/{id}").is_visible("Readers preferred yours in 3 of 4 comparisons")
+    room.move_to(id, :judging)
+    expect di.send(Server.writing.feedback(id)).is_empty()
+  })
+}
+
+test "a student is told if their piece wasn't compared, or they had none" with test_tabs {
+  play(() => {
+    Contest { room, id, ann, .. } = Contest()
+    (ed, flo) = (room.enroll("Ed"), room.enroll("Flo"))
+    expect next_pair(ed, id) is not none and next_pair(flo, id) is not none
+    room.move_to(id, :feedback)
+    expect ann.open_tab("/tasks/{id}").is_visible("Your piece wasn't compared")
+    expect ed.open_tab("/tasks/{id}").has_text(css("main"), "You didn't hand in a piece")
+  })
+}
