@@ -11,6 +11,7 @@ import ./classes
 import ./roster
 import ./writing_tasks
 import ./results
+import ./moderation
 
 // This fails if a user can see or change what's another's, or use what's only for staff. It finds
 // each export by itself. If the app is meant to share something, list that here.
@@ -65,15 +66,15 @@ fn set_up_users(name: Str) -> Customer {
     Server.writing_tasks.delete(Seen.of(teacher.send(Server.writing_tasks.one(spare_id))))
   )
   room = Room { id: class_id, code, teacher: copy teacher }
-  judge = room.enroll("judge-{name}")
-  set_up_tasks(room, name, [copy student, room.enroll("second-{name}")], judge)
+  (second, judge) = (room.enroll("second-{name}"), room.enroll("judge-{name}"))
+  set_up_tasks(room, name, [copy student, copy second], judge)
   Customer {
-    people: [copy teacher, copy student, judge],
+    people: [copy teacher, copy student, second, judge],
     staff: [copy admin],
     refused: [
       (signed_out, "/_calls/account/my_name"),
       (teacher, only_for_admins),
-      (student, "/_calls/people/* /_calls/roster/* /_calls/results/*"),
+      (student, "/_calls/people/* /_calls/roster/* /_calls/results/* /_calls/moderation/*"),
     ],
     leavers: [(leaver, admin.new_call(Server.people.set_disabled(leaver_id, true)))],
   }
@@ -89,7 +90,9 @@ fn set_up_tasks(room: Room, name: Str, writers: [TestClient], judge: TestClient)
     _ = judge_all(judge, task_id, "01")
     if stage is :judging { continue }
     room.move_to(task_id, :feedback)
-    _ = room.teacher.send(Server.results.order(task_id))
-    _ = room.teacher.send(Server.results.verdicts(task_id))
+    piece_id = room.teacher.send(Server.results.order(task_id))[0].id
+    verdict_id = room.teacher.send(Server.results.verdicts(task_id))[0].id
+    room.teacher.send(Server.moderation.withhold_piece(task_id, piece_id, false))
+    room.teacher.send(Server.moderation.hide_reason(task_id, verdict_id, false))
   }
 }

@@ -8,9 +8,10 @@ pub data Progress { judged: Int, goal: Int }
 fn pair_of(key: ComparisonKey) -> Pair { (key.2, key.3) }
 
 fn State.pieces_in_play(self, task_id: Str) -> List<Text> {
-  claim every id in result { @pieces.row((task_id, id)) is not none }
+  claim every id in result { @pieces.row((task_id, id))?.is_withheld == false }
 
-  @pieces.all().under(task_id).keys().map(key => key.1)
+  keys = @pieces.all().under(task_id).keys()
+  keys.filter(key => @pieces.read(key, piece => piece.is_withheld) == false).map(key => key.1)
 }
 
 fn State.as_judge(self, task_id: Str, student_id: Str) -> pairing.Judge {

@@ -11,6 +11,7 @@ pub data Standing {
   key id: Text,
   writer: Text,
   text: Text,
+  is_withheld: Bool,
   place: Int?,
   is_tied: Bool,
   percent: Int?,
@@ -27,6 +28,7 @@ pub data ListedVerdict {
   loser: Text,
   loser_id: Text,
   reason: Text,
+  is_hidden: Bool,
 }
 
 pub data StudentProgress { key id: Text, name: Text, has_handed_in: Bool, judged: Int, goal: Int }
@@ -46,6 +48,7 @@ export query order(user: User, db: State, task_id: Text) -> List<Standing> {
     id: pieces[i].id,
     writer: name_of(db, pieces[i].writer_id),
     text: pieces[i].piece.text,
+    is_withheld: pieces[i].piece.is_withheld,
     place: places[i],
     is_tied: places[i] is not none and places.count(other => other == places[i]) > 1,
     percent: scores[i].percent(),
@@ -79,6 +82,7 @@ export query verdicts(user: User, db: State, task_id: Text) -> List<ListedVerdic
     loser: writers.get(verdict.loser) else panic("every piece has a writer"),
     loser_id: verdict.loser,
     reason: verdict.reason,
+    is_hidden: verdict.is_hidden,
   })
 }
 

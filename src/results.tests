@@ -60,7 +60,7 @@ test "the teacher reads a piece with its verdicts" with test_tabs {
     tab.click("Read Bo's piece")
     expect tab.texts(css("dialog .prose")) == ["Bells."]
     expect tab.texts(css("dialog q")) == ["B beats C", "D beats B"]
-    expect tab.texts(css("dialog small"))
+    expect tab.texts(css("dialog li small"))
       == ["Won against Cy, as judged by Ann", "Lost to Di, as judged by Ann"]
   })
 }

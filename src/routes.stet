@@ -5,6 +5,7 @@ import ./account
 import ./account_mail
 import ./classes
 import ./judging
+import ./moderation
 import ./people
 import ./reset
 import ./results
@@ -25,6 +26,7 @@ pub fn add(edit router: backend.Router) {
   account.add_routes(edit router)
   classes.add_routes(edit router)
   judging.add_routes(edit router)
+  moderation.add_routes(edit router)
   people.add_routes(edit router)
   reset.add_routes(edit router)
   results.add_routes(edit router)

@@ -79,6 +79,12 @@ pub State is saved_state.Stored {
       pairs_are_judged_in_person(before, after, tx),
     )
     proved require kept_judge
+
+    kept_moderation = tx.keeps_rule(
+      "only the teacher withholds a piece, takes back a pair or hides a reason",
+      is_moderated_by_teacher(before, after, tx),
+    )
+    proved require kept_moderation
   }
 }
 
@@ -86,6 +92,10 @@ fn State.is_taught_by(self, class_id: Str, tx: saved_state.Tx) -> Bool {
   @classes.get(class_id) is some(class)
     and class.teacher_id == tx.user_id
     and tx.role >= Role.teacher.rank()
+}
+
+fn State.is_set_by(self, task_id: Str, tx: saved_state.Tx) -> Bool {
+  @tasks.get(task_id) is some(task) and @is_taught_by(task.class_id, tx)
 }
 
 // Whether this user is a student in the task's class, and the task is at that stage.
@@ -177,8 +187,22 @@ fn pairs_are_judged_once(before: State, after: State) -> Bool {
 }
 
 fn pairs_are_judged_in_person(before: State, after: State, tx: saved_state.Tx) -> Bool {
-  after.comparisons.all_changes(before.comparisons, (key, _, _) => {
+  after.comparisons.all_changes(before.comparisons, (key, old_comparison, new_comparison) => {
+    if old_comparison is some(earlier) and earlier.verdict == new_comparison?.verdict {
+      return true
+    }
+
     (task_id, judge_id, _, _) = key
     judge_id == tx.user_id and before.is_open_to(task_id, judge_id, :judging)
+  })
+}
+
+fn is_moderated_by_teacher(before: State, after: State, tx: saved_state.Tx) -> Bool {
+  pieces_pass = after.pieces.all_changes(before.pieces, (key, old_piece, new_piece) => {
+    new_piece?.is_withheld == (old_piece?.is_withheld else false) or before.is_set_by(key.0, tx)
+  })
+
+  pieces_pass and after.comparisons.all_changes(before.comparisons, (key, earlier, later) => {
+    later?.is_reason_hidden == (earlier?.is_reason_hidden else false) or before.is_set_by(key.0, tx)
   })
 }

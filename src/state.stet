@@ -60,7 +60,7 @@ pub type PieceText = Text
     "Write something, in up to 20,000 characters."
 
 // A piece doesn't say who wrote it, so code that shows one has no name to give away.
-pub data Piece { text: PieceText }
+pub data Piece { text: PieceText, is_withheld: Bool = false }
 
 pub type Reason = Text
   where word_count(it) > 0 and it.char_count() <= 1_000, "Give a reason, in up to 1,000 characters."
@@ -73,7 +73,12 @@ pub type ComparisonKey = (Text, Text, Text, Text)
 
 // A pair that has been dealt to a student. They know it only by its `id`, and never learn a
 // piece's.
-pub data Comparison { id: Text, is_first_on_left: Bool, verdict: Verdict? = none }
+pub data Comparison {
+  id: Text,
+  is_first_on_left: Bool,
+  verdict: Verdict? = none,
+  is_reason_hidden: Bool = false,
+}
 
 pub type State {
   // By user id. Show these to others, and not email addresses.

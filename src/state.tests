@@ -159,3 +159,19 @@ test "students judge only for themselves, while the judging is open" {
   expect broken_by(other, sample(:judging), db => force_pair(edit db, "ann", "bc", true)) == rule
   expect broken_by("ann", closed, db => force_pair(edit db, "ann", "bc", true)) == rule
 }
+
+test "only the teacher withholds a piece, takes back a pair or hides a reason" {
+  rule = "only the teacher withholds a piece, takes back a pair or hides a reason"
+  var before = judged_sample()
+  force_pair(edit before, "bo", "ac")
+  user_id = each("tess", "ulla", "ann", "bo")
+  expected: Text? = if user_id == "tess" { none } else { rule }
+  expect expected == broken_by(user_id, before, db => db.comparisons.remove(key_of("bo", "ac")))
+  expect expected == broken_by(user_id, before, db => {
+    _ = db.pieces.update(("task", "a"), piece => { piece.is_withheld = true })
+  })
+
+  expect expected == broken_by(user_id, before, db => {
+    _ = db.comparisons.update(key_of("ann", "bc"), row => { row.is_reason_hidden = true })
+  })
+}

@@ -61,7 +61,7 @@ pub fn State.give_verdict(
   reason: Reason,
 ) {
   (key, comparison) = @dealt_to(student).first_where(it => it.1.id == pair_id)
-    else fail calls.not_found("That pair isn't yours to judge.")
+    else fail calls.not_found("Your teacher has taken that pair back, or it wasn't dealt to you.")
   if comparison.verdict is not none { fail calls.invalid("You've already judged that pair.") }
 
   verdict = Verdict { first_won: (stronger is :left) == comparison.is_first_on_left, reason }
@@ -70,8 +70,9 @@ pub fn State.give_verdict(
 
 // ## Feedback
 
-// All that a writer is told of a comparison.
-pub data Outcome { rival: Text, won: Bool, reason: Text }
+// All that a writer is told of a comparison. The rival's text is none if the teacher has withheld
+// it, and so is a reason that they've hidden.
+pub data Outcome { rival: Text?, won: Bool, reason: Text? }
 
 // The comparisons that the student's piece was in, once the teacher has shared them.
 pub fn State.own_outcomes(self, student: Student) -> List<Outcome> {
@@ -83,7 +84,7 @@ pub fn State.own_outcomes(self, student: Student) -> List<Outcome> {
   outcomes = rows.filter_map(((key, comparison)) => @outcome_for(own_id, key, comparison))
 
   // The table is in the order of the judges, which mustn't show.
-  outcomes.sorted_by(it => (it.rival[..], not it.won, it.reason[..]))
+  outcomes.sorted_by(it => (it.rival is none, it.rival else "", not it.won, it.reason else ""))
 }
 
 fn State.outcome_for(self, own_id: Str, key: ComparisonKey, comparison: Comparison) -> Outcome? {
@@ -94,5 +95,9 @@ fn State.outcome_for(self, own_id: Str, key: ComparisonKey, comparison: Comparis
   if own_id != first and own_id != second { return none }
   verdict = try comparison.verdict
   rival = @piece(task_id, if own_id == first { second } else { first })
-  Outcome { rival: rival.text, won: verdict.first_won == (own_id == first), reason: verdict.reason }
+  Outcome {
+    rival: if rival.is_withheld { none } else { rival.text },
+    won: verdict.first_won == (own_id == first),
+    reason: if comparison.is_reason_hidden { none } else { verdict.reason },
+  }
 }

@@ -18,14 +18,28 @@ pub fn State.has_dealt_pairs(self, teacher: Teacher) -> Bool {
 }
 
 // A comparison that has been judged. The winner and the loser are pieces' ids.
-pub data SignedVerdict { id: Text, judge_id: Text, winner: Text, loser: Text, reason: Text }
+pub data SignedVerdict {
+  id: Text,
+  judge_id: Text,
+  winner: Text,
+  loser: Text,
+  reason: Text,
+  is_hidden: Bool,
+}
 
 pub fn State.signed_verdicts(self, teacher: Teacher) -> List<SignedVerdict> {
   @comparisons.all().under(teacher.task_id).to_list().filter_map(((key, comparison)) => {
     verdict = try comparison.verdict
     (_, judge_id, first, second) = key
     (winner, loser) = if verdict.first_won { (first, second) } else { (second, first) }
-    SignedVerdict { id: comparison.id, judge_id, winner, loser, reason: verdict.reason }
+    SignedVerdict {
+      id: comparison.id,
+      judge_id,
+      winner,
+      loser,
+      reason: verdict.reason,
+      is_hidden: comparison.is_reason_hidden,
+    }
   })
 }
 
@@ -36,4 +50,29 @@ pub fn State.class_progress(self, teacher: Teacher) -> List<(Text, Progress)> {
   ids
     .filter(id => @is_enrolled(class_id, id))
     .map(id => (id, @progress(teacher.task_id, teacher.task.brief, id)))
+}
+
+pub fn State.set_reason_hidden(edit self, teacher: Teacher, verdict_id: Str, is_hidden: Bool) {
+  rows = @comparisons.all().under(teacher.task_id).to_list()
+  (key, comparison) = rows.first_where(it => it.1.id == verdict_id and it.1.verdict is not none)
+    else fail calls.not_found("This task has no such verdict.")
+  @comparisons.put(key, Comparison { ..comparison, is_reason_hidden: is_hidden })
+}
+
+// Withholding a piece also takes it off the screens of those who have yet to judge it.
+pub fn State.set_withheld(edit self, teacher: Teacher, piece_id: Str, is_withheld: Bool) {
+  piece = @pieces.get((teacher.task_id, piece_id))
+    else fail calls.not_found("This task has no such piece.")
+  @pieces.put((teacher.task_id, piece_id), Piece { ..piece, is_withheld })
+  if not is_withheld { return }
+
+  for (_, judge_id, first, second) in @comparisons.all().under(teacher.task_id).keys() {
+    invariant every other: ComparisonKey {
+      if other.0 != teacher.task_id { @comparisons.row(other) == (old @comparisons).row(other) }
+    }
+
+    if first != piece_id and second != piece_id { continue }
+    key = (teacher.task_id, judge_id, first, second)
+    if @comparisons.get(key)?.verdict is none { @comparisons.remove(key) }
+  }
 }

@@ -7,11 +7,11 @@ import ./state { PieceText, State }
 pub type Outcome = state.Outcome
 
 // The text is empty until something has been handed in.
-pub data OwnPiece { text: Text = "" }
+pub data OwnPiece { text: Text = "", is_withheld: Bool = false }
 
 export query own_piece(user: User, db: State, task_id: Text) -> OwnPiece {
   piece = db.own_piece(db.student(user, task_id)) else return OwnPiece {}
-  OwnPiece { text: piece.text }
+  OwnPiece { text: piece.text, is_withheld: piece.is_withheld }
 }
 
 export query feedback(user: User, db: State, task_id: Text) -> List<Outcome> {

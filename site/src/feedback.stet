@@ -28,7 +28,9 @@ pub view Feedback(task_id: Text) {
 
 fn by_rival(outcomes: [Outcome]) -> List<List<Outcome>> {
   var groups = Map<Text, List<Outcome>>()
-  for outcome in outcomes { groups.get_or_insert(outcome.rival, []).push(outcome) }
+  for outcome in outcomes {
+    groups.get_or_insert(outcome.rival else "", []).push(outcome)
+  }
 
   groups.values()
 }
@@ -51,15 +53,23 @@ view Tally(outcomes: [Outcome]) {
 
 view Rival(number: Int, meetings: [Outcome]) {
   <article class="card stack rival">
-    <h3 class="eyebrow">"Rival {number}"</h3>
-    if meetings.first()?.rival is some(text) { <p class="prose">{text}</p> }
+    if meetings.first()?.rival is some(text) {
+      <h3 class="eyebrow">"Rival {number}"</h3>
+      <p class="prose">{text}</p>
+    } else {
+      <h3 class="eyebrow">"Withheld by your teacher"</h3>
+    }
     for i, outcome in meetings key i {
       <div class="remark" class.won={outcome.won}>
         <strong>
           <Icon name={if outcome.won { icons.star } else { icons.lightbulb }}/>
           if outcome.won { "A reader preferred yours" } else { "A reader preferred this rival" }
         </strong>
-        <q>{outcome.reason}</q>
+        if outcome.reason is some(reason) {
+          <q>{reason}</q>
+        } else {
+          <span class="muted">"Your teacher has hidden this reason."</span>
+        }
       </div>
     }
   </article>

@@ -25,6 +25,7 @@ view VerdictForm(task_id: Text, pair: ShownPair) {
   // Each new pair is read from the top, even if the last one's button was a long way down.
   task start_at_question { Window.focus("question") }
 
+  // allow(unchecked-edit): The radio buttons' values are the two sides, and not anything saved.
   <form class="verdict-form" on.submit={await Server.judging.judge(task_id, pair.id, form)}>
     <div class="halves" role="radiogroup" aria-labelledby="question">
       <Contender letter="A" side={:left} text={pair.left}/>

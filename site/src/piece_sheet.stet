@@ -2,9 +2,10 @@
 import icons { Icon }
 import widgets/dialog
 import ../../share/words { word_count }
+import ../../src/moderation
 import ../../src/results { ListedVerdict, Standing }
 
-pub view PieceSheet(standing: Standing, verdicts: [ListedVerdict], on.close) {
+pub view PieceSheet(task_id: Text, standing: Standing, verdicts: [ListedVerdict], on.close) {
   <dialog.Sheet
     side={:right}
     class="piece-sheet"
@@ -21,6 +22,7 @@ pub view PieceSheet(standing: Standing, verdicts: [ListedVerdict], on.close) {
         </button>
       </div>
       <p class="paper prose">{standing.text}</p>
+      <WithholdButton task_id={task_id} standing={standing}/>
       <ul class="list">
         for verdict in verdicts if verdict.winner_id == standing.id {
           <VerdictLine verdict={verdict} outcome="Won against {verdict.loser}"/>
@@ -31,6 +33,26 @@ pub view PieceSheet(standing: Standing, verdicts: [ListedVerdict], on.close) {
       </ul>
     </div>
   </dialog.Sheet>
+}
+
+view WithholdButton(task_id: Text, standing: Standing) {
+  <div class="row">
+    <small class="muted">
+      if standing.is_withheld {
+        "Classmates aren't being shown this piece."
+      } else {
+        "Does it name its writer, or is it unfit for the class?"
+      }
+    </small>
+    <button
+      class="small end"
+      on.click={
+        await Server.moderation.withhold_piece(task_id, standing.id, not standing.is_withheld)
+      }
+    >
+      if standing.is_withheld { "Put this piece back" } else { "Withhold this piece" }
+    </button>
+  </div>
 }
 
 view VerdictLine(verdict: ListedVerdict, outcome: Str) {

@@ -40,12 +40,17 @@ pub view ResultsBoard(details: TaskDetails) {
           is_writing={@is_writing}
           on.open={@open_piece = value}
         />
-        :verdicts => <VerdictTable verdicts={verdicts}/>
+        :verdicts => <VerdictTable task_id={details.id} verdicts={verdicts}/>
         :students => <StudentTable students={students} is_writing={@is_writing}/>
       }
     </tabs.Panel>
     if standings.first_where(it => @open_piece == it.id) is some(standing) {
-      <PieceSheet standing={standing} verdicts={verdicts} on.close={@open_piece = none}/>
+      <PieceSheet
+        task_id={details.id}
+        standing={standing}
+        verdicts={verdicts}
+        on.close={@open_piece = none}
+      />
     }
   }
 }

@@ -1,5 +1,6 @@
 // The tables on the teacher's view of a task.
 import extra/data_table { DataTable, column }
+import ../../src/moderation
 import ../../src/results { ListedVerdict, Standing, StudentProgress }
 
 // `on.open` has a piece's id.
@@ -30,6 +31,7 @@ pub view OrderTable(standings: List<Standing>, is_writing: Bool, on.open: Text) 
         }
         else => "{@table.cell_text(standing, field)}"
       }
+      if field == "writer" and standing.is_withheld { <small class="danger">" Withheld"</small> }
     }
   </DataTable>
 }
@@ -49,16 +51,39 @@ view Bar(value: Int, max: Int, text: Str) {
   </span>
 }
 
-pub view VerdictTable(verdicts: List<ListedVerdict>) {
+pub view VerdictTable(task_id: Text, verdicts: List<ListedVerdict>) {
   live columns = [
     column("judge", "Judge", width: 160),
     column("winner", "Preferred", width: 160),
     column("loser", "Over", width: 160),
     column("reason", "Reason", sortable: false, cell_class: "wrap"),
+    data_table.actions_column("Hide or show", 80),
   ]
   live table = data_table.table(verdicts, it => it.id, @columns)
 
-  <DataTable table={@table} label="Verdicts" empty="Nobody has judged a pair yet."/>
+  <DataTable table={@table} label="Verdicts" empty="Nobody has judged a pair yet.">
+    view cell(verdict, field) {
+      match field {
+        "actions" => <HideButton task_id={task_id} verdict={verdict}/>
+        else => "{@table.cell_text(verdict, field)}"
+      }
+      if field == "reason" and verdict.is_hidden {
+        <small class="danger">" Hidden from the writers"</small>
+      }
+    }
+  </DataTable>
+}
+
+view HideButton(task_id: Text, verdict: ListedVerdict) {
+  live verb = if verdict.is_hidden { "Show" } else { "Hide" }
+
+  <button
+    class="small"
+    aria-label="{@verb} “{verdict.reason}”"
+    on.click={await Server.moderation.hide_reason(task_id, verdict.id, not verdict.is_hidden)}
+  >
+    {@verb}
+  </button>
 }
 
 pub view StudentTable(students: List<StudentProgress>, is_writing: Bool) {

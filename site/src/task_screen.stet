@@ -1,6 +1,7 @@
 // A task has one address for the whole class. What it shows depends on its stage, and on who looks.
 import icons { Icon }
 import ../../src/briefs { Brief }
+import ../../src/writing
 import ../../src/writing_tasks
 import ./feedback { Feedback }
 import ./judging_bench { JudgingBench }
@@ -28,6 +29,7 @@ view TaskScreen(id: Text) at "/tasks/{id}" in Shell {
   if @details.is_teacher {
     <ResultsBoard details={@details}/>
   } else {
+    <WithheldNotice task_id={id}/>
     match @details.stage {
       :writing => <WritingDesk details={@details}/>
       :judging => <JudgingBench details={@details}/>
@@ -44,4 +46,14 @@ view BriefText(brief: Brief) {
       " · Judges are asked “{brief.question}”"
     </small>
   </div>
+}
+
+view WithheldNotice(task_id: Text) {
+  live piece = Server.writing.own_piece(task_id)
+
+  if @piece?.is_withheld == true {
+    <p class="alert warning">
+      "Your teacher has withheld your piece, so your classmates aren't being shown it."
+    </p>
+  }
 }
