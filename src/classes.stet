@@ -26,6 +26,10 @@ export query one(user: User, db: State, class_id: Text) -> ClassSummary {
   summary(db, db.member(user, class_id))
 }
 
+export query taught_name(user: User, db: State, class_id: Text) -> Text {
+  db.taught_class(user, class_id).name
+}
+
 // Returns the new class's id.
 export mutation start(user: User, edit db: State, edit tx: Tx, name: ClassName) -> Text {
   state.check_may_teach(user)

@@ -17,7 +17,7 @@ pub data TaskDetails {
   is_teacher: Bool,
 }
 
-fn details(db: State, user: User, id: Str) -> TaskDetails {
+pub fn details(db: State, user: User, id: Str) -> TaskDetails {
   (task, member) = db.task_for(user, id)
   Task { class_id, brief, set_at, stage } = task
   TaskDetails {
@@ -31,10 +31,6 @@ fn details(db: State, user: User, id: Str) -> TaskDetails {
   }
 }
 
-export query of_class(user: User, db: State, class_id: Text) -> List<TaskDetails> {
-  db.tasks_of(db.member(user, class_id)).map(id => details(db, user, id))
-}
-
 export query one(user: User, db: State, task_id: Text) -> TaskDetails { details(db, user, task_id) }
 
 // Returns the new task's id.
@@ -43,6 +39,10 @@ export mutation set(user: User, edit db: State, edit tx: Tx, class_id: Text, bri
   id = tx.new_id()
   db.tasks.insert(id, Task { class_id, brief, set_at: tx.now })
   id
+}
+
+export query brief_to_edit(user: User, db: State, task_id: Text) -> Brief {
+  db.teacher(user, task_id).task.brief
 }
 
 export mutation update(user: User, edit db: State, task_id: Text, change: Edit<Brief>) -> Brief {

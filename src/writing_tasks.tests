@@ -3,6 +3,7 @@ import server/scenarios
 import ./classroom { Room }
 import ./main { play }
 import ./people { invited }
+import ./classes
 
 with scenarios
 
@@ -45,7 +46,7 @@ test "a teacher edits a task, and deletes it" with test_tabs {
   })
 }
 
-test "a student can't change a task, and an outsider can't even see it" {
+test "a student can't change a task, and an outsider can't even see it" with test_tabs {
   play(() => {
     room = Room()
     task = room.teacher.send(Server.writing_tasks.one(room.set_task()))
@@ -64,6 +65,8 @@ test "a student can't change a task, and an outsider can't even see it" {
       expect person.send(Server.writing_tasks.delete(Seen.of(task))) fails e and e.kind == kind
     }
 
+    expect ann.open_tab("/tasks/{task.id}/edit").is_visible("That's only for the class's teacher.")
+    expect ann.send(Server.classes.taught_name(room.id)) fails e and e.kind is :forbidden
     expect ulla.send(Server.writing_tasks.one(task.id)) fails e and e.kind is :not_found
   })
 }

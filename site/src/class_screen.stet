@@ -1,17 +1,17 @@
 // A class and its tasks. Its teacher also sees who is in it.
 import editing { Draft }
 import icons { Icon }
+import locale
 import widgets/dialog
-import widgets/relative_time
+import ../../src/agenda { ListedTask }
 import ../../src/classes { ClassSummary }
-import ../../src/writing_tasks { TaskDetails }
 import ./layout { Field, Shell }
 import ./roster_panel { RosterPanel }
-import ./stages { StageBadge }
+import ./stages { StageBadge, StatusLine }
 
 view ClassScreen(id: Text) at "/classes/{id}" in Shell {
   live summary = await Server.classes.one(id)
-  live class_tasks = await Server.writing_tasks.of_class(id)
+  live class_tasks = await Server.agenda.of_class(id)
   var is_renaming = false
 
   <title>{@summary.name}</title>
@@ -29,7 +29,7 @@ view ClassScreen(id: Text) at "/classes/{id}" in Shell {
   <div class="with-aside">
     <div class="stack">
       if @class_tasks.is_empty() { <p class="empty">"No task has been set yet."</p> }
-      for details in @class_tasks { <TaskCard details={details}/> }
+      for listed in @class_tasks key listed.details.id { <TaskCard listed={listed}/> }
     </div>
     if @summary.is_teacher { <RosterPanel class_id={id}/> }
   </div>
@@ -38,16 +38,21 @@ view ClassScreen(id: Text) at "/classes/{id}" in Shell {
   }
 }
 
-view TaskCard(details: TaskDetails) {
+view TaskCard(listed: ListedTask) {
+  live details = listed.details
+
   <article class="card task-card">
     <div class="row">
-      <h2><a href="/tasks/{details.id}">{details.brief.title}</a></h2>
-      <StageBadge stage={details.stage}/>
+      <h2><a href="/tasks/{@details.id}">{@details.brief.title}</a></h2>
+      <StageBadge stage={@details.stage}/>
     </div>
-    <p class="excerpt">{details.brief.prompt}</p>
-    <small class="muted">
-      "Set "<relative_time.RelativeTime at={details.set_at} is_past={true}/>
-    </small>
+    <p class="excerpt">{@details.brief.prompt}</p>
+    <div class="row">
+      <StatusLine status={listed.status}/>
+      if locale.local_date(@details.set_at) is some(day) {
+        <small class="muted end">"Set on {locale.date(day)}"</small>
+      }
+    </div>
   </article>
 }
 

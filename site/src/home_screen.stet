@@ -1,13 +1,16 @@
-// The first screen has the classes that the user is in.
+// The first screen has the classes that the user is in, with their latest tasks.
 import icons { Icon }
 import router
 import widgets/dialog
 import ../../src/account
+import ../../src/agenda { ListedTask }
 import ../../src/classes { ClassSummary }
 import ./layout { Field, Shell }
+import ./stages { StatusLine }
 
 view HomeScreen() at "/" in Shell {
   live my_classes = await Server.classes.mine()
+  live latest = await Server.agenda.latest()
   live may_teach = await Server.account.is_staff()
   var is_starting = false
 
@@ -21,7 +24,12 @@ view HomeScreen() at "/" in Shell {
     }
   </header>
   <div class="tiles">
-    for summary in @my_classes { <ClassCard summary={summary}/> }
+    for summary in @my_classes {
+      <ClassCard
+        summary={summary}
+        latest={@latest.filter(it => it.details.class_id == summary.id)}
+      />
+    }
     if @may_teach and @my_classes.is_empty() {
       <p class="empty">"Start a class, and you'll get a code for your students to join with."</p>
     }
@@ -30,7 +38,7 @@ view HomeScreen() at "/" in Shell {
   if @is_starting { <NewClassDialog on.close={@is_starting = false}/> }
 }
 
-view ClassCard(summary: ClassSummary) {
+view ClassCard(summary: ClassSummary, latest: [ListedTask]) {
   <article class="card stack class-card">
     <hgroup>
       <h2><a href="/classes/{summary.id}">{summary.name}</a></h2>
@@ -38,6 +46,15 @@ view ClassCard(summary: ClassSummary) {
         if summary.is_teacher { "You teach this class" } else { "Taught by {summary.teacher}" }
       </p>
     </hgroup>
+    if latest.is_empty() { <p class="muted">"No task has been set yet."</p> }
+    <ul class="list">
+      for listed in latest key listed.details.id {
+        <li>
+          <div><a href="/tasks/{listed.details.id}">{listed.details.brief.title}</a></div>
+          <StatusLine status={listed.status}/>
+        </li>
+      }
+    </ul>
   </article>
 }
 

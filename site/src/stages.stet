@@ -1,4 +1,5 @@
-// How a task's stage is shown.
+// How a task's stage and status are shown.
+import ../../src/agenda { Status }
 import ../../src/writing_tasks { Stage }
 
 table label_of(stage: Stage) -> Str {
@@ -26,4 +27,24 @@ pub view StageTrack(current: Stage) {
       </li>
     }
   </ol>
+}
+
+// What's waiting for the student stands out.
+pub view StatusLine(status: Status) {
+  <span
+    class="status"
+    class.primary={status is :to_write | :to_judge(_) | :feedback_ready}
+    class.success={status is :handed_in | :done_judging}
+  >
+    match status {
+      :pieces_in(count) => "{count.with_noun("piece", "pieces")} in"
+      :verdicts_in(count) => "{count.with_noun("verdict", "verdicts")}"
+      :to_write => "Write your piece"
+      :handed_in => "Handed in"
+      :to_judge(count) => "{count.with_noun("pair", "pairs")} to judge"
+      :done_judging => "Nothing left to judge"
+      :feedback_ready => "Read your feedback"
+      :sat_out => "Finished"
+    }
+  </span>
 }

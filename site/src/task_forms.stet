@@ -7,12 +7,12 @@ import ../../src/writing_tasks
 import ./layout { Field, Shell }
 
 view NewTaskScreen(class_id: Text) at "/classes/{class_id}/new-task" in Shell {
-  live summary = await Server.classes.one(class_id)
+  live class_name = await Server.classes.taught_name(class_id)
   var draft = Draft<Brief>.blank()
 
   <title>"New task"</title>
   <hgroup>
-    <h1>"New task"</h1><p>"{@summary.name} can start writing as soon as it's set."</p>
+    <h1>"New task"</h1><p>"{@class_name} can start writing as soon as it's set."</p>
   </hgroup>
   <form
     class="card task-form"
@@ -32,8 +32,8 @@ view NewTaskScreen(class_id: Text) at "/classes/{class_id}/new-task" in Shell {
 }
 
 view EditTaskScreen(id: Text) at "/tasks/{id}/edit" in Shell {
-  live details = await Server.writing_tasks.one(id)
-  var draft = Draft.of(@details.brief)
+  live brief = await Server.writing_tasks.brief_to_edit(id)
+  var draft = Draft.of(@brief)
 
   <title>"Edit the task"</title>
   <h1>"Edit the task"</h1>

@@ -1,0 +1,40 @@
+import test_tabs { css }
+import server/scenarios { TestClient }
+import ./classroom { Contest, Room, hand_in, next_pair }
+import ./judging
+import ./main { play }
+import ./classes
+
+with scenarios, test_tabs
+
+fn statuses(person: TestClient) -> List<Text> {
+  person.open_tab("/").texts(css(".class-card .status"))
+}
+
+test "each person's first screen says where each task stands for them" {
+  play(() => {
+    Contest { room, id, ann, cy, .. } = Contest.judged()
+    cy.send(Server.judging.judge(id, (next_pair(cy, id) else never).id, :left, "Vivid."))
+    hand_in(ann, room.set_task(), "Again.")
+    expect statuses(ann) == ["Handed in", "Nothing left to judge"]
+    expect statuses(cy) == ["Write your piece", "2 pairs to judge"]
+    expect statuses(room.teacher) == ["1 piece in", "7 verdicts"]
+
+    room.move_to(id, :feedback)
+    expect statuses(cy) == ["Write your piece", "Read your feedback"]
+    expect statuses(room.enroll("Ed")) == ["Write your piece", "Finished"]
+  })
+}
+
+test "the first screen has a class's three newest tasks, and the class's screen has them all" {
+  play(() => {
+    room = Room()
+    ids = List.filled_by(4, _ => room.set_task())
+    _ = room.teacher.send(Server.classes.start("Poetry"))
+    tab = room.teacher.open_tab("/")
+    expect tab.count(css(".class-card li")) == 3
+    expect tab.attribute(css(".class-card li:last-child a"), "href") == "/tasks/{ids[1]}"
+    tab.click("Fiction")
+    expect tab.count(css(".task-card")) == 4
+  })
+}
