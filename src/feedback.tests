@@ -3,6 +3,7 @@ import server/scenarios
 import ./classroom { Contest, next_pair }
 import ./main { play }
 import ./writing
+import ./judging
 
 with scenarios
 
@@ -40,5 +41,24 @@ test "a student is told if their piece wasn't compared, or they had none" with t
     room.move_to(id, :feedback)
     expect ann.open_tab("/tasks/{id}").is_visible("Your piece wasn't compared")
     expect ed.open_tab("/tasks/{id}").has_text(css("main"), "You didn't hand in a piece")
+  })
+}
+
+test "a writer is told which letter their piece had, since a reason may use it" with test_tabs {
+  play(() => {
+    Contest { room, id, ann, bo, cy, di } = Contest()
+    pair = next_pair(ann, id) else never
+    ann.send(Server.judging.judge(id, pair.id, :right, "B has the better ending."))
+    room.move_to(id, :feedback)
+    for (writer, text) in [(copy bo, "Bells."), (copy cy, "Crows."), (copy di, "Dust.")] {
+      shown = writer.open_tab("/tasks/{id}").texts(css(".remark .row > *"))
+      if text == pair.left {
+        expect shown == ["A reader preferred this rival", "Yours was piece A"]
+      }
+
+      if text == pair.right {
+        expect shown == ["A reader preferred yours", "Yours was piece B"]
+      }
+    }
   })
 }

@@ -72,7 +72,7 @@ pub fn State.give_verdict(
 
 // All that a writer is told of a comparison. The rival's text is none if the teacher has withheld
 // it, and so is a reason that they've hidden.
-pub data Outcome { rival: Text?, won: Bool, reason: Text? }
+pub data Outcome { rival: Text?, own_side: Side, won: Bool, reason: Text? }
 
 // The comparisons that the student's piece was in, once the teacher has shared them.
 pub fn State.own_outcomes(self, student: Student) -> List<Outcome> {
@@ -84,7 +84,9 @@ pub fn State.own_outcomes(self, student: Student) -> List<Outcome> {
   outcomes = rows.filter_map(((key, comparison)) => @outcome_for(own_id, key, comparison))
 
   // The table is in the order of the judges, which mustn't show.
-  outcomes.sorted_by(it => (it.rival is none, it.rival else "", not it.won, it.reason else ""))
+  outcomes.sorted_by(
+    it => (it.rival is none, it.rival else "", not it.won, it.reason else "", Int(it.own_side))
+  )
 }
 
 fn State.outcome_for(self, own_id: Str, key: ComparisonKey, comparison: Comparison) -> Outcome? {
@@ -97,6 +99,7 @@ fn State.outcome_for(self, own_id: Str, key: ComparisonKey, comparison: Comparis
   rival = @piece(task_id, if own_id == first { second } else { first })
   Outcome {
     rival: if rival.is_withheld { none } else { rival.text },
+    own_side: if comparison.is_first_on_left == (own_id == first) { :left } else { :right },
     won: verdict.first_won == (own_id == first),
     reason: if comparison.is_reason_hidden { none } else { verdict.reason },
   }

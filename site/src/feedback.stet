@@ -1,6 +1,7 @@
 // A writer's piece, beside each rival that it met and what readers said of the two.
 import icons { Icon }
 import ../../src/writing { Outcome }
+import ./judging_bench { letter_of }
 
 pub view Feedback(task_id: Text) {
   live piece = Server.writing.own_piece(task_id)
@@ -59,18 +60,23 @@ view Rival(number: Int, meetings: [Outcome]) {
     } else {
       <h3 class="eyebrow">"Withheld by your teacher"</h3>
     }
-    for i, outcome in meetings key i {
-      <div class="remark" class.won={outcome.won}>
-        <strong>
-          <Icon name={if outcome.won { icons.star } else { icons.lightbulb }}/>
-          if outcome.won { "A reader preferred yours" } else { "A reader preferred this rival" }
-        </strong>
-        if outcome.reason is some(reason) {
-          <q>{reason}</q>
-        } else {
-          <span class="muted">"Your teacher has hidden this reason."</span>
-        }
-      </div>
-    }
+    for i, outcome in meetings key i { <Remark outcome={outcome}/> }
   </article>
+}
+
+view Remark(outcome: Outcome) {
+  <div class="remark" class.won={outcome.won}>
+    <div class="row">
+      <strong>
+        <Icon name={if outcome.won { icons.star } else { icons.lightbulb }}/>
+        if outcome.won { "A reader preferred yours" } else { "A reader preferred this rival" }
+      </strong>
+      <small class="muted end">"Yours was piece {letter_of(outcome.own_side)}"</small>
+    </div>
+    if outcome.reason is some(reason) {
+      <q>{reason}</q>
+    } else {
+      <span class="muted">"Your teacher has hidden this reason."</span>
+    }
+  </div>
 }

@@ -28,8 +28,8 @@ view VerdictForm(task_id: Text, pair: ShownPair) {
   // allow(unchecked-edit): The radio buttons' values are the two sides, and not anything saved.
   <form class="verdict-form" on.submit={await Server.judging.judge(task_id, pair.id, form)}>
     <div class="halves" role="radiogroup" aria-labelledby="question">
-      <Contender letter="A" side={:left} text={pair.left}/>
-      <Contender letter="B" side={:right} text={pair.right}/>
+      <Contender side={:left} text={pair.left}/>
+      <Contender side={:right} text={pair.right}/>
     </div>
     <div>
       <label for="reason">"Why is it stronger?"</label>
@@ -49,12 +49,19 @@ view VerdictForm(task_id: Text, pair: ShownPair) {
   </form>
 }
 
-view Contender(letter: Str, side: Side, text: Str) {
+// A reason may call a piece by its letter, so the feedback uses these too.
+pub table letter_of(side: Side) -> Str {
+  :left  => "A"
+  :right => "B"
+}
+
+view Contender(side: Side, text: Str) {
   <article class="paper contender">
-    <h3 class="eyebrow">"Piece {letter}"</h3>
+    <h3 class="eyebrow">"Piece {letter_of(side)}"</h3>
     <p class="prose">{text}</p>
     <label>
-      <input type="radio" name="stronger" value={side.name} required/>"{letter} is stronger"
+      <input type="radio" name="stronger" value={side.name} required/>
+      "{letter_of(side)} is stronger"
     </label>
   </article>
 }
