@@ -4,7 +4,6 @@ import server/scenarios { Reply, TestClient }
 import server/two_worlds
 import ./classroom { Contest, Room, hand_in, judge_all }
 import ./main { play }
-import ./results
 import ./classes
 
 with scenarios

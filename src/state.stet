@@ -1,6 +1,7 @@
 // What the server saves. Rows are held in memory, and each change is synced to a log on disk before
 // the reply is sent. rules.stet says how rows may change, and access.stet who may see them.
 part access
+part anonymity
 part dealing
 part rules
 part student_access
@@ -13,9 +14,11 @@ import server/saved_state
 import server/store
 import ../share/words { word_count }
 import ./briefs { Brief }
+import ./judging
 import ./luck
 import ./pairing { Pair }
 import ./roles { Role }
+import ./writing
 
 // A form shows the message that follows each `where`.
 pub type UserName = Text
@@ -62,6 +65,8 @@ pub type PieceText = Text
 // A piece doesn't say who wrote it, so code that shows one has no name to give away.
 pub data Piece { text: PieceText, is_withheld: Bool = false }
 
+type Pieces = store.Table<(Text, Text), Piece>  // by task and id
+
 pub type Reason = Text
   where word_count(it) > 0 and it.char_count() <= 1_000, "Give a reason, in up to 1,000 characters."
 
@@ -92,7 +97,7 @@ pub type State {
 
   // The rest are private. An export can reach them only through student_access.stet and
   // teacher_access.stet.
-  pieces: store.Table<(Text, Text), Piece> = store.Table(),     // by task and id
+  pieces: Pieces = store.Table(),
   authorship: store.Table<(Text, Text), Text> = store.Table(),  // a piece's id, by task and writer
   comparisons: store.Table<ComparisonKey, Comparison> = store.Table(),
 }

@@ -80,8 +80,19 @@ pub fn State.own_outcomes(self, student: Student) -> List<Outcome> {
 
   if student.task.stage is not :feedback { return [] }
   own_id = @own_piece_id(student) else return []
-  rows = @comparisons.all().under(student.task_id).to_list()
-  outcomes = rows.filter_map(((key, comparison)) => @outcome_for(own_id, key, comparison))
+  outcomes_among(@comparisons, @pieces, student.task_id, own_id)
+}
+
+// This is given just the tables that it needs, which lets anonymity.stet prove that it tells
+// nothing of the writers.
+fn outcomes_among(
+  comparisons: store.Table<ComparisonKey, Comparison>,
+  pieces: Pieces,
+  task_id: Str,
+  own_id: Str,
+) -> List<Outcome> {
+  rows = comparisons.all().under(task_id).to_list()
+  outcomes = rows.filter_map(((key, comparison)) => outcome_of(key, comparison, pieces, own_id))
 
   // The table is in the order of the judges, which mustn't show.
   outcomes.sorted_by(
@@ -89,14 +100,15 @@ pub fn State.own_outcomes(self, student: Student) -> List<Outcome> {
   )
 }
 
-fn State.outcome_for(self, own_id: Str, key: ComparisonKey, comparison: Comparison) -> Outcome? {
+fn outcome_of(key: ComparisonKey, comparison: Comparison, pieces: Pieces, own_id: Str) -> Outcome? {
   claim (result is not none)
     == (comparison.verdict is not none and (key.2 == own_id or key.3 == own_id))
 
   (task_id, _, first, second) = key
   if own_id != first and own_id != second { return none }
   verdict = try comparison.verdict
-  rival = @piece(task_id, if own_id == first { second } else { first })
+  rival_id = if own_id == first { second } else { first }
+  rival = pieces.get((task_id, rival_id)) else panic("a piece is never removed")
   Outcome {
     rival: if rival.is_withheld { none } else { rival.text },
     own_side: if comparison.is_first_on_left == (own_id == first) { :left } else { :right },
