@@ -90,3 +90,16 @@ test "a verdict goes from a student's screen to the teacher's, and the third pie
     expect board.texts(css("tbody td"))[..4] == ["Ann", "Cy", "Bo", "It's darker."]
   })
 }
+
+test "the teacher downloads the order" with test_tabs {
+  play(() => {
+    Contest { room, id, .. } = Contest.judged()
+    tab = room.teacher.open_tab("/tasks/{id}")
+    tab.click("Download")
+    file = copy tab.downloads()[0]
+    expect file.name == "Openings.csv"
+    expect file.text().lines()[1..] == [
+      "1,Di,3,4,75%,Dust.", "2,Bo,1,2,50%,Bells.", "2,Cy,2,4,50%,Crows.", "4,Ann,0,2,0%,Apples.",
+    ]
+  })
+}

@@ -36,6 +36,7 @@ pub view ResultsBoard(details: TaskDetails) {
     <tabs.Panel id="results" class="stack">
       match @selected {
         :pieces => <OrderTable
+          title={details.brief.title}
           standings={standings}
           is_writing={@is_writing}
           on.open={@open_piece = value}

@@ -1,10 +1,12 @@
 // The tables on the teacher's view of a task.
 import extra/data_table { DataTable, column }
+import icons { Icon }
 import ../../src/moderation
 import ../../src/results { ListedVerdict, Standing, StudentProgress }
+import ./order_download { download }
 
 // `on.open` has a piece's id.
-pub view OrderTable(standings: List<Standing>, is_writing: Bool, on.open: Text) {
+pub view OrderTable(title: Str, standings: List<Standing>, is_writing: Bool, on.open: Text) {
   live columns = [
     column("place", "Place", width: 90, cell_class: "card-top"),
     column("writer", "Writer", width: 190, cell_class: "card-top"),
@@ -15,6 +17,9 @@ pub view OrderTable(standings: List<Standing>, is_writing: Bool, on.open: Text) 
   live table = data_table.table(standings, it => it.id, @columns)
 
   <DataTable table={@table} label="Pieces" empty="No piece has been handed in.">
+    view buttons() {
+      <button on.click={download(title, standings)}><Icon name={icons.download}/>"Download"</button>
+    }
     view cell(standing, field) {
       match field {
         "place" => <Place standing={standing}/>
