@@ -30,6 +30,7 @@ Added here:
 **Accounts**
 - Anyone can create an account, and starts as a student. An admin makes teachers, and can teach too.
 - Teachers see the list of all accounts, and can invite or disable students. Admins can demote or disable each other.
+- Teachers and admins can change their own names. Students can't.
 - A teacher who is made a student can't open the classes that they taught, until they're a teacher again.
 
 **Classes**

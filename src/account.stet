@@ -1,6 +1,6 @@
 // Joining, signing in, and a user's own account.
 import calls
-import server/backend { Password, Session, User }
+import server/backend { Password, Session, Staff, User }
 import ../share/joining { anyone_may_join }
 import ./account_mail
 import ./roles { Role }
@@ -11,6 +11,11 @@ pub type UserName = state.UserName
 pub fn name_of(db: State, user_id: Str) -> Text { db.names.get(user_id) else "" }
 
 export query my_name(user: User, db: State) -> Text { name_of(db, user.id) }
+
+// A student can't do this, or they could sign an unkind reason with a classmate's name.
+export mutation rename(staff: Staff, edit db: State, name: UserName) {
+  db.names.put(staff.id, name)
+}
 
 export query is_staff(user: User) -> Bool { user.role >= Role.teacher.rank() }
 export query is_admin(user: User) -> Bool { user.role >= Role.admin.rank() }

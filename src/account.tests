@@ -81,3 +81,15 @@ test "nobody joins without the code that was mailed to their address" with scena
     expect anonymous().send(Server.account.sign_in("bo@example.com", "a-password")) fails _
   })
 }
+
+test "the first admin can give themselves a name, but a student can't change theirs"
+    with scenarios, test_tabs {
+  play(() => {
+    admin = signed_in("admin")
+    tab = admin.open_tab("/account")
+    tab.type("What should your classes call you?", "Ms. Okoro")
+    tab.click("Change name")
+    expect admin.send(Server.account.my_name()) == "Ms. Okoro"
+    expect joined("ann").send(Server.account.rename("bo")) fails e and e.kind is :forbidden
+  })
+}

@@ -1,12 +1,15 @@
 // A user's own account.
+import widgets/toasts
 import ../../src/account
 import ./layout { Field, Shell }
 
 view AccountScreen() at "/account" in Shell {
+  live is_staff = await Server.account.is_staff()
   var is_changed = false
 
   <title>"Your account"</title>
   <h1>"Your account"</h1>
+  if @is_staff { <NameForm/> }
   <form
     class="card short-form"
     on.submit={
@@ -34,5 +37,16 @@ view AccountScreen() at "/account" in Shell {
     <p role="status">
       if @is_changed { "Your password has been changed." }
     </p>
+  </form>
+}
+
+view NameForm() {
+  <form class="card short-form" on.submit={
+    await Server.account.rename(form)
+    form.reset()
+    toasts.show("Your name has been changed.", kind: :success)
+  }>
+    <Field label="What should your classes call you?" name="name" required autocomplete="name"/>
+    <button>"Change name"</button>
   </form>
 }
