@@ -12,7 +12,7 @@
 
 h1 { font-size: 2.1rem }
 h2 { font: 700 1.4rem/1.25 var(--font-serif) }
-:is(.brief, .task-card, .code-card, .contender, .callout) > * { margin-block: 0 }
+:is(.brief, .task-card, .code-card, .contender, .callout, .rival, .own-piece) > * { margin-block: 0 }
 .brand, .wordmark { font: 700 1.2rem var(--font-serif); color: var(--primary-text) }
 .short-form { max-width: 30rem }
 .tiles { display: grid; grid-template-columns: repeat(auto-fill, minmax(min(100%, 24rem), 1fr)); gap: 1.25rem; align-items: start }
@@ -20,7 +20,10 @@ h2 { font: 700 1.4rem/1.25 var(--font-serif) }
 /* Signing in */
 .porch > .wordmark { display: flex; justify-content: center; align-items: center; gap: 0.6rem; margin-top: 6vh; font-size: 2.2rem; text-decoration: none }
 .tagline { max-width: 26rem; margin-inline: auto; text-align: center; font: italic 1.2rem/1.5 var(--font-serif); color: var(--muted-foreground) }
-.sign-in h1 { font-size: 1.5rem }
+.wordmark svg { width: 2rem; height: 2rem }
+.refusal { width: min(100%, 40rem); margin: 10vh auto }
+.porch h1, .refusal h1 { font-size: 1.5rem }
+.sign-in button { width: 100% }
 .sign-in { width: 100%; max-width: 24rem; margin-inline: auto }
 .signed-out { visibility: hidden }
 .sign-in-again { width: 26rem; border: 0; background: none; box-shadow: none }
@@ -32,6 +35,8 @@ fieldset[name=code] { display: contents }
 /* Classes */
 .class-card h2 a { color: inherit; text-decoration: none }
 .class-card h2 a:hover { color: var(--primary-text); text-decoration: underline }
+.class-card li a { font: 600 1.15rem var(--font-serif); text-decoration: none }
+.class-card li a:hover { text-decoration: underline }
 .card.join { background: none; border-style: dashed; box-shadow: none }
 .join input { text-transform: uppercase; letter-spacing: 0.08em }
 .join .row { align-items: start }
@@ -66,6 +71,8 @@ fieldset[name=code] { display: contents }
 .prose { font: 1.2rem/1.65 var(--font-serif); white-space: pre-wrap; overflow-wrap: anywhere }
 .desk { max-width: 48rem }
 .desk textarea { width: 100%; min-height: 17rem; max-height: none }
+.desk textarea:focus-visible { border-color: var(--ring); outline: 1px solid var(--ring) }
+.desk .row { --gap: 1.25rem }
 .eyebrow { font: 600 0.78rem var(--font-sans); letter-spacing: 0.09em; text-transform: uppercase; color: var(--muted-foreground) }
 
 /* Judging */

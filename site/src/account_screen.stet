@@ -41,11 +41,14 @@ view AccountScreen() at "/account" in Shell {
 }
 
 view NameForm() {
-  <form class="card short-form" on.submit={
-    await Server.account.rename(form)
-    form.reset()
-    toasts.show("Your name has been changed.", kind: :success)
-  }>
+  <form
+    class="card short-form"
+    on.submit={
+      await Server.account.rename(form)
+      form.reset()
+      toasts.show("Your name has been changed.", kind: :success)
+    }
+  >
     <Field label="What should your classes call you?" name="name" required autocomplete="name"/>
     <button>"Change name"</button>
   </form>

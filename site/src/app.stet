@@ -2,7 +2,7 @@
 // import that file here.
 import calls { CallError }
 import site
-import ./layout { Porch }
+import ./layout { Layout, Porch }
 import ./account_screen
 import ./class_screen
 import ./home_screen
@@ -17,15 +17,19 @@ const config = site.Config {}
 
 // This takes a screen's place if there's no such address, or if a query that the screen awaits is
 // refused.
-view ErrorPage(error: CallError) at else in Porch {
+view ErrorPage(error: CallError) at else in Layout {
   // If a session has just ended, the layout is already offering a sign-in.
   if error.kind is :signed_out and not Server.session_ended {
-    <p class="tagline">
-      "Two pieces, no names. Pick the stronger one, say why, and find out what readers made of yours."
-    </p>
-    <SignInForm/>
+    <Porch>
+      <p class="tagline">
+        "Two pieces, no names. Pick the stronger one, say why, and find out what readers made of yours."
+      </p>
+      <SignInForm/>
+    </Porch>
   } else {
-    <h1>{error.message}</h1>
-    <a href="/">"Go to your classes"</a>
+    <div class="card callout refusal">
+      <h1>{error.message}</h1>
+      <a href="/">"Go to your classes"</a>
+    </div>
   }
 }

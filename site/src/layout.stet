@@ -59,8 +59,11 @@ pub view Shell(children: view()) in Layout {
   </div>
 }
 
-// Goes around the screens that a visitor sees.
-pub view Porch(children: view()) in Layout {
+// Goes around the screens that a visitor can open.
+pub view VisitorLayout(children: view()) in Layout { <Porch>children()</Porch> }
+
+// A narrow page under the app's name.
+pub view Porch(children: view()) {
   <main class="flow narrow porch">
     <a class="wordmark" href="/"><Icon name={icons.scale}/>"Which Is Better"</a>
     children()

@@ -1,6 +1,6 @@
 // The tables on the teacher's view of a task.
-import extra/data_table { DataTable, column }
 import icons { Icon }
+import extra/data_table { DataTable, column }
 import ../../src/moderation
 import ../../src/results { ListedVerdict, Standing, StudentProgress }
 import ./order_download { download }

@@ -12,7 +12,7 @@ view NewTaskScreen(class_id: Text) at "/classes/{class_id}/new-task" in Shell {
 
   <title>"New task"</title>
   <hgroup>
-    <h1>"New task"</h1><p>"{@class_name} can start writing as soon as it's set."</p>
+    <h1>"New task"</h1><p>"Everyone in {@class_name} can start writing as soon as it's set."</p>
   </hgroup>
   <form
     class="card task-form"
