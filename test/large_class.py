@@ -1,0 +1,134 @@
+#!/usr/bin/env python3
+"""Takes a large class through a task on the built server, with the longest pieces and reasons and
+the most pairs. They all come from one address, as they would in a school, and judge at once."""
+import json
+import os
+import re
+import subprocess
+import time
+import urllib.error
+import urllib.request
+from collections import Counter
+from concurrent.futures import ThreadPoolExecutor
+from fractions import Fraction
+from pathlib import Path
+
+URL = os.environ["URL"]
+LOG = Path("server.log")
+PASSWORD = "a-long-test-password"
+CLASS_SIZE = 60
+PAIRS_EACH = 50
+
+
+class Person:
+    cookie = ""
+
+    def call(self, export, **arguments):
+        headers = {"Content-Type": "application/json", "Origin": URL, "Cookie": self.cookie}
+        request = urllib.request.Request(f"{URL}/_calls/{export}", json.dumps(arguments).encode(), headers)
+        try:
+            with urllib.request.urlopen(request, timeout=60) as reply:
+                if cookies := reply.headers.get_all("Set-Cookie"):
+                    self.cookie = "; ".join(cookie.split(";")[0] for cookie in cookies)
+                return json.loads(reply.read() or "null")
+        except urllib.error.HTTPError as refusal:
+            raise AssertionError(f"{export} got {refusal.code}: {refusal.read()}") from None
+
+
+def eventually(attempt):
+    deadline = time.monotonic() + 60
+    while not (answer := attempt()):
+        assert time.monotonic() < deadline, LOG.read_text()[-2000:]
+        time.sleep(0.05)
+    return answer
+
+
+def is_serving():
+    try:
+        return urllib.request.urlopen(f"{URL}/healthz", timeout=5).status == 200
+    except OSError:
+        return False
+
+
+def mail_lines():
+    return "".join(line for line in LOG.read_text().splitlines(keepends=True) if " mail: " in line)
+
+
+def sign_up(number):
+    student = Person()
+    account = {"name": str(number), "email": f"s{number}@example.com", "password": PASSWORD}
+    student.call("account/join", **account)
+    pattern = rf'"{account["email"]}": "Your code to join"\n.* mail: +(\S+)\n'
+    mail = eventually(lambda: re.search(pattern, mail_lines()))
+    student.call("account/join", **account, code=mail[1])
+    return student
+
+
+def piece_by(number):
+    """Returns 2,000 words in 20,000 characters, which begin with their writer's number."""
+    return f"{number:09} " + "wörterbär " * 1_999
+
+
+def judge_all(student, number, task_id):
+    """Returns the winner's and the loser's number for each of the student's pairs."""
+    results = []
+    student.call("judging/ask_for_pair", task_id=task_id)
+    while pair := student.call("judging/turn", task_id=task_id).get("pair"):
+        left, right = int(pair["left"][:9]), int(pair["right"][:9])
+        side = "left" if (left + number) % 7 > right % 7 else "right"
+        student.call("judging/judge", task_id=task_id, pair_id=pair["id"], stronger=side, reason="é" * 1_000)
+        results.append((left, right) if side == "left" else (right, left))
+
+    assert len(results) == len({frozenset(result) for result in results}) == PAIRS_EACH
+    assert all(number not in result for result in results)
+    return results
+
+
+def set_and_close_task(teacher, students):
+    class_id = teacher.call("classes/start", name="Lecture hall")
+    code = teacher.call("roster/of_class", class_id=class_id)["code"]
+    brief = {"title": "Epic", "prompt": "Go on.", "word_limit": 2_000, "pairs_each": PAIRS_EACH}
+    task_id = teacher.call("writing_tasks/set", class_id=class_id, brief=brief)
+    for number, student in enumerate(students):
+        student.call("classes/join", code=code)
+        student.call("writing/hand_in", task_id=task_id, change={"was": "", "now": piece_by(number)})
+    teacher.call("writing_tasks/move_to", task_id=task_id, seen="writing", stage="judging")
+    return task_id
+
+
+def check_results(teacher, students, task_id, results):
+    wins = Counter(winner for winner, _ in results)
+    seen = Counter(number for result in results for number in result)
+    assert all(abs(count - 2 * PAIRS_EACH) <= 2 for count in seen.values()), seen
+
+    shares = [Fraction(wins[number], seen[number]) for number in range(CLASS_SIZE)]
+    places = {int(row["writer"]): row["place"] for row in teacher.call("results/order", task_id=task_id)}
+    assert len(teacher.call("results/verdicts", task_id=task_id)) == len(results)
+    assert all(row["judged"] == PAIRS_EACH for row in teacher.call("results/students", task_id=task_id))
+    for number, student in enumerate(students):
+        assert places[number] == 1 + sum(share > shares[number] for share in shares)
+        outcomes = student.call("writing/feedback", task_id=task_id)
+        assert (sum(outcome["won"] for outcome in outcomes), len(outcomes)) == (wins[number], seen[number])
+
+
+def hold_lesson():
+    teacher = Person()
+    teacher.call("account/sign_in", email="admin@example.com", password=PASSWORD)
+    with ThreadPoolExecutor(CLASS_SIZE) as pool:
+        students = list(pool.map(sign_up, range(CLASS_SIZE)))
+        task_id = set_and_close_task(teacher, students)
+        judged = pool.map(lambda number: judge_all(students[number], number, task_id), range(CLASS_SIZE))
+        results = [result for by_student in judged for result in by_student]
+    teacher.call("writing_tasks/move_to", task_id=task_id, seen="judging", stage="feedback")
+    check_results(teacher, students, task_id, results)
+
+
+settings = {"ADMIN_EMAIL": "admin@example.com", "ADMIN_PASSWORD": PASSWORD, "SMTP": "log"}
+with LOG.open("w") as log:
+    server = subprocess.Popen([os.environ["PROGRAM"]], env=os.environ | settings, stdout=log, stderr=log)
+    try:
+        eventually(is_serving)
+        hold_lesson()
+    finally:
+        server.terminate()
+        server.wait()
