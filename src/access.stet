@@ -10,7 +10,6 @@ pub fn check_may_teach(user: User) {
 
 // Someone who is in a class. Only this module can make one, so an export can't skip the test.
 pub check Member {
-  pub readonly user_id: Text,
   pub readonly class_id: Text,
   pub readonly class: Class,
   pub readonly is_teacher: Bool,
@@ -24,7 +23,7 @@ fn State.find_member(self, user: User, class_id: Str) -> Member? {
   class = try @classes.get(class_id)
   is_teacher = class.teacher_id == user.id and may_teach(user)
   if not is_teacher and not @is_enrolled(class_id, user.id) { return none }
-  Member { user_id: user.id, class_id, class, is_teacher }
+  Member { class_id, class, is_teacher }
 }
 
 // The ids of the classes that the user is in, newest first.

@@ -104,6 +104,12 @@ fn outcome_of(key: ComparisonKey, comparison: Comparison, pieces: Pieces, own_id
   claim (result is not none)
     == (comparison.verdict is not none and (key.2 == own_id or key.3 == own_id))
 
+  // What the teacher has kept from the class doesn't reach the writer.
+  claim if comparison.is_reason_hidden { result?.reason is none }
+  claim every id in [key.2, key.3] {
+    if id != own_id and pieces.row((key.0, id))?.is_withheld == true { result?.rival is none }
+  }
+
   (task_id, _, first, second) = key
   if own_id != first and own_id != second { return none }
   verdict = try comparison.verdict
