@@ -3,15 +3,14 @@ import server/access_test { Customer }
 import server/scenarios { TestClient, anonymous }
 import server/two_worlds
 import ./account { joined, signed_in }
+import ./classes
 import ./classroom { Room, hand_in, judge_all }
 import ./main { play }
+import ./moderation
 import ./people { invited }
-import ./briefs { Brief }
-import ./classes
+import ./results
 import ./roster
 import ./writing_tasks
-import ./results
-import ./moderation
 
 // This fails if a user can see or change what's another's, or use what's only for staff. It finds
 // each export by itself. If the app is meant to share something, list that here.
@@ -26,8 +25,8 @@ test "each route keeps users apart" with scenarios {
 }
 
 // The test above lets a `:shared` route send anything. This one plays a scene twice, changing only
-// a secret, and fails if any route then sends an outsider something different. Copy it for each
-// thing that your app hides, such as a private title or a bid.
+// a secret, and fails if any route then sends an outsider something different. secrets.tests has
+// more.
 test "only staff can tell what a member's email address is" with scenarios {
   set_time_limit(5m)
   two_worlds.run(play, worlds => {
@@ -38,6 +37,15 @@ test "only staff can tell what a member's email address is" with scenarios {
       () => admin.post_call(Server.people.invite("Ann", "ann@example.com", :student)),
       () => admin.post_call(Server.people.invite("Ann", "amy@example.com", :student)),
     )
+
+    // Bo writes and judges too, which the test couldn't work out by itself.
+    room = Room()
+    task_id = room.set_task()
+    _ = bo.send(Server.classes.join(room.code))
+    hand_in(bo, task_id, "Bells.")
+    _ = (room.writer("Cy", task_id, "Crows."), room.writer("Di", task_id, "Dust."))
+    room.move_to(task_id, :judging)
+    _ = judge_all(bo, task_id, "CD")
   })
 }
 
@@ -60,11 +68,6 @@ fn set_up_users(name: Str) -> Customer {
   class_id = teacher.send(Server.classes.start("Class of {name}"))
   code = teacher.send(Server.roster.of_class(class_id)).code
   _ = student.send(Server.classes.join(code))
-  brief = Brief { title: "Task of {name}", prompt: "Write about {name}." }
-  spare_id = teacher.send(Server.writing_tasks.set(class_id, brief))
-  teacher.send(
-    Server.writing_tasks.delete(Seen.of(teacher.send(Server.writing_tasks.one(spare_id))))
-  )
   room = Room { id: class_id, code, teacher: copy teacher }
   (second, judge) = (room.enroll("second-{name}"), room.enroll("judge-{name}"))
   set_up_tasks(room, name, [copy student, copy second], judge)
@@ -82,7 +85,7 @@ fn set_up_users(name: Str) -> Customer {
 
 // Leaves a task at each stage.
 fn set_up_tasks(room: Room, name: Str, writers: [TestClient], judge: TestClient) {
-  for stage in writing_tasks.Stage.all {
+  for stage in writing_tasks.Stage.all.reversed() {
     task_id = room.set_task()
     for i, writer in writers { hand_in(writer, task_id, "{i} is a piece of {name}.") }
     if stage is :writing { continue }
@@ -95,4 +98,7 @@ fn set_up_tasks(room: Room, name: Str, writers: [TestClient], judge: TestClient)
     room.teacher.send(Server.moderation.withhold_piece(task_id, piece_id, false))
     room.teacher.send(Server.moderation.hide_reason(task_id, verdict_id, false))
   }
+
+  spare = room.teacher.send(Server.writing_tasks.one(room.set_task()))
+  room.teacher.send(Server.writing_tasks.delete(Seen.of(spare)))
 }
