@@ -1,4 +1,4 @@
-import calls { Seen }
+import calls { Edit, Seen }
 import server/access_test { Customer }
 import server/scenarios { TestClient, anonymous }
 import server/two_worlds
@@ -38,10 +38,11 @@ test "only staff can tell what a member's email address is" with scenarios {
       () => admin.post_call(Server.people.invite("Ann", "amy@example.com", :student)),
     )
 
-    // Bo writes and judges too, which the test couldn't work out by itself.
+    // Bo also makes the calls that the test couldn't work out by itself.
     room = Room()
     task_id = room.set_task()
     _ = bo.send(Server.classes.join(room.code))
+    expect bo.send(Server.classes.rename(room.id, Edit.of("Fiction", "Recess"))) fails _
     hand_in(bo, task_id, "Bells.")
     _ = (room.writer("Cy", task_id, "Crows."), room.writer("Di", task_id, "Dust."))
     room.move_to(task_id, :judging)

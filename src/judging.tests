@@ -26,6 +26,21 @@ test "a student who handed nothing in judges too, up to the teacher's limit" {
   })
 }
 
+test "a piece's side doesn't show which was handed in first" {
+  play(() => {
+    Contest { id, ann, bo, cy, di, .. } = Contest()
+    var was_earlier_on_left = Set<Bool>()
+    for student in [copy ann, copy bo, copy cy, copy di] {
+      while next_pair(student, id) is some(pair) {
+        was_earlier_on_left.add(pair.left < pair.right)
+        student.send(Server.judging.judge(id, pair.id, :left, "Vivid."))
+      }
+    }
+
+    expect was_earlier_on_left.size == 2
+  })
+}
+
 test "neither asking again nor a restart changes a student's pair" {
   play(() => {
     Contest { id, ann, .. } = Contest()

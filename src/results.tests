@@ -3,6 +3,7 @@ import server/scenarios { becomes_true, wait }
 import ./classroom { Contest, Room, judge_all, next_pair }
 import ./main { play }
 import ./people { invited }
+import ./roster
 
 with scenarios
 
@@ -45,11 +46,23 @@ test "the teacher reads the order, the totals and each student's progress" with 
     expect column(tab, 2) == ["Di", "Bo", "Cy", "Ann"]
     expect column(tab, 4) == ["3 of 4", "1 of 2", "2 of 4", "0 of 2"]
     expect column(tab, 5) == ["75%", "50%", "50%", "0%"]
+    expect tab.attribute(css("tbody tr:first-child progress"), "value") == "75"
 
     tab.click("Students")
     expect column(tab, 1) == ["Ann", "Bo", "Cy", "Di", "Ed"]
     expect column(tab, 2)[3..] == ["Handed in", "Not handed in"]
     expect column(tab, 3) == ["3 of 3", "3 of 3", "0 of 3", "0 of 3", "0 of 5"]
+  })
+}
+
+test "unranked pieces don't tie, and a removed student's piece stays" with test_tabs {
+  play(() => {
+    Contest { room, id, .. } = Contest()
+    room.teacher.send(Server.roster.set_removed(room.id, room.id_of("Di"), true))
+    expect room.teacher.send(Server.results.order(id)).all(it => not it.is_tied)
+    tab = room.teacher.open_tab("/tasks/{id}")
+    expect column(tab, 1) == ["Unranked", "Unranked", "Unranked", "Unranked"]
+    expect tab.texts(css(".stats dd")) == ["3 of 3", "0 of 3", "0", "0"]
   })
 }
 
