@@ -39,7 +39,7 @@ Added here:
 - Students don't see the code, who is in the class, or who has handed in.
 
 **Tasks**
-- A task goes from writing to judging to feedback. The teacher can reopen the writing until the first pair is dealt, and can always reopen the judging, which hides the feedback again.
+- A task goes from writing to judging to feedback. The teacher can reopen the writing while no pair is dealt or judged, and can always reopen the judging, which hides the feedback again.
 - The teacher can edit a task at any stage. A lower limit on words or pairs leaves alone what's been handed in or dealt.
 - A task can be deleted until its first piece is handed in.
 - A piece has to fit the task's word limit, and 20,000 characters. A word is whatever stands between spaces.
@@ -47,6 +47,7 @@ Added here:
 **Judging**
 - A student has one pair at a time, and can't skip it. Reloading shows the same one.
 - Among pairs that have been seen equally, the app prefers pieces that this student has read least, then pieces that have met least, and then draws lots.
+- A reason has up to 1,000 characters. Both writers read it, and are told whether their piece was A or B.
 - Pieces that tie share a place, and the next place is skipped: 1, 2, 2, 4. Shares are compared exactly, and only rounded to be shown.
 
 **Keeping it kind**

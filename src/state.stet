@@ -95,8 +95,7 @@ pub type State {
     store.Table(),
   pub tasks: store.Table<Text, Task, store.InMemory, TaskIndexes> = store.Table(),
 
-  // The rest are private. An export can reach them only through student_access.stet and
-  // teacher_access.stet.
+  // The rest are private. An export reaches them only as a Student or a Teacher (access.stet).
   pieces: Pieces = store.Table(),
   authorship: store.Table<(Text, Text), Text> = store.Table(),  // a piece's id, by task and writer
   comparisons: store.Table<ComparisonKey, Comparison> = store.Table(),

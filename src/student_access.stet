@@ -1,5 +1,5 @@
-// All that a student can read or change in the private tables. Nothing here looks up the
-// authorship of anyone but that student.
+// What a student can read or change in the private tables, besides being dealt a pair. Nothing here
+// looks up the authorship of anyone but that student.
 part of state
 
 // ## Writing
