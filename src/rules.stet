@@ -85,6 +85,26 @@ pub State is saved_state.Stored {
       is_moderated_by_teacher(before, after, tx),
     )
     proved require kept_moderation
+
+    kept_sides =
+      tx.keeps_rule("a dealt pair keeps its id and its sides", pairs_stay_as_dealt(before, after))
+    proved require kept_sides
+
+    kept_withheld = tx.keeps_rule(
+      "nobody is dealt a withheld piece, or left with one to judge",
+      withheld_pieces_are_out_of_play(before, after),
+    )
+    proved require kept_withheld
+
+    kept_one_open =
+      tx.keeps_rule("a student has one open pair at most", pairs_come_one_at_a_time(before, after))
+    proved require kept_one_open
+
+    kept_limit = tx.keeps_rule(
+      "nobody is dealt more pairs than the task's limit",
+      pairs_are_within_limit(before, after),
+    )
+    proved require kept_limit
   }
 }
 
@@ -204,5 +224,63 @@ fn is_moderated_by_teacher(before: State, after: State, tx: saved_state.Tx) -> B
 
   pieces_pass and after.comparisons.all_changes(before.comparisons, (key, earlier, later) => {
     later?.is_reason_hidden == (earlier?.is_reason_hidden else false) or before.is_set_by(key.0, tx)
+  })
+}
+
+// A verdict names a pair by its id, and a piece by its side.
+fn pairs_stay_as_dealt(before: State, after: State) -> Bool {
+  after.comparisons.all_changes(before.comparisons, (_, old_comparison, new_comparison) => {
+    (some(earlier), some(later)) = (old_comparison, new_comparison) else return true
+    later.id == earlier.id and later.is_first_on_left == earlier.is_first_on_left
+  })
+}
+
+fn State.is_withheld(self, task_id: Str, piece_id: Str) -> Bool {
+  @pieces.read((task_id, piece_id), piece => piece.is_withheld) == true
+}
+
+fn withheld_pieces_are_out_of_play(before: State, after: State) -> Bool {
+  none_is_dealt = after.comparisons.all_changes(before.comparisons, (key, old_comparison, _) => {
+    (task_id, _, first, second) = key
+    old_comparison is not none
+      or not (after.is_withheld(task_id, first) or after.is_withheld(task_id, second))
+  })
+
+  none_is_dealt and after.pieces.all_changes(before.pieces, (key, old_piece, new_piece) => {
+    if old_piece?.is_withheld == true or new_piece?.is_withheld != true { return true }
+    (task_id, id) = key
+    after.comparisons.all().under(task_id).to_list().all(((dealt, comparison)) => {
+      comparison.verdict is not none or (dealt.2 != id and dealt.3 != id)
+    })
+  })
+}
+
+// A verdict is final, so only a new pair can add to those that are open.
+fn pairs_come_one_at_a_time(before: State, after: State) -> Bool {
+  after.comparisons.all_changes(before.comparisons, (key, old_comparison, _) => {
+    old_comparison is not none or not after.has_another_open_pair(key)
+  })
+}
+
+fn State.has_another_open_pair(self, key: ComparisonKey) -> Bool {
+  claim result == any other: ComparisonKey {
+    other != key
+      and other.0 == key.0
+      and other.1 == key.1
+      and @comparisons.row(other) is some(row)
+      and row.verdict is none
+  }
+
+  rows = @comparisons.all().under((key.0, key.1)).to_list()
+  rows.any(((other, comparison)) => other != key and comparison.verdict is none)
+}
+
+// The teacher may lower the limit below what a student has had, so only a new pair is tested.
+fn pairs_are_within_limit(before: State, after: State) -> Bool {
+  after.comparisons.all_changes(before.comparisons, (key, old_comparison, _) => {
+    if old_comparison is not none { return true }
+    (task_id, judge_id, _, _) = key
+    after.tasks.get(task_id) is some(task)
+      and after.comparisons.count_under((task_id, judge_id)) <= task.brief.pairs_each
   })
 }

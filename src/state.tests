@@ -1,5 +1,6 @@
 // These tests break each rule in rules.stet on purpose. The mutations never do, so nothing else
 // would notice if a rule were weakened or removed.
+import ./briefs { PairLimit }
 
 // Tess has set her class a task. Ann, Bo and Cy have handed in, and Rex has been removed.
 fn sample(stage: Stage = :writing) -> State {
@@ -167,11 +168,77 @@ test "only the teacher withholds a piece, takes back a pair or hides a reason" {
   user_id = each("tess", "ulla", "ann", "bo")
   expected: Text? = if user_id == "tess" { none } else { rule }
   expect expected == broken_by(user_id, before, db => db.comparisons.remove(key_of("bo", "ac")))
-  expect expected == broken_by(user_id, before, db => {
-    _ = db.pieces.update(("task", "a"), piece => { piece.is_withheld = true })
-  })
-
+  expect expected == broken_by(user_id, before, db => withhold(edit db, "b"))
   expect expected == broken_by(user_id, before, db => {
     _ = db.comparisons.update(key_of("ann", "bc"), row => { row.is_reason_hidden = true })
   })
+}
+
+// Ann has been dealt Bo's and Cy's pieces, and Di has handed in too.
+fn dealt_sample() -> State {
+  var db = sample(:judging)
+  enroll(edit db, "di")
+  hand_in(edit db, "di")
+  force_pair(edit db, "ann", "bc")
+  db
+}
+
+test "a dealt pair keeps its id and its sides" {
+  rule = "a dealt pair keeps its id and its sides"
+  (user_id, before) = (each("ann", "tess"), each(dealt_sample(), judged_sample()))
+  expect rule == broken_by(user_id, before, db => {
+    _ = db.comparisons.update(key_of("ann", "bc"), row => { row.is_first_on_left = false })
+  })
+
+  expect rule == broken_by(user_id, before, db => {
+    _ = db.comparisons.update(key_of("ann", "bc"), row => { row.id = "another" })
+  })
+}
+
+fn withhold(edit db: State, piece_id: Str) {
+  _ = db.pieces.update(("task", piece_id), piece => { piece.is_withheld = true })
+}
+
+test "nobody is dealt a withheld piece, or left with one to judge" {
+  rule = "nobody is dealt a withheld piece, or left with one to judge"
+  piece_id = each("b", "c")
+  var before = sample(:judging)
+  withhold(edit before, piece_id)
+  expect broken_by("ann", before, db => force_pair(edit db, "ann", "bc")) == rule
+  expect broken_by("tess", dealt_sample(), db => withhold(edit db, piece_id)) == rule
+  expect broken_by("tess", dealt_sample(), db => withhold(edit db, "d")) is none
+  expect broken_by("tess", judged_sample(), db => withhold(edit db, piece_id)) is none
+}
+
+fn judge_and_deal_again(edit db: State) {
+  force_pair(edit db, "ann", "bc", first_won: true)
+  force_pair(edit db, "ann", "bd")
+}
+
+test "a student has one open pair at most" {
+  expect broken_by("ann", dealt_sample(), judge_and_deal_again) is none
+  expect broken_by("bo", dealt_sample(), db => force_pair(edit db, "bo", "ac")) is none
+  expect broken_by("ann", dealt_sample(), db => force_pair(edit db, "ann", "bd"))
+    == "a student has one open pair at most"
+}
+
+fn limit_pairs(edit db: State, limit: PairLimit) {
+  _ = db.tasks.update("task", task => { task.brief.pairs_each = limit })
+}
+
+test "nobody is dealt more pairs than the task's limit" {
+  var before = dealt_sample()
+  limit_pairs(edit before, 1)
+  expect broken_by("bo", before, db => force_pair(edit db, "bo", "ac")) is none
+  expect broken_by("ann", before, judge_and_deal_again)
+    == "nobody is dealt more pairs than the task's limit"
+
+  limit_pairs(edit before, 2)
+  expect broken_by("ann", before, judge_and_deal_again) is none
+
+  // A lower limit leaves alone what's been dealt.
+  judge_and_deal_again(edit before)
+  expect broken_by("tess", before, db => limit_pairs(edit db, 1)) is none
+  limit_pairs(edit before, 1)
+  expect broken_by("ann", before, db => force_pair(edit db, "ann", "bd", first_won: true)) is none
 }

@@ -66,13 +66,22 @@ pub fn State.set_withheld(edit self, teacher: Teacher, piece_id: Str, is_withhel
   @pieces.put((teacher.task_id, piece_id), Piece { ..piece, is_withheld })
   if not is_withheld { return }
 
-  for (_, judge_id, first, second) in @comparisons.all().under(teacher.task_id).keys() {
+  keys = @comparisons.all().under(teacher.task_id).keys()
+  for done, key in keys {
     invariant every other: ComparisonKey {
-      if other.0 != teacher.task_id { @comparisons.row(other) == (old @comparisons).row(other) }
+      @comparisons.row(other) == (old @comparisons).row(other)
+        or (other.0 == teacher.task_id and @comparisons.row(other) is none)
     }
 
+    invariant every earlier in keys[..done] {
+      if (earlier.2 == piece_id or earlier.3 == piece_id)
+          and @comparisons.row(earlier) is some(row) {
+        row.verdict is not none
+      }
+    }
+
+    (_, _, first, second) = key
     if first != piece_id and second != piece_id { continue }
-    key = (teacher.task_id, judge_id, first, second)
     if @comparisons.get(key)?.verdict is none { @comparisons.remove(key) }
   }
 }
