@@ -2,6 +2,25 @@
 // themselves.
 part of state
 
+// Claims say who is who by these, which share nothing with the code below.
+pub spec fn State.teaches_class(self, user: User, class_id: Str) -> Bool {
+  @classes.row(class_id)?.teacher_id == user.id and user.role >= Role.teacher.rank()
+}
+
+pub spec fn State.attends_class(self, user: User, class_id: Str) -> Bool {
+  @classes.row(class_id) is not none
+    and @enrollments.row((class_id, user.id))?.is_removed == false
+    and not @teaches_class(user, class_id)
+}
+
+pub spec fn State.teaches_task(self, user: User, task_id: Str) -> Bool {
+  @tasks.row(task_id) is some(task) and @teaches_class(user, task.class_id)
+}
+
+pub spec fn State.attends_task(self, user: User, task_id: Str) -> Bool {
+  @tasks.row(task_id) is some(task) and @attends_class(user, task.class_id)
+}
+
 pub fn may_teach(user: User) -> Bool { user.role >= Role.teacher.rank() }
 
 pub fn check_may_teach(user: User) {
@@ -35,11 +54,18 @@ pub fn State.classes_of(self, user: User) -> List<Text> {
 
 // A stranger gets the same answer whether or not the class exists.
 pub fn State.member(self, user: User, class_id: Str) -> Member {
+  claim succeeds == (@teaches_class(user, class_id) or @attends_class(user, class_id))
+  claim if succeeds {
+    result.class_id == class_id and @classes.row(class_id) == result.class
+  }
+
   @find_member(user, class_id) else fail calls.not_found("You aren't in that class.")
 }
 
 // Returns the class if the user teaches it.
 pub fn State.taught_class(self, user: User, class_id: Str) -> Class {
+  claim succeeds == @teaches_class(user, class_id)
+
   member = @member(user, class_id)
   if not member.is_teacher { fail calls.forbidden("That's only for the class's teacher.") }
   member.class
@@ -67,6 +93,8 @@ pub fn State.tasks_of(self, member: Member) -> List<Text> {
 
 // Returns a task, and the user's place in its class.
 pub fn State.task_for(self, user: User, task_id: Str) -> (Task, Member) {
+  claim succeeds == (@teaches_task(user, task_id) or @attends_task(user, task_id))
+
   if @tasks.get(task_id) is some(task) and @find_member(user, task.class_id) is some(member) {
     return (task, member)
   }
@@ -78,10 +106,9 @@ pub fn State.task_for(self, user: User, task_id: Str) -> (Task, Member) {
 pub check Teacher { pub readonly task_id: Text, pub readonly task: Task }
 
 pub fn State.teacher(self, user: User, task_id: Str) -> Teacher {
+  claim succeeds == @teaches_task(user, task_id)
   claim if succeeds {
-    result.task_id == task_id
-      and @tasks.row(task_id) is some(saved)
-      and @classes.row(saved.class_id)?.teacher_id == user.id
+    result.task_id == task_id and @tasks.row(task_id) == result.task
   }
 
   (task, member) = @task_for(user, task_id)
@@ -93,6 +120,11 @@ pub fn State.teacher(self, user: User, task_id: Str) -> Teacher {
 pub check Student { pub readonly id: Text, pub readonly task_id: Text, pub readonly task: Task }
 
 pub fn State.student(self, user: User, task_id: Str) -> Student {
+  claim succeeds == @attends_task(user, task_id)
+  claim if succeeds {
+    result.id == user.id and result.task_id == task_id and @tasks.row(task_id) == result.task
+  }
+
   (task, member) = @task_for(user, task_id)
   if member.is_teacher {
     fail calls.forbidden("Only the class's students write and judge.")

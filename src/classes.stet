@@ -23,6 +23,8 @@ export query mine(user: User, db: State) -> List<ClassSummary> {
 }
 
 export query one(user: User, db: State, class_id: Text) -> ClassSummary {
+  claim succeeds == (db.teaches_class(user, class_id) or db.attends_class(user, class_id))
+
   summary(db, db.member(user, class_id))
 }
 

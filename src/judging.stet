@@ -9,6 +9,8 @@ pub type Side = state.Side
 pub data Turn { pair: ShownPair?, progress: Progress }
 
 export query turn(user: User, db: State, task_id: Text) -> Turn {
+  claim succeeds == db.attends_task(user, task_id)
+
   student = db.student(user, task_id)
   Turn {
     pair: if student.task.stage is :judging { db.open_pair(student) } else { none },

@@ -40,6 +40,8 @@ pub StudentProgress is fields.Fields
 // The best piece is first, and the unranked ones are last. Those that tie go by their writers'
 // names.
 export query order(user: User, db: State, task_id: Text) -> List<Standing> {
+  claim succeeds == db.teaches_task(user, task_id)
+
   teacher = db.teacher(user, task_id)
   (pieces, tallied) = (db.signed_pieces(teacher), tally(db.signed_verdicts(teacher)))
   scores = pieces.map(signed => tallied.get(signed.id) else Score {})
@@ -72,6 +74,8 @@ fn tally(judged: [SignedVerdict]) -> Map<Text, Score> {
 
 // The pair that was dealt last is first.
 export query verdicts(user: User, db: State, task_id: Text) -> List<ListedVerdict> {
+  claim succeeds == db.teaches_task(user, task_id)
+
   teacher = db.teacher(user, task_id)
   writers = Map.of(db.signed_pieces(teacher), it => (it.id, name_of(db, it.writer_id)))
   db.signed_verdicts(teacher).sorted_by(it => it.id).reversed().map(verdict => ListedVerdict {
@@ -87,6 +91,8 @@ export query verdicts(user: User, db: State, task_id: Text) -> List<ListedVerdic
 }
 
 export query students(user: User, db: State, task_id: Text) -> List<StudentProgress> {
+  claim succeeds == db.teaches_task(user, task_id)
+
   teacher = db.teacher(user, task_id)
   writer_ids = Set.of(db.signed_pieces(teacher).map(it => it.writer_id))
   db.class_progress(teacher).map(((id, progress)) => StudentProgress {

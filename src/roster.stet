@@ -11,6 +11,8 @@ pub data Roster { code: Text, students: List<RosterEntry> }
 
 // The students are in the order of their names.
 export query of_class(user: User, db: State, class_id: Text) -> Roster {
+  claim succeeds == db.teaches_class(user, class_id)
+
   class = db.taught_class(user, class_id)
   students = db.enrollments.all().under(class_id).map(row => RosterEntry {
     id: row.key().1,

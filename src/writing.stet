@@ -10,11 +10,15 @@ pub type Outcome = state.Outcome
 pub data OwnPiece { text: Text = "", is_withheld: Bool = false }
 
 export query own_piece(user: User, db: State, task_id: Text) -> OwnPiece {
+  claim succeeds == db.attends_task(user, task_id)
+
   piece = db.own_piece(db.student(user, task_id)) else return OwnPiece {}
   OwnPiece { text: piece.text, is_withheld: piece.is_withheld }
 }
 
 export query feedback(user: User, db: State, task_id: Text) -> List<Outcome> {
+  claim succeeds == db.attends_task(user, task_id)
+
   db.own_outcomes(db.student(user, task_id))
 }
 

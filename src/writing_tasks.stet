@@ -31,7 +31,11 @@ pub fn details(db: State, user: User, id: Str) -> TaskDetails {
   }
 }
 
-export query one(user: User, db: State, task_id: Text) -> TaskDetails { details(db, user, task_id) }
+export query one(user: User, db: State, task_id: Text) -> TaskDetails {
+  claim succeeds == (db.teaches_task(user, task_id) or db.attends_task(user, task_id))
+
+  details(db, user, task_id)
+}
 
 // Returns the new task's id.
 export mutation set(user: User, edit db: State, edit tx: Tx, class_id: Text, brief: Brief) -> Text {
