@@ -36,6 +36,12 @@ fn State.progress(self, task_id: Str, brief: Brief, student_id: Str) -> Progress
 // Deals the student a pair, unless they still have one to judge, or have had all of theirs.
 pub fn State.deal(edit self, edit tx: saved_state.Tx, student: Student) {
   claim if (old self).has_open_pair(student.task_id, student.id) { identical(self, old self) }
+  claim identical(self, old self)
+    or @comparisons.count_under((student.task_id, student.id)) <= student.task.brief.pairs_each
+  claim every id: Text {
+    @wins_of(student.task_id, id) == (old self).wins_of(student.task_id, id)
+      and @losses_of(student.task_id, id) == (old self).losses_of(student.task_id, id)
+  }
 
   judge = @as_judge(student.task_id, student.id)
   if @open_pair(student) is not none or judge.dealt.size >= student.task.brief.pairs_each { return }

@@ -1,15 +1,25 @@
 // A student judges pairs of their classmates' pieces, one pair at a time.
 import calls
 import server/backend { Tx, User }
-import ./state { Progress, Reason, State, Student }
+import ./state { Progress, Reason, State, Student, piece_facing, piece_on }
 
 pub type ShownPair = state.ShownPair
 pub type Side = state.Side
 
 pub data Turn { pair: ShownPair?, progress: Progress }
 
+spec fn may_judge(db: State, user: User, task_id: Str) -> Bool {
+  db.attends_task(user, task_id) and db.stage_of(task_id) == :judging
+}
+
 export query turn(user: User, db: State, task_id: Text) -> Turn {
   claim succeeds == db.attends_task(user, task_id)
+  claim if succeeds {
+    db.shows(
+      result.pair,
+      if may_judge(db, user, task_id) { db.awaiting(task_id, user.id) } else { none },
+    )
+  }
 
   student = db.student(user, task_id)
   Turn {
@@ -34,6 +44,21 @@ export mutation judge(
   stronger: Side,
   reason: Reason,
 ) {
+  // A verdict on the pair that `turn` shows is accepted, and the win goes to the piece that was
+  // shown on the side that the student picked.
+  claim if may_judge(old db, user, task_id)
+      and (old db).awaiting(task_id, user.id) is some(dealt)
+      and dealt.1.id == pair_id {
+    succeeds
+      and db.has_verdict(dealt, stronger, reason)
+      and db.adds_one_win(old db, task_id, piece_on(stronger, dealt), piece_facing(stronger, dealt))
+  }
+
+  // A verdict on a pair that was taken back, or judged already, never lands on another.
+  claim if succeeds {
+    (old db).dealt_to_judge(task_id, user.id).any(it => it.1.id == pair_id and it.1.verdict is none)
+  }
+
   student = db.student(user, task_id)
   check_is_open(student)
   db.give_verdict(student, pair_id, stronger, reason)

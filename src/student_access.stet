@@ -33,8 +33,19 @@ fn State.piece(self, task_id: Str, id: Str) -> Piece {
   @pieces.get((task_id, id)) else panic("a piece is never removed")
 }
 
-fn State.dealt_to(self, student: Student) -> List<(ComparisonKey, Comparison)> {
-  @comparisons.all().under((student.task_id, student.id)).to_list()
+fn State.dealt_to(self, task_id: Str, judge_id: Str) -> List<Dealt> {
+  claim identical(result, @dealt_to_judge(task_id, judge_id))
+
+  rows = @comparisons.all().under((task_id, judge_id)).to_list()
+  spec all = @dealt_to_judge(task_id, judge_id)
+  prove @comparisons.entries().strictly_sorted((a, b) => a.0 < b.0)
+  prove rows.strictly_sorted((a, b) => a.0 < b.0)
+  prove all.strictly_sorted((a, b) => a.0 < b.0)
+  prove every row in rows { @comparisons.entries().has(row) }
+  prove every row in rows { all.has(row) }
+  prove every row in all { rows.has(row) }
+  proof same_members_sorted(rows, all, (a, b) => a.0 < b.0)
+  rows
 }
 
 pub fn State.own_progress(self, student: Student) -> Progress {
@@ -53,9 +64,10 @@ spec fn State.has_open_pair(self, task_id: Str, judge_id: Str) -> Bool {
 // The pair that the student has been dealt, and hasn't judged yet.
 pub fn State.open_pair(self, student: Student) -> ShownPair? {
   claim if result is none { not @has_open_pair(student.task_id, student.id) }
+  claim @shows(result, @awaiting(student.task_id, student.id))
 
   ((task_id, _, first, second), comparison) =
-    try @dealt_to(student).first_where(it => it.1.verdict is none)
+    try @dealt_to(student.task_id, student.id).first_where(it => it.1.verdict is none)
   (left, right) = if comparison.is_first_on_left { (first, second) } else { (second, first) }
   ShownPair {
     id: comparison.id,
@@ -71,10 +83,31 @@ pub fn State.give_verdict(
   stronger: Side,
   reason: Reason,
 ) {
-  (key, comparison) = @dealt_to(student).first_where(it => it.1.id == pair_id)
-    else fail calls.not_found("Your teacher has taken that pair back, or it wasn't dealt to you.")
-  if comparison.verdict is not none { fail calls.invalid("You've already judged that pair.") }
+  claim if (old self).awaiting(student.task_id, student.id) is some(dealt)
+      and dealt.1.id == pair_id {
+    succeeds
+      and @has_verdict(dealt, stronger, reason)
+      and @adds_one_win(
+        old self,
+        student.task_id,
+        piece_on(stronger, dealt),
+        piece_facing(stronger, dealt),
+      )
+  }
 
+  claim identical(self, State { ..old self, comparisons: @comparisons })
+
+  rows = @dealt_to(student.task_id, student.id)
+  (key, comparison) = rows.first_where(it => it.1.verdict is none and it.1.id == pair_id) else {
+    if rows.any(it => it.1.id == pair_id) { fail calls.invalid("You've already judged that pair.") }
+    fail calls.not_found("Your teacher has taken that pair back, or it wasn't dealt to you.")
+  }
+
+  prove if @awaiting(student.task_id, student.id) is some(dealt) and dealt.1.id == pair_id {
+    identical(dealt, (key, comparison))
+  }
+
+  prove key.0 == student.task_id and identical(@comparisons.row(key), some(comparison))
   verdict = Verdict { first_won: (stronger is :left) == comparison.is_first_on_left, reason }
   @comparisons.put(key, Comparison { ..comparison, verdict })
 }
