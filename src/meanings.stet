@@ -2,8 +2,9 @@
 // it judges mustn't share it, or one slip would change both.
 part of state
 
-// A pair that has been dealt, and may have been judged.
-pub type Dealt = (ComparisonKey, Comparison)
+pub spec fn State.dealt_in(self, task_id: Str) -> [Dealt] {
+  @comparisons.entries().filter(it => it.0.0 == task_id)
+}
 
 pub spec fn State.dealt_to_judge(self, task_id: Str, judge_id: Str) -> [Dealt] {
   @comparisons.entries().filter(it => it.0.0 == task_id and it.0.1 == judge_id)
@@ -15,6 +16,12 @@ pub spec fn State.awaiting(self, task_id: Str, judge_id: Str) -> Dealt? {
 }
 
 pub spec fn State.stage_of(self, task_id: Str) -> Stage? { @tasks.row(task_id)?.stage }
+
+pub spec fn State.piece_by(self, task_id: Str, writer_id: Str) -> Text? {
+  @authorship.row((task_id, writer_id))
+}
+
+pub spec fn State.writer_count(self, task_id: Str) -> Int { @authorship.count_in(:under(task_id)) }
 
 pub spec fn State.text_of(self, task_id: Str, piece_id: Str) -> Text? {
   @pieces.row((task_id, piece_id))?.text

@@ -16,7 +16,7 @@ fn Score.is_above(self, other: Score) -> Bool {
 }
 
 // This is wins / comparisons > wins / comparisons, with both sides multiplied out.
-spec fn has_greater_share(a: Score, b: Score) -> Bool {
+pub spec fn has_greater_share(a: Score, b: Score) -> Bool {
   a.wins * (b.wins + b.losses) > b.wins * (a.wins + a.losses)
 }
 

@@ -3,8 +3,8 @@ import fields
 import unicode
 import server/backend { User }
 import ./account { name_of }
-import ./ranking { Score }
-import ./state { SignedVerdict, State }
+import ./ranking { Score, has_greater_share }
+import ./state { Dealt, SignedVerdict, State, is_lost_by, is_won_by }
 
 // `place` and `percent` are none for a piece that's unranked.
 pub data Standing {
@@ -41,6 +41,10 @@ pub StudentProgress is fields.Fields
 // names.
 export query order(user: User, db: State, task_id: Text) -> List<Standing> {
   claim succeeds == db.teaches_task(user, task_id)
+  claim if succeeds { lists_each_piece(db, task_id, result) }
+  claim if succeeds { counts_each_verdict(db, task_id, result) }
+  claim if succeeds { has_right_places(result) }
+  claim if succeeds { is_best_first(result) }
 
   teacher = db.teacher(user, task_id)
   (pieces, tallied) = (db.signed_pieces(teacher), tally(db.signed_verdicts(teacher)))
@@ -58,11 +62,24 @@ export query order(user: User, db: State, task_id: Text) -> List<Standing> {
     comparisons: scores[i].comparisons(),
   })
 
+  prove every i in 0..scores.size {
+    scores.count(it => has_greater_share(it, scores[i]))
+      == standings.count(it => did_better(it, standings[i]))
+  } by {
+    same_number_above(scores, standings, scores[i], standings[i])
+  }
+
+  prove has_right_places(standings)
   standings.sorted_by(it => (it.place else Int.max_value(), unicode.name_key(it.writer)))
 }
 
 // Returns the scores by piece.
 fn tally(judged: [SignedVerdict]) -> Map<Text, Score> {
+  claim every id: Text {
+    (result.get(id)?.wins else 0) == judged.count(it => it.winner == id)
+      and (result.get(id)?.losses else 0) == judged.count(it => it.loser == id)
+  }
+
   var scores = Map<Text, Score>()
   for verdict in judged {
     scores.get_or_insert(verdict.winner, Score {}).wins += 1
@@ -75,10 +92,13 @@ fn tally(judged: [SignedVerdict]) -> Map<Text, Score> {
 // The pair that was dealt last is first.
 export query verdicts(user: User, db: State, task_id: Text) -> List<ListedVerdict> {
   claim succeeds == db.teaches_task(user, task_id)
+  claim if succeeds { lists_each_verdict(db, task_id, result) }
 
   teacher = db.teacher(user, task_id)
   writers = Map.of(db.signed_pieces(teacher), it => (it.id, name_of(db, it.writer_id)))
-  db.signed_verdicts(teacher).sorted_by(it => it.id).reversed().map(verdict => ListedVerdict {
+  signed = newest_first(db.signed_verdicts(teacher))
+  prove state.are_verdicts_of(signed, db.dealt_in(task_id))
+  signed.map(verdict => ListedVerdict {
     id: verdict.id,
     judge: name_of(db, verdict.judge_id),
     winner: writers.get(verdict.winner) else panic("every piece has a writer"),
@@ -88,6 +108,13 @@ export query verdicts(user: User, db: State, task_id: Text) -> List<ListedVerdic
     reason: verdict.reason,
     is_hidden: verdict.is_hidden,
   })
+}
+
+fn newest_first(take signed: List<SignedVerdict>) -> List<SignedVerdict> {
+  claim every it in old signed { result.has(it) }
+  claim every it in result { (old signed).has(it) }
+
+  signed.sorted_by(it => it.id).reversed()
 }
 
 export query students(user: User, db: State, task_id: Text) -> List<StudentProgress> {
@@ -102,4 +129,81 @@ export query students(user: User, db: State, task_id: Text) -> List<StudentProgr
     judged: progress.judged,
     goal: progress.goal,
   })
+}
+
+// ## What the queries claim
+
+spec fn lists_each_piece(db: State, task_id: Str, standings: [Standing]) -> Bool {
+  standings.size == db.writer_count(task_id) and every writer_id: Text {
+    if db.piece_by(task_id, writer_id) is some(id) {
+      any it in standings {
+        it.id == id
+          and it.writer == (db.names.row(writer_id) else "")
+          and db.text_of(task_id, id) == it.text
+      }
+    }
+  }
+}
+
+spec fn counts_each_verdict(db: State, task_id: Str, standings: [Standing]) -> Bool {
+  every it in standings {
+    it.wins == db.wins_of(task_id, it.id)
+      and it.comparisons == it.wins + db.losses_of(task_id, it.id)
+  }
+}
+
+spec fn did_better(a: Standing, b: Standing) -> Bool {
+  a.wins * b.comparisons > b.wins * a.comparisons
+}
+
+spec fn has_right_places(standings: [Standing]) -> Bool {
+  every it in standings {
+    match it.place {
+      none => it.comparisons == 0
+      some(place) =>
+        it.comparisons > 0 and place == 1 + standings.count(other => did_better(other, it))
+    }
+  }
+}
+
+spec fn is_best_first(standings: [Standing]) -> Bool {
+  every i in 1..standings.size {
+    if standings[i].place is some(place) {
+      standings[i - 1].place is some(above) and above <= place
+    }
+  }
+}
+
+spec fn lists_each_verdict(db: State, task_id: Str, listed: [ListedVerdict]) -> Bool {
+  rows = db.dealt_in(task_id)
+  (every it in listed {
+    any dealt in rows { reports(db, it, dealt) }
+  })
+    and every dealt in rows {
+      dealt.1.verdict is none or any it in listed { reports(db, it, dealt) }
+    }
+}
+
+spec fn reports(db: State, listed: ListedVerdict, dealt: Dealt) -> Bool {
+  listed.id == dealt.1.id
+    and listed.judge == (db.names.row(dealt.0.1) else "")
+    and is_won_by(listed.winner_id, dealt)
+    and is_lost_by(listed.loser_id, dealt)
+    and dealt.1.verdict?.reason == listed.reason
+}
+
+spec fn has_score(standing: Standing, score: Score) -> Bool {
+  standing.wins == score.wins and standing.comparisons == score.wins + score.losses
+}
+
+proof fn same_number_above(scores: [Score], standings: [Standing], score: Score, own: Standing) {
+  require scores.size == standings.size and has_score(own, score)
+  require every i in 0..scores.size { has_score(standings[i], scores[i]) }
+  claim scores.count(it => has_greater_share(it, score))
+    == standings.count(it => did_better(it, own))
+
+  last = scores.size - 1
+  if last >= 0 {
+    same_number_above(scores[..last], standings[..last], score, own)
+  }
 }

@@ -7,6 +7,7 @@ part meanings
 part rules
 part student_access
 part teacher_access
+part walks
 
 import calls
 import server/backend { User }
@@ -85,6 +86,9 @@ pub data Comparison {
   verdict: Verdict? = none,
   is_reason_hidden: Bool = false,
 }
+
+// A pair that has been dealt, and may have been judged.
+pub type Dealt = (ComparisonKey, Comparison)
 
 pub type State {
   // By user id. Show these to others, and not email addresses.

@@ -33,21 +33,6 @@ fn State.piece(self, task_id: Str, id: Str) -> Piece {
   @pieces.get((task_id, id)) else panic("a piece is never removed")
 }
 
-fn State.dealt_to(self, task_id: Str, judge_id: Str) -> List<Dealt> {
-  claim identical(result, @dealt_to_judge(task_id, judge_id))
-
-  rows = @comparisons.all().under((task_id, judge_id)).to_list()
-  spec all = @dealt_to_judge(task_id, judge_id)
-  prove @comparisons.entries().strictly_sorted((a, b) => a.0 < b.0)
-  prove rows.strictly_sorted((a, b) => a.0 < b.0)
-  prove all.strictly_sorted((a, b) => a.0 < b.0)
-  prove every row in rows { @comparisons.entries().has(row) }
-  prove every row in rows { all.has(row) }
-  prove every row in all { rows.has(row) }
-  proof same_members_sorted(rows, all, (a, b) => a.0 < b.0)
-  rows
-}
-
 pub fn State.own_progress(self, student: Student) -> Progress {
   @progress(student.task_id, student.task.brief, student.id)
 }

@@ -4,11 +4,21 @@ part of state
 pub data SignedPiece { id: Text, writer_id: Text, piece: Piece }
 
 pub fn State.signed_pieces(self, teacher: Teacher) -> List<SignedPiece> {
-  @authorship.all().under(teacher.task_id).map(row => SignedPiece {
-    id: row.value(),
-    writer_id: row.key().1,
-    piece: @piece(teacher.task_id, row.value()),
-  })
+  claim every signed in result {
+    @piece_by(teacher.task_id, signed.writer_id) == signed.id
+      and @text_of(teacher.task_id, signed.id) == signed.piece.text
+  }
+
+  claim every writer_id: Text {
+    @piece_by(teacher.task_id, writer_id) is none or result.any(it => it.writer_id == writer_id)
+  }
+
+  claim result.size == @writer_count(teacher.task_id)
+
+  @authorship.all()
+    .under(teacher.task_id)
+    .to_list()
+    .map(((key, id)) => SignedPiece { id, writer_id: key.1, piece: @piece(teacher.task_id, id) })
 }
 
 pub fn State.piece_count(self, teacher: Teacher) -> Int { @pieces.count_under(teacher.task_id) }
@@ -28,19 +38,61 @@ pub data SignedVerdict {
 }
 
 pub fn State.signed_verdicts(self, teacher: Teacher) -> List<SignedVerdict> {
-  @comparisons.all().under(teacher.task_id).to_list().filter_map(((key, comparison)) => {
-    verdict = try comparison.verdict
-    (_, judge_id, first, second) = key
-    (winner, loser) = if verdict.first_won { (first, second) } else { (second, first) }
-    SignedVerdict {
-      id: comparison.id,
-      judge_id,
-      winner,
-      loser,
-      reason: verdict.reason,
-      is_hidden: comparison.is_reason_hidden,
-    }
+  claim are_verdicts_of(result, @dealt_in(teacher.task_id))
+  claim every id: Text {
+    result.count(it => it.winner == id) == @wins_of(teacher.task_id, id)
+  }
+
+  claim every id: Text {
+    result.count(it => it.loser == id) == @losses_of(teacher.task_id, id)
+  }
+
+  rows = dealt_for(@comparisons, teacher.task_id)
+  prove every id: Text { signing_keeps_score(rows, id) } by { signing_keeps_scores(rows, id) }
+  rows.filter_map(signed_verdict)
+}
+
+pub spec fn are_verdicts_of(verdicts: [SignedVerdict], rows: [Dealt]) -> Bool {
+  (every it in verdicts {
+    any dealt in rows { is_verdict_of(it, dealt) }
   })
+    and every dealt in rows {
+      dealt.1.verdict is none or any it in verdicts { is_verdict_of(it, dealt) }
+    }
+}
+
+spec fn is_verdict_of(signed: SignedVerdict, dealt: Dealt) -> Bool {
+  signed.id == dealt.1.id
+    and signed.judge_id == dealt.0.1
+    and is_won_by(signed.winner, dealt)
+    and is_lost_by(signed.loser, dealt)
+    and dealt.1.verdict?.reason == signed.reason
+}
+
+fn signed_verdict(dealt: Dealt) -> SignedVerdict? {
+  ((_, judge_id, first, second), comparison) = dealt
+  verdict = try comparison.verdict
+  (winner, loser) = if verdict.first_won { (first, second) } else { (second, first) }
+  SignedVerdict {
+    id: comparison.id,
+    judge_id,
+    winner,
+    loser,
+    reason: verdict.reason,
+    is_hidden: comparison.is_reason_hidden,
+  }
+}
+
+spec fn signing_keeps_score(rows: [Dealt], id: Text) -> Bool {
+  signed = rows.filter_map(signed_verdict)
+  signed.count(it => it.winner == id) == rows.count(it => is_won_by(id, it))
+    and signed.count(it => it.loser == id) == rows.count(it => is_lost_by(id, it))
+}
+
+proof fn signing_keeps_scores(rows: [Dealt], id: Text) {
+  claim signing_keeps_score(rows, id)
+
+  if rows.size > 0 { signing_keeps_scores(rows[..rows.size - 1], id) }
 }
 
 // The students who are in the class now, by id, with how far each has got in the judging.
