@@ -83,3 +83,29 @@ pub spec fn State.adds_one_win(self, before: State, task_id: Str, winner: Str, l
       and @losses_of(task_id, id) == before.losses_of(task_id, id) + Int(id == loser)
   }
 }
+
+// ## Feedback
+
+// What the writer of a piece is owed about one pair. Who judged it has no part in that.
+spec fn outcome_owed(pieces: Pieces, own_id: Str, dealt: Dealt) -> Outcome? {
+  verdict = dealt.1.verdict else return none
+  own_side: Side = if piece_on(:left, dealt) == own_id { :left } else { :right }
+  if piece_on(own_side, dealt) != own_id { return none }
+  rival = pieces.row((dealt.0.0, piece_facing(own_side, dealt)))
+  Outcome {
+    rival: if rival is some(piece) and not piece.is_withheld { piece.text } else { none },
+    own_side,
+    won: is_won_by(own_id, dealt),
+    reason: if dealt.1.is_reason_hidden { none } else { verdict.reason },
+  }
+}
+
+// The piece that this student can read feedback on.
+pub spec fn State.piece_with_feedback(self, task_id: Str, writer_id: Str) -> Text? {
+  if @stage_of(task_id) == :feedback { @piece_by(task_id, writer_id) } else { none }
+}
+
+pub spec fn State.feedback_owed(self, task_id: Str, writer_id: Str) -> [Outcome] {
+  own_id = @piece_with_feedback(task_id, writer_id) else return []
+  @dealt_in(task_id).filter_map(it => outcome_owed(@pieces, own_id, it))
+}

@@ -120,8 +120,14 @@ fn outcomes_among(
   task_id: Str,
   own_id: Str,
 ) -> List<Outcome> {
-  rows = comparisons.all().under(task_id).to_list()
+  spec dealt = comparisons.entries().filter(it => it.0.0 == task_id)
+  claim is_permutation(result, dealt.filter_map(it => outcome_owed(pieces, own_id, it)))
+  claim tell_the_score(result, dealt, own_id)
+
+  rows = dealt_for(comparisons, task_id)
   outcomes = rows.filter_map(((key, comparison)) => outcome_of(key, comparison, pieces, own_id))
+  prove identical(outcomes, rows.filter_map(it => outcome_owed(pieces, own_id, it)))
+  proof outcomes_tell_the_score(pieces, rows, own_id)
 
   // The table is in the order of the judges, which mustn't show.
   outcomes.sorted_by(
@@ -130,6 +136,7 @@ fn outcomes_among(
 }
 
 fn outcome_of(key: ComparisonKey, comparison: Comparison, pieces: Pieces, own_id: Str) -> Outcome? {
+  claim identical(result, outcome_owed(pieces, own_id, (key, comparison)))
   claim (result is not none)
     == (comparison.verdict is not none and (key.2 == own_id or key.3 == own_id))
 
@@ -144,10 +151,25 @@ fn outcome_of(key: ComparisonKey, comparison: Comparison, pieces: Pieces, own_id
   verdict = try comparison.verdict
   rival_id = if own_id == first { second } else { first }
   rival = pieces.get((task_id, rival_id)) else panic("a piece is never removed")
+  left = if comparison.is_first_on_left { first } else { second }
+  winner = if verdict.first_won { first } else { second }
   Outcome {
     rival: if rival.is_withheld { none } else { rival.text },
-    own_side: if comparison.is_first_on_left == (own_id == first) { :left } else { :right },
-    won: verdict.first_won == (own_id == first),
+    own_side: if own_id == left { :left } else { :right },
+    won: own_id == winner,
     reason: if comparison.is_reason_hidden { none } else { verdict.reason },
+  }
+}
+
+spec fn tell_the_score(outcomes: [Outcome], rows: [Dealt], own_id: Str) -> Bool {
+  outcomes.size == rows.count(it => is_won_by(own_id, it) or is_lost_by(own_id, it))
+    and outcomes.count(it => it.won) == rows.count(it => is_won_by(own_id, it))
+}
+
+proof fn outcomes_tell_the_score(pieces: Pieces, rows: [Dealt], own_id: Str) {
+  claim tell_the_score(rows.filter_map(it => outcome_owed(pieces, own_id, it)), rows, own_id)
+
+  if rows.size > 0 {
+    outcomes_tell_the_score(pieces, rows[..rows.size - 1], own_id)
   }
 }
