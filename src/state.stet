@@ -3,6 +3,7 @@
 part access
 part anonymity
 part dealing
+part lemmas
 part meanings
 part rules
 part student_access

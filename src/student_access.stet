@@ -123,16 +123,57 @@ fn outcomes_among(
   spec dealt = comparisons.entries().filter(it => it.0.0 == task_id)
   claim is_permutation(result, dealt.filter_map(it => outcome_owed(pieces, own_id, it)))
   claim tell_the_score(result, dealt, own_id)
+  claim is_in_fixed_order(result)
+  claim every it: Outcome {
+    result.count_of(it) == times_owed(comparisons, pieces, task_id, own_id, it)
+  }
 
   rows = dealt_for(comparisons, task_id)
-  outcomes = rows.filter_map(((key, comparison)) => outcome_of(key, comparison, pieces, own_id))
-  prove identical(outcomes, rows.filter_map(it => outcome_owed(pieces, own_id, it)))
+  var outcomes = outcomes_in(rows, pieces, own_id)
   proof outcomes_tell_the_score(pieces, rows, own_id)
+  proof counts_outcomes(pieces, rows, own_id)
+  prove every outcome: Outcome {
+    rows.count(it => identical(outcome_owed(pieces, own_id, it), some(outcome)))
+      == times_owed(comparisons, pieces, task_id, own_id, outcome)
+  }
 
   // The table is in the order of the judges, which mustn't show.
-  outcomes.sorted_by(
-    it => (it.rival is none, it.rival else "", not it.won, it.reason else "", Int(it.own_side))
+  spec unsorted = outcomes
+  outcomes.sort_by(it => it.sort_key())
+  prove every it: Outcome { outcomes.count_of(it) == unsorted.count_of(it) } by {
+    permutation_count_of(outcomes, unsorted, it)
+  }
+
+  outcomes
+}
+
+fn outcomes_in(rows: [Dealt], pieces: Pieces, own_id: Str) -> List<Outcome> {
+  claim identical(result, rows.filter_map(it => outcome_owed(pieces, own_id, it)))
+
+  var outcomes = List<Outcome>()
+  for done, (key, comparison) in rows {
+    invariant identical(outcomes, rows[..done].filter_map(it => outcome_owed(pieces, own_id, it)))
+
+    if outcome_of(key, comparison, pieces, own_id) is some(outcome) { outcomes.push(outcome) }
+  }
+
+  outcomes
+}
+
+// Only outcomes that are alike in every way have the same key.
+fn Outcome.sort_key(self) -> (Bool, Text, Bool, Bool, Text, Bool) {
+  (
+    @rival is none,
+    @rival else "",
+    not @won,
+    @reason is not none,
+    @reason else "",
+    @own_side is :right,
   )
+}
+
+spec fn is_in_fixed_order(outcomes: [Outcome]) -> Bool {
+  outcomes.sorted((a, b) => a.sort_key() < b.sort_key())
 }
 
 fn outcome_of(key: ComparisonKey, comparison: Comparison, pieces: Pieces, own_id: Str) -> Outcome? {
@@ -158,18 +199,5 @@ fn outcome_of(key: ComparisonKey, comparison: Comparison, pieces: Pieces, own_id
     own_side: if own_id == left { :left } else { :right },
     won: own_id == winner,
     reason: if comparison.is_reason_hidden { none } else { verdict.reason },
-  }
-}
-
-spec fn tell_the_score(outcomes: [Outcome], rows: [Dealt], own_id: Str) -> Bool {
-  outcomes.size == rows.count(it => is_won_by(own_id, it) or is_lost_by(own_id, it))
-    and outcomes.count(it => it.won) == rows.count(it => is_won_by(own_id, it))
-}
-
-proof fn outcomes_tell_the_score(pieces: Pieces, rows: [Dealt], own_id: Str) {
-  claim tell_the_score(rows.filter_map(it => outcome_owed(pieces, own_id, it)), rows, own_id)
-
-  if rows.size > 0 {
-    outcomes_tell_the_score(pieces, rows[..rows.size - 1], own_id)
   }
 }

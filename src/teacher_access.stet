@@ -83,18 +83,6 @@ fn signed_verdict(dealt: Dealt) -> SignedVerdict? {
   }
 }
 
-spec fn signing_keeps_score(rows: [Dealt], id: Text) -> Bool {
-  signed = rows.filter_map(signed_verdict)
-  signed.count(it => it.winner == id) == rows.count(it => is_won_by(id, it))
-    and signed.count(it => it.loser == id) == rows.count(it => is_lost_by(id, it))
-}
-
-proof fn signing_keeps_scores(rows: [Dealt], id: Text) {
-  claim signing_keeps_score(rows, id)
-
-  if rows.size > 0 { signing_keeps_scores(rows[..rows.size - 1], id) }
-}
-
 // The students who are in the class now, by id, with how far each has got in the judging.
 pub fn State.class_progress(self, teacher: Teacher) -> List<(Text, Progress)> {
   class_id = teacher.task.class_id
