@@ -7,51 +7,142 @@ pub data Progress { judged: Int, goal: Int }
 
 fn pair_of(key: ComparisonKey) -> Pair { (key.2, key.3) }
 
-fn State.pieces_in_play(self, task_id: Str) -> List<Text> {
-  claim every id in result { @pieces.row((task_id, id))?.is_withheld == false }
+// These two take just the table that they read, so a proof can see that no writer affects them.
+fn pieces_in_play(pieces: Pieces, task_id: Str) -> List<Text> {
+  claim every id: Text {
+    result.has(id) == (pieces.row((task_id, id))?.is_withheld == false)
+  }
 
-  keys = @pieces.all().under(task_id).keys()
-  keys.filter(key => @pieces.read(key, piece => piece.is_withheld) == false).map(key => key.1)
+  claim result.all_distinct(it => it)
+
+  keys = pieces.all().under(task_id).keys()
+  in_play = keys.filter(key => pieces.read(key, piece => piece.is_withheld) == false)
+  prove every key in in_play { key.0 == task_id and pieces.row(key)?.is_withheld == false }
+  prove every id: Text {
+    if pieces.row((task_id, id))?.is_withheld == false { in_play.has((task_id, id)) }
+  }
+
+  prove in_play.all_distinct(it => it)
+  in_play.map(key => key.1)
+}
+
+fn pairs_dealt_to(
+  comparisons: store.Table<ComparisonKey, Comparison>,
+  task_id: Str,
+  judge_id: Str,
+) -> List<Pair> {
+  claim every a: Text, b: Text {
+    result.has((a, b)) == (comparisons.row((task_id, judge_id, a, b)) is not none)
+  }
+
+  claim result.all_distinct(it => it)
+  claim result.size == comparisons.count_in(:under((task_id, judge_id)))
+
+  keys = comparisons.all().under((task_id, judge_id)).keys()
+  prove every key in keys {
+    key.0 == task_id and key.1 == judge_id and comparisons.row(key) is not none
+  }
+
+  prove every a: Text, b: Text {
+    if comparisons.row((task_id, judge_id, a, b)) is not none {
+      keys.has((task_id, judge_id, a, b))
+    }
+  }
+
+  prove keys.all_distinct(it => it)
+  keys.map(key => pair_of(key))
 }
 
 fn State.as_judge(self, task_id: Str, student_id: Str) -> pairing.Judge {
   pairing.Judge {
     own_piece: @authorship.get((task_id, student_id)),
-    dealt: @comparisons.all().under((task_id, student_id)).keys().map(key => pair_of(key)),
+    dealt: pairs_dealt_to(@comparisons, task_id, student_id),
   }
 }
 
 fn State.progress(self, task_id: Str, brief: Brief, student_id: Str) -> Progress {
-  judge = @as_judge(task_id, student_id)
-  (dealt, left) = (judge.dealt.size, pairing.count_left(@pieces_in_play(task_id), judge))
-  Progress {
-    judged: @comparisons.all()
-      .under((task_id, student_id))
-      .values()
-      .count(it => it.verdict is not none),
-    goal: Int(brief.pairs_each).clamp(dealt, dealt + left),
+  claim result.judged == @dealt_to_judge(task_id, student_id).count(it => it.1.verdict is not none)
+  claim if @tasks.row(task_id)?.brief == brief {
+    (result.judged < result.goal) == @has_more_to_judge(task_id, student_id)
   }
+
+  (pieces, judge) = (pieces_in_play(@pieces, task_id), @as_judge(task_id, student_id))
+  (dealt, left) = (judge.dealt.size, pairing.count_left(pieces, judge))
+  prove every a: Text, b: Text {
+    @may_be_dealt(task_id, student_id, a, b)
+      == (pieces.has(a) and pieces.has(b) and pairing.may_judge(judge, a, b))
+  }
+
+  prove left >= 0 and (left > 0) == @has_pair_left(task_id, student_id)
+  rows = @dealt_to(task_id, student_id)
+  judged = rows.count(it => it.1.verdict is not none)
+  prove rows.size == dealt
+  prove (judged < dealt) == rows.any(it => it.1.verdict is none)
+  prove (judged < dealt) == @has_open_pair(task_id, student_id)
+  Progress { judged, goal: Int(brief.pairs_each).clamp(dealt, dealt + left) }
 }
 
 // Deals the student a pair, unless they still have one to judge, or have had all of theirs.
 pub fn State.deal(edit self, edit tx: saved_state.Tx, student: Student) {
-  claim if (old self).has_open_pair(student.task_id, student.id) { identical(self, old self) }
-  claim identical(self, old self)
-    or @comparisons.count_under((student.task_id, student.id)) <= student.task.brief.pairs_each
-  claim every id: Text {
-    @wins_of(student.task_id, id) == (old self).wins_of(student.task_id, id)
-      and @losses_of(student.task_id, id) == (old self).losses_of(student.task_id, id)
+  spec task_id = student.task_id
+  spec judge_id = student.id
+  claim if (old self).has_open_pair(task_id, judge_id) { identical(self, old self) }
+  claim identical(self, old self) or @pairs_had(task_id, judge_id) <= student.task.brief.pairs_each
+  claim @adds_only_least_seen(old self, task_id, judge_id)
+  claim if @tasks.row(task_id) == student.task {
+    @has_open_pair(task_id, judge_id) == (old self).has_more_to_judge(task_id, judge_id)
   }
 
-  judge = @as_judge(student.task_id, student.id)
-  if @open_pair(student) is not none or judge.dealt.size >= student.task.brief.pairs_each { return }
+  claim every id: Text {
+    @wins_of(task_id, id) == (old self).wins_of(task_id, id)
+      and @losses_of(task_id, id) == (old self).losses_of(task_id, id)
+  }
 
-  var pieces = @pieces_in_play(student.task_id), rng = luck.generator(edit tx)
-  rng.shuffle(edit pieces)
-  dealt_to_class = @comparisons.all().under(student.task_id).keys().map(key => pair_of(key))
-  (first, second) = pairing.choose(pieces, dealt_to_class, judge) else return
+  had = @comparisons.count_under((student.task_id, student.id))
+  if @open_pair(student) is not none or had >= student.task.brief.pairs_each { return }
+
+  var rng = luck.generator(edit tx)
+  (first, second) = @draw_pair(student.task_id, student.id, edit rng) else return
 
   // A pair's first piece is the one that was handed in first, which the sides mustn't give away.
   comparison = Comparison { id: tx.new_id(), is_first_on_left: rng.chance(0.5) }
   @comparisons.insert((student.task_id, student.id, first, second), comparison)
+}
+
+fn State.draw_pair(self, task_id: Str, judge_id: Str, edit rng: random.Rng) -> Pair? {
+  claim (result is not none) == @has_pair_left(task_id, judge_id)
+  claim if result is some((first, second)) { @is_least_seen(task_id, judge_id, first, second) }
+
+  var pieces = pieces_in_play(@pieces, task_id)
+  spec in_play = pieces
+  rng.shuffle(edit pieces)
+  prove every id: Text { pieces.has(id) == in_play.has(id) }
+  (dealt, judge) = (@pairs_dealt_in(task_id), @as_judge(task_id, judge_id))
+  prove every a: Text, b: Text {
+    @may_be_dealt(task_id, judge_id, a, b)
+      == (pieces.has(a) and pieces.has(b) and pairing.may_judge(judge, a, b))
+  }
+
+  pairing.choose(pieces, dealt, judge)
+}
+
+fn State.pairs_dealt_in(self, task_id: Str) -> List<Pair> {
+  claim every id: Text { pairing.showings(result, id) == @showings(task_id, id) }
+
+  keys = @comparisons.all().under(task_id).keys()
+  spec wanted = @dealt_in(task_id).map(it => it.0)
+  prove is_in_key_order(@comparisons.entries())
+  prove is_in_key_order(@dealt_in(task_id))
+  prove every key in keys {
+    any it in @comparisons.entries() { it.0 == key }
+  }
+
+  prove every key in keys {
+    any it in @dealt_in(task_id) { it.0 == key }
+  }
+
+  prove every key in keys { wanted.has(key) }
+  prove every key in wanted { keys.has(key) }
+  proof same_members_sorted(keys, wanted, (a, b) => a < b)
+  keys.map(key => pair_of(key))
 }

@@ -21,6 +21,11 @@ export query turn(user: User, db: State, task_id: Text) -> Turn {
     )
   }
 
+  // The page offers a pair just when this says that the student is short of their goal.
+  claim if succeeds {
+    (result.progress.judged < result.progress.goal) == db.has_more_to_judge(task_id, user.id)
+  }
+
   student = db.student(user, task_id)
   Turn {
     pair: if student.task.stage is :judging { db.open_pair(student) } else { none },
@@ -29,6 +34,13 @@ export query turn(user: User, db: State, task_id: Text) -> Turn {
 }
 
 export mutation ask_for_pair(user: User, edit db: State, edit tx: Tx, task_id: Text) {
+  claim succeeds == may_judge(old db, user, task_id)
+  claim if succeeds {
+    db.has_open_pair(task_id, user.id) == (old db).has_more_to_judge(task_id, user.id)
+  }
+
+  claim db.adds_only_least_seen(old db, task_id, user.id)
+
   student = db.student(user, task_id)
   check_is_open(student)
   db.deal(edit tx, student)

@@ -27,6 +27,65 @@ pub spec fn State.text_of(self, task_id: Str, piece_id: Str) -> Text? {
   @pieces.row((task_id, piece_id))?.text
 }
 
+// ## Dealing
+
+pub spec fn State.has_open_pair(self, task_id: Str, judge_id: Str) -> Bool {
+  any key: ComparisonKey {
+    key.0 == task_id
+      and key.1 == judge_id
+      and @comparisons.row(key) is some(row)
+      and row.verdict is none
+  }
+}
+
+pub spec fn State.may_be_dealt(self, task_id: Str, judge_id: Str, a: Text, b: Text) -> Bool {
+  a < b
+    and @pieces.row((task_id, a))?.is_withheld == false
+    and @pieces.row((task_id, b))?.is_withheld == false
+    and @piece_by(task_id, judge_id) != a
+    and @piece_by(task_id, judge_id) != b
+    and @comparisons.row((task_id, judge_id, a, b)) is none
+}
+
+spec fn State.has_pair_left(self, task_id: Str, judge_id: Str) -> Bool {
+  any a: Text, b: Text { @may_be_dealt(task_id, judge_id, a, b) }
+}
+
+spec fn State.pairs_had(self, task_id: Str, judge_id: Str) -> Int {
+  @comparisons.count_in(:under((task_id, judge_id)))
+}
+
+// Whether the student has a pair open, or is under the task's limit and could be dealt another.
+pub spec fn State.has_more_to_judge(self, task_id: Str, judge_id: Str) -> Bool {
+  @has_open_pair(task_id, judge_id)
+    or (@tasks.row(task_id) is some(task)
+      and @pairs_had(task_id, judge_id) < task.brief.pairs_each
+      and @has_pair_left(task_id, judge_id))
+}
+
+spec fn State.showings(self, task_id: Str, piece_id: Str) -> Int {
+  @dealt_in(task_id).count(it => it.0.2 == piece_id or it.0.3 == piece_id)
+}
+
+spec fn State.is_least_seen(self, task_id: Str, judge_id: Str, first: Text, second: Text) -> Bool {
+  @may_be_dealt(task_id, judge_id, first, second) and every a: Text, b: Text {
+    if @may_be_dealt(task_id, judge_id, a, b) {
+      @showings(task_id, first) + @showings(task_id, second)
+        <= @showings(task_id, a) + @showings(task_id, b)
+    }
+  }
+}
+
+// Whether every pair that's new since `before` is this student's, and was among their least seen.
+pub spec fn State.adds_only_least_seen(self, before: State, task_id: Str, judge_id: Str) -> Bool {
+  every key: ComparisonKey {
+    identical(@comparisons.row(key), before.comparisons.row(key))
+      or (key.0 == task_id
+        and key.1 == judge_id
+        and before.is_least_seen(task_id, judge_id, key.2, key.3))
+  }
+}
+
 // ## Sides and wins
 
 pub spec fn piece_on(side: Side, dealt: Dealt) -> Text {

@@ -1,4 +1,5 @@
 // Chooses the pair that a student judges next. Pieces are known here only by their ids.
+part pair_counting
 
 // Two pieces. The lower id is first, so that there's just one way to write each pair.
 pub type Pair = (Text, Text)
@@ -10,11 +11,15 @@ fn times_seen(dealt: [Pair], piece: Str) -> Int {
   dealt.count(pair => pair.0 == piece or pair.1 == piece)
 }
 
-spec fn may_judge(judge: Judge, a: Text, b: Text) -> Bool {
+pub spec fn may_judge(judge: Judge, a: Text, b: Text) -> Bool {
   a < b and judge.own_piece != a and judge.own_piece != b and not judge.dealt.has((a, b))
 }
 
-spec fn showings(dealt: [Pair], piece: Str) -> Int {
+spec fn pairs_left(pieces: [Text], judge: Judge) -> Int {
+  pieces.sum(a => pieces.count(b => may_judge(judge, a, b)))
+}
+
+pub spec fn showings(dealt: [Pair], piece: Str) -> Int {
   dealt.count(pair => pair.0 == piece or pair.1 == piece)
 }
 
@@ -23,6 +28,9 @@ spec fn showings(dealt: [Pair], piece: Str) -> Int {
 // good pairs it takes the first, so shuffle `pieces` to draw lots.
 pub fn choose(pieces: [Text], dealt: [Pair], judge: Judge) -> Pair? {
   claim if result is some((a, b)) { pieces.has(a) and pieces.has(b) and may_judge(judge, a, b) }
+
+  // It runs out just when `count_left` gets to 0.
+  claim (result is none) == (pairs_left(pieces, judge) == 0)
 
   // If the student may judge any pair, they get one, and no other that they may judge has been seen
   // less.
@@ -59,8 +67,22 @@ pub fn choose(pieces: [Text], dealt: [Pair], judge: Judge) -> Pair? {
 // Returns how many more pairs this student could be dealt. Every open screen asks for this after
 // every change, so it doesn't list them.
 pub fn count_left(pieces: [Text], judge: Judge) -> Int {
-  rivals = Set.of(pieces.filter(piece => judge.own_piece != piece))
-  used = judge.dealt.count(pair => rivals.has(pair.0) and rivals.has(pair.1))
+  proved require pieces.all_distinct(it => it) and judge.dealt.all_distinct(it => it)
+  claim result == pairs_left(pieces, judge)
+  claim result >= 0
+  claim (result == 0) == every a in pieces {
+    every b in pieces { not may_judge(judge, a, b) }
+  }
+
+  others = pieces.filter(piece => judge.own_piece != piece)
+  spec listed = others
+  prove listed.all_distinct(it => it)
+  proof own_piece_adds_no_pairs(pieces, listed, judge)
+  proof each_dealt_pair_takes_one(listed, judge.dealt)
+  rivals = Set.of(others)
+  prove rivals.size == listed.size
+  used = judge.dealt.count(pair => pair.0 < pair.1 and rivals.has(pair.0) and rivals.has(pair.1))
+  prove used == judge.dealt.count(pair => is_among(listed, pair))
   Int(rivals.size) * (rivals.size - 1) / 2 - used
 }
 

@@ -11,6 +11,7 @@ part teacher_access
 part walks
 
 import calls
+import random
 import server/backend { User }
 import server/members
 import server/saved_state

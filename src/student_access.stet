@@ -37,18 +37,9 @@ pub fn State.own_progress(self, student: Student) -> Progress {
   @progress(student.task_id, student.task.brief, student.id)
 }
 
-spec fn State.has_open_pair(self, task_id: Str, judge_id: Str) -> Bool {
-  any key: ComparisonKey {
-    key.0 == task_id
-      and key.1 == judge_id
-      and @comparisons.row(key) is some(row)
-      and row.verdict is none
-  }
-}
-
 // The pair that the student has been dealt, and hasn't judged yet.
 pub fn State.open_pair(self, student: Student) -> ShownPair? {
-  claim if result is none { not @has_open_pair(student.task_id, student.id) }
+  claim (result is not none) == @has_open_pair(student.task_id, student.id)
   claim @shows(result, @awaiting(student.task_id, student.id))
 
   ((task_id, _, first, second), comparison) =

@@ -14,6 +14,8 @@ fn dealt_for(comparisons: store.Table<ComparisonKey, Comparison>, task_id: Str) 
 
 fn State.dealt_to(self, task_id: Str, judge_id: Str) -> List<Dealt> {
   claim identical(result, @dealt_to_judge(task_id, judge_id))
+  claim result.size == @pairs_had(task_id, judge_id)
+  claim result.any(it => it.1.verdict is none) == @has_open_pair(task_id, judge_id)
 
   rows = @comparisons.all().under((task_id, judge_id)).to_list()
   prove is_in_key_order(@comparisons.entries())
