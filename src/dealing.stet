@@ -88,6 +88,11 @@ pub fn State.deal(edit self, edit tx: saved_state.Tx, student: Student) {
   spec judge_id = student.id
   claim if (old self).has_open_pair(task_id, judge_id) { identical(self, old self) }
   claim identical(self, old self) or @pairs_had(task_id, judge_id) <= student.task.brief.pairs_each
+  claim every key: ComparisonKey {
+    (old @comparisons).row(key) is none
+      or identical(@comparisons.row(key), (old @comparisons).row(key))
+  }
+
   claim @adds_only_least_seen(old self, task_id, judge_id)
   claim if @tasks.row(task_id) == student.task {
     @has_open_pair(task_id, judge_id) == (old self).has_more_to_judge(task_id, judge_id)

@@ -71,6 +71,11 @@ export mutation judge(
     (old db).dealt_to_judge(task_id, user.id).any(it => it.1.id == pair_id and it.1.verdict is none)
   }
 
+  claim db.adds_only_least_seen(old db, task_id, user.id)
+  claim if succeeds {
+    db.has_open_pair(task_id, user.id) == db.has_more_to_judge(task_id, user.id)
+  }
+
   student = db.student(user, task_id)
   check_is_open(student)
   db.give_verdict(student, pair_id, stronger, reason)

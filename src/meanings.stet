@@ -64,7 +64,8 @@ pub spec fn State.has_more_to_judge(self, task_id: Str, judge_id: Str) -> Bool {
 }
 
 spec fn State.showings(self, task_id: Str, piece_id: Str) -> Int {
-  @dealt_in(task_id).count(it => it.0.2 == piece_id or it.0.3 == piece_id)
+  @comparisons.entries()
+    .count(it => it.0.0 == task_id and (it.0.2 == piece_id or it.0.3 == piece_id))
 }
 
 spec fn State.is_least_seen(self, task_id: Str, judge_id: Str, first: Text, second: Text) -> Bool {
@@ -79,7 +80,8 @@ spec fn State.is_least_seen(self, task_id: Str, judge_id: Str, first: Text, seco
 // Whether every pair that's new since `before` is this student's, and was among their least seen.
 pub spec fn State.adds_only_least_seen(self, before: State, task_id: Str, judge_id: Str) -> Bool {
   every key: ComparisonKey {
-    identical(@comparisons.row(key), before.comparisons.row(key))
+    @comparisons.row(key) is none
+      or before.comparisons.row(key) is not none
       or (key.0 == task_id
         and key.1 == judge_id
         and before.is_least_seen(task_id, judge_id, key.2, key.3))

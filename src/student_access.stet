@@ -72,6 +72,13 @@ pub fn State.give_verdict(
   }
 
   claim identical(self, State { ..old self, comparisons: @comparisons })
+  claim every key: ComparisonKey {
+    (@comparisons.row(key) is none) == ((old @comparisons).row(key) is none)
+  }
+
+  claim every id: Text {
+    @showings(student.task_id, id) == (old self).showings(student.task_id, id)
+  }
 
   rows = @dealt_to(student.task_id, student.id)
   (key, comparison) = rows.first_where(it => it.1.verdict is none and it.1.id == pair_id) else {
