@@ -5,7 +5,9 @@ import ./account { joined }
 import ./briefs { Brief, PairLimit }
 import ./classes
 import ./judging
+import ./moderation
 import ./people { invited }
+import ./results
 import ./roster
 import ./writing_tasks
 import ./writing
@@ -51,6 +53,22 @@ pub fn Room.writer(self, name: Str, task_id: Str, text: Text) -> TestClient {
   student = @enroll(name)
   hand_in(student, task_id, text)
   student
+}
+
+pub fn Room.remove(self, name: Str) {
+  @teacher.send(Server.roster.set_removed(@id, @id_of(name), true))
+}
+
+pub fn Room.withhold(self, task_id: Str, text: Str) {
+  standings = @teacher.send(Server.results.order(task_id))
+  piece = standings.first_where(it => it.text == text) else panic("no piece says that")
+  @teacher.send(Server.moderation.withhold_piece(task_id, piece.id, true))
+}
+
+pub fn Room.hide(self, task_id: Str, reason: Str) {
+  verdicts = @teacher.send(Server.results.verdicts(task_id))
+  verdict = verdicts.first_where(it => it.reason == reason) else panic("no verdict says that")
+  @teacher.send(Server.moderation.hide_reason(task_id, verdict.id, true))
 }
 
 // A task whose writing has been closed.

@@ -1,10 +1,14 @@
 // Each of these plays a scene in two worlds that differ only in a secret. Ann then calls every
 // route, including any that's added later, and the test fails if she's sent anything different.
+import calls { Edit }
 import server/scenarios { Reply, TestClient }
 import server/two_worlds
-import ./classroom { Contest, Room, hand_in, judge_all }
+import ./classroom { Contest, Room, hand_in, judge_all, next_pair }
 import ./main { play }
 import ./classes
+import ./judging
+import ./state { Reason }
+import ./writing
 
 with scenarios
 
@@ -82,5 +86,147 @@ test "a writer can't tell how the other pieces did against each other" {
     )
 
     room.move_to(id, :feedback)
+  })
+}
+
+// ## After the teacher has stepped in
+
+// If a removed student's piece were treated differently, that would show which one was theirs.
+test "a removal, a withheld piece and a reopening give no writer away" {
+  set_time_limit(5m)
+  shares_feedback = each(false, true)
+  two_worlds.run(play, worlds => {
+    room = Room()
+    id = room.set_task(pairs_each: 6)
+    (ann, bo, cy) = (room.writer("Ann", id, "Apples."), room.enroll("Bo"), room.enroll("Cy"))
+    di = room.writer("Di", id, "Dust.")
+    _ = worlds.secretly_either(
+      owner: room.teacher,
+      outsiders: [ann],
+      () => write_rivals(room, id, bo, cy),
+      () => write_rivals(room, id, cy, bo),
+    )
+
+    room.move_to(id, :judging)
+    _ = judge_all(di, id, "BAC")
+    room.move_to(id, :feedback)
+    room.remove("Bo")
+    room.withhold(id, "Crows.")
+    room.move_to(id, :judging)
+    expect next_pair(ann, id) is not none
+    if shares_feedback { room.move_to(id, :feedback) }
+  })
+}
+
+test "a removal, a hidden reason and a withheld rival give no judge away" {
+  set_time_limit(5m)
+  two_worlds.run(play, worlds => {
+    Duel { room, id, ann, ed } = Duel()
+    flo = room.enroll("Flo")
+    _ = worlds.secretly_either(
+      owner: room.teacher,
+      outsiders: [ann],
+      () => disagree(room, id, ed, flo),
+      () => disagree(room, id, flo, ed),
+    )
+
+    room.remove("Ed")
+    room.hide(id, "B beats A")
+    room.withhold(id, "Bells.")
+    room.move_to(id, :feedback)
+  })
+}
+
+// Only Ann and Bo have written, so Ed has just one pair to judge.
+data Duel { room: Room, id: Text, ann: TestClient, ed: TestClient }
+
+fn Duel.new() -> Duel {
+  room = Room()
+  id = room.set_task()
+  (ann, _) = (room.writer("Ann", id, "Apples."), room.writer("Bo", id, "Bells."))
+  ed = room.enroll("Ed")
+  room.move_to(id, :judging)
+  Duel { room, id, ann, ed }
+}
+
+test "a student can't tell what a withheld piece says, even if theirs has met it" {
+  set_time_limit(5m)
+  shares_feedback = each(false, true)
+  two_worlds.run(play, worlds => {
+    room = Room()
+    id = room.set_task()
+    (ann, _) = (room.writer("Ann", id, "Apples."), room.writer("Cy", id, "Crows."))
+    (bo, ed) = (room.enroll("Bo"), room.enroll("Ed"))
+
+    // One sorts before Cy's piece, and the other after it.
+    _ = worlds.secretly_either(
+      owner: room.teacher,
+      outsiders: [ann],
+      () => bo.post_call(Server.writing.hand_in(id, Edit.of("", "Bo wrote this."))),
+      () => bo.post_call(Server.writing.hand_in(id, Edit.of("", "Dust."))),
+    )
+
+    room.move_to(id, :judging)
+    while next_pair(ed, id) is some(pair) {
+      ed.send(Server.judging.judge(id, pair.id, :left, "Vivid."))
+    }
+
+    room.withhold(id, bo.send(Server.writing.own_piece(id)).text)
+    expect next_pair(ann, id) is none
+    if shares_feedback { room.move_to(id, :feedback) }
+  })
+}
+
+test "a writer can't tell what a hidden reason says" {
+  set_time_limit(5m)
+  two_worlds.run(play, worlds => {
+    Duel { room, id, ann, ed } = Duel()
+    expect judge_all(room.enroll("Flo"), id, "BA") == ["B beats A"]
+
+    // One sorts before Flo's reason, and the other after it.
+    _ = worlds.secretly_either(
+      owner: room.teacher,
+      outsiders: [ann],
+      () => be_unkind(room, id, ed, "Awful."),
+      () => be_unkind(room, id, ed, "Dull and too long."),
+    )
+
+    room.move_to(id, :feedback)
+  })
+}
+
+fn be_unkind(room: Room, task_id: Str, critic: TestClient, reason: Reason) -> Reply {
+  pair = next_pair(critic, task_id) else panic("there are two pieces")
+  side: judging.Side = if pair.left == "Bells." { :left } else { :right }
+  critic.send(Server.judging.judge(task_id, pair.id, side, reason))
+  room.hide(task_id, reason)
+  any_reply(room)
+}
+
+test "a removed student can't tell how their piece did, or that feedback was shared" {
+  set_time_limit(5m)
+  two_worlds.run(play, worlds => {
+    Duel { room, id, ann, ed } = Duel()
+    room.remove("Ann")
+    _ = worlds.secretly(owner: room.teacher, outsiders: [ann], () => {
+      _ = judge_all(ed, id, "AB")
+      room.move_to(id, :feedback)
+      any_reply(room)
+    })
+  })
+}
+
+test "a writer can't tell how their piece did while the judging is open again" {
+  set_time_limit(5m)
+  two_worlds.run(play, worlds => {
+    Duel { room, id, ann, ed } = Duel()
+    flo = room.enroll("Flo")
+    _ = worlds.secretly(owner: room.teacher, outsiders: [ann], () => {
+      _ = judge_all(ed, id, "AB")
+      room.move_to(id, :feedback)
+      room.move_to(id, :judging)
+      _ = judge_all(flo, id, "AB")
+      any_reply(room)
+    })
   })
 }
