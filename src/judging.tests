@@ -5,6 +5,8 @@ import ./account { joined }
 import ./classroom { Contest, Room, judge_all, next_pair }
 import ./main { play }
 import ./roster
+import ./results
+import ./moderation
 
 with scenarios
 
@@ -75,6 +77,40 @@ test "of two verdicts that are sent on one pair at once, only one counts" {
       )
       expect replies.count(it => it.contains("You've already judged that pair.")) == 1
       expect ann.send(Server.judging.turn(id)).progress.judged == 1
+    })
+  })
+}
+
+test "a student who asks twice at once is dealt one pair" {
+  play(() => {
+    Contest { id, ann, .. } = Contest()
+    simulate(only: [], () => {
+      pairs = tasks.map_index(2, _ => next_pair(ann, id))
+      expect pairs[0] is not none and pairs[0] == pairs[1]
+    })
+  })
+}
+
+test "a verdict that races the withholding of its piece is either counted or refused" {
+  play(() => {
+    Contest { room, id, ann, .. } = Contest()
+    pair = next_pair(ann, id) else never
+    standings = room.teacher.send(Server.results.order(id))
+    piece_id = (standings.first_where(it => it.text == pair.left) else never).id
+    simulate(only: [], () => {
+      replies = tasks.map_index(2, i => match i {
+        0 => ann.post_call(Server.judging.judge(id, pair.id, :left, "Vivid."))
+        else => room.teacher.post_call(Server.moderation.withhold_piece(id, piece_id, true))
+      })
+
+      winners = room.teacher.send(Server.results.verdicts(id)).map(it => it.winner_id)
+      if replies[0].contains("Your teacher has taken that pair back") {
+        expect winners.is_empty()
+      } else {
+        expect replies[0].status() < 300 and winners == [piece_id]
+      }
+
+      expect next_pair(ann, id) is some(next) and next.left != pair.left and next.right != pair.left
     })
   })
 }
