@@ -86,6 +86,10 @@ pub State is saved_state.Stored {
     )
     proved require kept_moderation
 
+    kept_dealt =
+      tx.keeps_rule("a pair is dealt before it's judged", pairs_start_unjudged(before, after))
+    proved require kept_dealt
+
     kept_sides =
       tx.keeps_rule("a dealt pair keeps its id and its sides", pairs_stay_as_dealt(before, after))
     proved require kept_sides
@@ -224,6 +228,13 @@ fn is_moderated_by_teacher(before: State, after: State, tx: saved_state.Tx) -> B
 
   pieces_pass and after.comparisons.all_changes(before.comparisons, (key, earlier, later) => {
     later?.is_reason_hidden == (earlier?.is_reason_hidden else false) or before.is_set_by(key.0, tx)
+  })
+}
+
+// Otherwise a student could choose their own pair, by sending it with its verdict.
+fn pairs_start_unjudged(before: State, after: State) -> Bool {
+  after.comparisons.all_changes(before.comparisons, (_, old_comparison, new_comparison) => {
+    old_comparison is not none or new_comparison?.verdict is none
   })
 }
 

@@ -154,7 +154,8 @@ test "nobody judges a pair twice" {
 
 test "students judge only for themselves, while the judging is open" {
   rule = "students judge only for themselves, while the judging is open"
-  expect broken_by("ann", sample(:judging), db => force_pair(edit db, "ann", "bc", true)) is none
+  expect broken_by("ann", dealt_sample(), db => force_pair(edit db, "ann", "bc", true)) is none
+  expect broken_by("bo", dealt_sample(), db => force_pair(edit db, "ann", "bc", true)) == rule
   expect broken_by("rex", sample(:judging), db => force_pair(edit db, "rex", "bc", true)) == rule
   (other, closed) = (each("bo", "tess"), sample(each(:writing, :feedback)))
   expect broken_by(other, sample(:judging), db => force_pair(edit db, "ann", "bc", true)) == rule
@@ -181,6 +182,11 @@ fn dealt_sample() -> State {
   hand_in(edit db, "di")
   force_pair(edit db, "ann", "bc")
   db
+}
+
+test "a pair is dealt before it's judged" {
+  expect broken_by("ann", sample(:judging), db => force_pair(edit db, "ann", "bc", true))
+    == "a pair is dealt before it's judged"
 }
 
 test "a dealt pair keeps its id and its sides" {
