@@ -5,9 +5,7 @@ part of state
 // `goal` is how many pairs the student will have judged when they've finished.
 pub data Progress { judged: Int, goal: Int }
 
-fn pair_of(key: ComparisonKey) -> Pair { (key.2, key.3) }
-
-// These two take just the table that they read, so a proof can see that no writer affects them.
+// This takes just the table that it reads, so a proof can see that no writer affects it.
 fn pieces_in_play(pieces: Pieces, task_id: Str) -> List<Text> {
   claim every id: Text {
     result.has(id) == (pieces.row((task_id, id))?.is_withheld == false)
@@ -22,35 +20,7 @@ fn pieces_in_play(pieces: Pieces, task_id: Str) -> List<Text> {
     if pieces.row((task_id, id))?.is_withheld == false { in_play.has((task_id, id)) }
   }
 
-  prove in_play.all_distinct(it => it)
   in_play.map(key => key.1)
-}
-
-fn pairs_dealt_to(
-  comparisons: store.Table<ComparisonKey, Comparison>,
-  task_id: Str,
-  judge_id: Str,
-) -> List<Pair> {
-  claim every a: Text, b: Text {
-    result.has((a, b)) == (comparisons.row((task_id, judge_id, a, b)) is not none)
-  }
-
-  claim result.all_distinct(it => it)
-  claim result.size == comparisons.count_in(:under((task_id, judge_id)))
-
-  keys = comparisons.all().under((task_id, judge_id)).keys()
-  prove every key in keys {
-    key.0 == task_id and key.1 == judge_id and comparisons.row(key) is not none
-  }
-
-  prove every a: Text, b: Text {
-    if comparisons.row((task_id, judge_id, a, b)) is not none {
-      keys.has((task_id, judge_id, a, b))
-    }
-  }
-
-  prove keys.all_distinct(it => it)
-  keys.map(key => pair_of(key))
 }
 
 fn State.as_judge(self, task_id: Str, student_id: Str) -> pairing.Judge {
@@ -68,17 +38,10 @@ fn State.progress(self, task_id: Str, brief: Brief, student_id: Str) -> Progress
 
   (pieces, judge) = (pieces_in_play(@pieces, task_id), @as_judge(task_id, student_id))
   (dealt, left) = (judge.dealt.size, pairing.count_left(pieces, judge))
-  prove every a: Text, b: Text {
-    @may_be_dealt(task_id, student_id, a, b)
-      == (pieces.has(a) and pieces.has(b) and pairing.may_judge(judge, a, b))
-  }
-
   prove left >= 0 and (left > 0) == @has_pair_left(task_id, student_id)
   rows = @dealt_to(task_id, student_id)
   judged = rows.count(it => it.1.verdict is not none)
-  prove rows.size == dealt
   prove (judged < dealt) == rows.any(it => it.1.verdict is none)
-  prove (judged < dealt) == @has_open_pair(task_id, student_id)
   Progress { judged, goal: Int(brief.pairs_each).clamp(dealt, dealt + left) }
 }
 
@@ -119,9 +82,7 @@ fn State.draw_pair(self, task_id: Str, judge_id: Str, edit rng: random.Rng) -> P
   claim if result is some((first, second)) { @is_least_seen(task_id, judge_id, first, second) }
 
   var pieces = pieces_in_play(@pieces, task_id)
-  spec in_play = pieces
   rng.shuffle(edit pieces)
-  prove every id: Text { pieces.has(id) == in_play.has(id) }
   (dealt, judge) = (@pairs_dealt_in(task_id), @as_judge(task_id, judge_id))
   prove every a: Text, b: Text {
     @may_be_dealt(task_id, judge_id, a, b)
@@ -129,25 +90,4 @@ fn State.draw_pair(self, task_id: Str, judge_id: Str, edit rng: random.Rng) -> P
   }
 
   pairing.choose(pieces, dealt, judge)
-}
-
-fn State.pairs_dealt_in(self, task_id: Str) -> List<Pair> {
-  claim every id: Text { pairing.showings(result, id) == @showings(task_id, id) }
-
-  keys = @comparisons.all().under(task_id).keys()
-  spec wanted = @dealt_in(task_id).map(it => it.0)
-  prove is_in_key_order(@comparisons.entries())
-  prove is_in_key_order(@dealt_in(task_id))
-  prove every key in keys {
-    any it in @comparisons.entries() { it.0 == key }
-  }
-
-  prove every key in keys {
-    any it in @dealt_in(task_id) { it.0 == key }
-  }
-
-  prove every key in keys { wanted.has(key) }
-  prove every key in wanted { keys.has(key) }
-  proof same_members_sorted(keys, wanted, (a, b) => a < b)
-  keys.map(key => pair_of(key))
 }

@@ -44,13 +44,16 @@ spec fn times_owed(
   comparisons.entries().count(it => is_owed(outcome, pieces, task_id, own_id, it))
 }
 
-proof fn counts_outcomes(pieces: Pieces, rows: [Dealt], own_id: Str) {
+proof fn counts_outcomes(pieces: Pieces, rows: [Dealt], task_id: Str, own_id: Str) {
+  require every it in rows { it.0.0 == task_id }
   claim every outcome: Outcome {
     rows.filter_map(it => outcome_owed(pieces, own_id, it)).count_of(outcome)
-      == rows.count(it => identical(outcome_owed(pieces, own_id, it), some(outcome)))
+      == rows.count(it => is_owed(outcome, pieces, task_id, own_id, it))
   }
 
-  if rows.size > 0 { counts_outcomes(pieces, rows[..rows.size - 1], own_id) }
+  if rows.size > 0 {
+    counts_outcomes(pieces, rows[..rows.size - 1], task_id, own_id)
+  }
 }
 
 // Two replies that have the same outcomes have them in the same order too.
@@ -58,6 +61,4 @@ proof fn one_order(a: [Outcome], b: [Outcome]) {
   require every it: Outcome { a.count_of(it) == b.count_of(it) }
   require is_in_fixed_order(a), is_in_fixed_order(b)
   claim identical(a, b)
-
-  permutation_sorted(a, b, (x, y) => x.sort_key() < y.sort_key())
 }

@@ -17,7 +17,7 @@ import ./results
 import ./routes
 import ./state { database }
 
-// Only the teacher's query works out a place, so no other reply can hold one.
+// A place is only worked out by the query that's proved to refuse everyone but the teacher.
 claim never uses ranking.place except [results.order]
 
 fn main() {

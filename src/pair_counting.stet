@@ -37,10 +37,8 @@ proof fn each_two_make_a_pair(pieces: [Text]) {
       pieces.count(b => a < b) == rest.count(b => a < b) + Int(a < last)
     }
 
-    prove rest.sum(a => pieces.count(b => a < b)) == all_pairs(rest) + rest.count(a => a < last)
-    prove every a in rest { a != last }
+    // Each of the others sorts either before it or after it.
     prove rest.count(a => a < last) + rest.count(b => last < b) == rest.size
-    prove all_pairs(pieces) == all_pairs(rest) + rest.size
   }
 }
 
@@ -58,8 +56,6 @@ proof fn each_dealt_pair_takes_one(pieces: [Text], dealt: [Pair]) {
     prove every a in pieces {
       pieces.count(b => a < b and not dealt.has((a, b))) == pieces.count(b => a < b)
     }
-
-    prove undealt(pieces, dealt) == all_pairs(pieces)
   }
 }
 
@@ -68,22 +64,9 @@ proof fn one_more_dealt(pieces: [Text], earlier: [Pair], dealt: [Pair], last: Pa
   require every a: Text, b: Text { dealt.has((a, b)) == (earlier.has((a, b)) or (a, b) == last) }
   claim undealt(pieces, earlier) == undealt(pieces, dealt) + Int(is_among(pieces, last))
 
-  comes_once(pieces, last.0)
-  comes_once(pieces, last.1)
   fits = last.0 < last.1 and pieces.has(last.1)
   prove every a in pieces {
     pieces.count(b => a < b and not earlier.has((a, b)))
       == pieces.count(b => a < b and not dealt.has((a, b))) + Int(fits and a == last.0)
-  } by {
-    cases a == last.0 and last.0 < last.1
   }
-
-  cases fits
-}
-
-proof fn comes_once(pieces: [Text], piece: Text) {
-  require pieces.all_distinct(it => it)
-  claim pieces.count(it => it == piece) == Int(pieces.has(piece))
-
-  if pieces.size > 0 { comes_once(pieces[..pieces.size - 1], piece) }
 }

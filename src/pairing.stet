@@ -76,13 +76,10 @@ pub fn count_left(pieces: [Text], judge: Judge) -> Int {
 
   others = pieces.filter(piece => judge.own_piece != piece)
   spec listed = others
-  prove listed.all_distinct(it => it)
   proof own_piece_adds_no_pairs(pieces, listed, judge)
   proof each_dealt_pair_takes_one(listed, judge.dealt)
   rivals = Set.of(others)
-  prove rivals.size == listed.size
   used = judge.dealt.count(pair => pair.0 < pair.1 and rivals.has(pair.0) and rivals.has(pair.1))
-  prove used == judge.dealt.count(pair => is_among(listed, pair))
   Int(rivals.size) * (rivals.size - 1) / 2 - used
 }
 
@@ -95,6 +92,7 @@ fn open_pairs(pieces: [Text], judge: Judge) -> List<(Int, Int)> {
 
   var open = List<(Int, Int)>()
   for first, a in pieces {
+    // It has every open pair that begins with an earlier piece.
     invariant every i: Int, j: Int {
       if i < first and is_open(pieces, judge, i, j) { open.has((i, j)) }
     }

@@ -129,19 +129,14 @@ fn outcomes_among(
   rows = dealt_for(comparisons, task_id)
   var outcomes = outcomes_in(rows, pieces, own_id)
   proof outcomes_tell_the_score(pieces, rows, own_id)
-  proof counts_outcomes(pieces, rows, own_id)
+  proof counts_outcomes(pieces, rows, task_id, own_id)
   prove every outcome: Outcome {
-    rows.count(it => identical(outcome_owed(pieces, own_id, it), some(outcome)))
+    rows.count(it => is_owed(outcome, pieces, task_id, own_id, it))
       == times_owed(comparisons, pieces, task_id, own_id, outcome)
   }
 
   // The table is in the order of the judges, which mustn't show.
-  spec unsorted = outcomes
   outcomes.sort_by(it => it.sort_key())
-  prove every it: Outcome { outcomes.count_of(it) == unsorted.count_of(it) } by {
-    permutation_count_of(outcomes, unsorted, it)
-  }
-
   outcomes
 }
 
