@@ -25,6 +25,10 @@ Added here:
 11. A student is never told who judged their piece.
 12. Only a class's teacher changes the class and its tasks, and they're never a student in it.
 13. Someone outside a class sees nothing of it, even another teacher or an admin.
+14. The win goes to the piece that the judge saw on the side that they picked, in the order and in both writers' feedback. A dealt pair keeps its id and its sides.
+15. Shared feedback has every verdict on the writer's piece, and leaves out only hidden reasons and withheld rivals' texts.
+16. A student has one open pair at most. They're dealt no withheld piece, and no pair beyond the task's limit.
+17. During the judging, a student who is under that limit is offered a pair if there's any that they may judge.
 
 ## Other rules
 **Accounts**
