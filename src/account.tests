@@ -82,6 +82,14 @@ test "nobody joins without the code that was mailed to their address" with scena
   })
 }
 
+test "nobody joins under a name that can't be seen" with scenarios {
+  play(() => {
+    fields = `"email":"ann@example.com","password":"a-password"`
+    reply = anonymous().post("/_calls/account/join", "\{{fields},\"name\":\"\u{3164}\"}")
+    expect reply.contains("Enter a name")
+  })
+}
+
 test "the first admin can give themselves a name, but a student can't change theirs"
     with scenarios, test_tabs {
   play(() => {

@@ -126,6 +126,17 @@ test "a verdict is saved once, even if the server crashes or its disk fails" {
   })
 }
 
+test "a reason that can't be seen is refused" {
+  play(() => {
+    Contest { id, ann, .. } = Contest()
+    pair = next_pair(ann, id) else never
+    fields = "\"task_id\":\"{id}\",\"pair_id\":\"{pair.id}\",\"stronger\":\"left\""
+    reply = ann.post("/_calls/judging/judge", "\{{fields},\"reason\":\"\u{200b}\"}")
+    expect reply.contains("Give a reason")
+    expect ann.send(Server.judging.turn(id)).progress.judged == 0
+  })
+}
+
 test "a pair can only be judged by its student, while they're in the class" {
   play(() => {
     Contest { room, id, ann, bo, .. } = Contest()

@@ -53,7 +53,7 @@ test "a blank piece, a huge one and one from a screen that's behind are refused"
   play(() => {
     room = Room()
     (task_id, ann) = (room.set_task(), room.enroll("Ann"))
-    for text in [" \u{a0}".repeat(2), "a".repeat(20_001)] {
+    for text in [" \u{a0}".repeat(2), "\u{200b} \u{3164}", "a".repeat(20_001)] {
       expect classroom.hand_in(ann, task_id, text) fails e
         and e.message.starts_with("Write something")
     }
