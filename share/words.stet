@@ -6,3 +6,22 @@ pub fn word_count(text: Str) -> Int { unicode.words(text).size }
 expect word_count(" One,  two\n\nthree-four. ") == 3
 expect word_count("no\u{a0}break") == 2
 expect word_count(" \n\u{3000}") == 0
+
+// Whether a reader would see anything at all.
+pub fn is_visible(text: Str) -> Bool {
+  for character in text.chars {
+    is_control = character is '\u{0}'..='\u{1f}' | '\u{7f}'..='\u{9f}'
+    is_gap = character.is_space() or character == blank_braille_cell
+    if not (is_control or is_gap or unicode.is_default_ignorable(character)) { return true }
+  }
+
+  false
+}
+
+const blank_braille_cell: Char = '\u{2800}'
+
+expect is_visible(each(".", " \u{200b}é", "雪", "👍"))
+
+expect not is_visible(
+  each("", " \n", "\u{200b}\u{2060}", "\u{ad}", "\u{3164}", "\u{2800}", "\u{0}")
+)

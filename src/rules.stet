@@ -109,6 +109,10 @@ pub State is saved_state.Stored {
       pairs_are_within_limit(before, after),
     )
     proved require kept_limit
+
+    kept_visible =
+      tx.keeps_rule("a piece or a reason has something to read", texts_are_visible(before, after))
+    proved require kept_visible
   }
 }
 
@@ -293,5 +297,17 @@ fn pairs_are_within_limit(before: State, after: State) -> Bool {
     (task_id, judge_id, _, _) = key
     after.tasks.get(task_id) is some(task)
       and after.comparisons.count_under((task_id, judge_id)) <= task.brief.pairs_each
+  })
+}
+
+fn texts_are_visible(before: State, after: State) -> Bool {
+  pieces_pass = after.pieces.all_changes(before.pieces, (_, old_piece, new_piece) => {
+    piece = new_piece else return true
+    old_piece?.text == piece.text or is_visible(piece.text)
+  })
+
+  pieces_pass and after.comparisons.all_changes(before.comparisons, (_, earlier, later) => {
+    verdict = later?.verdict else return true
+    earlier?.verdict == verdict or is_visible(verdict.reason)
   })
 }

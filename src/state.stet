@@ -16,7 +16,7 @@ import server/backend { User }
 import server/members
 import server/saved_state
 import server/store
-import ../share/words { word_count }
+import ../share/words { is_visible, word_count }
 import ./briefs { Brief }
 import ./judging
 import ./luck

@@ -248,3 +248,23 @@ test "nobody is dealt more pairs than the task's limit" {
   limit_pairs(edit before, 1)
   expect broken_by("ann", before, db => force_pair(edit db, "ann", "bd", first_won: true)) is none
 }
+
+fn give_reason(edit db: State, reason: Reason) {
+  verdict = Verdict { first_won: true, reason }
+  _ = db.comparisons.update(key_of("ann", "bc"), row => { row.verdict = verdict })
+}
+
+test "a piece or a reason has something to read" {
+  rule = "a piece or a reason has something to read"
+  expect broken_by("ann", sample(), db => hand_in(edit db, "ann", "\u{200b}")) == rule
+  expect broken_by("ann", dealt_sample(), db => give_reason(edit db, "\u{200b}")) == rule
+
+  // The teacher can still deal with any that are saved already.
+  var before = judged_sample()
+  hand_in(edit before, "bo", "\u{200b}")
+  give_reason(edit before, "\u{200b}")
+  expect none == broken_by("tess", before, db => {
+    withhold(edit db, "b")
+    _ = db.comparisons.update(key_of("ann", "bc"), row => { row.is_reason_hidden = true })
+  })
+}
