@@ -16,7 +16,7 @@ From the brief:
 5. The app chooses each pair. Of those that the student may judge, it takes one whose two pieces have been seen least in total.
 6. Pieces are ordered by their share of wins. Equal shares tie, and a piece with no comparisons is unranked.
 7. Nobody judges before the teacher closes the writing, and no piece is handed in or reworded while it's closed.
-8. Every verdict has a reason.
+8. Every verdict has a reason, with something in it that can be seen.
 
 Added here:
 
@@ -46,6 +46,7 @@ Added here:
 - A task goes from writing to judging to feedback. The teacher can reopen the writing while no pair is dealt or judged, and can always reopen the judging, which hides the feedback again.
 - The teacher can edit a task at any stage. A lower limit on words or pairs leaves alone what's been handed in or dealt.
 - A task can be deleted until its first piece is handed in.
+- A piece of only spaces or invisible characters is refused, as is such a name for an account.
 - A piece has to fit the task's word limit, and 20,000 characters. A word is whatever stands between spaces.
 
 **Judging**

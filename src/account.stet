@@ -2,11 +2,13 @@
 import calls
 import server/backend { Password, Session, Staff, User }
 import ../share/joining { anyone_may_join }
+import ../share/words { is_visible }
 import ./account_mail
 import ./roles { Role }
 import ./state { database, State }
 
-pub type UserName = state.UserName
+// This is stricter than the saved type, which has to fit every name that's on the disk.
+pub type UserName = state.UserName where is_visible(it), "Enter a name of up to 100 characters."
 
 pub fn name_of(db: State, user_id: Str) -> Text { db.names.get(user_id) else "" }
 

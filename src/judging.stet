@@ -1,10 +1,14 @@
 // A student judges pairs of their classmates' pieces, one pair at a time.
 import calls
 import server/backend { Tx, User }
-import ./state { Progress, Reason, State, Student, piece_facing, piece_on }
+import ../share/words { is_visible }
+import ./state { Progress, State, Student, piece_facing, piece_on }
 
 pub type ShownPair = state.ShownPair
 pub type Side = state.Side
+
+// This is stricter than the saved type, which has to fit every reason that's on the disk.
+pub type Reason = state.Reason where is_visible(it), "Give a reason, in up to 1,000 characters."
 
 pub data Turn { pair: ShownPair?, progress: Progress }
 

@@ -6,8 +6,7 @@ import server/two_worlds
 import ./classroom { Contest, Room, hand_in, judge_all, next_pair }
 import ./main { play }
 import ./classes
-import ./judging
-import ./state { Reason }
+import ./judging { Reason }
 import ./writing
 
 with scenarios

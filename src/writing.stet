@@ -1,7 +1,7 @@
 // A student's own piece, and what readers made of it.
 import calls { Edit }
 import server/backend { Tx, User }
-import ../share/words { word_count }
+import ../share/words { is_visible, word_count }
 import ./state { PieceText, State, is_lost_by, is_won_by }
 
 pub type Outcome = state.Outcome
@@ -53,5 +53,6 @@ fn within_limit(typed: Text, word_limit: Int) -> PieceText {
     fail calls.invalid("That's {words} words, and the limit is {word_limit}.")
   }
 
-  PieceText.of(typed) else fail calls.invalid("Write something, in up to 20,000 characters.")
+  if PieceText.of(typed) is some(text) and is_visible(text) { return text }
+  fail calls.invalid("Write something, in up to 20,000 characters.")
 }
