@@ -1,6 +1,6 @@
-import calls { Seen }
+import calls { Edit, Seen }
 import test_tabs { css }
-import server/scenarios { becomes_true, kill, start, wait }
+import server/scenarios { becomes_true, kill, start, stored_rows, wait }
 import ./account { joined }
 import ./classroom { Room }
 import ./main { play }
@@ -61,6 +61,20 @@ test "a blank piece, a huge one and one from a screen that's behind are refused"
     classroom.hand_in(ann, task_id, "From my laptop.")
     expect classroom.hand_in(ann, task_id, "From my phone.") fails e
       and e.code == "changed_elsewhere"
+  })
+}
+
+test "handing in a huge piece again and again doesn't pile up copies of it" {
+  play(() => {
+    room = Room()
+    (task_id, text) = (room.set_task(), "🍏".repeat(20_000))
+    ann = room.writer("Ann", task_id, text)
+    bytes_before = stored_rows().sum(it => it.value.size)
+    for _ in 0..5 {
+      _ = ann.send(Server.writing.hand_in(task_id, Edit.of(text, text)))
+    }
+
+    expect stored_rows().sum(it => it.value.size) < bytes_before + text.size
   })
 }
 

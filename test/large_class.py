@@ -8,6 +8,7 @@ import subprocess
 import time
 import urllib.error
 import urllib.request
+import uuid
 from collections import Counter
 from concurrent.futures import ThreadPoolExecutor
 from fractions import Fraction
@@ -18,6 +19,13 @@ LOG = Path("server.log")
 PASSWORD = "a-long-test-password"
 CLASS_SIZE = 60
 PAIRS_EACH = 50
+SAVES_A_DAY = 5_000
+
+
+class Refusal(Exception):
+    def __init__(self, export, reply):
+        super().__init__(f"{export} got {reply.code}: {reply.read()}")
+        self.status = reply.code
 
 
 class Person:
@@ -25,14 +33,15 @@ class Person:
 
     def call(self, export, **arguments):
         headers = {"Content-Type": "application/json", "Origin": URL, "Cookie": self.cookie}
+        headers["Idempotency-Key"] = str(uuid.uuid4())  # The page sends one with each save.
         request = urllib.request.Request(f"{URL}/_calls/{export}", json.dumps(arguments).encode(), headers)
         try:
             with urllib.request.urlopen(request, timeout=60) as reply:
                 if cookies := reply.headers.get_all("Set-Cookie"):
                     self.cookie = "; ".join(cookie.split(";")[0] for cookie in cookies)
                 return json.loads(reply.read() or "null")
-        except urllib.error.HTTPError as refusal:
-            raise AssertionError(f"{export} got {refusal.code}: {refusal.read()}") from None
+        except urllib.error.HTTPError as reply:
+            raise Refusal(export, reply) from None
 
 
 def eventually(attempt):
@@ -111,6 +120,20 @@ def check_results(teacher, students, task_id, results):
         assert (sum(outcome["won"] for outcome in outcomes), len(outcomes)) == (wins[number], seen[number])
 
 
+def check_flood_is_stopped(teacher, pest, classmate):
+    """The server keeps each save's reply for a day, even if the save changed nothing."""
+    class_id = teacher.call("classes/mine")[0]["id"]
+    code = teacher.call("roster/of_class", class_id=class_id)["code"]
+    try:
+        for _ in range(SAVES_A_DAY):
+            pest.call("classes/join", code=code)
+    except Refusal as refusal:
+        assert refusal.status == 429, refusal
+    else:
+        raise AssertionError("one account's saves weren't limited")
+    classmate.call("classes/join", code=code)
+
+
 def hold_lesson():
     teacher = Person()
     teacher.call("account/sign_in", email="admin@example.com", password=PASSWORD)
@@ -121,6 +144,7 @@ def hold_lesson():
         results = [result for by_student in judged for result in by_student]
     teacher.call("writing_tasks/move_to", task_id=task_id, seen="judging", stage="feedback")
     check_results(teacher, students, task_id, results)
+    check_flood_is_stopped(teacher, students[0], students[1])
 
 
 settings = {"ADMIN_EMAIL": "admin@example.com", "ADMIN_PASSWORD": PASSWORD, "SMTP": "log"}
