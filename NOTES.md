@@ -36,6 +36,7 @@ Added here:
 - Teachers see the list of all accounts, and can invite or disable students. Admins can demote or disable each other.
 - Teachers and admins can change their own names. Students can't.
 - A teacher who is made a student can't open the classes that they taught, until they're a teacher again.
+- An account can save 5,000 changes a day from the page.
 
 **Classes**
 - Students join with the class's code, in which case, spaces and hyphens don't matter. A new code ends the old one.
@@ -48,6 +49,7 @@ Added here:
 - A task can be deleted until its first piece is handed in.
 - A piece of only spaces or invisible characters is refused, as is such a name for an account.
 - A piece has to fit the task's word limit, and 20,000 characters. A word is whatever stands between spaces.
+- If the reply is lost as a piece of over 32 KB is handed in, the piece is saved, and the page asks for a reload.
 
 **Judging**
 - A student has one pair at a time, and can't skip it. Reloading shows the same one.

@@ -19,6 +19,9 @@ import ./writing_tasks
 pub fn config() -> http.Config {
   http.Config {
     logged_params: ["id"],  // The log shows each mutation's id, so it mustn't be a secret.
+
+    // A save's reply is kept for a day, in case it was lost. This fits 2,000 ordinary words.
+    max_kept_response: 32_000,
   }
 }
 

@@ -121,4 +121,8 @@ pub const store_options: saved_state.Options = saved_state.Options {
     // the rest.
     top_role: Role.admin.rank(),
   },
+
+  // An account's saves in a day. With routes.stet's limit on each reply, this keeps one account's
+  // replies to about 160 MB of the disk.
+  max_idempotency_keys_per_caller: 5_000,
 }

@@ -49,6 +49,21 @@ test "a draft lasts through a reload, and a piece through a lost reply and a res
   })
 }
 
+test "the longest piece in plain letters is handed in smoothly after a lost reply" with test_tabs {
+  play(() => {
+    room = Room()
+    (task_id, ann) = (room.set_task(), room.enroll("Ann"))
+    tab = ann.open_tab("/tasks/{task_id}")
+    tab.paste("Your piece", "a".repeat(20_000))
+    tab.set_network(:lost_reply(1))
+    tab.click("Hand it in")
+    wait(45s)
+    tab.type("Your piece", "Shorter.")
+    tab.click("Hand in this version")
+    expect ann.send(Server.writing.own_piece(task_id)).text == "Shorter."
+  })
+}
+
 test "a blank piece, a huge one and one from a screen that's behind are refused" {
   play(() => {
     room = Room()

@@ -120,6 +120,15 @@ def check_results(teacher, students, task_id, results):
         assert (sum(outcome["won"] for outcome in outcomes), len(outcomes)) == (wins[number], seen[number])
 
 
+def check_busiest_teacher_is_served(teacher, student, task_id):
+    def hide(verdict):
+        teacher.call("moderation/hide_reason", task_id=task_id, verdict_id=verdict["id"], is_hidden=True)
+
+    with ThreadPoolExecutor(4) as pool:
+        list(pool.map(hide, teacher.call("results/verdicts", task_id=task_id)))
+    assert {outcome.get("reason") for outcome in student.call("writing/feedback", task_id=task_id)} == {None}
+
+
 def check_flood_is_stopped(teacher, pest, classmate):
     """The server keeps each save's reply for a day, even if the save changed nothing."""
     class_id = teacher.call("classes/mine")[0]["id"]
@@ -144,6 +153,7 @@ def hold_lesson():
         results = [result for by_student in judged for result in by_student]
     teacher.call("writing_tasks/move_to", task_id=task_id, seen="judging", stage="feedback")
     check_results(teacher, students, task_id, results)
+    check_busiest_teacher_is_served(teacher, students[0], task_id)
     check_flood_is_stopped(teacher, students[0], students[1])
 
 
