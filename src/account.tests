@@ -8,16 +8,17 @@ import ./people { invited }
 
 // `Server.FILE.NAME(…)` makes the call that the page would. A client's `send` sends it and returns
 // the result, or fails as it would on the page. `post_call` returns the whole reply.
-pub fn joined(name: Str) -> TestClient {
+// Their email address comes from `name`, even if they sign up under an `alias`.
+pub fn joined(name: Str, alias: Str? = none) -> TestClient {
   if not anyone_may_join { return invited(name).0 }
   since = checkpoint()
   _ = post_join(name, none)
-  as_user(name).with_login(post_join(name, mailed_code(name, since)))
+  as_user(name).with_login(post_join(name, mailed_code(name, since), alias: alias))
 }
 
-fn post_join(name: Str, code: Text?) -> Reply {
-  anonymous()
-    .post_call(Server.account.join(name, "{name.lower_ascii()}@example.com", "a-password", code))
+fn post_join(name: Str, code: Text?, alias: Str? = none) -> Reply {
+  email: Text = "{name.lower_ascii()}@example.com"
+  anonymous().post_call(Server.account.join(alias else name, email, "a-password", code))
 }
 
 // Returns the code in the newest mail to them, which starts with that or with a link that ends in

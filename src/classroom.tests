@@ -22,8 +22,8 @@ pub fn Room.new() -> Room {
 }
 
 // Has someone create an account, and join the class.
-pub fn Room.enroll(self, name: Str) -> TestClient {
-  student = joined(name)
+pub fn Room.enroll(self, name: Str, alias: Str? = none) -> TestClient {
+  student = joined(name, alias: alias)
   _ = student.send(Server.classes.join(@code))
   student
 }

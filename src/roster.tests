@@ -2,7 +2,7 @@ import test_tabs { css }
 import server/scenarios { becomes_true }
 import ./account { joined }
 import ./classes
-import ./classroom { Room }
+import ./classroom { Contest, Room, judge_all }
 import ./main { play }
 
 with scenarios
@@ -53,5 +53,15 @@ test "a student can't see or change the roster" {
     expect ann.send(Server.roster.change_code(room.id)) fails e and e.kind is :forbidden
     expect ann.send(Server.roster.set_removed(room.id, room.id_of("Bo"), true)) fails e
       and e.kind is :forbidden
+  })
+}
+
+test "a reason that's given under a classmate's name can be traced" with test_tabs {
+  play(() => {
+    Contest { room, id, .. } = Contest(pairs_each: 1)
+    _ = judge_all(room.enroll("Mal", alias: "Bo"), id, "ABCD")
+    tab = room.teacher.open_tab("/tasks/{id}")
+    tab.click("Reasons")
+    expect tab.has_text(css("tbody td:first-child"), "mal@example.com")
   })
 }
