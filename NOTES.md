@@ -41,6 +41,7 @@ Added here:
 **Classes**
 - Students join with the class's code, in which case, spaces and hyphens don't matter. A new code ends the old one.
 - A student who is removed loses the class, and no code lets them back in. The teacher can. Their pieces and verdicts still count.
+- Students can have the same name. So the teacher is shown their email addresses, in the roster, the results and the download.
 - Students don't see the code, who is in the class, or who has handed in.
 
 **Tasks**

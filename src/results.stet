@@ -10,6 +10,7 @@ import ./state { Dealt, SignedVerdict, State, is_lost_by, is_won_by }
 pub data Standing {
   key id: Text,
   writer: Text,
+  writer_id: Text,
   text: Text,
   is_withheld: Bool,
   place: Int?,
@@ -23,6 +24,7 @@ pub data Standing {
 pub data ListedVerdict {
   key id: Text,
   judge: Text,
+  judge_id: Text,
   winner: Text,
   winner_id: Text,
   loser: Text,
@@ -53,6 +55,7 @@ export query order(user: User, db: State, task_id: Text) -> List<Standing> {
   standings = List.filled_by(pieces.size, i => Standing {
     id: pieces[i].id,
     writer: name_of(db, pieces[i].writer_id),
+    writer_id: pieces[i].writer_id,
     text: pieces[i].piece.text,
     is_withheld: pieces[i].piece.is_withheld,
     place: places[i],
@@ -101,6 +104,7 @@ export query verdicts(user: User, db: State, task_id: Text) -> List<ListedVerdic
   signed.map(verdict => ListedVerdict {
     id: verdict.id,
     judge: name_of(db, verdict.judge_id),
+    judge_id: verdict.judge_id,
     winner: writers.get(verdict.winner) else panic("every piece has a writer"),
     winner_id: verdict.winner,
     loser: writers.get(verdict.loser) else panic("every piece has a writer"),
@@ -138,6 +142,7 @@ spec fn lists_each_piece(db: State, task_id: Str, standings: [Standing]) -> Bool
     if db.piece_by(task_id, writer_id) is some(id) {
       any it in standings {
         it.id == id
+          and it.writer_id == writer_id
           and it.writer == (db.names.row(writer_id) else "")
           and db.text_of(task_id, id) == it.text
       }
@@ -186,6 +191,7 @@ spec fn lists_each_verdict(db: State, task_id: Str, listed: [ListedVerdict]) -> 
 
 spec fn reports(db: State, listed: ListedVerdict, dealt: Dealt) -> Bool {
   listed.id == dealt.1.id
+    and listed.judge_id == dealt.0.1
     and listed.judge == (db.names.row(dealt.0.1) else "")
     and is_won_by(listed.winner_id, dealt)
     and is_lost_by(listed.loser_id, dealt)

@@ -36,6 +36,10 @@ fn column(tab: BrowserTab, number: Int) -> List<Text> {
   tab.texts(css("tbody td:nth-child({number})"))
 }
 
+fn with_emails(names: [Str]) -> List<Text> {
+  names.map(name => "{name} {name.lower_ascii()}@example.com")
+}
+
 test "the teacher reads the order, the totals and each student's progress" with test_tabs {
   play(() => {
     Contest { room, id, .. } = Contest.judged()
@@ -43,13 +47,13 @@ test "the teacher reads the order, the totals and each student's progress" with 
     tab = room.teacher.open_tab("/tasks/{id}")
     expect tab.texts(css(".stats dd")) == ["4 of 5", "2 of 5", "6", "2 to 4"]
     expect column(tab, 1) == ["1", "2 tied", "2 tied", "4"]
-    expect column(tab, 2) == ["Di", "Bo", "Cy", "Ann"]
+    expect column(tab, 2) == with_emails(["Di", "Bo", "Cy", "Ann"])
     expect column(tab, 4) == ["3 of 4", "1 of 2", "2 of 4", "0 of 2"]
     expect column(tab, 5) == ["75%", "50%", "50%", "0%"]
     expect tab.attribute(css("tbody tr:first-child progress"), "value") == "75"
 
     tab.click("Students")
-    expect column(tab, 1) == ["Ann", "Bo", "Cy", "Di", "Ed"]
+    expect column(tab, 1) == with_emails(["Ann", "Bo", "Cy", "Di", "Ed"])
     expect column(tab, 2)[3..] == ["Handed in", "Not handed in"]
     expect column(tab, 3) == ["3 of 3", "3 of 3", "0 of 3", "0 of 3", "0 of 5"]
   })
@@ -73,8 +77,12 @@ test "the teacher reads a piece with its verdicts" with test_tabs {
     tab.click("Read Bo's piece")
     expect tab.texts(css("dialog .prose")) == ["Bells."]
     expect tab.texts(css("dialog q")) == ["B beats C", "D beats B"]
-    expect tab.texts(css("dialog li small"))
-      == ["Won against Cy, as judged by Ann", "Lost to Di, as judged by Ann"]
+    expect tab.texts(css("dialog li small")) == [
+      "Won against Cy, as judged by Ann",
+      "ann@example.com",
+      "Lost to Di, as judged by Ann",
+      "ann@example.com",
+    ]
   })
 }
 
@@ -97,10 +105,11 @@ test "a verdict goes from a student's screen to the teacher's, and the third pie
     bench.click("Send my verdict")
 
     expect becomes_true(5s, () => column(board, 1) == ["1", "2", "Unranked"])
-    expect column(board, 2) == ["Cy", "Bo", "Ann"] and column(board, 5) == ["100%", "0%", ""]
+    expect column(board, 2) == with_emails(["Cy", "Bo", "Ann"])
+      and column(board, 5) == ["100%", "0%", ""]
     wait(1s)
     board.click("Reasons")
-    expect board.texts(css("tbody td"))[..4] == ["Ann", "Cy", "Bo", "It's darker."]
+    expect board.texts(css("tbody td"))[..4] == ["Ann ann@example.com", "Cy", "Bo", "It's darker."]
   })
 }
 
@@ -112,7 +121,10 @@ test "the teacher downloads the order" with test_tabs {
     file = copy tab.downloads()[0]
     expect file.name == "Openings.csv"
     expect file.text().lines()[1..] == [
-      "1,Di,3,4,75%,Dust.", "2,Bo,1,2,50%,Bells.", "2,Cy,2,4,50%,Crows.", "4,Ann,0,2,0%,Apples.",
+      `"1","Di","3","4","75%","Dust.","di@example.com"`,
+      `"2","Bo","1","2","50%","Bells.","bo@example.com"`,
+      `"2","Cy","2","4","50%","Crows.","cy@example.com"`,
+      `"4","Ann","0","2","0%","Apples.","ann@example.com"`,
     ]
   })
 }

@@ -1,10 +1,10 @@
 // Who is in a class, and the code that lets them in. All of this is for its teacher alone.
 import calls
 import unicode
-import server/backend { Tx, User }
+import server/backend { Request, Tx, User }
 import ./account
 import ./class_codes
-import ./state { Class, Enrollment, State }
+import ./state { Class, Enrollment, State, database }
 
 pub data RosterEntry { key id: Text, name: Text, is_removed: Bool }
 pub data Roster { code: Text, students: List<RosterEntry> }
@@ -21,6 +21,14 @@ export query of_class(user: User, db: State, class_id: Text) -> Roster {
   })
 
   Roster { code: class.code, students: students.sorted_by(it => unicode.name_key(it.name)) }
+}
+
+// The confirmed addresses of those on the roster, by id. They're kept with the accounts, which a
+// query that takes `db` can't read. So this has no claim, and relies on `of_class` to refuse.
+export query emails(user: User, request: Request, class_id: Text) -> Map<Text, Text> {
+  students = database.read(request, db => of_class(user, db, class_id).students)
+  accounts = database.members()
+  Map.of(students, it => (it.id, accounts.get(it.id)?.name else panic("a used account stays")))
 }
 
 export mutation change_code(user: User, edit db: State, edit tx: Tx, class_id: Text) {

@@ -50,6 +50,7 @@ test "a student can't see or change the roster" {
     room = Room()
     (ann, _) = (room.enroll("Ann"), room.enroll("Bo"))
     expect ann.send(Server.roster.of_class(room.id)) fails e and e.kind is :forbidden
+    expect ann.send(Server.roster.emails(room.id)) fails e and e.kind is :forbidden
     expect ann.send(Server.roster.change_code(room.id)) fails e and e.kind is :forbidden
     expect ann.send(Server.roster.set_removed(room.id, room.id_of("Bo"), true)) fails e
       and e.kind is :forbidden

@@ -2,9 +2,10 @@
 import csv
 import ../../src/results { Standing }
 
-pub fn download(title: Str, standings: [Standing]) {
-  var sheet = csv.Writer.for_people(',', [:general, :words, :general, :general, :general, :words])
-  sheet.write_row(["Place", "Writer", "Wins", "Comparisons", "Share of wins", "Piece"])
+pub fn download(title: Str, standings: [Standing], emails: Map<Text, Text>) {
+  var sheet =
+    csv.Writer.for_people(',', [:general, :words, :general, :general, :general, :words, :words])
+  sheet.write_row(["Place", "Writer", "Wins", "Comparisons", "Share of wins", "Piece", "Email"])
   for standing in standings {
     sheet.write_row([
       standing.place.map(place => "{place}") else "Unranked",
@@ -13,6 +14,7 @@ pub fn download(title: Str, standings: [Standing]) {
       "{standing.comparisons}",
       standing.percent.map(percent => "{percent}%") else "",
       standing.text,
+      emails.get(standing.writer_id) else "",
     ])
   }
 

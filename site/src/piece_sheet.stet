@@ -4,8 +4,15 @@ import widgets/dialog
 import ../../share/words { word_count }
 import ../../src/moderation
 import ../../src/results { ListedVerdict, Standing }
+import ./email_line { EmailLine }
 
-pub view PieceSheet(task_id: Text, standing: Standing, verdicts: [ListedVerdict], on.close) {
+pub view PieceSheet(
+  task_id: Text,
+  standing: Standing,
+  verdicts: [ListedVerdict],
+  emails: Map<Text, Text>,
+  on.close,
+) {
   <dialog.Sheet
     side={:right}
     class="piece-sheet"
@@ -15,7 +22,9 @@ pub view PieceSheet(task_id: Text, standing: Standing, verdicts: [ListedVerdict]
     <div class="stack">
       <div class="row">
         <hgroup>
-          <h2>{standing.writer}</h2><p>{word_count(standing.text).with_noun("word", "words")}</p>
+          <h2>{standing.writer}</h2>
+          <EmailLine emails={emails} student_id={standing.writer_id}/>
+          <p>{word_count(standing.text).with_noun("word", "words")}</p>
         </hgroup>
         <button class="ghost icon end" aria-label="Close" on.click={on.close()}>
           <Icon name={icons.x}/>
@@ -25,10 +34,10 @@ pub view PieceSheet(task_id: Text, standing: Standing, verdicts: [ListedVerdict]
       <WithholdButton task_id={task_id} standing={standing}/>
       <ul class="list">
         for verdict in verdicts if verdict.winner_id == standing.id {
-          <VerdictLine verdict={verdict} outcome="Won against {verdict.loser}"/>
+          <VerdictLine verdict={verdict} emails={emails} outcome="Won against {verdict.loser}"/>
         }
         for verdict in verdicts if verdict.loser_id == standing.id {
-          <VerdictLine verdict={verdict} outcome="Lost to {verdict.winner}"/>
+          <VerdictLine verdict={verdict} emails={emails} outcome="Lost to {verdict.winner}"/>
         }
       </ul>
     </div>
@@ -55,8 +64,12 @@ view WithholdButton(task_id: Text, standing: Standing) {
   </div>
 }
 
-view VerdictLine(verdict: ListedVerdict, outcome: Str) {
+view VerdictLine(verdict: ListedVerdict, emails: Map<Text, Text>, outcome: Str) {
   <li>
-    <div><q>{verdict.reason}</q><small>"{outcome}, as judged by {verdict.judge}"</small></div>
+    <div>
+      <q>{verdict.reason}</q>
+      <small>"{outcome}, as judged by {verdict.judge}"</small>
+      <EmailLine emails={emails} student_id={verdict.judge_id}/>
+    </div>
   </li>
 }

@@ -1,6 +1,7 @@
 // The teacher's view of a task, which follows the class as it works.
 import widgets/tabs
 import ../../src/results { ListedVerdict, Standing, StudentProgress }
+import ../../src/roster
 import ../../src/writing_tasks { TaskDetails }
 import ./piece_sheet { PieceSheet }
 import ./results_tables { OrderTable, StudentTable, VerdictTable }
@@ -18,11 +19,15 @@ pub view ResultsBoard(details: TaskDetails) {
   live standings = Server.results.order(details.id)
   live verdicts = Server.results.verdicts(details.id)
   live students = Server.results.students(details.id)
+  live emails = Server.roster.emails(details.class_id)
   live is_writing = details.stage is :writing
   var selected = Tab.pieces
   var open_piece: Text? = none
 
-  if @standings is some(standings) and @verdicts is some(verdicts) and @students is some(students) {
+  if @standings is some(standings)
+      and @verdicts is some(verdicts)
+      and @students is some(students)
+      and @emails is some(emails) {
     <Totals is_writing={@is_writing} standings={standings} verdicts={verdicts} students={students}/>
     <tabs.Tabs
       id="results"
@@ -38,11 +43,12 @@ pub view ResultsBoard(details: TaskDetails) {
         :pieces => <OrderTable
           title={details.brief.title}
           standings={standings}
+          emails={emails}
           is_writing={@is_writing}
           on.open={@open_piece = value}
         />
-        :verdicts => <VerdictTable task_id={details.id} verdicts={verdicts}/>
-        :students => <StudentTable students={students} is_writing={@is_writing}/>
+        :verdicts => <VerdictTable task_id={details.id} verdicts={verdicts} emails={emails}/>
+        :students => <StudentTable students={students} emails={emails} is_writing={@is_writing}/>
       }
     </tabs.Panel>
     if standings.first_where(it => @open_piece == it.id) is some(standing) {
@@ -50,6 +56,7 @@ pub view ResultsBoard(details: TaskDetails) {
         task_id={details.id}
         standing={standing}
         verdicts={verdicts}
+        emails={emails}
         on.close={@open_piece = none}
       />
     }

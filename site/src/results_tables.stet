@@ -3,10 +3,17 @@ import icons { Icon }
 import extra/data_table { DataTable, column }
 import ../../src/moderation
 import ../../src/results { ListedVerdict, Standing, StudentProgress }
+import ./email_line { EmailLine }
 import ./order_download { download }
 
 // `on.open` has a piece's id.
-pub view OrderTable(title: Str, standings: List<Standing>, is_writing: Bool, on.open: Text) {
+pub view OrderTable(
+  title: Str,
+  standings: List<Standing>,
+  emails: Map<Text, Text>,
+  is_writing: Bool,
+  on.open: Text,
+) {
   live columns = [
     column("place", "Place", width: 90, cell_class: "card-top"),
     column("writer", "Writer", width: 190, cell_class: "card-top"),
@@ -18,7 +25,9 @@ pub view OrderTable(title: Str, standings: List<Standing>, is_writing: Bool, on.
 
   <DataTable table={@table} label="Pieces" empty="No piece has been handed in.">
     view buttons() {
-      <button on.click={download(title, standings)}><Icon name={icons.download}/>"Download"</button>
+      <button on.click={download(title, standings, emails)}>
+        <Icon name={icons.download}/>"Download"
+      </button>
     }
     view cell(standing, field) {
       match field {
@@ -37,6 +46,9 @@ pub view OrderTable(title: Str, standings: List<Standing>, is_writing: Bool, on.
         else => "{@table.cell_text(standing, field)}"
       }
       if field == "writer" and standing.is_withheld { <small class="danger">" Withheld"</small> }
+      if field == "writer" {
+        <EmailLine emails={emails} student_id={standing.writer_id}/>
+      }
     }
   </DataTable>
 }
@@ -56,9 +68,9 @@ view Bar(value: Int, max: Int, text: Str) {
   </span>
 }
 
-pub view VerdictTable(task_id: Text, verdicts: List<ListedVerdict>) {
+pub view VerdictTable(task_id: Text, verdicts: List<ListedVerdict>, emails: Map<Text, Text>) {
   live columns = [
-    column("judge", "Judge", width: 160),
+    column("judge", "Judge", width: 190),
     column("winner", "Preferred", width: 160),
     column("loser", "Over", width: 160),
     column("reason", "Reason", sortable: false, cell_class: "wrap"),
@@ -71,6 +83,9 @@ pub view VerdictTable(task_id: Text, verdicts: List<ListedVerdict>) {
       match field {
         "actions" => <HideButton task_id={task_id} verdict={verdict}/>
         else => "{@table.cell_text(verdict, field)}"
+      }
+      if field == "judge" {
+        <EmailLine emails={emails} student_id={verdict.judge_id}/>
       }
       if field == "reason" and verdict.is_hidden {
         <small class="danger">" Hidden from the writers"</small>
@@ -91,7 +106,7 @@ view HideButton(task_id: Text, verdict: ListedVerdict) {
   </button>
 }
 
-pub view StudentTable(students: List<StudentProgress>, is_writing: Bool) {
+pub view StudentTable(students: List<StudentProgress>, emails: Map<Text, Text>, is_writing: Bool) {
   live columns = [
     column("name", "Student"),
     column("has_handed_in", "Piece"),
@@ -102,7 +117,10 @@ pub view StudentTable(students: List<StudentProgress>, is_writing: Bool) {
   <DataTable table={@table} label="Progress" empty="Nobody has joined the class yet.">
     view cell(student, field) {
       match field {
-        "name" => "{student.name}"
+        "name" => {
+          "{student.name}"
+          <EmailLine emails={emails} student_id={student.id}/>
+        }
         "judged" => <Bar
           value={student.judged}
           max={student.goal}

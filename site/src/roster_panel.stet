@@ -2,16 +2,20 @@
 import avatar { Avatar }
 import widgets/dialog
 import ../../src/roster { RosterEntry }
+import ./email_line { EmailLine }
 
 pub view RosterPanel(class_id: Text) {
   live loaded = Server.roster.of_class(class_id)
+  live emails = Server.roster.emails(class_id)
 
   <aside class="stack">
-    if @loaded is some(loaded) {
+    if @loaded is some(loaded) and @emails is some(emails) {
       <CodeCard class_id={class_id} code={loaded.code}/>
       <h2>{loaded.students.count(it => not it.is_removed).with_noun("student", "students")}</h2>
       <ul class="list roster">
-        for student in loaded.students { <StudentRow class_id={class_id} student={student}/> }
+        for student in loaded.students {
+          <StudentRow class_id={class_id} student={student} emails={emails}/>
+        }
       </ul>
     }
   </aside>
@@ -35,11 +39,12 @@ view CodeCard(class_id: Text, code: Str) {
   </div>
 }
 
-view StudentRow(class_id: Text, student: RosterEntry) {
+view StudentRow(class_id: Text, student: RosterEntry, emails: Map<Text, Text>) {
   <li>
     <Avatar name={student.name}/>
     <div>
       <span class="name">{student.name}</span>
+      <EmailLine emails={emails} student_id={student.id}/>
       if student.is_removed { <small>"Removed"</small> }
     </div>
     if student.is_removed {
