@@ -27,6 +27,10 @@ pub spec fn State.text_of(self, task_id: Str, piece_id: Str) -> Text? {
   @pieces.row((task_id, piece_id))?.text
 }
 
+pub spec fn State.handed_in_by(self, task_id: Str, writer_id: Str) -> Piece? {
+  @pieces.row((task_id, try @piece_by(task_id, writer_id)))
+}
+
 // ## Dealing
 
 pub spec fn State.has_open_pair(self, task_id: Str, judge_id: Str) -> Bool {

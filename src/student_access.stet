@@ -14,7 +14,7 @@ pub fn State.own_piece(self, student: Student) -> Piece? {
 
 pub fn State.save_piece(edit self, edit tx: saved_state.Tx, student: Student, text: PieceText) {
   if @own_piece_id(student) is some(id) {
-    _ = @pieces.update((student.task_id, id), piece => { piece.text = text })
+    @pieces.put((student.task_id, id), Piece { ..@piece(student.task_id, id), text })
   } else {
     new_id = tx.new_id()
     @pieces.insert((student.task_id, new_id), Piece { text })

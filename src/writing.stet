@@ -11,6 +11,9 @@ pub data OwnPiece { text: Text = "", is_withheld: Bool = false }
 
 export query own_piece(user: User, db: State, task_id: Text) -> OwnPiece {
   claim succeeds == db.attends_task(user, task_id)
+  claim if succeeds {
+    result.text == (db.handed_in_by(task_id, user.id)?.text else "")
+  }
 
   piece = db.own_piece(db.student(user, task_id)) else return OwnPiece {}
   OwnPiece { text: piece.text, is_withheld: piece.is_withheld }
@@ -37,6 +40,12 @@ export mutation hand_in(
   task_id: Text,
   change: Edit<Text>,
 ) -> Text {
+  // What a student is told they've handed in is what their judges will read.
+  claim if succeeds { db.handed_in_by(task_id, user.id)?.text == result }
+  claim if succeeds {
+    db.tasks.row(task_id) is some(task) and word_count(result) <= task.brief.word_limit
+  }
+
   student = db.student(user, task_id)
   if student.task.stage is not :writing {
     fail calls.invalid("Your teacher has closed the writing, so this wasn't handed in.")
