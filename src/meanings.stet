@@ -174,3 +174,34 @@ pub spec fn State.feedback_owed(self, task_id: Str, writer_id: Str) -> [Outcome]
   own_id = @piece_with_feedback(task_id, writer_id) else return []
   @dealt_in(task_id).filter_map(it => outcome_owed(@pieces, own_id, it))
 }
+
+// ## Moderation
+
+// Whether this piece is now withheld or not, as asked, and every piece is otherwise as it was.
+pub spec fn State.marks_piece(
+  self,
+  before: State,
+  marked: (Text, Text),
+  is_withheld: Bool,
+) -> Bool {
+  @pieces.differs_only_at(before.pieces, marked)
+    and before.pieces.row(marked) is some(piece)
+    and @pieces.row(marked) == Piece { ..piece, is_withheld }
+}
+
+// The same for a verdict's reason, and the comparisons.
+pub spec fn State.marks_reason(
+  self,
+  before: State,
+  task_id: Str,
+  id: Str,
+  is_hidden: Bool,
+) -> Bool {
+  any key: ComparisonKey {
+    key.0 == task_id
+      and @comparisons.differs_only_at(before.comparisons, key)
+      and before.comparisons.row(key) is some(row)
+      and row.id == id
+      and @comparisons.row(key) == Comparison { ..row, is_reason_hidden: is_hidden }
+  }
+}

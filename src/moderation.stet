@@ -9,6 +9,8 @@ export mutation hide_reason(
   verdict_id: Text,
   is_hidden: Bool,
 ) {
+  claim if succeeds { db.marks_reason(old db, task_id, verdict_id, is_hidden) }
+
   db.set_reason_hidden(db.teacher(user, task_id), verdict_id, is_hidden)
 }
 
@@ -19,5 +21,7 @@ export mutation withhold_piece(
   piece_id: Text,
   is_withheld: Bool,
 ) {
+  claim if succeeds { db.marks_piece(old db, (task_id, piece_id), is_withheld) }
+
   db.set_withheld(db.teacher(user, task_id), piece_id, is_withheld)
 }

@@ -196,6 +196,7 @@ spec fn reports(db: State, listed: ListedVerdict, dealt: Dealt) -> Bool {
     and is_won_by(listed.winner_id, dealt)
     and is_lost_by(listed.loser_id, dealt)
     and dealt.1.verdict?.reason == listed.reason
+    and dealt.1.is_reason_hidden == listed.is_hidden
 }
 
 spec fn has_score(standing: Standing, score: Score) -> Bool {

@@ -67,6 +67,7 @@ spec fn is_verdict_of(signed: SignedVerdict, dealt: Dealt) -> Bool {
     and is_won_by(signed.winner, dealt)
     and is_lost_by(signed.loser, dealt)
     and dealt.1.verdict?.reason == signed.reason
+    and dealt.1.is_reason_hidden == signed.is_hidden
 }
 
 fn signed_verdict(dealt: Dealt) -> SignedVerdict? {
