@@ -1,11 +1,21 @@
 # Notes
 
 ## Open questions
+The rules allow each of these harms, and the owner should decide on them before a release:
+- **May the dealing point to a writer?** Nobody is dealt their own piece, so a student who judges well ahead of the rest leaves theirs the least seen. With ten writers and five pairs each, the next student's first pairs then single it out. The alternative is to draw every student's pairs when the writing closes, which evens out less well if some never judge.
+- **Should a teacher approve each student who joins?** Here the code is enough, at any stage. So a student with a second email address can vote for their own piece, and those verdicts still count once that account is removed. The alternatives are approval, or letting the teacher strike out an account's verdicts. Setting `anyone_may_join` to false limits accounts to those invited.
+- **May the judging be reopened once feedback is shared?** Here it may. If that's for one student who was away, the writers know that their new reasons are that student's, though the page promises that only the teacher will. Judges also then know which rivals beat them. The alternative is to make sharing final.
+- **Is a pair "seen" if its judge walks away, or is removed?** Here it is, from the moment that it's dealt. Otherwise a class that starts together would all get the same pair. So with few pairs each, a piece can end unranked and with no feedback, while others were compared twice. The alternative is to stop counting an open pair after some minutes.
+- **Should the teacher be able to stop the judging without sharing it?** Here one press does both, so a reason that arrives just before it reaches its writers unread. The alternative is a fourth stage.
+- **May the writing be reopened after someone has read a pair?** Here it may, if withholding has taken back every pair. That lets a writer take their name out, but also lets the reader copy a rival. The alternative is to keep it closed from the first pair.
+- **Should every teacher manage every student's account?** Here any teacher sees all the addresses, can disable another's student in the middle of a task, and can enable one that an admin disabled. The alternative is to leave that to admins.
+
+The brief also leaves these open:
 - **When do writers see their comparisons?** The brief doesn't say. Here the teacher ends the judging, and that shares them. Reasons that arrived one by one would show who had just pressed a button, would sway a writer who is still judging, and couldn't be read by the teacher first.
 - **How many pairs does a student judge?** The teacher sets a number for each task, and it's a limit too, so that one keen student can't outvote the class.
 - **May a student who handed nothing in judge?** Here they may.
 - **Are judges anonymous?** Here they are to students, and not to the teacher.
-- **Is a pair "seen" if its judge walks away?** Here it is, from the moment that it's dealt. Otherwise a class that starts together would all get the same pair. So a piece can end with fewer comparisons than showings.
+- **What is a word?** Here it's whatever stands between spaces. So the word limit hardly binds Chinese or Thai, or words that are joined by a symbol that looks like a space.
 
 ## Rules that always hold
 From the brief:
@@ -42,14 +52,14 @@ Added here:
 - Students join with the class's code, in which case, spaces and hyphens don't matter. A new code ends the old one.
 - A student who is removed loses the class, and no code lets them back in. The teacher can. Their pieces and verdicts still count.
 - Students can have the same name. So the teacher is shown their email addresses, in the roster, the results and the download.
-- Students don't see the code, who is in the class, or who has handed in.
+- Students don't see the code, who is in the class, or who has handed in. While there are few pieces, they can work out how many from the number of pairs that they're due.
 
 **Tasks**
-- A task goes from writing to judging to feedback. The teacher can reopen the writing while no pair is dealt or judged, and can always reopen the judging, which hides the feedback again.
+- A task goes from writing to judging to feedback. The teacher can reopen the writing while no pair is open or judged, and can always reopen the judging, which hides the feedback again.
 - The teacher can edit a task at any stage. A lower limit on words or pairs leaves alone what's been handed in or dealt.
 - A task can be deleted until its first piece is handed in.
 - A piece of only spaces or invisible characters is refused, as is such a name for an account.
-- A piece has to fit the task's word limit, and 20,000 characters. A word is whatever stands between spaces.
+- A piece has to fit the task's word limit, and 20,000 characters.
 - If the reply is lost as a piece of over 32 KB is handed in, the piece is saved, and the page asks for a reload.
 
 **Judging**

@@ -62,7 +62,7 @@ pub State is saved_state.Stored {
     proved require kept_wording
 
     kept_closed = tx.keeps_rule(
-      "the writing stays closed once a pair is dealt",
+      "the writing stays closed while any pair is open or judged",
       writing_stays_closed(before, after),
     )
     proved require kept_closed

@@ -133,10 +133,10 @@ fn judged_sample() -> State {
   db
 }
 
-test "the writing stays closed once a pair is dealt" {
+test "the writing stays closed while any pair is open or judged" {
   expect broken_by("tess", sample(:judging), db => db.tasks.put("task", task_in("class"))) is none
   expect broken_by("tess", judged_sample(), db => db.tasks.put("task", task_in("class")))
-    == "the writing stays closed once a pair is dealt"
+    == "the writing stays closed while any pair is open or judged"
 }
 
 test "nobody is dealt their own piece" {
