@@ -2,20 +2,10 @@
 
 ## Open questions
 The rules allow each of these harms, and the owner should decide on them before a release:
-- **May the dealing point to a writer?** Nobody is dealt their own piece, so a student who judges well ahead of the rest leaves theirs the least seen. With ten writers and five pairs each, the next student's first pairs then single it out. The alternative is to draw every student's pairs when the writing closes, which evens out less well if some never judge.
-- **Should a teacher approve each student who joins?** Here the code is enough, at any stage. So a student with a second email address can vote for their own piece, and those verdicts still count once that account is removed. The alternatives are approval, or letting the teacher strike out an account's verdicts. Setting `anyone_may_join` to false limits accounts to those invited.
+- **Should a second account's verdicts count for ever?** Here they still count once that account is removed. The alternative is to let the teacher strike them out.
 - **May the judging be reopened once feedback is shared?** Here it may. If that's for one student who was away, the writers know that their new reasons are that student's, though the page promises that only the teacher will. Judges also then know which rivals beat them. The alternative is to make sharing final.
-- **Is a pair "seen" if its judge walks away, or is removed?** Here it is, from the moment that it's dealt. Otherwise a class that starts together would all get the same pair. So with few pairs each, a piece can end unranked and with no feedback, while others were compared twice. The alternative is to stop counting an open pair after some minutes.
 - **Should the teacher be able to stop the judging without sharing it?** Here one press does both, so a reason that arrives just before it reaches its writers unread. The alternative is a fourth stage.
-- **May the writing be reopened after someone has read a pair?** Here it may, if withholding has taken back every pair. That lets a writer take their name out, but also lets the reader copy a rival. The alternative is to keep it closed from the first pair.
 - **Should every teacher manage every student's account?** Here any teacher sees all the addresses, can disable another's student in the middle of a task, and can enable one that an admin disabled. The alternative is to leave that to admins.
-
-The brief also leaves these open:
-- **When do writers see their comparisons?** The brief doesn't say. Here the teacher ends the judging, and that shares them. Reasons that arrived one by one would show who had just pressed a button, would sway a writer who is still judging, and couldn't be read by the teacher first.
-- **How many pairs does a student judge?** The teacher sets a number for each task, and it's a limit too, so that one keen student can't outvote the class.
-- **May a student who handed nothing in judge?** Here they may.
-- **Are judges anonymous?** Here they are to students, and not to the teacher.
-- **What is a word?** Here it's whatever stands between spaces. So the word limit hardly binds Chinese or Thai, or words that are joined by a symbol that looks like a space.
 
 ## Rules that always hold
 From the brief:
@@ -23,7 +13,7 @@ From the brief:
 2. No student judges the same pair twice, whichever way round it's shown.
 3. A student is never told who wrote another piece.
 4. A writer sees only the comparisons that their own piece was in. Only the teacher sees the order.
-5. The app chooses each pair. Of those that the student may judge, it takes one whose two pieces have been seen least in total.
+5. The app chooses each pair. Of those that the student may judge, it takes one whose two pieces have been seen least in total, even where that can point to an early judge's piece.
 6. Pieces are ordered by their share of wins. Equal shares tie, and a piece with no comparisons is unranked.
 7. Nobody judges before the teacher closes the writing, and no piece is handed in or reworded while it's closed.
 8. Every verdict has a reason, with something in it that can be seen.
@@ -32,7 +22,7 @@ Added here:
 
 9. A verdict is given by the student who was dealt the pair, and is never changed or removed.
 10. A student has one piece in a task, and nobody else can reword it.
-11. A student is never told who judged their piece.
+11. A student is never told who judged their piece. Only the teacher knows the judges.
 12. Only a class's teacher changes the class and its tasks, and they're never a student in it.
 13. Someone outside a class sees nothing of it, even another teacher or an admin.
 14. The win goes to the piece that the judge saw on the side that they picked, in the order and in both writers' feedback. A dealt pair keeps its id and its sides.
@@ -49,21 +39,25 @@ Added here:
 - An account can save 5,000 changes a day from the page.
 
 **Classes**
-- Students join with the class's code, in which case, spaces and hyphens don't matter. A new code ends the old one.
+- The class's code is enough to join, at any stage and with no approval. Its case, spaces and hyphens don't matter. A new code ends the old one.
 - A student who is removed loses the class, and no code lets them back in. The teacher can. Their pieces and verdicts still count.
 - Students can have the same name. So the teacher is shown their email addresses, in the roster, the results and the download.
 - Students don't see the code, who is in the class, or who has handed in. While there are few pieces, they can work out how many from the number of pairs that they're due.
 
 **Tasks**
-- A task goes from writing to judging to feedback. The teacher can reopen the writing while no pair is open or judged, and can always reopen the judging, which hides the feedback again.
+- A task goes from writing to judging to feedback. The teacher can reopen the writing while no pair is open or judged, even if someone has read one that was taken back, and can always reopen the judging, which hides the feedback again.
+- Feedback waits until the teacher shares it.
 - The teacher can edit a task at any stage. A lower limit on words or pairs leaves alone what's been handed in or dealt.
 - A task can be deleted until its first piece is handed in.
 - A piece of only spaces or invisible characters is refused, as is such a name for an account.
-- A piece has to fit the task's word limit, and 20,000 characters.
+- A piece has to fit the task's word limit, and 20,000 characters. A word is whatever stands between spaces.
 - If the reply is lost as a piece of over 32 KB is handed in, the piece is saved, and the page asks for a reload.
 
 **Judging**
+- The teacher sets the number of pairs each, and it's a limit too, so that one keen student can't outvote the class.
+- A student who handed nothing in may judge.
 - A student has one pair at a time, and can't skip it. Reloading shows the same one.
+- A pair is seen from the moment that it's dealt, even if its judge walks away or is removed.
 - Among pairs that have been seen equally, the app prefers pieces that this student has read least, then pieces that have met least, and then draws lots.
 - A reason has up to 1,000 characters. Both writers read it, and are told whether their piece was A or B.
 - Pieces that tie share a place, and the next place is skipped: 1, 2, 2, 4. Shares are compared exactly, and only rounded to be shown.
