@@ -1,62 +1,16 @@
 #!/usr/bin/env python3
 """Takes a large class through a task on the built server, with the longest pieces and reasons and
 the most pairs. They all come from one address, as they would in a school, and judge at once."""
-import json
-import os
 import re
-import subprocess
-import time
-import urllib.error
-import urllib.request
-import uuid
 from collections import Counter
 from concurrent.futures import ThreadPoolExecutor
 from fractions import Fraction
-from pathlib import Path
 
-URL = os.environ["URL"]
-LOG = Path("server.log")
-PASSWORD = "a-long-test-password"
+from built_server import LOG, PASSWORD, Person, Refusal, eventually, serving
+
 CLASS_SIZE = 60
 PAIRS_EACH = 50
 SAVES_A_DAY = 5_000
-
-
-class Refusal(Exception):
-    def __init__(self, export, reply):
-        super().__init__(f"{export} got {reply.code}: {reply.read()}")
-        self.status = reply.code
-
-
-class Person:
-    cookie = ""
-
-    def call(self, export, **arguments):
-        headers = {"Content-Type": "application/json", "Origin": URL, "Cookie": self.cookie}
-        headers["Idempotency-Key"] = str(uuid.uuid4())  # The page sends one with each save.
-        request = urllib.request.Request(f"{URL}/_calls/{export}", json.dumps(arguments).encode(), headers)
-        try:
-            with urllib.request.urlopen(request, timeout=60) as reply:
-                if cookies := reply.headers.get_all("Set-Cookie"):
-                    self.cookie = "; ".join(cookie.split(";")[0] for cookie in cookies)
-                return json.loads(reply.read() or "null")
-        except urllib.error.HTTPError as reply:
-            raise Refusal(export, reply) from None
-
-
-def eventually(attempt):
-    deadline = time.monotonic() + 60
-    while not (answer := attempt()):
-        assert time.monotonic() < deadline, LOG.read_text()[-2000:]
-        time.sleep(0.05)
-    return answer
-
-
-def is_serving():
-    try:
-        return urllib.request.urlopen(f"{URL}/healthz", timeout=5).status == 200
-    except OSError:
-        return False
 
 
 def mail_lines():
@@ -157,12 +111,5 @@ def hold_lesson():
     check_flood_is_stopped(teacher, students[0], students[1])
 
 
-settings = {"ADMIN_EMAIL": "admin@example.com", "ADMIN_PASSWORD": PASSWORD, "SMTP": "log"}
-with LOG.open("w") as log:
-    server = subprocess.Popen([os.environ["PROGRAM"]], env=os.environ | settings, stdout=log, stderr=log)
-    try:
-        eventually(is_serving)
-        hold_lesson()
-    finally:
-        server.terminate()
-        server.wait()
+with serving():
+    hold_lesson()
