@@ -48,6 +48,12 @@ pub fn Room.move_to(self, task_id: Str, stage: writing_tasks.Stage) {
   @teacher.send(Server.writing_tasks.move_to(task_id, seen, stage))
 }
 
+// Moves a task on, a stage at a time, until its feedback is shared.
+pub fn Room.share(self, task_id: Str) {
+  current = @teacher.send(Server.writing_tasks.one(task_id)).stage
+  for stage in writing_tasks.Stage.all[Int(current) + 1..] { @move_to(task_id, stage) }
+}
+
 // Has someone join, and hand in a piece.
 pub fn Room.writer(self, name: Str, task_id: Str, text: Text) -> TestClient {
   student = @enroll(name)

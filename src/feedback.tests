@@ -33,6 +33,26 @@ test "feedback shows only while the teacher has it shared" with test_tabs {
   })
 }
 
+test "a student who was away can't be given away by judging after the feedback is shared" {
+  play(() => {
+    Contest { room, id, di, .. } = Contest.judged()
+    room.share(id)
+    expect room.move_to(id, :judging) fails e and e.kind is :invalid
+    expect next_pair(di, id) fails e and e.kind is :invalid
+  })
+}
+
+test "ending the judging sends no reason to a writer" with test_tabs {
+  play(() => {
+    Contest { room, id, ann, .. } = Contest.judged()
+    board = room.teacher.open_tab("/tasks/{id}")
+    board.click("End the judging")
+    board.click(css("dialog button:last-of-type"))
+    expect next_pair(ann, id) fails e and e.kind is :invalid
+    expect ann.send(Server.writing.feedback(id)).is_empty()
+  })
+}
+
 test "a student is told if their piece wasn't compared, or they had none" with test_tabs {
   play(() => {
     Contest { room, id, ann, .. } = Contest()
