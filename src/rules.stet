@@ -67,6 +67,15 @@ pub State is saved_state.Stored {
     )
     proved require kept_closed
 
+    kept_shared = tx.keeps_rule("shared feedback stays shared", sharing_is_final(before, after))
+    proved require kept_shared
+
+    kept_pause = tx.keeps_rule(
+      "feedback is shared only after the students' work has been stopped",
+      sharing_follows_a_pause(before, after),
+    )
+    proved require kept_pause
+
     kept_not_own =
       tx.keeps_rule("nobody is dealt their own piece", pairs_leave_out_judge(before, after))
     proved require kept_not_own
@@ -188,6 +197,21 @@ fn writing_stays_closed(before: State, after: State) -> Bool {
   after.tasks.all_changes(before.tasks, (id, old_task, new_task) => {
     is_reopened = old_task is some(task) and task.stage != :writing and new_task?.stage == :writing
     not is_reopened or after.comparisons.count_under(id) == 0
+  })
+}
+
+// Pairs are only dealt and judged during the judging, so no new reason can then point to its judge.
+// A task that has no pieces has no feedback, and can still be deleted.
+fn sharing_is_final(before: State, after: State) -> Bool {
+  after.tasks.all_changes(before.tasks, (_, old_task, new_task) => {
+    old_task?.stage != :feedback or new_task is none or new_task?.stage == :feedback
+  })
+}
+
+// Otherwise a reason could arrive too late for the teacher to read it first.
+fn sharing_follows_a_pause(before: State, after: State) -> Bool {
+  after.tasks.all_changes(before.tasks, (_, old_task, new_task) => {
+    new_task?.stage != :feedback or old_task?.stage is not some(:writing | :judging)
   })
 }
 

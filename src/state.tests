@@ -139,6 +139,20 @@ test "the writing stays closed while any pair is open or judged" {
     == "the writing stays closed while any pair is open or judged"
 }
 
+fn broken_by_move(from: Stage, to: Stage) -> Text? {
+  broken_by("tess", sample(from), db => db.tasks.put("task", task_in("class", to)))
+}
+
+test "shared feedback stays shared" {
+  expect broken_by_move(:feedback, each(:writing, :judging)) == "shared feedback stays shared"
+  expect broken_by("tess", sample(:feedback), db => limit_pairs(edit db, 1)) is none
+}
+
+test "feedback is shared only after the students' work has been stopped" {
+  expect broken_by_move(each(:writing, :judging), :feedback)
+    == "feedback is shared only after the students' work has been stopped"
+}
+
 test "nobody is dealt their own piece" {
   expect broken_by("bo", sample(:judging), db => force_pair(edit db, "bo", "ac")) is none
   expect broken_by("bo", sample(:judging), db => force_pair(edit db, "bo", each("ab", "bc", "az")))
