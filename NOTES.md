@@ -3,8 +3,6 @@
 ## Open questions
 The rules allow each of these harms, and the owner should decide on them before a release:
 - **Should a second account's verdicts count for ever?** Here they still count once that account is removed. The alternative is to let the teacher strike them out.
-- **May the judging be reopened once feedback is shared?** Here it may. If that's for one student who was away, the writers know that their new reasons are that student's, though the page promises that only the teacher will. Judges also then know which rivals beat them. The alternative is to make sharing final.
-- **Should the teacher be able to stop the judging without sharing it?** Here one press does both, so a reason that arrives just before it reaches its writers unread. The alternative is a fourth stage.
 - **Should every teacher manage every student's account?** Here any teacher sees all the addresses, can disable another's student in the middle of a task, and can enable one that an admin disabled. The alternative is to leave that to admins.
 
 ## Rules that always hold
@@ -29,6 +27,7 @@ Added here:
 15. Shared feedback has every verdict on the writer's piece, and leaves out only hidden reasons and withheld rivals' texts.
 16. A student has one open pair at most. They're dealt no withheld piece, and no pair beyond the task's limit.
 17. During the judging, a student who is under that limit is offered a pair if there's any that they may judge.
+18. Feedback is shared only from the checking. It then stays shared, and no pair is dealt or judged in that task again.
 
 ## Other rules
 **Accounts**
@@ -45,10 +44,11 @@ Added here:
 - Students don't see the code, who is in the class, or who has handed in. While there are few pieces, they can work out how many from the number of pairs that they're due.
 
 **Tasks**
-- A task goes from writing to judging to feedback. The teacher can reopen the writing while no pair is open or judged, even if someone has read one that was taken back, and can always reopen the judging, which hides the feedback again.
+- A task goes writing, judging, checking, feedback, one stage at a time. The teacher can reopen the writing while no pair is open or judged, even if someone has read one that was taken back.
+- In the checking, no pair is dealt or shown, no verdict is accepted, and there's no feedback. Students are told that their teacher is checking the reasons. The teacher can reopen the judging from there, with open pairs as they were.
 - Feedback waits until the teacher shares it.
 - The teacher can edit a task at any stage. A lower limit on words or pairs leaves alone what's been handed in or dealt.
-- A task can be deleted until its first piece is handed in.
+- A task can be deleted until its first piece is handed in, even if it was shared with none.
 - A piece of only spaces or invisible characters is refused, as is such a name for an account.
 - A piece has to fit the task's word limit, and 20,000 characters. A word is whatever stands between spaces.
 - If the reply is lost as a piece of over 32 KB is handed in, the piece is saved, and the page asks for a reload.
@@ -63,5 +63,6 @@ Added here:
 - Pieces that tie share a place, and the next place is skipped: 1, 2, 2, 4. Shares are compared exactly, and only rounded to be shown.
 
 **Keeping it kind**
+- All of these work in the checking, and after the feedback is shared.
 - The teacher can hide a reason from the writers. Its verdict still counts.
 - The teacher can withhold a piece, such as one that names its writer. It's then dealt to nobody, unjudged pairs that have it are taken back, and its rivals' feedback leaves out its text. Its verdicts still count, and its writer is told.

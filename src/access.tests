@@ -93,6 +93,8 @@ fn set_up_tasks(room: Room, name: Str, writers: [TestClient], judge: TestClient)
     room.move_to(task_id, :judging)
     _ = judge_all(judge, task_id, "01")
     if stage is :judging { continue }
+    room.move_to(task_id, :checking)
+    if stage is :checking { continue }
     room.move_to(task_id, :feedback)
     piece_id = room.teacher.send(Server.results.order(task_id))[0].id
     verdict_id = room.teacher.send(Server.results.verdicts(task_id))[0].id

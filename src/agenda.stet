@@ -10,6 +10,7 @@ pub type Status =
   | handed_in
   | to_judge(Int)
   | done_judging
+  | being_checked
   | feedback_ready
   | sat_out
 
@@ -58,6 +59,7 @@ fn student_status(db: State, student: Student) -> Status {
         :done_judging
       }
     }
+    :checking => :being_checked
     :feedback => if has_piece { :feedback_ready } else { :sat_out }
   }
 }

@@ -20,7 +20,11 @@ test "each person's first screen says where each task stands for them" {
     expect statuses(cy) == ["Write your piece", "2 pairs to judge"]
     expect statuses(room.teacher) == ["1 piece in", "7 verdicts"]
 
-    room.move_to(id, :feedback)
+    room.move_to(id, :checking)
+    expect statuses(cy) == ["Write your piece", "Your teacher is checking the reasons"]
+    expect cy.open_tab("/").texts(css(".status.primary")) == ["Write your piece"]
+
+    room.share(id)
     expect statuses(cy) == ["Write your piece", "Read your feedback"]
     expect statuses(room.enroll("Ed")) == ["Write your piece", "Finished"]
   })

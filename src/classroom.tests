@@ -71,10 +71,10 @@ pub fn Room.withhold(self, task_id: Str, text: Str) {
   @teacher.send(Server.moderation.withhold_piece(task_id, piece.id, true))
 }
 
-pub fn Room.hide(self, task_id: Str, reason: Str) {
+pub fn Room.hide(self, task_id: Str, reason: Str, is_hidden: Bool = true) {
   verdicts = @teacher.send(Server.results.verdicts(task_id))
   verdict = verdicts.first_where(it => it.reason == reason) else panic("no verdict says that")
-  @teacher.send(Server.moderation.hide_reason(task_id, verdict.id, true))
+  @teacher.send(Server.moderation.hide_reason(task_id, verdict.id, is_hidden))
 }
 
 // A task whose writing has been closed.
@@ -127,4 +127,25 @@ pub fn Contest.judged() -> Contest {
   expect judge_all(contest.ann, contest.id, "DBC") == ["B beats C", "D beats B", "D beats C"]
   expect judge_all(contest.bo, contest.id, "CDA") == ["C beats A", "C beats D", "D beats A"]
   contest
+}
+
+// Ann, Bo and Cy write, and judge their one pair each. Bells wins 2 of 2, Crows 1 of 2, and Apples
+// 0 of 2. Di is in the class with no piece, and has three pairs still to judge.
+pub fn Contest.without_di() -> Contest {
+  room = Room()
+  id = room.set_task(pairs_each: 3)
+  (ann, bo) = (room.writer("Ann", id, "Apples."), room.writer("Bo", id, "Bells."))
+  (cy, di) = (room.writer("Cy", id, "Crows."), room.enroll("Di"))
+  room.move_to(id, :judging)
+  expect judge_all(ann, id, "BC") + judge_all(bo, id, "CA") + judge_all(cy, id, "BA")
+    == ["B beats C", "C beats A", "B beats A"]
+  Contest { room, id, ann, bo, cy, di }
+}
+
+// Returns a line for each comparison, such as "Lost to Bells. B beats A".
+pub fn feedback_of(writer: TestClient, task_id: Str) -> List<Text> {
+  writer.send(Server.writing.feedback(task_id)).map(it => {
+    outcome = if it.won { "Won against" } else { "Lost to" }
+    "{outcome} {it.rival else "a withheld piece."} {it.reason else "No reason"}"
+  })
 }

@@ -1,16 +1,17 @@
 import test_tabs { css }
 import server/scenarios
-import ./classroom { Contest, next_pair }
+import ./classroom { Contest, feedback_of, next_pair }
 import ./main { play }
 import ./writing
 import ./judging
+import ./writing_tasks { Stage }
 
 with scenarios
 
 test "a writer reads the comparisons that their piece was in, and no others" with test_tabs {
   play(() => {
     Contest { room, id, cy, .. } = Contest.judged()
-    room.move_to(id, :feedback)
+    room.share(id)
     tab = cy.open_tab("/tasks/{id}")
     expect tab.is_visible("Readers preferred yours in 2 of 4 comparisons")
     expect tab.texts(css(".own-piece .prose")) == ["Crows."]
@@ -22,14 +23,14 @@ test "a writer reads the comparisons that their piece was in, and no others" wit
   })
 }
 
-test "feedback shows only while the teacher has it shared" with test_tabs {
+test "feedback shows only once the teacher has shared it" with test_tabs {
   play(() => {
     Contest { room, id, di, .. } = Contest.judged()
     expect di.send(Server.writing.feedback(id)).is_empty()
-    room.move_to(id, :feedback)
-    expect di.open_tab("/tasks/{id}").is_visible("Readers preferred yours in 3 of 4 comparisons")
-    room.move_to(id, :judging)
+    room.move_to(id, :checking)
     expect di.send(Server.writing.feedback(id)).is_empty()
+    room.share(id)
+    expect di.open_tab("/tasks/{id}").is_visible("Readers preferred yours in 3 of 4 comparisons")
   })
 }
 
@@ -47,9 +48,28 @@ test "ending the judging sends no reason to a writer" with test_tabs {
     Contest { room, id, ann, .. } = Contest.judged()
     board = room.teacher.open_tab("/tasks/{id}")
     board.click("End the judging")
-    board.click(css("dialog button:last-of-type"))
+    board.click("Start the checking")
     expect next_pair(ann, id) fails e and e.kind is :invalid
     expect ann.send(Server.writing.feedback(id)).is_empty()
+  })
+}
+
+test "a reason that's hidden in the checking isn't shared, and the sharing is final" {
+  play(() => {
+    Contest { room, id, ann, di, .. } = Contest.without_di()
+    room.move_to(id, :checking)
+    room.hide(id, "C beats A")
+    room.move_to(id, :feedback)
+    expect feedback_of(ann, id) == ["Lost to Bells. B beats A", "Lost to Crows. No reason"]
+
+    for stage in [Stage.checking, Stage.judging, Stage.writing] {
+      expect room.move_to(id, stage) fails e
+        and e.message == "The feedback has been shared, and that can't be undone."
+    }
+
+    expect next_pair(di, id) fails e and e.message == "Your teacher has ended the judging."
+    room.hide(id, "C beats A", is_hidden: false)
+    expect feedback_of(ann, id) == ["Lost to Bells. B beats A", "Lost to Crows. C beats A"]
   })
 }
 
@@ -58,7 +78,7 @@ test "a student is told if their piece wasn't compared, or they had none" with t
     Contest { room, id, ann, .. } = Contest()
     (ed, flo) = (room.enroll("Ed"), room.enroll("Flo"))
     expect next_pair(ed, id) is not none and next_pair(flo, id) is not none
-    room.move_to(id, :feedback)
+    room.share(id)
     expect ann.open_tab("/tasks/{id}").is_visible("Your piece wasn't compared")
     expect ed.open_tab("/tasks/{id}").has_text(css("main"), "You didn't hand in a piece")
   })
@@ -69,7 +89,7 @@ test "a writer is told which letter their piece had, since a reason may use it" 
     Contest { room, id, ann, bo, cy, di } = Contest()
     pair = next_pair(ann, id) else never
     ann.send(Server.judging.judge(id, pair.id, :right, "B has the better ending."))
-    room.move_to(id, :feedback)
+    room.share(id)
     for (writer, text) in [(copy bo, "Bells."), (copy cy, "Crows."), (copy di, "Dust.")] {
       shown = writer.open_tab("/tasks/{id}").texts(css(".remark .row > *"))
       if text == pair.left {

@@ -90,6 +90,8 @@ fn check_is_open(student: Student) {
   match student.task.stage {
     :writing => fail calls.invalid("The judging starts when your teacher closes the writing.")
     :judging => {}
+    :checking =>
+      fail calls.invalid("Your teacher has ended the judging, and is checking the reasons.")
     :feedback => fail calls.invalid("Your teacher has ended the judging.")
   }
 }

@@ -1,3 +1,4 @@
+import calls { Seen }
 import tasks
 import test_tabs { css }
 import server/scenarios { becomes_true, kill, start, wait }
@@ -7,8 +8,12 @@ import ./main { play }
 import ./roster
 import ./results
 import ./moderation
+import ./writing_tasks { Stage }
+import ./writing
 
 with scenarios
+
+const being_checked = "Your teacher has ended the judging, and is checking the reasons."
 
 test "a student judges every pair of the others' pieces, once" {
   play(() => {
@@ -115,6 +120,25 @@ test "a verdict that races the withholding of its piece is either counted or ref
   })
 }
 
+test "a verdict that races the end of the judging is there to be checked, or is refused" {
+  play(() => {
+    Contest { room, id, ann, .. } = Contest()
+    verdict = Server.judging.judge(id, (next_pair(ann, id) else never).id, :left, "Awful.")
+    ending = Server.writing_tasks.move_to(id, Seen.of(Stage.judging), :checking)
+    simulate(only: [], () => {
+      // Each says whether the verdict was in, as far as they can tell.
+      was_in = tasks.map_index(2, i => {
+        if i == 0 { return not ann.post_call(verdict).contains(being_checked) }
+        room.teacher.send(ending)
+        room.teacher.send(Server.results.verdicts(id)).size == 1
+      })
+
+      expect was_in[0] == was_in[1]
+      expect ann.send(Server.judging.turn(id)).progress.judged == Int(was_in[1])
+    })
+  })
+}
+
 test "a verdict is saved once, even if the server crashes or its disk fails" {
   play(() => {
     Contest { id, ann, .. } = Contest()
@@ -158,7 +182,7 @@ test "pairs are dealt only during the judging, and then the writing can't be reo
     room.move_to(id, :judging)
     expect next_pair(ann, id) is not none
     expect room.move_to(id, :writing) fails e and e.message.starts_with("Students have begun")
-    room.move_to(id, :feedback)
+    room.share(id)
     expect next_pair(bo, id) fails e and e.message == "Your teacher has ended the judging."
     expect ann.send(Server.judging.turn(id)).pair is none
   })
@@ -211,9 +235,35 @@ test "a verdict that arrives after the end is refused, and its judge is told" wi
     tab.type("Why is it stronger?", "I could hear it.")
     tab.set_network(:late_request(2s))
     tab.click("Send my verdict")
-    room.move_to(id, :feedback)
+    room.move_to(id, :checking)
     wait(10s)
-    expect tab.has_text(css("body"), "Your teacher has ended the judging.")
+    expect tab.has_text(css("body"), being_checked)
     expect ann.send(Server.judging.turn(id)).progress.judged == 0
+  })
+}
+
+test "the checking holds up a student's pair, and reopening the judging gives it back"
+    with test_tabs {
+  play(() => {
+    Contest { room, id, ann, di, .. } = Contest.without_di()
+    pair = next_pair(di, id) else never
+    verdict = Server.judging.judge(id, pair.id, :left, "Vivid.")
+    expect room.move_to(id, :feedback) fails e and e.message == "A task moves one stage at a time."
+
+    room.move_to(id, :checking)
+    expect di.send(verdict) fails e and e.message == being_checked
+    expect next_pair(room.enroll("Ed"), id) fails e and e.message == being_checked
+    expect di.send(Server.judging.turn(id)).pair is none
+    expect ann.send(Server.writing.feedback(id)).is_empty()
+    for student in [copy ann, copy di] {
+      tab = student.open_tab("/tasks/{id}")
+      expect tab.texts(css("main h2")) == ["Your teacher is checking the reasons"]
+      expect tab.count(css("main button")) == 0
+    }
+
+    room.move_to(id, :judging)
+    expect di.send(Server.judging.turn(id)).pair == pair
+    di.send(verdict)
+    expect di.send(Server.judging.turn(id)).progress.judged == 1
   })
 }

@@ -12,7 +12,7 @@ import ./results
 import ./roster
 import ./state { Progress }
 import ./writing { Outcome }
-import ./writing_tasks
+import ./writing_tasks { Stage }
 
 with scenarios
 
@@ -36,7 +36,7 @@ type Step =
   | toggle_withheld(Pupil)
   | toggle_hidden(u8)
   | toggle_removed(Pupil)
-  | toggle_shared
+  | move_to(Stage)
   | set_limit(Limit)
 
 type Steps = List<Step> where it.size <= 20
@@ -60,7 +60,7 @@ data Model {
   showings: List<Showing> = [],
   withheld: Set<Pupil> = Set(),
   removed: Set<Pupil> = Set(),
-  is_shared: Bool = false,
+  stage: Stage = :judging,
   limit: Int = 5,
 }
 
@@ -94,6 +94,15 @@ fn Model.progress(self, judge: Pupil) -> Progress {
   had = @showings.filter(it => it.judge == judge)
   to_come = max(0, min(@limit - had.size, @choices(judge).size))
   Progress { judged: had.count(it => it.winner is not none), goal: had.size + to_come }
+}
+
+fn Model.may_move_to(self, stage: Stage) -> Bool {
+  match @stage {
+    :writing => stage is :judging
+    :judging => stage is :checking or (stage is :writing and @showings.is_empty())
+    :checking => stage is :judging | :feedback
+    :feedback => false
+  }
 }
 
 // Returns whether the pupil is in the set now.
@@ -142,9 +151,11 @@ fn Lesson.apply(edit self, step: Step) {
       is_removed = toggle(edit @model.removed, pupil)
       room.teacher.send(Server.roster.set_removed(room.id, room.id_of(pupil.title), is_removed))
     }
-    :toggle_shared => {
-      @model.is_shared = not @model.is_shared
-      room.move_to(id, if @model.is_shared { :feedback } else { :judging })
+    :move_to(stage) => if @model.may_move_to(stage) {
+      room.move_to(id, stage)
+      @model.stage = stage
+    } else {
+      expect room.move_to(id, stage) fails e and e.kind is :invalid
     }
     :set_limit(limit) => {
       brief = room.teacher.send(Server.writing_tasks.brief_to_edit(id))
@@ -158,7 +169,7 @@ fn Lesson.apply(edit self, step: Step) {
 // Returns whether the pupil may judge.
 fn Lesson.ask(edit self, pupil: Pupil) -> Bool {
   request = Server.judging.ask_for_pair(@contest.id)
-  if @model.is_shared or @model.removed.has(pupil) {
+  if @model.stage is not :judging or @model.removed.has(pupil) {
     expect @clients[Int(pupil)].send(request) fails _
     return false
   }
@@ -234,18 +245,20 @@ fn check_pupil(model: Model, pupil: Pupil, client: TestClient, id: Str) {
   (turn, progress) = (client.send(Server.judging.turn(id)), model.progress(pupil))
   open = model.open_at(pupil).map(at => (model.showings[at].left, model.showings[at].right))
   expect turn.pair.map(it => (writer_of(it.left), writer_of(it.right)))
-    == if model.is_shared { none } else { open }
+    == if model.stage is :judging { open } else { none }
   expect turn.progress == progress
 
   to_go = progress.goal - progress.judged
-  status: agenda.Status = match model.is_shared {
-    true => if writers.has(pupil) { :feedback_ready } else { :sat_out }
-    false => if to_go > 0 { :to_judge(to_go) } else { :done_judging }
+  status: agenda.Status = match model.stage {
+    :writing => if writers.has(pupil) { :handed_in } else { :to_write }
+    :judging => if to_go > 0 { :to_judge(to_go) } else { :done_judging }
+    :checking => :being_checked
+    :feedback => if writers.has(pupil) { :feedback_ready } else { :sat_out }
   }
 
   expect client.send(Server.agenda.latest()).map(it => it.status) == [status]
 
-  owed = model.verdicts_on(pupil).filter(_ => model.is_shared).map(it => Outcome {
+  owed = model.verdicts_on(pupil).filter(_ => model.stage is :feedback).map(it => Outcome {
     rival: if model.withheld.has(it.rival_of(pupil)) { none } else { it.rival_of(pupil).piece },
     own_side: if it.left == pupil { :left } else { :right },
     won: it.winner == pupil,
@@ -257,11 +270,14 @@ fn check_pupil(model: Model, pupil: Pupil, client: TestClient, id: Str) {
   expect owed.all(it => feedback.count(other => other == it) == owed.count(other => other == it))
 }
 
+// These end every lesson, so that its feedback is compared too.
+const sharing: List<Step> = [:move_to(:judging), :move_to(:checking), :move_to(:feedback)]
+
 fn hold_lesson(steps: [Step]) {
   contest = Contest()
   Contest { room, id, ann, bo, cy, di } = copy contest
   var lesson = Lesson { contest, clients: [ann, bo, cy, di, room.enroll("Ed")] }
-  for step in steps {
+  for step in steps + sharing {
     lesson.apply(step)
     check_teacher(lesson.model, room.teacher, id)
     for pupil in Pupil.all {
@@ -279,8 +295,9 @@ test "a lesson in which the teacher keeps stepping in agrees with the model" {
   play(() => hold_lesson([
     :judge(:ed, :left, 3), :set_limit(1), :judge(:ed, :right, 2), :judge(:ann, :right, 2),
     :set_limit(7), :ask(:ann), :ask(:bo), :toggle_withheld(:cy), :toggle_withheld(:di),
-    :toggle_hidden(0), :toggle_removed(:bo), :ask(:bo), :toggle_shared, :ask(:ed),
-    :toggle_withheld(:cy), :toggle_shared, :toggle_removed(:bo), :judge(:bo, :left, 4),
-    :toggle_withheld(:di), :judge(:ed, :left, 4), :toggle_shared,
+    :toggle_hidden(0), :toggle_removed(:bo), :ask(:bo), :move_to(:checking), :ask(:ed),
+    :toggle_withheld(:cy), :move_to(:judging), :toggle_removed(:bo), :judge(:bo, :left, 4),
+    :toggle_withheld(:di), :judge(:ed, :left, 4), :move_to(:checking), :move_to(:feedback),
+    :toggle_withheld(:cy), :toggle_hidden(1), :move_to(:checking), :ask(:cy),
   ]))
 }

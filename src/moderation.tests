@@ -16,7 +16,7 @@ fn piece_of(contest: Contest, writer: Str) -> results.Standing {
 test "a hidden reason reaches neither writer, but its verdict counts" with test_tabs {
   play(() => {
     Contest { room, id, bo, cy, .. } = Contest.judged()
-    room.move_to(id, :feedback)
+    room.share(id)
     board = room.teacher.open_tab("/tasks/{id}")
     board.click("Reasons")
     board.click("Hide “B beats C”")
@@ -64,7 +64,7 @@ test "a withheld piece keeps its place, but its rivals aren't shown its text" wi
     contest = Contest.judged()
     Contest { room, id, bo, .. } = contest
     room.teacher.send(Server.moderation.withhold_piece(id, piece_of(contest, "Di").id, true))
-    room.move_to(id, :feedback)
+    room.share(id)
     tab = bo.open_tab("/tasks/{id}")
     expect tab.texts(css(".rival .prose")) == ["Crows."]
     expect tab.is_visible("Withheld by your teacher") and piece_of(contest, "Di").place == 1

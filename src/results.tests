@@ -21,7 +21,7 @@ test "the order goes by verdicts, and leaves out a pair that was only dealt" {
 test "nobody but the class's teacher sees the results" {
   play(() => {
     Contest { room, id, ann, .. } = Contest.judged()
-    room.move_to(id, :feedback)
+    room.share(id)
     for (person, status) in [(copy ann, 403), (invited("Ulla", :admin).0, 404)] {
       expect person.post_call(Server.results.order(id)).status() == status
       expect person.post_call(Server.results.verdicts(id)).status() == status

@@ -31,7 +31,7 @@ test "a student can't tell who wrote the pieces that they judge or meet" {
 
     room.move_to(id, :judging)
     _ = (judge_all(ann, id, "ABC"), judge_all(ed, id, "BAC"))
-    if shares_feedback { room.move_to(id, :feedback) }
+    if shares_feedback { room.share(id) }
   })
 }
 
@@ -56,7 +56,7 @@ test "a writer can't tell who judged their piece" {
       () => disagree(room, id, flo, ed),
     )
 
-    room.move_to(id, :feedback)
+    room.share(id)
   })
 }
 
@@ -84,7 +84,7 @@ test "a writer can't tell how the other pieces did against each other" {
       },
     )
 
-    room.move_to(id, :feedback)
+    room.share(id)
   })
 }
 
@@ -108,12 +108,12 @@ test "a removal, a withheld piece and a reopening give no writer away" {
 
     room.move_to(id, :judging)
     _ = judge_all(di, id, "BAC")
-    room.move_to(id, :feedback)
+    room.move_to(id, :checking)
     room.remove("Bo")
     room.withhold(id, "Crows.")
     room.move_to(id, :judging)
     expect next_pair(ann, id) is not none
-    if shares_feedback { room.move_to(id, :feedback) }
+    if shares_feedback { room.share(id) }
   })
 }
 
@@ -132,7 +132,7 @@ test "a removal, a hidden reason and a withheld rival give no judge away" {
     room.remove("Ed")
     room.hide(id, "B beats A")
     room.withhold(id, "Bells.")
-    room.move_to(id, :feedback)
+    room.share(id)
   })
 }
 
@@ -172,7 +172,7 @@ test "a student can't tell what a withheld piece says, even if theirs has met it
 
     room.withhold(id, bo.send(Server.writing.own_piece(id)).text)
     expect next_pair(ann, id) is none
-    if shares_feedback { room.move_to(id, :feedback) }
+    if shares_feedback { room.share(id) }
   })
 }
 
@@ -190,7 +190,7 @@ test "a writer can't tell what a hidden reason says" {
       () => be_unkind(room, id, ed, "Dull and too long."),
     )
 
-    room.move_to(id, :feedback)
+    room.share(id)
   })
 }
 
@@ -209,23 +209,26 @@ test "a removed student can't tell how their piece did, or that feedback was sha
     room.remove("Ann")
     _ = worlds.secretly(owner: room.teacher, outsiders: [ann], () => {
       _ = judge_all(ed, id, "AB")
-      room.move_to(id, :feedback)
+      room.share(id)
       any_reply(room)
     })
   })
 }
 
-test "a writer can't tell how their piece did while the judging is open again" {
+test "a writer can't tell how their piece did in the checking, or if the judging is reopened" {
   set_time_limit(5m)
+  is_checking = each(false, true)
   two_worlds.run(play, worlds => {
     Duel { room, id, ann, ed } = Duel()
     flo = room.enroll("Flo")
     _ = worlds.secretly(owner: room.teacher, outsiders: [ann], () => {
       _ = judge_all(ed, id, "AB")
-      room.move_to(id, :feedback)
+      room.move_to(id, :checking)
       room.move_to(id, :judging)
       _ = judge_all(flo, id, "AB")
       any_reply(room)
     })
+
+    if is_checking { room.move_to(id, :checking) }
   })
 }

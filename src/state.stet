@@ -52,7 +52,7 @@ pub EnrollmentIndexes is store.Indexes<(Text, Text), Enrollment> {
   fn add_keys(edit self, key: (Text, Text), _enrollment: Enrollment) { @student.add(key.1) }
 }
 
-pub type Stage = writing | judging | feedback
+pub type Stage = writing | judging | checking | feedback
 
 pub data Task { class_id: Text, brief: Brief, set_at: Moment, stage: Stage = :writing }
 

@@ -108,7 +108,7 @@ test "only its writer words a piece, and only while the writing is open" {
   expect broken_by(each("bo", "tess"), sample(), db => hand_in(edit db, "ann", "Twice.")) == rule
   expect broken_by(
     "ann",
-    sample(each(:judging, :feedback)),
+    sample(each(:judging, :checking, :feedback)),
     db => hand_in(edit db, "ann", "Twice."),
   ) == rule
   expect broken_by("rex", sample(), db => hand_in(edit db, "rex")) == rule
@@ -144,11 +144,13 @@ fn broken_by_move(from: Stage, to: Stage) -> Text? {
 }
 
 test "shared feedback stays shared" {
-  expect broken_by_move(:feedback, each(:writing, :judging)) == "shared feedback stays shared"
+  expect broken_by_move(:feedback, each(:writing, :judging, :checking))
+    == "shared feedback stays shared"
   expect broken_by("tess", sample(:feedback), db => limit_pairs(edit db, 1)) is none
 }
 
 test "feedback is shared only after the students' work has been stopped" {
+  expect broken_by_move(:checking, each(:judging, :feedback)) is none
   expect broken_by_move(each(:writing, :judging), :feedback)
     == "feedback is shared only after the students' work has been stopped"
 }
@@ -171,7 +173,7 @@ test "students judge only for themselves, while the judging is open" {
   expect broken_by("ann", dealt_sample(), db => force_pair(edit db, "ann", "bc", true)) is none
   expect broken_by("bo", dealt_sample(), db => force_pair(edit db, "ann", "bc", true)) == rule
   expect broken_by("rex", sample(:judging), db => force_pair(edit db, "rex", "bc", true)) == rule
-  (other, closed) = (each("bo", "tess"), sample(each(:writing, :feedback)))
+  (other, closed) = (each("bo", "tess"), sample(each(:writing, :checking, :feedback)))
   expect broken_by(other, sample(:judging), db => force_pair(edit db, "ann", "bc", true)) == rule
   expect broken_by("ann", closed, db => force_pair(edit db, "ann", "bc", true)) == rule
 }

@@ -56,7 +56,7 @@ export mutation update(user: User, edit db: State, task_id: Text, change: Edit<B
   brief
 }
 
-// Moves a task on to its next stage, or back to the one before.
+// Moves a task on to its next stage, or back to the one before. Sharing is final.
 export mutation move_to(
   user: User,
   edit db: State,
@@ -66,6 +66,10 @@ export mutation move_to(
 ) {
   teacher = db.teacher(user, task_id)
   seen.check_unchanged(teacher.task.stage)
+  if teacher.task.stage is :feedback {
+    fail calls.invalid("The feedback has been shared, and that can't be undone.")
+  }
+
   if (Int(stage) - Int(teacher.task.stage)).abs() != 1 {
     fail calls.invalid("A task moves one stage at a time.")
   }

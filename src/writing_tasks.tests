@@ -77,7 +77,7 @@ test "a teacher takes a task through its stages, and back" with test_tabs {
     tab = room.teacher.open_tab("/tasks/{room.set_task()}")
     moves = [
       ("Close the writing", "Start the judging", "Judging"),
-      ("End the judging", "Share the feedback", "Feedback"),
+      ("End the judging", "Start the checking", "Checking"),
       ("Task options", "Reopen the judging", "Judging"),
       ("Task options", "Reopen the writing", "Writing"),
     ]
@@ -90,14 +90,39 @@ test "a teacher takes a task through its stages, and back" with test_tabs {
   })
 }
 
+test "a teacher is told that sharing is final, and is then offered no way back" with test_tabs {
+  play(() => {
+    room = Room()
+    task_id = room.set_task()
+    room.move_to(task_id, :judging)
+    room.move_to(task_id, :checking)
+    tab = room.teacher.open_tab("/tasks/{task_id}")
+    tab.click("Share the feedback")
+    expect tab.has_text(css("dialog"), "Sharing is final")
+    expect room.teacher.send(Server.writing_tasks.one(task_id)).stage is :checking
+    tab.click("Share it")
+    expect tab.texts(css(".stages [aria-current]")) == ["Feedback"]
+    tab.click("Task options")
+    expect tab.texts(css("[role=menuitem]")) == ["Edit the task", "Delete the task"]
+
+    // Nobody handed in, so there's no feedback to lose.
+    tab.click("Delete the task")
+    tab.click("Delete")
+    expect tab.address() == "/classes/{room.id}" and tab.count(css(".task-card")) == 0
+  })
+}
+
 test "a task can't skip a stage, or be moved from a screen that's behind" {
   play(() => {
     room = Room()
     task_id = room.set_task()
-    expect room.move_to(task_id, :feedback) fails e
-      and e.message == "A task moves one stage at a time."
+    for stage in [Stage.checking, Stage.feedback] {
+      expect room.move_to(task_id, stage) fails e
+        and e.message == "A task moves one stage at a time."
+    }
+
     room.move_to(task_id, :judging)
-    room.move_to(task_id, :feedback)
+    room.move_to(task_id, :checking)
     closing = Server.writing_tasks.move_to(task_id, Seen.of(Stage.writing), :judging)
     expect room.teacher.send(closing) fails e and e.code == "changed_elsewhere"
   })

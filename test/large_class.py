@@ -105,7 +105,8 @@ def hold_lesson():
         task_id = set_and_close_task(teacher, students)
         judged = pool.map(lambda number: judge_all(students[number], number, task_id), range(CLASS_SIZE))
         results = [result for by_student in judged for result in by_student]
-    teacher.call("writing_tasks/move_to", task_id=task_id, seen="judging", stage="feedback")
+    teacher.call("writing_tasks/move_to", task_id=task_id, seen="judging", stage="checking")
+    teacher.call("writing_tasks/move_to", task_id=task_id, seen="checking", stage="feedback")
     check_results(teacher, students, task_id, results)
     check_busiest_teacher_is_served(teacher, students[0], task_id)
     check_flood_is_stopped(teacher, students[0], students[1])

@@ -82,7 +82,7 @@ view WithoutPair(task_id: Text, turn: Turn) {
       </button>
     } else if @judged > 0 {
       <h2>"You've judged {@judged.with_noun("pair", "pairs")}"</h2>
-      <p>"That's all of yours. Writers get their feedback when your teacher ends the judging."</p>
+      <p>"That's all of yours. Writers get their feedback when your teacher shares it."</p>
     } else {
       <h2>"There's no pair for you to judge"</h2>
       <p>"It takes two pieces besides your own."</p>

@@ -5,6 +5,7 @@ import ../../src/writing_tasks { Stage }
 table label_of(stage: Stage) -> Str {
   :writing  => "Writing"
   :judging  => "Judging"
+  :checking => "Checking"
   :feedback => "Feedback"
 }
 
@@ -43,6 +44,7 @@ pub view StatusLine(status: Status) {
       :handed_in => "Handed in"
       :to_judge(count) => "{count.with_noun("pair", "pairs")} to judge"
       :done_judging => "Nothing left to judge"
+      :being_checked => "Your teacher is checking the reasons"
       :feedback_ready => "Read your feedback"
       :sat_out => "Finished"
     }

@@ -26,8 +26,17 @@ pub view TaskControls(details: TaskDetails) {
   action end_judging() {
     skip if running
 
-    detail = "Each writer will see the comparisons that their piece was in, so you may want to read the reasons first. Only you will see the order."
-    if await dialog.confirm("End the judging?", detail, accept: "Share the feedback") {
+    detail = "No more verdicts will come in, and writers see nothing yet. You can read the reasons, and then share the feedback or reopen the judging."
+    if await dialog.confirm("End the judging?", detail, accept: "Start the checking") {
+      await move_to(:checking)
+    }
+  }
+
+  action share_feedback() {
+    skip if running
+
+    detail = "Sharing is final: you can't take the feedback back, or reopen the judging. Each writer will see the comparisons that their piece was in. Only you will see the order."
+    if await dialog.confirm("Share the feedback?", detail, accept: "Share it") {
       await move_to(:feedback)
     }
   }
@@ -47,16 +56,21 @@ pub view TaskControls(details: TaskDetails) {
       <button class="primary" on.click={close_writing()}>"Close the writing"</button>
     } else if details.stage is :judging {
       <button class="primary" on.click={end_judging()}>"End the judging"</button>
+    } else if details.stage is :checking {
+      <button class="primary" on.click={share_feedback()}>"Share the feedback"</button>
     }
     <menus.Menu class="icon" aria-label="Task options">
       view label() { <Icon name={icons.ellipsis}/> }
       <menus.MenuLink href="/tasks/{details.id}/edit">"Edit the task"</menus.MenuLink>
       match details.stage {
-        :writing => <menus.MenuItem on.click={delete()}>"Delete the task"</menus.MenuItem>
+        // A shared task can't go back to the writing, so one with no pieces is deleted where it is.
+        :writing | :feedback => <menus.MenuItem on.click={delete()}>
+          "Delete the task"
+        </menus.MenuItem>
         :judging => <menus.MenuItem on.click={await move_to(:writing)}>
           "Reopen the writing"
         </menus.MenuItem>
-        :feedback => <menus.MenuItem on.click={await move_to(:judging)}>
+        :checking => <menus.MenuItem on.click={await move_to(:judging)}>
           "Reopen the judging"
         </menus.MenuItem>
       }

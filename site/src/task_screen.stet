@@ -33,6 +33,7 @@ view TaskScreen(id: Text) at "/tasks/{id}" in Shell {
     match @details.stage {
       :writing => <WritingDesk details={@details}/>
       :judging => <JudgingBench details={@details}/>
+      :checking => <CheckingNotice/>
       :feedback => <Feedback task_id={id}/>
     }
   }
@@ -45,6 +46,14 @@ view BriefText(brief: Brief) {
       <span>"Up to {brief.word_limit.with_noun("word", "words")}"</span>
       " · Judges are asked “{brief.question}”"
     </small>
+  </div>
+}
+
+view CheckingNotice() {
+  <div class="card callout">
+    <Icon name={icons.hourglass}/>
+    <h2>"Your teacher is checking the reasons"</h2>
+    <p>"There's nothing for you to do. Writers get their feedback when your teacher shares it."</p>
   </div>
 }
 
