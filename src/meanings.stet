@@ -124,12 +124,21 @@ pub spec fn is_lost_by(piece_id: Str, dealt: Dealt) -> Bool {
     and piece_id == if verdict.first_won { dealt.0.3 } else { dealt.0.2 }
 }
 
+// A verdict that's struck out still has a winner and a loser, but counts for neither.
+pub spec fn counts_for(piece_id: Str, dealt: Dealt) -> Bool {
+  is_won_by(piece_id, dealt) and not dealt.1.is_struck
+}
+
+pub spec fn counts_against(piece_id: Str, dealt: Dealt) -> Bool {
+  is_lost_by(piece_id, dealt) and not dealt.1.is_struck
+}
+
 pub spec fn State.wins_of(self, task_id: Str, piece_id: Str) -> Int {
-  @comparisons.entries().count(it => it.0.0 == task_id and is_won_by(piece_id, it))
+  @comparisons.entries().count(it => it.0.0 == task_id and counts_for(piece_id, it))
 }
 
 pub spec fn State.losses_of(self, task_id: Str, piece_id: Str) -> Int {
-  @comparisons.entries().count(it => it.0.0 == task_id and is_lost_by(piece_id, it))
+  @comparisons.entries().count(it => it.0.0 == task_id and counts_against(piece_id, it))
 }
 
 // Whether the pair `dealt` now has a verdict for the piece on that side, with this reason.
@@ -154,6 +163,7 @@ pub spec fn State.adds_one_win(self, before: State, task_id: Str, winner: Str, l
 // What the writer of a piece is owed about one pair. Who judged it has no part in that.
 spec fn outcome_owed(pieces: Pieces, own_id: Str, dealt: Dealt) -> Outcome? {
   verdict = dealt.1.verdict else return none
+  if dealt.1.is_struck { return none }
   own_side: Side = if piece_on(:left, dealt) == own_id { :left } else { :right }
   if piece_on(own_side, dealt) != own_id { return none }
   rival = pieces.row((dealt.0.0, piece_facing(own_side, dealt)))

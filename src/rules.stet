@@ -95,6 +95,12 @@ pub State is saved_state.Stored {
     )
     proved require kept_moderation
 
+    kept_striking = tx.keeps_rule(
+      "only the teacher strikes out or restores a verdict",
+      is_struck_by_teacher(before, after, tx),
+    )
+    proved require kept_striking
+
     kept_dealt =
       tx.keeps_rule("a pair is dealt before it's judged", pairs_start_unjudged(before, after))
     proved require kept_dealt
@@ -256,6 +262,12 @@ fn is_moderated_by_teacher(before: State, after: State, tx: saved_state.Tx) -> B
 
   pieces_pass and after.comparisons.all_changes(before.comparisons, (key, earlier, later) => {
     later?.is_reason_hidden == (earlier?.is_reason_hidden else false) or before.is_set_by(key.0, tx)
+  })
+}
+
+fn is_struck_by_teacher(before: State, after: State, tx: saved_state.Tx) -> Bool {
+  after.comparisons.all_changes(before.comparisons, (key, earlier, later) => {
+    (later?.is_struck else false) == (earlier?.is_struck else false) or before.is_set_by(key.0, tx)
   })
 }
 

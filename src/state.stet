@@ -81,13 +81,14 @@ pub data Verdict { first_won: Bool, reason: Reason }
 pub type ComparisonKey = (Text, Text, Text, Text)
 
 // A pair that has been dealt to a student. They know it only by its `id`, and never learn a
-// piece's.
+// piece's. An open pair can't be struck out, so a verdict always counts when it's given.
 pub data Comparison {
   id: Text,
   is_first_on_left: Bool,
   verdict: Verdict? = none,
   is_reason_hidden: Bool = false,
-}
+  is_struck: Bool = false,
+} where verdict is not none or not is_struck
 
 // A pair that has been dealt, and may have been judged.
 pub type Dealt = (ComparisonKey, Comparison)

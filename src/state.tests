@@ -191,6 +191,20 @@ test "only the teacher withholds a piece, takes back a pair or hides a reason" {
   })
 }
 
+fn mark_struck(edit db: State, is_struck: Bool) {
+  row = db.comparisons.get(key_of("ann", "bc")) else panic("Ann has judged")
+  db.comparisons.put(key_of("ann", "bc"), Comparison { ..row, is_struck })
+}
+
+test "only the teacher strikes out or restores a verdict" {
+  rule = "only the teacher strikes out or restores a verdict"
+  (user_id, is_struck) = (each("tess", "ulla", "ann", "bo"), each(false, true))
+  var before = judged_sample()
+  mark_struck(edit before, not is_struck)
+  expected: Text? = if user_id == "tess" { none } else { rule }
+  expect broken_by(user_id, before, db => mark_struck(edit db, is_struck)) == expected
+}
+
 // Ann has been dealt Bo's and Cy's pieces, and Di has handed in too.
 fn dealt_sample() -> State {
   var db = sample(:judging)

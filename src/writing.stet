@@ -2,7 +2,7 @@
 import calls { Edit }
 import server/backend { Tx, User }
 import ../share/words { is_visible, word_count }
-import ./state { PieceText, State, is_lost_by, is_won_by }
+import ./state { PieceText, State, counts_against, counts_for }
 
 pub type Outcome = state.Outcome
 
@@ -23,9 +23,9 @@ export query feedback(user: User, db: State, task_id: Text) -> List<Outcome> {
   claim succeeds == db.attends_task(user, task_id)
   claim if succeeds { is_permutation(result, db.feedback_owed(task_id, user.id)) }
 
-  // No verdict on the piece goes missing, and its writer is told of the wins that the order counts.
+  // The writer is told of just the verdicts that the order counts, and of the same wins.
   claim if succeeds and db.piece_with_feedback(task_id, user.id) is some(id) {
-    result.size == db.dealt_in(task_id).count(it => is_won_by(id, it) or is_lost_by(id, it))
+    result.size == db.dealt_in(task_id).count(it => counts_for(id, it) or counts_against(id, it))
       and result.count(it => it.won) == db.wins_of(task_id, id)
   }
 
