@@ -2,7 +2,6 @@
 
 ## Open questions
 The rules allow each of these harms, and the owner should decide on them before a release:
-- **Should a second account's verdicts count for ever?** Here they still count once that account is removed. The alternative is to let the teacher strike them out.
 - **Should every teacher manage every student's account?** Here any teacher sees all the addresses, can disable another's student in the middle of a task, and can enable one that an admin disabled. The alternative is to leave that to admins.
 
 ## Rules that always hold
@@ -24,10 +23,11 @@ Added here:
 12. Only a class's teacher changes the class and its tasks, and they're never a student in it.
 13. Someone outside a class sees nothing of it, even another teacher or an admin.
 14. The win goes to the piece that the judge saw on the side that they picked, in the order and in both writers' feedback. A dealt pair keeps its id and its sides.
-15. Shared feedback has every verdict on the writer's piece, and leaves out only hidden reasons and withheld rivals' texts.
+15. Shared feedback has every verdict on the writer's piece that isn't struck out, and leaves out only hidden reasons and withheld rivals' texts.
 16. A student has one open pair at most. They're dealt no withheld piece, and no pair beyond the task's limit.
 17. During the judging, a student who is under that limit is offered a pair if there's any that they may judge.
 18. Feedback is shared only from the checking. It then stays shared, and no pair is dealt or judged in that task again.
+19. The order and every writer's feedback count exactly the verdicts that aren't struck out. Only the class's teacher strikes out or restores.
 
 ## Other rules
 **Accounts**
@@ -39,7 +39,7 @@ Added here:
 
 **Classes**
 - The class's code is enough to join, at any stage and with no approval. Its case, spaces and hyphens don't matter. A new code ends the old one.
-- A student who is removed loses the class, and no code lets them back in. The teacher can. Their pieces and verdicts still count.
+- A student who is removed loses the class, and no code lets them back in. The teacher can. Their pieces and verdicts still count, since removal strikes out nothing.
 - Students can have the same name. So the teacher is shown their email addresses, in the roster, the results and the download.
 - Students don't see the code, who is in the class, or who has handed in. While there are few pieces, they can work out how many from the number of pairs that they're due.
 
@@ -62,7 +62,13 @@ Added here:
 - A reason has up to 1,000 characters. Both writers read it, and are told whether their piece was A or B.
 - Pieces that tie share a place, and the next place is skipped: 1, 2, 2, 4. Shares are compared exactly, and only rounded to be shown.
 
+**Striking out**
+- In one step, the teacher can strike out all the verdicts that a student has given so far in a task, or restore them. That works at any stage, and after removal. Verdicts that the student gives later count.
+- A struck verdict is no win, loss or comparison in the order, the download or a piece's sheet. It stays in the teacher's list of reasons, marked, and in the task's total of verdicts. If its reason was hidden, it still is once restored.
+- Dealing and progress take no notice. The pair is still seen and judged, counts towards its judge's limit, and keeps the writing closed.
+- No student is told whose verdicts are struck out.
+
 **Keeping it kind**
-- All of these work in the checking, and after the feedback is shared.
 - The teacher can hide a reason from the writers. Its verdict still counts.
 - The teacher can withhold a piece, such as one that names its writer. It's then dealt to nobody, unjudged pairs that have it are taken back, and its rivals' feedback leaves out its text. Its verdicts still count, and its writer is told.
+- Both still work in the checking, and after the feedback is shared.

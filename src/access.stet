@@ -21,6 +21,11 @@ pub spec fn State.attends_task(self, user: User, task_id: Str) -> Bool {
   @tasks.row(task_id) is some(task) and @attends_class(user, task.class_id)
 }
 
+// This includes a student who has since been removed from the task's class.
+pub spec fn State.has_ever_joined(self, student_id: Str, task_id: Str) -> Bool {
+  @tasks.row(task_id) is some(task) and @enrollments.row((task.class_id, student_id)) is not none
+}
+
 pub fn may_teach(user: User) -> Bool { user.role >= Role.teacher.rank() }
 
 pub fn check_may_teach(user: User) {

@@ -100,6 +100,7 @@ fn set_up_tasks(room: Room, name: Str, writers: [TestClient], judge: TestClient)
     verdict_id = room.teacher.send(Server.results.verdicts(task_id))[0].id
     room.teacher.send(Server.moderation.withhold_piece(task_id, piece_id, false))
     room.teacher.send(Server.moderation.hide_reason(task_id, verdict_id, false))
+    room.strike(task_id, "judge-{name}", is_struck: false)
   }
 
   spare = room.teacher.send(Server.writing_tasks.one(room.set_task()))

@@ -77,6 +77,10 @@ pub fn Room.hide(self, task_id: Str, reason: Str, is_hidden: Bool = true) {
   @teacher.send(Server.moderation.hide_reason(task_id, verdict.id, is_hidden))
 }
 
+pub fn Room.strike(self, task_id: Str, name: Str, is_struck: Bool = true) {
+  @teacher.send(Server.moderation.strike_verdicts(task_id, @id_of(name), is_struck))
+}
+
 // A task whose writing has been closed.
 pub data Contest {
   room: Room,

@@ -5,8 +5,9 @@ part of state
 
 spec fn signing_keeps_score(rows: [Dealt], id: Text) -> Bool {
   signed = rows.filter_map(signed_verdict)
-  signed.count(it => it.winner == id) == rows.count(it => is_won_by(id, it))
-    and signed.count(it => it.loser == id) == rows.count(it => is_lost_by(id, it))
+  signed.count(it => it.winner == id and not it.is_struck) == rows.count(it => counts_for(id, it))
+    and signed.count(it => it.loser == id and not it.is_struck)
+      == rows.count(it => counts_against(id, it))
 }
 
 proof fn signing_keeps_scores(rows: [Dealt], id: Text) {
@@ -18,8 +19,8 @@ proof fn signing_keeps_scores(rows: [Dealt], id: Text) {
 // ## Feedback
 
 spec fn tell_the_score(outcomes: [Outcome], rows: [Dealt], own_id: Str) -> Bool {
-  outcomes.size == rows.count(it => is_won_by(own_id, it) or is_lost_by(own_id, it))
-    and outcomes.count(it => it.won) == rows.count(it => is_won_by(own_id, it))
+  outcomes.size == rows.count(it => counts_for(own_id, it) or counts_against(own_id, it))
+    and outcomes.count(it => it.won) == rows.count(it => counts_for(own_id, it))
 }
 
 proof fn outcomes_tell_the_score(pieces: Pieces, rows: [Dealt], own_id: Str) {

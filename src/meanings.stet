@@ -215,3 +215,24 @@ pub spec fn State.marks_reason(
       and @comparisons.row(key) == Comparison { ..row, is_reason_hidden: is_hidden }
   }
 }
+
+// Whether each verdict that this student has given in the task is now struck out or not, as asked,
+// and everything is otherwise as it was.
+pub spec fn State.marks_verdicts(
+  self,
+  before: State,
+  task_id: Str,
+  judge_id: Str,
+  is_struck: Bool,
+) -> Bool {
+  identical(self, State { ..before, comparisons: @comparisons }) and every key: ComparisonKey {
+    if key.0 == task_id
+        and key.1 == judge_id
+        and before.comparisons.row(key) is some(row)
+        and row.verdict is not none {
+      @comparisons.row(key) == Comparison { ..row, is_struck }
+    } else {
+      @comparisons.row(key) == before.comparisons.row(key)
+    }
+  }
+}

@@ -1,4 +1,5 @@
-// What a teacher can keep from the class. No verdict is changed by either of these.
+// What a teacher can keep from the class, or out of the order. Each of these sets a mark that can
+// be taken off again, and none changes what a verdict says.
 import server/backend { User }
 import ./state { State }
 
@@ -24,4 +25,19 @@ export mutation withhold_piece(
   claim if succeeds { db.marks_piece(old db, (task_id, piece_id), is_withheld) }
 
   db.set_withheld(db.teacher(user, task_id), piece_id, is_withheld)
+}
+
+// Strikes out or restores every verdict that the student has given so far in the task.
+export mutation strike_verdicts(
+  user: User,
+  edit db: State,
+  task_id: Text,
+  judge_id: Text,
+  is_struck: Bool,
+) {
+  claim succeeds
+    == ((old db).teaches_task(user, task_id) and (old db).has_ever_joined(judge_id, task_id))
+  claim if succeeds { db.marks_verdicts(old db, task_id, judge_id, is_struck) }
+
+  db.set_struck(db.teacher(user, task_id), judge_id, is_struck)
 }

@@ -31,6 +31,7 @@ pub data ListedVerdict {
   loser_id: Text,
   reason: Text,
   is_hidden: Bool,
+  is_struck: Bool,
 }
 
 pub data StudentProgress { key id: Text, name: Text, has_handed_in: Bool, judged: Int, goal: Int }
@@ -79,12 +80,13 @@ export query order(user: User, db: State, task_id: Text) -> List<Standing> {
 // Returns the scores by piece.
 fn tally(judged: [SignedVerdict]) -> Map<Text, Score> {
   claim every id: Text {
-    (result.get(id)?.wins else 0) == judged.count(it => it.winner == id)
-      and (result.get(id)?.losses else 0) == judged.count(it => it.loser == id)
+    (result.get(id)?.wins else 0) == judged.count(it => it.winner == id and not it.is_struck)
+      and (result.get(id)?.losses else 0) == judged.count(it => it.loser == id and not it.is_struck)
   }
 
   var scores = Map<Text, Score>()
   for verdict in judged {
+    if verdict.is_struck { continue }
     scores.get_or_insert(verdict.winner, Score {}).wins += 1
     scores.get_or_insert(verdict.loser, Score {}).losses += 1
   }
@@ -111,6 +113,7 @@ export query verdicts(user: User, db: State, task_id: Text) -> List<ListedVerdic
     loser_id: verdict.loser,
     reason: verdict.reason,
     is_hidden: verdict.is_hidden,
+    is_struck: verdict.is_struck,
   })
 }
 
@@ -197,6 +200,7 @@ spec fn reports(db: State, listed: ListedVerdict, dealt: Dealt) -> Bool {
     and is_lost_by(listed.loser_id, dealt)
     and dealt.1.verdict?.reason == listed.reason
     and dealt.1.is_reason_hidden == listed.is_hidden
+    and dealt.1.is_struck == listed.is_struck
 }
 
 spec fn has_score(standing: Standing, score: Score) -> Bool {

@@ -1,9 +1,13 @@
 // Striking out a student's verdicts, and restoring them.
 import test_tabs { css }
-import server/scenarios
-import ./classroom { Contest, feedback_of, judge_all }
+import server/scenarios { wait }
+import ./classroom { Contest, Room, feedback_of, hand_in, judge_all, next_pair }
 import ./main { play }
+import ./judging
+import ./moderation
+import ./people { invited }
 import ./results
+import ./state { Progress }
 
 with scenarios
 
@@ -16,6 +20,10 @@ fn order_of(contest: Contest) -> List<Text> {
     place = it.place.map(number => "{number}") else "Unranked"
     "{place} {it.writer} {it.wins}/{it.comparisons}"
   })
+}
+
+fn counted_verdicts(room: Room, task_id: Str) -> Int {
+  room.teacher.send(Server.results.order(task_id)).sum(it => it.wins)
 }
 
 test "a second account's verdicts can be struck out, even after it's removed" with test_tabs {
@@ -52,5 +60,86 @@ test "a second account's verdicts can be struck out, even after it's removed" wi
 
     room.share(id)
     expect feedback_of(ann, id) == ["Lost to Bells. B beats A", "Lost to Crows. C beats A"]
+  })
+}
+
+test "striking out and restoring work after the sharing, and a hidden reason stays hidden"
+    with test_tabs {
+  play(() => {
+    contest = Contest.without_di()
+    Contest { room, id, ann, di, .. } = contest
+    _ = judge_all(di, id, dis_taste)
+    room.hide(id, "A beats B")
+    room.share(id)
+    for name in ["Di", "Bo", "Cy"] { room.strike(id, name) }
+    expect order_of(contest) == ["1 Bo 1/1", "2 Cy 0/1", "Unranked Ann 0/0"]
+    expect feedback_of(ann, id).is_empty()
+    expect ann.open_tab("/tasks/{id}").is_visible("There are no verdicts on it for you to read.")
+
+    room.strike(id, "Di", is_struck: false)
+    expect order_of(contest) == ["1 Ann 2/2", "2 Bo 1/3", "2 Cy 1/3"]
+    expect feedback_of(ann, id) == ["Won against Bells. No reason", "Won against Crows. A beats C"]
+  })
+}
+
+test "a student judges on as before, and their later verdicts count" with test_tabs {
+  play(() => {
+    Contest { room, id, di, .. } = Contest.without_di()
+    first = next_pair(di, id) else never
+    di.send(Server.judging.judge(id, first.id, :left, "Vivid."))
+    turn = di.send(Server.judging.turn(id))
+    expect turn.progress == Progress { judged: 1, goal: 3 } and turn.pair is not none
+    room.strike(id, "Di")
+    expect di.send(Server.judging.turn(id)) == turn
+
+    later = judge_all(di, id, dis_taste)
+    expect later.size == 2
+    expect not later.any(it => it.contains(first.left[..1]) and it.contains(first.right[..1]))
+    expect counted_verdicts(room, id) == 5
+
+    board = room.teacher.open_tab("/tasks/{id}")
+    board.click("Judges")
+    expect board.texts(css("tbody tr:last-child td"))[..3] == ["Di di@example.com", "2", "1"]
+    expect not board.is_disabled("Restore Di's verdicts")
+    board.click("Strike out Di's verdicts")
+    expect counted_verdicts(room, id) == 3
+    expect board.texts(css(".stats dd")) == ["3 of 4", "4 of 4", "6", "3 of them struck out", "2"]
+    wait(1s)
+    board.click("Restore Di's verdicts")
+    expect counted_verdicts(room, id) == 6
+  })
+}
+
+test "only the class's teacher strikes out, in just that task, and the pairs stay judged" {
+  play(() => {
+    contest = Contest.without_di()
+    Contest { room, id, ann, bo, cy, .. } = contest
+    other_id = room.set_task()
+    hand_in(ann, other_id, "Acorns.")
+    hand_in(cy, other_id, "Clouds.")
+    room.move_to(other_id, :judging)
+    _ = judge_all(bo, other_id, "AC")
+
+    striking = Server.moderation.strike_verdicts(id, room.id_of("Bo"), true)
+    expect ann.send(striking) fails e and e.kind is :forbidden
+    expect invited("Eve", :teacher).0.send(striking) fails e and e.kind is :not_found
+    expect invited("Ulla", :admin).0.send(striking) fails e and e.kind is :not_found
+    expect counted_verdicts(room, id) == 3
+
+    for name in ["Ann", "Bo", "Cy"] { room.strike(id, name) }
+    expect order_of(contest) == ["Unranked Ann 0/0", "Unranked Bo 0/0", "Unranked Cy 0/0"]
+    expect room.move_to(id, :writing) fails e and e.message.starts_with("Students have begun")
+    expect counted_verdicts(room, other_id) == 1
+  })
+}
+
+test "a piece's sheet shows no struck verdict as a win or a loss" with test_tabs {
+  play(() => {
+    Contest { room, id, di, .. } = Contest.without_di()
+    _ = judge_all(di, id, dis_taste)
+    room.strike(id, "Di")
+    board = room.teacher.open_tab("/tasks/{id}")
+    board.click("Read Cy's piece")
+    expect board.texts(css("dialog q")) == ["C beats A", "B beats C"]
   })
 }

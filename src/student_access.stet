@@ -172,7 +172,9 @@ spec fn is_in_fixed_order(outcomes: [Outcome]) -> Bool {
 fn outcome_of(key: ComparisonKey, comparison: Comparison, pieces: Pieces, own_id: Str) -> Outcome? {
   claim identical(result, outcome_owed(pieces, own_id, (key, comparison)))
   claim (result is not none)
-    == (comparison.verdict is not none and (key.2 == own_id or key.3 == own_id))
+    == (comparison.verdict is not none
+      and not comparison.is_struck
+      and (key.2 == own_id or key.3 == own_id))
 
   // What the teacher has kept from the class doesn't reach the writer.
   claim if comparison.is_reason_hidden { result?.reason is none }
@@ -181,7 +183,7 @@ fn outcome_of(key: ComparisonKey, comparison: Comparison, pieces: Pieces, own_id
   }
 
   (task_id, _, first, second) = key
-  if own_id != first and own_id != second { return none }
+  if comparison.is_struck or (own_id != first and own_id != second) { return none }
   verdict = try comparison.verdict
   rival_id = if own_id == first { second } else { first }
   rival = pieces.get((task_id, rival_id)) else panic("a piece is never removed")

@@ -35,16 +35,17 @@ pub data SignedVerdict {
   loser: Text,
   reason: Text,
   is_hidden: Bool,
+  is_struck: Bool,
 }
 
 pub fn State.signed_verdicts(self, teacher: Teacher) -> List<SignedVerdict> {
   claim are_verdicts_of(result, @dealt_in(teacher.task_id))
   claim every id: Text {
-    result.count(it => it.winner == id) == @wins_of(teacher.task_id, id)
+    result.count(it => it.winner == id and not it.is_struck) == @wins_of(teacher.task_id, id)
   }
 
   claim every id: Text {
-    result.count(it => it.loser == id) == @losses_of(teacher.task_id, id)
+    result.count(it => it.loser == id and not it.is_struck) == @losses_of(teacher.task_id, id)
   }
 
   rows = dealt_for(@comparisons, teacher.task_id)
@@ -68,6 +69,7 @@ spec fn is_verdict_of(signed: SignedVerdict, dealt: Dealt) -> Bool {
     and is_lost_by(signed.loser, dealt)
     and dealt.1.verdict?.reason == signed.reason
     and dealt.1.is_reason_hidden == signed.is_hidden
+    and dealt.1.is_struck == signed.is_struck
 }
 
 fn signed_verdict(dealt: Dealt) -> SignedVerdict? {
@@ -81,6 +83,7 @@ fn signed_verdict(dealt: Dealt) -> SignedVerdict? {
     loser,
     reason: verdict.reason,
     is_hidden: comparison.is_reason_hidden,
+    is_struck: comparison.is_struck,
   }
 }
 
@@ -98,6 +101,29 @@ pub fn State.set_reason_hidden(edit self, teacher: Teacher, verdict_id: Str, is_
   (key, comparison) = rows.first_where(it => it.1.id == verdict_id and it.1.verdict is not none)
     else fail calls.not_found("This task has no such verdict.")
   @comparisons.put(key, Comparison { ..comparison, is_reason_hidden: is_hidden })
+}
+
+pub fn State.set_struck(edit self, teacher: Teacher, judge_id: Str, is_struck: Bool) {
+  if not @enrollments.has((teacher.task.class_id, judge_id)) {
+    fail calls.not_found("That student hasn't joined this class.")
+  }
+
+  keys = @comparisons.all().under((teacher.task_id, judge_id)).keys()
+  for done, key in keys {
+    invariant every other: ComparisonKey {
+      if keys[..done].has(other)
+          and (old @comparisons).row(other) is some(row)
+          and row.verdict is not none {
+        @comparisons.row(other) == Comparison { ..row, is_struck }
+      } else {
+        @comparisons.row(other) == (old @comparisons).row(other)
+      }
+    }
+
+    if @comparisons.get(key) is some(comparison) and comparison.verdict is not none {
+      @comparisons.put(key, Comparison { ..comparison, is_struck })
+    }
+  }
 }
 
 // Withholding a piece also takes it off the screens of those who have yet to judge it.

@@ -42,7 +42,7 @@ view Tally(outcomes: [Outcome]) {
   <hgroup class="bench-top">
     if outcomes.is_empty() {
       <h2>"Your piece wasn't compared"</h2>
-      <p>"The judging ended before anyone gave a verdict on it."</p>
+      <p>"There are no verdicts on it for you to read."</p>
     } else {
       <h2>
         "Readers preferred yours in {@wins} of {outcomes.size.with_noun("comparison", "comparisons")}"

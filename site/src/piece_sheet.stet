@@ -1,4 +1,4 @@
-// One piece in full, for the teacher, with every verdict on it.
+// One piece in full, for the teacher, with the verdicts that count for or against it.
 import icons { Icon }
 import widgets/dialog
 import ../../share/words { word_count }

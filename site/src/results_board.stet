@@ -3,15 +3,17 @@ import widgets/tabs
 import ../../src/results { ListedVerdict, Standing, StudentProgress }
 import ../../src/roster
 import ../../src/writing_tasks { TaskDetails }
+import ./judge_table { JudgeTable }
 import ./piece_sheet { PieceSheet }
 import ./results_tables { OrderTable, StudentTable, VerdictTable }
 
-type Tab = pieces | verdicts | students
+type Tab = pieces | verdicts | judges | students
 
 table label_of(tab: Tab, is_writing: Bool) -> Str {
   :pieces   | true  => "Pieces"
   :pieces   | false => "The order"
   :verdicts | _     => "Reasons"
+  :judges   | _     => "Judges"
   :students | _     => "Students"
 }
 
@@ -48,6 +50,7 @@ pub view ResultsBoard(details: TaskDetails) {
           on.open={@open_piece = value}
         />
         :verdicts => <VerdictTable task_id={details.id} verdicts={verdicts} emails={emails}/>
+        :judges => <JudgeTable task_id={details.id} verdicts={verdicts} emails={emails}/>
         :students => <StudentTable students={students} emails={emails} is_writing={@is_writing}/>
       }
     </tabs.Panel>
@@ -55,7 +58,7 @@ pub view ResultsBoard(details: TaskDetails) {
       <PieceSheet
         task_id={details.id}
         standing={standing}
-        verdicts={verdicts}
+        verdicts={verdicts.filter(it => not it.is_struck)}
         emails={emails}
         on.close={@open_piece = none}
       />
@@ -72,6 +75,7 @@ view Totals(
   live counts = standings.map(it => it.comparisons)
   live fewest = @counts.min() else 0
   live most = @counts.max() else 0
+  live struck = verdicts.count(it => it.is_struck)
 
   <dl class="stats">
     <div>
@@ -82,7 +86,11 @@ view Totals(
         <dt>"Finished judging"</dt>
         <dd>"{students.count(it => it.judged == it.goal)} of {students.size}"</dd>
       </div>
-      <div><dt>"Verdicts"</dt><dd>"{verdicts.size}"</dd></div>
+      <div>
+        <dt>"Verdicts"</dt>
+        <dd>"{verdicts.size}"</dd>
+        if @struck > 0 { <dd class="danger">"{@struck} of them struck out"</dd> }
+      </div>
       <div>
         <dt>"Comparisons per piece"</dt>
         <dd>

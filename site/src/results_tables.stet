@@ -87,6 +87,7 @@ pub view VerdictTable(task_id: Text, verdicts: List<ListedVerdict>, emails: Map<
       if field == "judge" {
         <EmailLine emails={emails} student_id={verdict.judge_id}/>
       }
+      if field == "reason" and verdict.is_struck { <small class="danger">" Struck out"</small> }
       if field == "reason" and verdict.is_hidden {
         <small class="danger">" Hidden from the writers"</small>
       }
