@@ -36,6 +36,8 @@ type Step =
   | toggle_withheld(Pupil)
   | toggle_hidden(u8)
   | toggle_removed(Pupil)
+  | strike(Pupil)
+  | restore(Pupil)
   | move_to(Stage)
   | set_limit(Limit)
 
@@ -48,6 +50,7 @@ data Showing {
   winner: Pupil? = none,
   reason: Text = "",
   is_hidden: Bool = false,
+  is_struck: Bool = false,
 }
 
 fn Showing.has(self, writer: Pupil) -> Bool { @left == writer or @right == writer }
@@ -65,10 +68,10 @@ data Model {
 }
 
 fn Model.verdicts_on(self, writer: Pupil) -> List<Showing> {
-  @showings.filter(it => it.has(writer) and it.winner is not none)
+  @showings.filter(it => it.has(writer) and it.winner is not none and not it.is_struck)
 }
 
-fn Model.wins(self, writer: Pupil) -> Int { @showings.count(it => it.winner == writer) }
+fn Model.wins(self, writer: Pupil) -> Int { @verdicts_on(writer).count(it => it.winner == writer) }
 
 fn Model.percent(self, writer: Pupil) -> F64? {
   comparisons = @verdicts_on(writer).size
@@ -151,6 +154,13 @@ fn Lesson.apply(edit self, step: Step) {
       is_removed = toggle(edit @model.removed, pupil)
       room.teacher.send(Server.roster.set_removed(room.id, room.id_of(pupil.title), is_removed))
     }
+    :strike(pupil) | :restore(pupil) => {
+      is_struck = step is :strike(_)
+      room.strike(id, pupil.title, is_struck: is_struck)
+      for edit showing in @model.showings {
+        if showing.judge == pupil and showing.winner is not none { showing.is_struck = is_struck }
+      }
+    }
     :move_to(stage) => if @model.may_move_to(stage) {
       room.move_to(id, stage)
       @model.stage = stage
@@ -227,6 +237,9 @@ fn check_teacher(model: Model, teacher: TestClient, id: Str) {
       "{it.judge.title}: {winner.title} over {it.rival_of(winner).title}. {it.reason} {it.is_hidden}"
     })
 
+  expect listed.filter(it => it.is_struck).map(it => it.reason)
+    == model.showings.reversed().filter(it => it.is_struck).map(it => it.reason)
+
   students = teacher.send(Server.results.students(id)).sorted_by(it => it.name)
   present = Pupil.all.filter(it => not model.removed.has(it))
   expect students.map(
@@ -299,5 +312,14 @@ test "a lesson in which the teacher keeps stepping in agrees with the model" {
     :toggle_withheld(:cy), :move_to(:judging), :toggle_removed(:bo), :judge(:bo, :left, 4),
     :toggle_withheld(:di), :judge(:ed, :left, 4), :move_to(:checking), :move_to(:feedback),
     :toggle_withheld(:cy), :toggle_hidden(1), :move_to(:checking), :ask(:cy),
+  ]))
+}
+
+test "a lesson in which verdicts are struck out at each stage agrees with the model" {
+  play(() => hold_lesson([
+    :move_to(:writing), :strike(:ed), :move_to(:judging), :judge(:ed, :left, 2), :toggle_hidden(0),
+    :strike(:ed), :judge(:ann, :right, 2), :judge(:ed, :right, 4), :toggle_withheld(:cy),
+    :toggle_hidden(6), :toggle_removed(:ann), :move_to(:checking), :strike(:ann), :restore(:ed),
+    :move_to(:feedback), :toggle_removed(:ann), :strike(:ed), :restore(:ann),
   ]))
 }

@@ -202,6 +202,43 @@ fn be_unkind(room: Room, task_id: Str, critic: TestClient, reason: Reason) -> Re
   any_reply(room)
 }
 
+// Ed and Flo each judge Ann's piece, and one of them is struck out.
+test "a writer can't tell whose verdicts were struck out" {
+  set_time_limit(5m)
+  two_worlds.run(play, worlds => {
+    Duel { room, id, ann, ed } = Duel()
+    flo = room.enroll("Flo")
+    _ = worlds.secretly_either(
+      owner: room.teacher,
+      outsiders: [ann],
+      () => {
+        _ = disagree(room, id, ed, flo)
+        strike(room, id, "Ed")
+      },
+      () => {
+        _ = disagree(room, id, flo, ed)
+        strike(room, id, "Flo")
+      },
+    )
+
+    room.share(id)
+  })
+}
+
+test "a judge can't tell that their own verdicts were struck out" {
+  set_time_limit(5m)
+  two_worlds.run(play, worlds => {
+    Contest { room, id, ann, .. } = Contest()
+    ann.send(Server.judging.judge(id, (next_pair(ann, id) else never).id, :left, "Vivid."))
+    _ = worlds.secretly(owner: room.teacher, outsiders: [ann], () => strike(room, id, "Ann"))
+  })
+}
+
+fn strike(room: Room, task_id: Str, name: Str) -> Reply {
+  room.strike(task_id, name)
+  any_reply(room)
+}
+
 test "a removed student can't tell how their piece did, or that feedback was shared" {
   set_time_limit(5m)
   two_worlds.run(play, worlds => {

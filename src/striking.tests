@@ -1,4 +1,5 @@
 // Striking out a student's verdicts, and restoring them.
+import tasks
 import test_tabs { css }
 import server/scenarios { wait }
 import ./classroom { Contest, Room, feedback_of, hand_in, judge_all, next_pair }
@@ -130,6 +131,28 @@ test "only the class's teacher strikes out, in just that task, and the pairs sta
     expect order_of(contest) == ["Unranked Ann 0/0", "Unranked Bo 0/0", "Unranked Cy 0/0"]
     expect room.move_to(id, :writing) fails e and e.message.starts_with("Students have begun")
     expect counted_verdicts(room, other_id) == 1
+  })
+}
+
+test "a verdict that races the striking out is saved, and the next one counts" {
+  play(() => {
+    Contest { room, id, di, .. } = Contest.without_di()
+    di.send(Server.judging.judge(id, (next_pair(di, id) else never).id, :left, "Early."))
+    verdict = Server.judging.judge(id, (next_pair(di, id) else never).id, :left, "Racing.")
+    striking = Server.moderation.strike_verdicts(id, room.id_of("Di"), true)
+    simulate(only: [], () => {
+      _ = tasks.map_index(2, i => if i == 0 {
+        di.send(verdict)
+      } else {
+        room.teacher.send(striking)
+      })
+
+      expect judge_all(di, id, dis_taste).size == 1
+      listed = room.teacher.send(Server.results.verdicts(id))
+      struck = listed.filter(it => it.is_struck).map(it => it.reason)
+      expect struck == ["Early."] or struck == ["Racing.", "Early."]
+      expect counted_verdicts(room, id) == 6 - struck.size
+    })
   })
 }
 

@@ -59,19 +59,32 @@ def set_and_close_task(teacher, students):
     return task_id
 
 
-def check_results(teacher, students, task_id, results):
-    wins = Counter(winner for winner, _ in results)
+def check_dealing_was_even(results):
     seen = Counter(number for result in results for number in result)
     assert all(abs(count - 2 * PAIRS_EACH) <= 2 for count in seen.values()), seen
 
+
+def check_results(teacher, students, task_id, results):
+    """`results` has the verdicts that aren't struck out."""
+    wins = Counter(winner for winner, _ in results)
+    seen = Counter(number for result in results for number in result)
     shares = [Fraction(wins[number], seen[number]) for number in range(CLASS_SIZE)]
     places = {int(row["writer"]): row["place"] for row in teacher.call("results/order", task_id=task_id)}
-    assert len(teacher.call("results/verdicts", task_id=task_id)) == len(results)
+    marks = [verdict["is_struck"] for verdict in teacher.call("results/verdicts", task_id=task_id)]
+    assert (len(marks), marks.count(False)) == (CLASS_SIZE * PAIRS_EACH, len(results))
     assert all(row["judged"] == PAIRS_EACH for row in teacher.call("results/students", task_id=task_id))
     for number, student in enumerate(students):
         assert places[number] == 1 + sum(share > shares[number] for share in shares)
         outcomes = student.call("writing/feedback", task_id=task_id)
         assert (sum(outcome["won"] for outcome in outcomes), len(outcomes)) == (wins[number], seen[number])
+
+
+def check_striking(teacher, students, task_id, results):
+    """The first student's verdicts are at the start of `results`."""
+    judge_id = next(row["id"] for row in teacher.call("results/students", task_id=task_id) if row["name"] == "0")
+    for is_struck, counted in [(True, results[PAIRS_EACH:]), (False, results)]:
+        teacher.call("moderation/strike_verdicts", task_id=task_id, judge_id=judge_id, is_struck=is_struck)
+        check_results(teacher, students, task_id, counted)
 
 
 def check_busiest_teacher_is_served(teacher, student, task_id):
@@ -107,7 +120,9 @@ def hold_lesson():
         results = [result for by_student in judged for result in by_student]
     teacher.call("writing_tasks/move_to", task_id=task_id, seen="judging", stage="checking")
     teacher.call("writing_tasks/move_to", task_id=task_id, seen="checking", stage="feedback")
+    check_dealing_was_even(results)
     check_results(teacher, students, task_id, results)
+    check_striking(teacher, students, task_id, results)
     check_busiest_teacher_is_served(teacher, students[0], task_id)
     check_flood_is_stopped(teacher, students[0], students[1])
 

@@ -23,6 +23,7 @@ def signed_in(name):
 def state_of(task, teacher, ann):
     standings = teacher.call("results/order", task_id=task["id"])
     order = [(row["writer"], row.get("place"), row["wins"], row["comparisons"]) for row in standings]
+    assert not any(verdict["is_struck"] for verdict in teacher.call("results/verdicts", task_id=task["id"]))
     return task["stage"], order, ann.call("writing/feedback", task_id=task["id"])
 
 
