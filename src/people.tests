@@ -1,6 +1,7 @@
 import test_tabs { open_tab }
 import server/scenarios { TestClient, anonymous, checkpoint }
 import ./account { mailed_code, signed_in }
+import ./classroom { Room }
 import ./main { play }
 import ./people
 import ./reset
@@ -49,6 +50,35 @@ test "teachers can't give a role, or change their equals or an admin" with scena
       expect ann.send(Server.people.set_disabled(person.id, true)) fails e and e.kind is :forbidden
     }
   })
+}
+
+test "only an admin lists accounts, disables or enables one, or withdraws an invitation"
+    with scenarios {
+  play(() => {
+    (admin, room, (eve, _)) = (signed_in("admin"), Room(), invited("Eve", :teacher))
+    _ = (room.enroll("Ann"), room.enroll("Bo"))
+    admin.send(Server.people.set_disabled(id_of(admin, "Bo"), true))
+    eve.send(Server.people.invite("Cy", "cy@example.com", :student))
+    changes = [
+      Server.people.set_disabled(id_of(admin, "Ann"), true),
+      Server.people.set_disabled(id_of(admin, "Bo"), false),
+      Server.people.withdraw(id_of(admin, "Cy")),
+    ]
+
+    for teacher in [eve, copy room.teacher] {
+      expect teacher.send(Server.people.list()) fails e and e.kind is :forbidden
+      for change in changes { expect teacher.send(change) fails e and e.kind is :forbidden }
+    }
+
+    expect students_listed_for(admin) == ["Ann", "Bo, disabled", "Cy"]
+    for change in changes { admin.send(change) }
+    expect students_listed_for(admin) == ["Ann, disabled", "Bo"]
+  })
+}
+
+fn students_listed_for(admin: TestClient) -> List<Text> {
+  students = admin.send(Server.people.list()).filter(it => it.role is :student)
+  students.map(it => if it.is_disabled { "{it.name}, disabled" } else { it.name }).sorted()
 }
 
 test "an admin can disable another, even the first, but not themselves" with scenarios {
