@@ -19,7 +19,6 @@ test "each route keeps users apart" with scenarios {
   access_test.run(play, set_up_users, [
     :shared("/_calls/account/join"),
     :shared("/_calls/reset/*"),
-    :shared("/_calls/people/*"),                    // Every teacher has the list of accounts.
     :shared_input("/_calls/classes/join", "code"),  // A code works for whoever has it.
   ])
 }
@@ -51,10 +50,7 @@ test "only staff can tell what a member's email address is" with scenarios {
 }
 
 // List what a lower role may use after `except`, so that a route that's added later is refused too.
-const only_for_admins = """
-  /_calls/people/* except /_calls/people/list /_calls/people/invite /_calls/people/withdraw
-  /_calls/people/set_disabled
-  """
+const only_for_admins = "/_calls/people/* except /_calls/people/invite"
 
 // This is called for each of two classes, on one server. If the test can't make an export work, it
 // prints a line to add here, and a release waits for that.
@@ -64,7 +60,7 @@ fn set_up_users(name: Str) -> Customer {
   ((teacher, _), (leaver, leaver_id)) =
     (invited("teacher-{name}", :teacher), invited("left-{name}", :teacher))
   teacher.send(Server.people.invite("late-{name}", "late-{name}@example.com", :student))
-  teacher.send(Server.people.withdraw(people.id_of(teacher, "late-{name}")))
+  admin.send(Server.people.withdraw(people.id_of(admin, "late-{name}")))
   _ = leaver.send(Server.classes.start("Class of left-{name}"))
   class_id = teacher.send(Server.classes.start("Class of {name}"))
   code = teacher.send(Server.roster.of_class(class_id)).code

@@ -10,6 +10,7 @@ import server/compression
 import server/config
 import server/earlier_pages
 import server/http
+import server/members
 import server/saved_state
 import ./people
 import ./ranking
@@ -19,6 +20,12 @@ import ./state { database }
 
 // A place is only worked out by the query that's proved to refuse everyone but the teacher.
 claim never uses ranking.place except [results.order]
+
+// Each of these is only done by an export that's proved to refuse everyone but an admin.
+claim never uses members.Members.list except [people.list]
+claim never uses members.disable except [people.set_disabled]
+claim never uses members.enable except [people.set_disabled]
+claim never uses members.withdraw_invitation except [people.withdraw]
 
 fn main() {
   system.private_file_modes()  // so that this machine's other users can't read what it saves
