@@ -1,8 +1,7 @@
 # Notes
 
 ## Open questions
-The rules allow each of these harms, and the owner should decide on them before a release:
-- **Should every teacher manage every student's account?** Here any teacher sees all the addresses, can disable another's student in the middle of a task, and can enable one that an admin disabled. The alternative is to leave that to admins.
+- **May a teacher renew someone else's invitation?** Here any teacher can invite a student again who hasn't accepted yet. That replaces their name, and ends their link with a new one. The alternative is to leave that to admins, and to whoever first invited them.
 
 ## Rules that always hold
 From the brief:
@@ -28,11 +27,12 @@ Added here:
 17. During the judging, a student who is under that limit is offered a pair if there's any that they may judge.
 18. Feedback is shared only from the checking. It then stays shared, and no pair is dealt or judged in that task again.
 19. The order and every writer's feedback count exactly the verdicts that aren't struck out. Only the class's teacher strikes out or restores.
+20. Only an admin disables or enables an account.
 
 ## Other rules
 **Accounts**
 - Anyone can create an account, and starts as a student. An admin makes teachers, and can teach too.
-- Teachers see the list of all accounts, and can invite or disable students. Admins can demote or disable each other.
+- Teachers can invite students. Only admins list all the accounts or withdraw an invitation. Admins can demote or disable each other.
 - Teachers and admins can change their own names. Students can't.
 - A teacher who is made a student can't open the classes that they taught, until they're a teacher again.
 - An account can save 5,000 changes a day from the page.

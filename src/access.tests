@@ -19,14 +19,15 @@ test "each route keeps users apart" with scenarios {
   access_test.run(play, set_up_users, [
     :shared("/_calls/account/join"),
     :shared("/_calls/reset/*"),
-    :shared_input("/_calls/classes/join", "code"),  // A code works for whoever has it.
+    :shared_input("/_calls/classes/join", "code"),    // A code works for whoever has it.
+    :shared_input("/_calls/people/invite", "email"),  // Any teacher can renew an invitation.
   ])
 }
 
 // The test above lets a `:shared` route send anything. This one plays a scene twice, changing only
 // a secret, and fails if any route then sends an outsider something different. secrets.tests has
 // more.
-test "only staff can tell what a member's email address is" with scenarios {
+test "a student can't tell what another member's email address is" with scenarios {
   set_time_limit(5m)
   two_worlds.run(play, worlds => {
     (admin, (bo, _)) = (signed_in("admin"), invited("bo"))
@@ -50,7 +51,8 @@ test "only staff can tell what a member's email address is" with scenarios {
 }
 
 // List what a lower role may use after `except`, so that a route that's added later is refused too.
-const only_for_admins = "/_calls/people/* except /_calls/people/invite"
+const only_for_admins =
+  "/_calls/people/* except /_calls/people/invite /_calls/people/roles_to_offer"
 
 // This is called for each of two classes, on one server. If the test can't make an export work, it
 // prints a line to add here, and a release waits for that.
@@ -60,7 +62,9 @@ fn set_up_users(name: Str) -> Customer {
   ((teacher, _), (leaver, leaver_id)) =
     (invited("teacher-{name}", :teacher), invited("left-{name}", :teacher))
   teacher.send(Server.people.invite("late-{name}", "late-{name}@example.com", :student))
-  admin.send(Server.people.withdraw(people.id_of(admin, "late-{name}")))
+  admin.send(Server.people.invite("head-{name}", "head-{name}@example.com", :admin))
+  admin.send(Server.people.set_role(leaver_id, :teacher))
+  admin.send(Server.people.set_disabled(leaver_id, false))
   _ = leaver.send(Server.classes.start("Class of left-{name}"))
   class_id = teacher.send(Server.classes.start("Class of {name}"))
   code = teacher.send(Server.roster.of_class(class_id)).code
@@ -68,6 +72,7 @@ fn set_up_users(name: Str) -> Customer {
   room = Room { id: class_id, code, teacher: copy teacher }
   (second, judge) = (room.enroll("second-{name}"), room.enroll("judge-{name}"))
   set_up_tasks(room, name, [copy student, copy second], judge)
+  admin.send(Server.people.withdraw(people.id_of(admin, "late-{name}")))
   Customer {
     people: [copy teacher, copy student, second, judge],
     staff: [copy admin],

@@ -1,4 +1,4 @@
-import test_tabs { open_tab }
+import test_tabs { css, open_tab }
 import server/scenarios { TestClient, anonymous, checkpoint }
 import ./account { mailed_code, signed_in }
 import ./classroom { Room }
@@ -33,9 +33,9 @@ test "an admin invites someone as a teacher, demotes them, and disables them"
     anonymous().send(Server.reset.set_password(mailed_code("ann", since), "a-password"))
 
     ann = signed_in("ann")
-    expect ann.send(Server.people.list()).size == 2
+    expect ann.send(Server.people.roles_to_offer()) == [Role.student]
     office.click("Make ann@example.com student")
-    expect ann.send(Server.people.list()) fails e and e.kind is :forbidden
+    expect ann.send(Server.people.roles_to_offer()) fails e and e.kind is :forbidden
     office.click("Disable ann@example.com")
     expect ann.send(Server.people.list()) fails e and e.kind is :signed_out
   })
@@ -46,7 +46,7 @@ test "teachers can't give a role, or change their equals or an admin" with scena
     ((ann, _), _) = (invited("ann", :teacher), invited("bo", :teacher))
     inviting = Server.people.invite("cy", "cy@example.com", :teacher)
     expect ann.send(inviting) fails e and e.kind is :forbidden
-    for person in ann.send(Server.people.list()) {
+    for person in signed_in("admin").send(Server.people.list()) {
       expect ann.send(Server.people.set_disabled(person.id, true)) fails e and e.kind is :forbidden
     }
   })
@@ -79,6 +79,41 @@ test "only an admin lists accounts, disables or enables one, or withdraws an inv
 fn students_listed_for(admin: TestClient) -> List<Text> {
   students = admin.send(Server.people.list()).filter(it => it.role is :student)
   students.map(it => if it.is_disabled { "{it.name}, disabled" } else { it.name }).sorted()
+}
+
+test "a teacher invites a student from the page, and sees only their own students' addresses"
+    with scenarios, test_tabs {
+  play(() => {
+    room = Room()
+    task_id = room.set_task()
+    ann = room.writer("Ann", task_id, "Apples.")
+    (tab, since) = (invited("Eve", :teacher).0.open_tab("/"), checkpoint())
+    tab.click("People")
+    expect tab.texts(css("option")) == ["student"]
+    tab.type("Their name", "Cy")
+    tab.type("Their email", "cy@example.com")
+    tab.click("Invite")
+    expect tab.is_visible("Their invitation is on its way.") and not tab.screen().contains("@")
+    anonymous().send(Server.reset.set_password(mailed_code("Cy", since), "a-password"))
+    expect not signed_in("Cy").send(Server.account.is_staff())
+    expect not ann.open_tab("/people").is_visible("Invite")
+
+    for address in ["/classes/{room.id}", "/tasks/{task_id}"] {
+      expect room.teacher.open_tab(address).texts(css(".email")) == ["ann@example.com"]
+    }
+  })
+}
+
+test "inviting a disabled student again doesn't let them back in" with scenarios {
+  has_accepted = each(false, true)
+  play(() => {
+    (admin, (eve, _)) = (signed_in("admin"), invited("Eve", :teacher))
+    inviting = Server.people.invite("Bo", "bo@example.com", :student)
+    if has_accepted { _ = invited("Bo") } else { admin.send(inviting) }
+    admin.send(Server.people.set_disabled(id_of(admin, "Bo"), true))
+    expect eve.send(inviting) fails e and e.code == "taken"
+    expect students_listed_for(admin) == ["Bo, disabled"]
+  })
 }
 
 test "an admin can disable another, even the first, but not themselves" with scenarios {

@@ -1,24 +1,24 @@
-// The staff's list of accounts. For anyone else the query is refused, and they get the error page.
+// Where staff invite people, and admins manage the accounts.
+import widgets/toasts
 import ../../src/account
 import ../../src/people { Person }
 import ../../src/roles { Role }
 import ./layout { Field, Shell }
 
 view PeopleScreen() at "/people" in Shell {
-  live everyone = await Server.people.list()
+  live offered_roles = await Server.people.roles_to_offer()
   live is_admin = await Server.account.is_admin()
 
   <title>"People"</title>
   <h1>"People"</h1>
-  <ul class="list">
-    for person in @everyone { <PersonRow person={person} is_admin={@is_admin}/> }
-  </ul>
+  if @is_admin { <AccountList/> }
   <h2>"Invite someone"</h2>
   <form
     class="card short-form"
     on.submit={
       await Server.people.invite(form)
       form.reset()
+      toasts.show("Their invitation is on its way.", kind: :success)
     }
   >
     <Field label="Their name" name="name" required autocomplete="off"/>
@@ -26,7 +26,7 @@ view PeopleScreen() at "/people" in Shell {
     <label>
       "Their role"
       <select name="role">
-        for role in Role.all.filter(it => @is_admin or it is :student) key role {
+        for role in @offered_roles key role {
           <option value={role}>{role.name}</option>
         }
       </select>
@@ -38,7 +38,17 @@ view PeopleScreen() at "/people" in Shell {
   </form>
 }
 
-view PersonRow(person: Person, is_admin: Bool) {
+view AccountList() {
+  live everyone = Server.people.list()
+
+  <ul class="list">
+    if @everyone is some(everyone) {
+      for person in everyone { <PersonRow person={person}/> }
+    }
+  </ul>
+}
+
+view PersonRow(person: Person) {
   <li tabindex="-1">
     <div>
       "{person.name} ({person.email})"
@@ -48,7 +58,7 @@ view PersonRow(person: Person, is_admin: Bool) {
       </small>
     </div>
     if person.may_change {
-      for role in Role.all.filter(it => is_admin and it != person.role) key role {
+      for role in Role.all.filter(it => it != person.role) key role {
         <button
           aria-label="Make {person.email} {role.name}"
           on.click={await Server.people.set_role(person.id, role)}
