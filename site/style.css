@@ -37,6 +37,7 @@ fieldset[name=code] { display: contents }
 .class-card h2 a:hover { color: var(--primary-text); text-decoration: underline }
 .class-card li a { font: 600 1.15rem var(--font-serif); text-decoration: none }
 .class-card li a:hover { text-decoration: underline }
+.class-card .status { max-width: 11.5rem; white-space: normal }
 .card.join { background: none; border-style: dashed; box-shadow: none }
 .join input { text-transform: uppercase; letter-spacing: 0.08em }
 .join .row { align-items: start }
@@ -65,6 +66,9 @@ fieldset[name=code] { display: contents }
 .stages li::before { content: counter(stage); display: grid; place-items: center; width: 1.5rem; height: 1.5rem; border: 1px solid var(--border); border-radius: 50%; font-size: 0.8rem }
 .stages [aria-current] { color: var(--foreground); font-weight: 600 }
 .stages [aria-current]::before { border-color: var(--primary); background: var(--primary); color: var(--primary-foreground) }
+@media (max-width: 30rem) {
+  .stages li { flex-direction: column; gap: 0.1rem }
+}
 
 /* Pieces */
 .paper { padding: clamp(1rem, 3vw, 1.75rem); border: 1px solid var(--border); border-radius: var(--radius); background: var(--paper); box-shadow: 0 1px 2px #0000000d, 0 8px 20px -14px #0003 }
