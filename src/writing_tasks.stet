@@ -64,6 +64,15 @@ export mutation move_to(
   seen: Seen<Stage>,
   stage: Stage,
 ) {
+  claim if succeeds {
+    db.stage_of(task_id) == stage
+      and (old db).stage_of(task_id) is some(was)
+      and is_one_move(was, stage)
+  }
+
+  // So reopening the judging gives each student their open pair back, on the same sides.
+  claim identical(db.dealt_in(task_id), (old db).dealt_in(task_id))
+
   teacher = db.teacher(user, task_id)
   seen.check_unchanged(teacher.task.stage)
   if teacher.task.stage is :feedback {
@@ -79,6 +88,15 @@ export mutation move_to(
   }
 
   db.tasks.put(task_id, Task { ..teacher.task, stage })
+}
+
+spec fn is_one_move(from: Stage, to: Stage) -> Bool {
+  match from {
+    :writing => to is :judging
+    :judging => to is :writing | :checking
+    :checking => to is :judging | :feedback
+    :feedback => false
+  }
 }
 
 export mutation delete(user: User, edit db: State, seen: Seen<TaskDetails>) {
