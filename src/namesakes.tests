@@ -38,6 +38,8 @@ test "the teacher can tell who did what, whatever they call themselves" (aliases
     tab.click("Close")
     tab.click("Reasons")
     expect tab.texts(css("tbody .email")) == [ed]
+    tab.click("Judges")
+    expect tab.texts(css("tbody .email")) == [ed]
     tab.click("Students")
     at = tab.texts(css("tbody .status")).find("Not handed in") else never
     expect tab.texts(css("tbody .email"))[at] == ed
