@@ -101,7 +101,7 @@ pub fn State.give_verdict(
 // it, and so is a reason that they've hidden.
 pub data Outcome { rival: Text?, own_side: Side, won: Bool, reason: Text? }
 
-// The comparisons that the student's piece was in, once the teacher has shared them.
+// The verdicts that count for or against the student's piece, once the teacher has shared them.
 pub fn State.own_outcomes(self, student: Student) -> List<Outcome> {
   claim if student.task.stage != :feedback { result.is_empty() }
 
