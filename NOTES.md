@@ -1,7 +1,7 @@
 # Notes
 
 ## Open questions
-- **May a teacher renew someone else's invitation?** Here any teacher can invite a student again who hasn't accepted yet. That replaces their name, and ends their link with a new one. The alternative is to leave that to admins, and to whoever first invited them.
+None.
 
 ## Rules that always hold
 From the brief:
@@ -9,7 +9,7 @@ From the brief:
 2. No student judges the same pair twice, whichever way round it's shown.
 3. A student is never told who wrote another piece.
 4. A writer sees only the comparisons that their own piece was in. Only the teacher sees the order.
-5. The app chooses each pair. Of those that the student may judge, it takes one whose two pieces have been seen least in total, even where that can point to an early judge's piece.
+5. The app chooses each pair. Of those that the student may judge, it takes one whose two pieces have been seen least in total, or in a round one that has been dealt least there. That holds even where it can point to an early judge's piece.
 6. Pieces are ordered by their share of wins. Equal shares tie, and a piece with no comparisons is unranked.
 7. Nobody judges before the teacher closes the writing, and no piece is handed in or reworded while it's closed.
 8. Every verdict has a reason, with something in it that can be seen.
@@ -29,10 +29,17 @@ Added here:
 19. The order and every writer's feedback count exactly the verdicts that aren't struck out. Only the class's teacher strikes out or restores.
 20. Only an admin disables or enables an account.
 
+In a round of second drafts, which is a task too:
+
+21. A student is never told which of a classmate's drafts is the newer, or whose they are.
+22. Every pair is one writer's two drafts. No student is dealt their own drafts or a withheld draft, or judges one writer's drafts twice.
+23. Nothing done in a round changes the first task's pieces, order or feedback.
+
 ## Other rules
 **Accounts**
 - Anyone can create an account, and starts as a student. An admin makes teachers, and can teach too.
 - Teachers can invite students. Only admins list all the accounts or withdraw an invitation. Admins can demote or disable each other.
+- Any teacher may invite again a student who hasn't accepted. That replaces their name, and ends their link with a new one.
 - Teachers and admins can change their own names. Students can't.
 - A teacher who is made a student can't open the classes that they taught, until they're a teacher again.
 - An account can save 5,000 changes a day from the page.
@@ -72,3 +79,18 @@ Added here:
 - The teacher can hide a reason from the writers. Its verdict still counts.
 - The teacher can withhold a piece, such as one that names its writer. It's then dealt to nobody, unjudged pairs that have it are taken back, and its rivals' feedback leaves out its text. Its verdicts still count, and its writer is told.
 - Both still work in the checking, and after the feedback is shared.
+
+**Second drafts**
+- Once a task's feedback is shared, its teacher can start one round of second drafts. A task with no pieces can't have one, and nor can a round. A deleted round can be started again.
+- The round is a task of its own, which is marked as second drafts wherever it's listed. Each links to the other. It begins with a copy of the first task's title, prompt, question and limits, and later edits to one don't reach the other.
+- Only a student with a piece in the first task can hand in. Others are told why, aren't shown the writing as work to do, and may still judge. The teacher's count of who has handed in leaves them out.
+- The box starts with the first draft, and its feedback is on the same screen. Nothing is handed in until the writer hands it in.
+- A draft that's the same as the first, apart from white space at its ends, is refused. The round's word limit binds only the second draft.
+- A pair's sides are drawn by lot. A writer who didn't redraft has no pair, and no row in the order.
+- Among pairs that have been dealt equally, the app prefers one whose first draft the student hasn't met, and then draws lots. A pair that was taken back doesn't count as dealt.
+- A student has met a piece if, in the first task, they hold a pair with it, open or judged, or it faced their own in any verdict, even one that's struck out.
+- A student's goal counts only the pairs that they can get, up to the round's pairs each.
+- A first draft is withheld in the first task, and a second in the round. While either is, their pair is dealt to nobody, and the round tells their writer. Withholding either takes back the round's open pairs of them, and their verdicts still count. The writer can still redraft, and sees both drafts at every stage.
+- Writers are ordered by the share of verdicts that preferred their second draft, which the screen says is improvement, and not quality. The teacher also sees both drafts, the writer's present place in the first task, and the class's total. The download has the same rows.
+- The teacher's list of reasons says whose drafts each is about, and which draft won.
+- Once the round is shared, a writer sees their own tally, and each verdict's reason, which draft it preferred and which was A. They see nothing of anyone else's results.
