@@ -36,6 +36,12 @@ class Person:
             raise Refusal(export, reply) from None
 
 
+def signed_in(name):
+    person = Person()
+    person.call("account/sign_in", email=f"{name}@example.com", password=PASSWORD)
+    return person
+
+
 def eventually(attempt):
     deadline = time.monotonic() + 60
     while not (answer := attempt()):

@@ -4,7 +4,7 @@ each of its three stages. Ann, Bo and Cy wrote for all of them, and judged in th
 import shutil
 from pathlib import Path
 
-from built_server import PASSWORD, Person, serving
+from built_server import serving, signed_in
 
 UNJUDGED = [("Ann", None, 0, 0), ("Bo", None, 0, 0), ("Cy", None, 0, 0)]
 JUDGED = [("Bo", 1, 2, 2), ("Cy", 2, 1, 2), ("Ann", 3, 0, 2)]
@@ -12,12 +12,6 @@ ANNS_FEEDBACK = [
     {"rival": "Bells.", "own_side": "right", "won": False, "reason": "B beats A"},
     {"rival": "Crows.", "own_side": "right", "won": False},
 ]
-
-
-def signed_in(name):
-    person = Person()
-    person.call("account/sign_in", email=f"{name}@example.com", password=PASSWORD)
-    return person
 
 
 def state_of(task, teacher, ann):

@@ -1,0 +1,2 @@
+
+517704478 50441 90 2 5049
