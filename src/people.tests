@@ -104,6 +104,20 @@ test "a teacher invites a student from the page, and sees only their own student
   })
 }
 
+test "any teacher may invite again a student who hasn't accepted, which ends their first link"
+    with scenarios {
+  play(() => {
+    (admin, (eve, _), since) = (signed_in("admin"), invited("Eve", :teacher), checkpoint())
+    admin.send(Server.people.invite("Bo", "bo@example.com", :student))
+    (first_link, since_first) = (mailed_code("Bo", since), checkpoint())
+    eve.send(Server.people.invite("Bob", "bo@example.com", :student))
+    second_link = mailed_code("Bo", since_first)
+    expect anonymous().send(Server.reset.set_password(first_link, "a-password")) fails _
+    anonymous().send(Server.reset.set_password(second_link, "a-password"))
+    expect signed_in("Bo").send(Server.account.my_name()) == "Bob"
+  })
+}
+
 test "inviting a disabled student again doesn't let them back in" with scenarios {
   has_accepted = each(false, true)
   play(() => {
