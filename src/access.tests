@@ -43,6 +43,7 @@ test "a student can't tell what another member's email address is" with scenario
     task_id = room.set_task()
     _ = bo.send(Server.classes.join(room.code))
     expect bo.send(Server.classes.rename(room.id, Edit.of("Fiction", "Recess"))) fails _
+    expect bo.send(Server.writing_tasks.start_round(task_id)) fails _
     hand_in(bo, task_id, "Bells.")
     _ = (room.writer("Cy", task_id, "Crows."), room.writer("Di", task_id, "Dust."))
     room.move_to(task_id, :judging)
@@ -102,6 +103,7 @@ fn set_up_tasks(room: Room, name: Str, writers: [TestClient], judge: TestClient)
     room.teacher.send(Server.moderation.withhold_piece(task_id, piece_id, false))
     room.teacher.send(Server.moderation.hide_reason(task_id, verdict_id, false))
     room.strike(task_id, "judge-{name}", is_struck: false)
+    _ = room.teacher.send(Server.writing_tasks.start_round(task_id))
   }
 
   spare = room.teacher.send(Server.writing_tasks.one(room.set_task()))

@@ -146,6 +146,12 @@ pub fn Contest.without_di() -> Contest {
   Contest { room, id, ann, bo, cy, di }
 }
 
+// Shares the task if that's still to do, and returns its round of second drafts, at the writing.
+pub fn Contest.start_round(self) -> Contest {
+  @room.share(@id)
+  Contest { ..self, id: @room.teacher.send(Server.writing_tasks.start_round(@id)) }
+}
+
 // Returns a line for each comparison, such as "Lost to Bells. B beats A".
 pub fn feedback_of(writer: TestClient, task_id: Str) -> List<Text> {
   writer.send(Server.writing.feedback(task_id)).map(it => {

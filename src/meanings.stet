@@ -17,6 +17,9 @@ pub spec fn State.awaiting(self, task_id: Str, judge_id: Str) -> Dealt? {
 
 pub spec fn State.stage_of(self, task_id: Str) -> Stage? { @tasks.row(task_id)?.stage }
 
+// This is none unless the task is a round of second drafts.
+pub spec fn State.first_task_of(self, task_id: Str) -> Text? { @tasks.row(task_id)?.first_task_id }
+
 pub spec fn State.piece_by(self, task_id: Str, writer_id: Str) -> Text? {
   @authorship.row((task_id, writer_id))
 }

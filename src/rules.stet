@@ -76,6 +76,12 @@ pub State is saved_state.Stored {
     )
     proved require kept_pause
 
+    kept_rounds = tx.keeps_rule(
+      "a round redrafts one shared task of its class, which has pieces and isn't a round",
+      rounds_follow_a_shared_task(before, after),
+    )
+    proved require kept_rounds
+
     kept_not_own =
       tx.keeps_rule("nobody is dealt their own piece", pairs_leave_out_judge(before, after))
     proved require kept_not_own
@@ -218,6 +224,20 @@ fn sharing_is_final(before: State, after: State) -> Bool {
 fn sharing_follows_a_pause(before: State, after: State) -> Bool {
   after.tasks.all_changes(before.tasks, (_, old_task, new_task) => {
     new_task?.stage != :feedback or old_task?.stage is not some(:writing | :judging)
+  })
+}
+
+// The index on `tasks` keeps a task from having two rounds.
+fn rounds_follow_a_shared_task(before: State, after: State) -> Bool {
+  after.tasks.all_changes(before.tasks, (_, old_task, new_task) => {
+    task = new_task else return true
+    if old_task is some(earlier) { return task.first_task_id == earlier.first_task_id }
+    first_task_id = task.first_task_id else return true
+    before.tasks.get(first_task_id) is some(first)
+      and first.class_id == task.class_id
+      and first.stage == :feedback
+      and first.first_task_id is none
+      and before.pieces.count_under(first_task_id) > 0
   })
 }
 

@@ -54,12 +54,25 @@ pub EnrollmentIndexes is store.Indexes<(Text, Text), Enrollment> {
 
 pub type Stage = writing | judging | checking | feedback
 
-pub data Task { class_id: Text, brief: Brief, set_at: Moment, stage: Stage = :writing }
+// A task that has a `first_task_id` is a round, in which that task's writers hand in second drafts.
+pub data Task {
+  class_id: Text,
+  brief: Brief,
+  set_at: Moment,
+  stage: Stage = :writing,
+  first_task_id: Text? = none,
+}
 
-pub data TaskIndexes { class: store.Index<Text> }
+// A round is found by its class and its first task.
+pub data TaskIndexes { class: store.Index<Text>, round: store.Index<(Text, Text)> }
 
 pub TaskIndexes is store.Indexes<Text, Task> {
-  fn add_keys(edit self, _id: Text, task: Task) { @class.add(task.class_id) }
+  fn add_keys(edit self, _id: Text, task: Task) {
+    @class.add(task.class_id)
+    if task.first_task_id is some(first_task_id) {
+      @round.add_unique((task.class_id, first_task_id))
+    }
+  }
 }
 
 pub type PieceText = Text
@@ -110,6 +123,12 @@ pub type State {
 }
 
 pub State is store.Tables
+
+// The id of the task's round of second drafts, if it has one.
+pub fn State.round_of(self, task_id: Str) -> Text? {
+  class_id = try @tasks.read(task_id, task => task.class_id)
+  @tasks.find(it => it.round, (class_id, task_id))?.0
+}
 
 pub const database = saved_state.Database<State>.new()
 

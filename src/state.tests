@@ -155,6 +155,29 @@ test "feedback is shared only after the students' work has been stopped" {
     == "feedback is shared only after the students' work has been stopped"
 }
 
+fn round_of_task(first_task_id: Str, stage: Stage = :writing) -> Task {
+  Task { ..task_in("class", stage), first_task_id }
+}
+
+test "a round redrafts one shared task of its class, which has pieces and isn't a round" {
+  rule = "a round redrafts one shared task of its class, which has pieces and isn't a round"
+  var before = sample(:feedback)
+  expect broken_by("tess", before, db => db.tasks.put("round", round_of_task("task"))) is none
+  unshared = sample(each(:writing, :judging, :checking))
+  expect broken_by("tess", unshared, db => db.tasks.put("round", round_of_task("task"))) == rule
+
+  before.classes.insert("other", class_of("tess", "OTHER"))
+  elsewhere = Task { ..round_of_task("task"), class_id: "other" }
+  expect broken_by("tess", before, db => db.tasks.put("round", elsewhere)) == rule
+
+  before.tasks.insert("empty", task_in("class", :feedback))
+  before.tasks.insert("round", round_of_task("task", :feedback))
+  before.pieces.insert(("round", "A"), Piece { text: "Twice." })
+  first_id = each("empty", "round", "no such task")
+  expect broken_by("tess", before, db => db.tasks.put("new", round_of_task(first_id))) == rule
+  expect broken_by("tess", before, db => db.tasks.put("round", task_in("class", :feedback))) == rule
+}
+
 test "nobody is dealt their own piece" {
   expect broken_by("bo", sample(:judging), db => force_pair(edit db, "bo", "ac")) is none
   expect broken_by("bo", sample(:judging), db => force_pair(edit db, "bo", each("ab", "bc", "az")))

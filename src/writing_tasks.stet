@@ -6,7 +6,8 @@ import ./state { State, Task }
 
 pub type Stage = state.Stage
 
-// A task as everyone in its class may see it.
+// A task as everyone in its class may see it. A round of second drafts has a `first_task_id`, and
+// that task has its id as `round_id`.
 pub data TaskDetails {
   key id: Text,
   class_id: Text,
@@ -15,11 +16,13 @@ pub data TaskDetails {
   stage: Stage,
   set_at: Moment,
   is_teacher: Bool,
+  first_task_id: Text?,
+  round_id: Text?,
 }
 
 pub fn details(db: State, user: User, id: Str) -> TaskDetails {
   (task, member) = db.task_for(user, id)
-  Task { class_id, brief, set_at, stage } = task
+  Task { class_id, brief, set_at, stage, first_task_id } = task
   TaskDetails {
     id,
     class_id,
@@ -28,6 +31,8 @@ pub fn details(db: State, user: User, id: Str) -> TaskDetails {
     stage,
     set_at,
     is_teacher: member.is_teacher,
+    first_task_id,
+    round_id: db.round_of(id),
   }
 }
 
@@ -42,6 +47,48 @@ export mutation set(user: User, edit db: State, edit tx: Tx, class_id: Text, bri
   _ = db.taught_class(user, class_id)
   id = tx.new_id()
   db.tasks.insert(id, Task { class_id, brief, set_at: tx.now })
+  id
+}
+
+// Starts the task's round of second drafts, and returns its id.
+export mutation start_round(user: User, edit db: State, edit tx: Tx, task_id: Text) -> Text {
+  claim if succeeds {
+    (old db).teaches_task(user, task_id)
+      and (old db).tasks.row(task_id) is some(first)
+      and db.tasks.row(result) is some(round)
+      and round.first_task_id == task_id
+      and round.brief == first.brief
+      and round.stage == :writing
+  }
+
+  // No task gets a second round.
+  claim if succeeds {
+    every id: Text {
+      (old db).first_task_of(id) != task_id
+        or (old db).tasks.row(id)?.class_id != (old db).tasks.row(task_id)?.class_id
+    }
+  }
+
+  teacher = db.teacher(user, task_id)
+  Task { class_id, brief, stage, first_task_id, .. } = teacher.task
+  if first_task_id is not none {
+    fail calls.invalid("Second drafts can't be redrafted again.")
+  }
+
+  if stage is not :feedback {
+    fail calls.invalid("Share the feedback before second drafts begin.")
+  }
+
+  if db.piece_count(teacher) == 0 {
+    fail calls.invalid("Nobody handed in a piece, so there's nothing to redraft.")
+  }
+
+  if db.round_of(task_id) is not none {
+    fail calls.invalid("This task already has its round of second drafts.")
+  }
+
+  id = tx.new_id()
+  db.tasks.insert(id, Task { class_id, brief, set_at: tx.now, first_task_id: task_id })
   id
 }
 

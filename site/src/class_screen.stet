@@ -7,7 +7,7 @@ import ../../src/agenda { ListedTask }
 import ../../src/classes { ClassSummary }
 import ./layout { Field, Shell }
 import ./roster_panel { RosterPanel }
-import ./stages { StageBadge, StatusLine }
+import ./stages { RoundBadge, StageBadge, StatusLine }
 
 view ClassScreen(id: Text) at "/classes/{id}" in Shell {
   live summary = await Server.classes.one(id)
@@ -44,6 +44,7 @@ view TaskCard(listed: ListedTask) {
   <article class="card task-card">
     <div class="row">
       <h2><a href="/tasks/{@details.id}">{@details.brief.title}</a></h2>
+      <RoundBadge details={@details}/>
       <StageBadge stage={@details.stage}/>
     </div>
     <p class="excerpt">{@details.brief.prompt}</p>

@@ -6,7 +6,7 @@ import ../../src/account
 import ../../src/agenda { ListedTask }
 import ../../src/classes { ClassSummary }
 import ./layout { Field, Shell }
-import ./stages { StatusLine }
+import ./stages { RoundBadge, StatusLine }
 
 view HomeScreen() at "/" in Shell {
   live my_classes = await Server.classes.mine()
@@ -50,7 +50,11 @@ view ClassCard(summary: ClassSummary, latest: [ListedTask]) {
     <ul class="list">
       for listed in latest key listed.details.id {
         <li>
-          <div><a href="/tasks/{listed.details.id}">{listed.details.brief.title}</a></div>
+          <div>
+            <a href="/tasks/{listed.details.id}">{listed.details.brief.title}</a>
+            " "
+            <RoundBadge details={listed.details}/>
+          </div>
           <StatusLine status={listed.status}/>
         </li>
       }

@@ -1,6 +1,6 @@
 // How a task's stage and status are shown.
 import ../../src/agenda { Status }
-import ../../src/writing_tasks { Stage }
+import ../../src/writing_tasks { Stage, TaskDetails }
 
 table label_of(stage: Stage) -> Str {
   :writing  => "Writing"
@@ -18,6 +18,17 @@ pub view StageBadge(stage: Stage) {
   >
     {label_of(stage)}
   </span>
+}
+
+// A round begins with its first task's title, so this goes wherever a title does.
+pub view RoundBadge(details: TaskDetails) {
+  if details.first_task_id is not none { <span class="badge">"Second drafts"</span> }
+}
+
+// For where there's no room for the badge.
+pub fn full_title(details: TaskDetails) -> Text {
+  title = details.brief.title
+  if details.first_task_id is none { title } else { "{title} (second drafts)" }
 }
 
 pub view StageTrack(current: Stage) {

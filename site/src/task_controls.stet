@@ -41,6 +41,16 @@ pub view TaskControls(details: TaskDetails) {
     }
   }
 
+  action start_round() {
+    skip if running
+
+    detail = "Writers can redraft their pieces straight away. Readers will then compare each writer's two drafts, without being told which is newer."
+    if await dialog.confirm("Start second drafts?", detail, accept: "Start the round") {
+      id = await Server.writing_tasks.start_round(details.id)
+      router.push("/tasks/{id}")
+    }
+  }
+
   action delete() {
     skip if running
 
@@ -58,6 +68,8 @@ pub view TaskControls(details: TaskDetails) {
       <button class="primary" on.click={end_judging()}>"End the judging"</button>
     } else if details.stage is :checking {
       <button class="primary" on.click={share_feedback()}>"Share the feedback"</button>
+    } else if details.first_task_id is none and details.round_id is none {
+      <button class="primary" on.click={start_round()}>"Start second drafts"</button>
     }
     <menus.Menu class="icon" aria-label="Task options">
       view label() { <Icon name={icons.ellipsis}/> }

@@ -2,25 +2,26 @@
 import icons { Icon }
 import ../../src/briefs { Brief }
 import ../../src/writing
-import ../../src/writing_tasks
+import ../../src/writing_tasks { TaskDetails }
 import ./feedback { Feedback }
 import ./judging_bench { JudgingBench }
 import ./layout { Shell }
 import ./results_board { ResultsBoard }
-import ./stages { StageTrack }
+import ./stages { RoundBadge, StageTrack, full_title }
 import ./task_controls { TaskControls }
 import ./writing_desk { WritingDesk }
 
 view TaskScreen(id: Text) at "/tasks/{id}" in Shell {
   live details = await Server.writing_tasks.one(id)
 
-  <title>{@details.brief.title}</title>
+  <title>{full_title(@details)}</title>
   <header>
     <hgroup>
       <a class="back" href="/classes/{@details.class_id}">
         <Icon name={icons.arrow_left}/>{@details.class_name}
       </a>
       <h1>{@details.brief.title}</h1>
+      <RoundLink details={@details}/>
     </hgroup>
     <StageTrack current={@details.stage}/>
     if @details.is_teacher { <TaskControls details={@details}/> }
@@ -36,6 +37,14 @@ view TaskScreen(id: Text) at "/tasks/{id}" in Shell {
       :checking => <CheckingNotice/>
       :feedback => <Feedback task_id={id}/>
     }
+  }
+}
+
+view RoundLink(details: TaskDetails) {
+  if details.first_task_id is some(id) {
+    <p class="row"><RoundBadge details={details}/><a href="/tasks/{id}">"Go to the first task"</a></p>
+  } else if details.round_id is some(id) {
+    <p><a href="/tasks/{id}">"Go to the second drafts"</a></p>
   }
 }
 
