@@ -7,6 +7,7 @@ pub type Status =
   | pieces_in(Int)
   | verdicts_in(Int)
   | to_write
+  | no_first_draft
   | handed_in
   | to_judge(Int)
   | done_judging
@@ -50,6 +51,8 @@ fn teacher_status(db: State, teacher: Teacher) -> Status {
 fn student_status(db: State, student: Student) -> Status {
   has_piece = db.own_piece(student) is not none
   match student.task.stage {
+    :writing if student.task.first_task_id is not none and db.own_first_draft(student) is none =>
+      :no_first_draft
     :writing => if has_piece { :handed_in } else { :to_write }
     :judging => {
       progress = db.own_progress(student)

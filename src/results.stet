@@ -34,7 +34,14 @@ pub data ListedVerdict {
   is_struck: Bool,
 }
 
-pub data StudentProgress { key id: Text, name: Text, has_handed_in: Bool, judged: Int, goal: Int }
+pub data StudentProgress {
+  key id: Text,
+  name: Text,
+  may_hand_in: Bool,
+  has_handed_in: Bool,
+  judged: Int,
+  goal: Int,
+}
 
 pub Standing is fields.Fields
 pub ListedVerdict is fields.Fields
@@ -132,6 +139,7 @@ export query students(user: User, db: State, task_id: Text) -> List<StudentProgr
   db.class_progress(teacher).map(((id, progress)) => StudentProgress {
     id,
     name: name_of(db, id),
+    may_hand_in: db.may_hand_in(teacher, id),
     has_handed_in: writer_ids.has(id),
     judged: progress.judged,
     goal: progress.goal,

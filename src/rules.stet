@@ -82,6 +82,12 @@ pub State is saved_state.Stored {
     )
     proved require kept_rounds
 
+    kept_redrafts = tx.keeps_rule(
+      "a second draft stays tied to its writer's own first draft",
+      second_drafts_follow_own_first(before, after, tx),
+    )
+    proved require kept_redrafts
+
     kept_not_own =
       tx.keeps_rule("nobody is dealt their own piece", pairs_leave_out_judge(before, after))
     proved require kept_not_own
@@ -238,6 +244,21 @@ fn rounds_follow_a_shared_task(before: State, after: State) -> Bool {
       and first.stage == :feedback
       and first.first_task_id is none
       and before.pieces.count_under(first_task_id) > 0
+  })
+}
+
+fn State.first_task_id(self, task_id: Str) -> Text? {
+  try @tasks.read(task_id, task => task.first_task_id)
+}
+
+// Only its writer can add a piece, so that's who is making the change.
+fn second_drafts_follow_own_first(before: State, after: State, tx: saved_state.Tx) -> Bool {
+  after.pieces.all_changes(before.pieces, (key, old_piece, new_piece) => {
+    piece = new_piece else return true
+    if old_piece is some(earlier) { return piece.first_draft_id == earlier.first_draft_id }
+    first_task_id = before.first_task_id(key.0) else return piece.first_draft_id is none
+    piece.first_draft_id is not none
+      and piece.first_draft_id == before.authorship.get((first_task_id, tx.user_id))
   })
 }
 

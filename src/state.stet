@@ -79,8 +79,9 @@ pub type PieceText = Text
   where word_count(it) > 0 and it.char_count() <= 20_000,
     "Write something, in up to 20,000 characters."
 
-// A piece doesn't say who wrote it, so code that shows one has no name to give away.
-pub data Piece { text: PieceText, is_withheld: Bool = false }
+// A piece doesn't say who wrote it, so code that shows one has no name to give away. A
+// round's piece is a second draft, and names the piece in the first task that it redrafts.
+pub data Piece { text: PieceText, is_withheld: Bool = false, first_draft_id: Text? = none }
 
 type Pieces = store.Table<(Text, Text), Piece>  // by task and id
 

@@ -178,6 +178,32 @@ test "a round redrafts one shared task of its class, which has pieces and isn't 
   expect broken_by("tess", before, db => db.tasks.put("round", task_in("class", :feedback))) == rule
 }
 
+// A second draft's id is its writer's first letter, as a capital.
+fn redraft(edit db: State, writer_id: Str, first_draft_id: Text?) {
+  id = writer_id[..1].upper_ascii()
+  db.pieces.put(("round", id), Piece { text: "Twice.", first_draft_id })
+  db.authorship.put(("round", writer_id), id)
+}
+
+// Ann and Bo have redrafted, Cy hasn't, and Di has no first draft.
+fn round_sample(stage: Stage) -> State {
+  var db = sample(:feedback)
+  enroll(edit db, "di")
+  db.tasks.insert("round", round_of_task("task", stage))
+  redraft(edit db, "ann", "a")
+  redraft(edit db, "bo", "b")
+  db
+}
+
+test "a second draft stays tied to its writer's own first draft" {
+  rule = "a second draft stays tied to its writer's own first draft"
+  before = round_sample(:writing)
+  expect broken_by("cy", before, db => redraft(edit db, "cy", "c")) is none
+  writer_id = each("ann", "cy", "di")
+  expect broken_by(writer_id, before, db => redraft(edit db, writer_id, "b")) == rule
+  expect broken_by(writer_id, before, db => redraft(edit db, writer_id, none)) == rule
+}
+
 test "nobody is dealt their own piece" {
   expect broken_by("bo", sample(:judging), db => force_pair(edit db, "bo", "ac")) is none
   expect broken_by("bo", sample(:judging), db => force_pair(edit db, "bo", each("ab", "bc", "az")))

@@ -12,12 +12,25 @@ pub fn State.own_piece(self, student: Student) -> Piece? {
   @pieces.get((student.task_id, try @own_piece_id(student)))
 }
 
+fn State.own_first_draft_id(self, student: Student) -> Text? {
+  @authorship.get((try student.task.first_task_id, student.id))
+}
+
+// In a round, this is the student's piece in the first task.
+pub fn State.own_first_draft(self, student: Student) -> Piece? {
+  @pieces.get((try student.task.first_task_id, try @own_first_draft_id(student)))
+}
+
 pub fn State.save_piece(edit self, edit tx: saved_state.Tx, student: Student, text: PieceText) {
   if @own_piece_id(student) is some(id) {
     @pieces.put((student.task_id, id), Piece { ..@piece(student.task_id, id), text })
   } else {
     new_id = tx.new_id()
-    @pieces.insert((student.task_id, new_id), Piece { text })
+    @pieces.insert((student.task_id, new_id), Piece {
+      text,
+      first_draft_id: @own_first_draft_id(student),
+    })
+
     @authorship.insert((student.task_id, student.id), new_id)
   }
 }

@@ -23,6 +23,12 @@ pub fn State.signed_pieces(self, teacher: Teacher) -> List<SignedPiece> {
 
 pub fn State.piece_count(self, teacher: Teacher) -> Int { @pieces.count_under(teacher.task_id) }
 
+// A round is only for those who have a piece in its first task.
+pub fn State.may_hand_in(self, teacher: Teacher, student_id: Str) -> Bool {
+  first_task_id = teacher.task.first_task_id else return true
+  @authorship.has((first_task_id, student_id))
+}
+
 pub fn State.has_dealt_pairs(self, teacher: Teacher) -> Bool {
   @comparisons.count_under(teacher.task_id) > 0
 }

@@ -1,8 +1,9 @@
 // A student's own piece, and what readers made of it.
 import calls { Edit }
+import unicode
 import server/backend { Tx, User }
 import ../share/words { is_visible, word_count }
-import ./state { PieceText, State, counts_against, counts_for }
+import ./state { Piece, PieceText, State, counts_against, counts_for }
 
 pub type Outcome = state.Outcome
 
@@ -46,14 +47,28 @@ export mutation hand_in(
     db.tasks.row(task_id) is some(task) and word_count(result) <= task.brief.word_limit
   }
 
+  // A round takes only a new version of the student's own piece in the first task.
+  claim if succeeds and db.first_task_of(task_id) is some(first_task_id) {
+    db.handed_in_by(first_task_id, user.id) is some(first)
+      and unicode.trim(first.text) != unicode.trim(result)
+  }
+
   student = db.student(user, task_id)
   if student.task.stage is not :writing {
     fail calls.invalid("Your teacher has closed the writing, so this wasn't handed in.")
   }
 
   typed = change.over(db.own_piece(student)?.text else "")
+  if student.task.first_task_id is not none { check_redrafts(typed, db.own_first_draft(student)) }
   db.save_piece(edit tx, student, within_limit(typed, student.task.brief.word_limit))
   typed
+}
+
+fn check_redrafts(typed: Str, first_draft: Piece?) {
+  first = first_draft else fail calls.forbidden("This round is for those who wrote a first draft.")
+  if unicode.trim(typed) == unicode.trim(first.text) {
+    fail calls.invalid("That's the same as your first draft. Change something, and hand it in.")
+  }
 }
 
 fn within_limit(typed: Text, word_limit: Int) -> PieceText {

@@ -35,3 +35,11 @@ with serving():
         "Left at checking": ("checking", JUDGED, ["Di"] * 3, []),
         "Left at feedback": ("feedback", JUDGED, ["Di"] * 3, ANNS_FEEDBACK),
     }, loaded
+    assert not any(task.get("first_task_id") or task.get("round_id") for task in tasks), tasks
+
+    # A round's box starts with what own_piece gives for its first task.
+    shared_id = next(task["id"] for task in tasks if task["stage"] == "feedback")
+    round_id = teacher.call("writing_tasks/start_round", task_id=shared_id)
+    first_task_id = ann.call("writing_tasks/one", task_id=round_id)["first_task_id"]
+    assert ann.call("writing/own_piece", task_id=first_task_id)["text"] == "Apples."
+    ann.call("writing/hand_in", task_id=round_id, change={"was": "", "now": "Ripe apples."})

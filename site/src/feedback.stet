@@ -3,7 +3,7 @@ import icons { Icon }
 import ../../src/writing { Outcome }
 import ./judging_bench { letter_of }
 
-pub view Feedback(task_id: Text) {
+pub view Feedback(task_id: Text, piece_label: Str = "Your piece") {
   live piece = Server.writing.own_piece(task_id)
   live outcomes = Server.writing.feedback(task_id)
 
@@ -14,7 +14,7 @@ pub view Feedback(task_id: Text) {
       <Tally outcomes={outcomes}/>
       <div class="halves">
         <article class="paper stack own-piece">
-          <h3 class="eyebrow">"Your piece"</h3>
+          <h3 class="eyebrow">{piece_label}</h3>
           <p class="prose">{piece.text}</p>
         </article>
         <div class="stack">

@@ -79,7 +79,8 @@ view Totals(
 
   <dl class="stats">
     <div>
-      <dt>"Handed in"</dt><dd>"{students.count(it => it.has_handed_in)} of {students.size}"</dd>
+      <dt>"Handed in"</dt>
+      <dd>"{students.count(it => it.has_handed_in)} of {students.count(it => it.may_hand_in)}"</dd>
     </div>
     if not is_writing {
       <div>

@@ -128,7 +128,13 @@ pub view StudentTable(students: List<StudentProgress>, emails: Map<Text, Text>, 
           text="{student.judged} of {student.goal}"
         />
         else => <span class="status" class.success={student.has_handed_in}>
-          if student.has_handed_in { "Handed in" } else { "Not handed in" }
+          if student.has_handed_in {
+            "Handed in"
+          } else if not student.may_hand_in {
+            "No first draft"
+          } else {
+            "Not handed in"
+          }
         </span>
       }
     }

@@ -52,6 +52,7 @@ pub view StatusLine(status: Status) {
       :pieces_in(count) => "{count.with_noun("piece", "pieces")} in"
       :verdicts_in(count) => "{count.with_noun("verdict", "verdicts")}"
       :to_write => "Write your piece"
+      :no_first_draft => "For those who wrote a first draft"
       :handed_in => "Handed in"
       :to_judge(count) => "{count.with_noun("pair", "pairs")} to judge"
       :done_judging => "Nothing left to judge"

@@ -9,7 +9,7 @@ import ./layout { Shell }
 import ./results_board { ResultsBoard }
 import ./stages { RoundBadge, StageTrack, full_title }
 import ./task_controls { TaskControls }
-import ./writing_desk { WritingDesk }
+import ./writing_desk { RedraftingDesk, WritingDesk }
 
 view TaskScreen(id: Text) at "/tasks/{id}" in Shell {
   live details = await Server.writing_tasks.one(id)
@@ -32,7 +32,11 @@ view TaskScreen(id: Text) at "/tasks/{id}" in Shell {
   } else {
     <WithheldNotice task_id={id}/>
     match @details.stage {
-      :writing => <WritingDesk details={@details}/>
+      :writing => if @details.first_task_id is some(first_task_id) {
+        <RedraftingDesk details={@details} first_task_id={first_task_id}/>
+      } else {
+        <WritingDesk details={@details}/>
+      }
       :judging => <JudgingBench details={@details}/>
       :checking => <CheckingNotice/>
       :feedback => <Feedback task_id={id}/>
@@ -42,7 +46,9 @@ view TaskScreen(id: Text) at "/tasks/{id}" in Shell {
 
 view RoundLink(details: TaskDetails) {
   if details.first_task_id is some(id) {
-    <p class="row"><RoundBadge details={details}/><a href="/tasks/{id}">"Go to the first task"</a></p>
+    <p class="row">
+      <RoundBadge details={details}/><a href="/tasks/{id}">"Go to the first task"</a>
+    </p>
   } else if details.round_id is some(id) {
     <p><a href="/tasks/{id}">"Go to the second drafts"</a></p>
   }
