@@ -65,10 +65,10 @@ pub fn Room.remove(self, name: Str) {
   @teacher.send(Server.roster.set_removed(@id, @id_of(name), true))
 }
 
-pub fn Room.withhold(self, task_id: Str, text: Str) {
+pub fn Room.withhold(self, task_id: Str, text: Str, is_withheld: Bool = true) {
   standings = @teacher.send(Server.results.order(task_id))
   piece = standings.first_where(it => it.text == text) else panic("no piece says that")
-  @teacher.send(Server.moderation.withhold_piece(task_id, piece.id, true))
+  @teacher.send(Server.moderation.withhold_piece(task_id, piece.id, is_withheld))
 }
 
 pub fn Room.hide(self, task_id: Str, reason: Str, is_hidden: Bool = true) {
@@ -150,6 +150,57 @@ pub fn Contest.without_di() -> Contest {
 pub fn Contest.start_round(self) -> Contest {
   @room.share(@id)
   Contest { ..self, id: @room.teacher.send(Server.writing_tasks.start_round(@id)) }
+}
+
+// By the first draft's first letter.
+pub table second_draft_of(letter: Str) -> Str {
+  "A"  => "Ripe apples."
+  "B"  => "Loud bells."
+  "C"  => "Black crows."
+  else => "Fine dust."
+}
+
+// Has the writers with these first letters redraft, and returns the round at the judging.
+pub fn Contest.redrafted(self, letters: Str) -> Contest {
+  round = @start_round()
+  for (letter, writer) in [("A", copy @ann), ("B", copy @bo), ("C", copy @cy), ("D", copy @di)] {
+    if letters.contains(letter) { hand_in(writer, round.id, second_draft_of(letter)) }
+  }
+
+  @room.move_to(round.id, :judging)
+  round
+}
+
+// Returns the first letter of the writer whose two drafts these are.
+pub fn whose_drafts(pair: judging.ShownPair) -> Text {
+  if pair.left == second_draft_of(pair.right[..1]) and not pair.right.contains(" ") {
+    return pair.right[..1]
+  }
+
+  expect pair.right == second_draft_of(pair.left[..1]) and not pair.left.contains(" ")
+  pair.left[..1]
+}
+
+// Has a student judge all of their pairs in a round, and prefer the second drafts of the writers in
+// `improved`. Returns the reasons that they gave, such as "Di on B: second", in order.
+pub fn judge_drafts(student: TestClient, round_id: Str, improved: Str) -> List<Text> {
+  var reasons = List<Text>()
+  name = student.send(Server.account.my_name())
+  while next_pair(student, round_id) is some(pair) {
+    letter = whose_drafts(pair)
+    is_better = improved.contains(letter)
+    side: judging.Side = if is_better == (pair.left == second_draft_of(letter)) {
+      :left
+    } else {
+      :right
+    }
+
+    reason = "{name} on {letter}: {if is_better { "second" } else { "first" }}"
+    student.send(Server.judging.judge(round_id, pair.id, side, reason))
+    reasons.push(reason)
+  }
+
+  reasons.sorted()
 }
 
 // Returns a line for each comparison, such as "Lost to Bells. B beats A".

@@ -36,8 +36,13 @@ fn State.progress(self, task_id: Str, brief: Brief, student_id: Str) -> Progress
     (result.judged < result.goal) == @has_more_to_judge(task_id, student_id)
   }
 
-  (pieces, judge) = (pieces_in_play(@pieces, task_id), @as_judge(task_id, student_id))
-  (dealt, left) = (judge.dealt.size, pairing.count_left(pieces, judge))
+  judge = @as_judge(task_id, student_id)
+  dealt = judge.dealt.size
+  left: Int = match @first_task_id(task_id) {
+    none => pairing.count_left(pieces_in_play(@pieces, task_id), judge)
+    some(first_task_id) => @drafts_left(task_id, first_task_id, student_id).size
+  }
+
   prove left >= 0 and (left > 0) == @has_pair_left(task_id, student_id)
   rows = @dealt_to(task_id, student_id)
   judged = rows.count(it => it.1.verdict is not none)
@@ -73,13 +78,23 @@ pub fn State.deal(edit self, edit tx: saved_state.Tx, student: Student) {
   (first, second) = @draw_pair(student.task_id, student.id, edit rng) else return
 
   // A pair's first piece is the one that was handed in first, which the sides mustn't give away.
-  comparison = Comparison { id: tx.new_id(), is_first_on_left: rng.chance(0.5) }
+  var is_first_on_left = rng.chance(0.5)
+  if student.task.first_task_id is some(first_task_id) {
+    (older, newer) = (@piece(first_task_id, first), @piece(student.task_id, second))
+    is_first_on_left = puts_first_draft_left(older.text, newer.text, is_first_on_left)
+  }
+
+  comparison = Comparison { id: tx.new_id(), is_first_on_left }
   @comparisons.insert((student.task_id, student.id, first, second), comparison)
 }
 
 fn State.draw_pair(self, task_id: Str, judge_id: Str, edit rng: random.Rng) -> Pair? {
   claim (result is not none) == @has_pair_left(task_id, judge_id)
   claim if result is some((first, second)) { @is_least_seen(task_id, judge_id, first, second) }
+
+  if @first_task_id(task_id) is some(first_task_id) {
+    return @draw_drafts(task_id, first_task_id, judge_id, edit rng)
+  }
 
   var pieces = pieces_in_play(@pieces, task_id)
   rng.shuffle(edit pieces)

@@ -45,7 +45,27 @@ pub spec fn State.has_open_pair(self, task_id: Str, judge_id: Str) -> Bool {
   }
 }
 
+// Whether `b` is the second draft of `a`, and neither is withheld.
+spec fn are_drafts_in_play(
+  pieces: Pieces,
+  round_id: Str,
+  first_task_id: Str,
+  a: Text,
+  b: Text,
+) -> Bool {
+  pieces.row((round_id, b))?.first_draft_id == a
+    and pieces.row((round_id, b))?.is_withheld == false
+    and pieces.row((first_task_id, a))?.is_withheld == false
+}
+
 pub spec fn State.may_be_dealt(self, task_id: Str, judge_id: Str, a: Text, b: Text) -> Bool {
+  if @first_task_of(task_id) is some(first_task_id) {
+    return are_drafts_in_play(@pieces, task_id, first_task_id, a, b)
+      and @piece_by(first_task_id, judge_id) != a
+      and @piece_by(task_id, judge_id) != b
+      and @comparisons.row((task_id, judge_id, a, b)) is none
+  }
+
   a < b
     and @pieces.row((task_id, a))?.is_withheld == false
     and @pieces.row((task_id, b))?.is_withheld == false
@@ -75,11 +95,31 @@ spec fn State.showings(self, task_id: Str, piece_id: Str) -> Int {
     .count(it => it.0.0 == task_id and (it.0.2 == piece_id or it.0.3 == piece_id))
 }
 
+// Whether the student holds a pair that has the piece, or it faced their own in a verdict.
+spec fn State.has_met(self, task_id: Str, student_id: Str, piece_id: Str) -> Bool {
+  own_id = @piece_by(task_id, student_id)
+  any key: ComparisonKey {
+    key.0 == task_id
+      and (key.2 == piece_id or key.3 == piece_id)
+      and @comparisons.row(key) is some(row)
+      and (key.1 == student_id
+        or (row.verdict is not none and (own_id == key.2 or own_id == key.3)))
+  }
+}
+
+// In a round, a second draft is seen once each time that its pair is dealt. Of pairs that are level
+// there, one whose first draft the student has met never goes before one that they haven't.
 spec fn State.is_least_seen(self, task_id: Str, judge_id: Str, first: Text, second: Text) -> Bool {
   @may_be_dealt(task_id, judge_id, first, second) and every a: Text, b: Text {
     if @may_be_dealt(task_id, judge_id, a, b) {
-      @showings(task_id, first) + @showings(task_id, second)
-        <= @showings(task_id, a) + @showings(task_id, b)
+      match @first_task_of(task_id) {
+        none => @showings(task_id, first) + @showings(task_id, second)
+          <= @showings(task_id, a) + @showings(task_id, b)
+        some(first_task_id) => (
+          @showings(task_id, second),
+          @has_met(first_task_id, judge_id, first),
+        ) <= (@showings(task_id, b), @has_met(first_task_id, judge_id, a))
+      }
     }
   }
 }
@@ -108,13 +148,22 @@ pub spec fn piece_facing(side: Side, dealt: Dealt) -> Text {
   piece_on(if side is :left { :right } else { :left }, dealt)
 }
 
+// In a round, the pair's first piece is in the first task.
+spec fn State.text_on(self, side: Side, dealt: Dealt) -> Text? {
+  is_first = (side is :left) == dealt.1.is_first_on_left
+  match @first_task_of(dealt.0.0) {
+    some(first_task_id) if is_first => @text_of(first_task_id, piece_on(side, dealt))
+    else => @text_of(dealt.0.0, piece_on(side, dealt))
+  }
+}
+
 // Whether `shown` is the pair `dealt` with each piece on its own side, or there's neither.
 pub spec fn State.shows(self, shown: ShownPair?, dealt: Dealt?) -> Bool {
   row = dealt else return shown is none
   shown is some(pair)
     and pair.id == row.1.id
-    and @text_of(row.0.0, piece_on(:left, row)) == pair.left
-    and @text_of(row.0.0, piece_on(:right, row)) == pair.right
+    and @text_on(:left, row) == pair.left
+    and @text_on(:right, row) == pair.right
 }
 
 pub spec fn is_won_by(piece_id: Str, dealt: Dealt) -> Bool {

@@ -7,7 +7,7 @@ pub type Pair = (Text, Text)
 // `dealt` has the pairs that this student has had already.
 pub data Judge { own_piece: Text?, dealt: List<Pair> }
 
-fn times_seen(dealt: [Pair], piece: Str) -> Int {
+pub fn times_seen(dealt: [Pair], piece: Str) -> Int {
   dealt.count(pair => pair.0 == piece or pair.1 == piece)
 }
 

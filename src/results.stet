@@ -4,7 +4,7 @@ import unicode
 import server/backend { User }
 import ./account { name_of }
 import ./ranking { Score, has_greater_share }
-import ./state { Dealt, SignedVerdict, State, is_lost_by, is_won_by }
+import ./state { Dealt, SignedPiece, SignedVerdict, State, is_lost_by, is_won_by }
 
 // `place` and `percent` are none for a piece that's unranked.
 pub data Standing {
@@ -107,7 +107,7 @@ export query verdicts(user: User, db: State, task_id: Text) -> List<ListedVerdic
   claim if succeeds { lists_each_verdict(db, task_id, result) }
 
   teacher = db.teacher(user, task_id)
-  writers = Map.of(db.signed_pieces(teacher), it => (it.id, name_of(db, it.writer_id)))
+  writers = writers_by_piece(db, db.signed_pieces(teacher))
   signed = newest_first(db.signed_verdicts(teacher))
   prove state.are_verdicts_of(signed, db.dealt_in(task_id))
   signed.map(verdict => ListedVerdict {
@@ -122,6 +122,18 @@ export query verdicts(user: User, db: State, task_id: Text) -> List<ListedVerdic
     is_hidden: verdict.is_hidden,
     is_struck: verdict.is_struck,
   })
+}
+
+// In a round, this has each second draft's first draft too.
+fn writers_by_piece(db: State, pieces: [SignedPiece]) -> Map<Text, Text> {
+  var writers = Map<Text, Text>()
+  for signed in pieces {
+    name = name_of(db, signed.writer_id)
+    writers[signed.id] = name
+    if signed.piece.first_draft_id is some(id) { writers[id] = name }
+  }
+
+  writers
 }
 
 fn newest_first(take signed: List<SignedVerdict>) -> List<SignedVerdict> {

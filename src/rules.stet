@@ -247,10 +247,6 @@ fn rounds_follow_a_shared_task(before: State, after: State) -> Bool {
   })
 }
 
-fn State.first_task_id(self, task_id: Str) -> Text? {
-  try @tasks.read(task_id, task => task.first_task_id)
-}
-
 // Only its writer can add a piece, so that's who is making the change.
 fn second_drafts_follow_own_first(before: State, after: State, tx: saved_state.Tx) -> Bool {
   after.pieces.all_changes(before.pieces, (key, old_piece, new_piece) => {
@@ -268,20 +264,25 @@ fn pairs_leave_out_judge(before: State, after: State) -> Bool {
   after.comparisons.all_changes(before.comparisons, (key, old_comparison, _) => {
     if old_comparison is not none { return true }
     (task_id, judge_id, first, second) = key
-    own = after.authorship.get((task_id, judge_id))
-    own != first
-      and own != second
-      and after.pieces.has((task_id, first))
+    home = after.first_task_id(task_id) else task_id
+    after.authorship.get((home, judge_id)) != first
+      and after.authorship.get((task_id, judge_id)) != second
+      and after.pieces.has((home, first))
       and after.pieces.has((task_id, second))
   })
 }
 
-// A pair has only one key, since its ids are in order, and the verdict under that key is final.
+// A pair has only one key, and the verdict under that key is final. Its ids are in order, or in a
+// round they're a second draft's own first draft and then that second draft.
 fn pairs_are_judged_once(before: State, after: State) -> Bool {
   after.comparisons.all_changes(before.comparisons, (key, old_comparison, new_comparison) => {
-    (_, _, first, second) = key
-    earlier = old_comparison else return first < second
-    earlier.verdict is none or earlier.verdict == new_comparison?.verdict
+    if old_comparison is some(earlier) {
+      return earlier.verdict is none or earlier.verdict == new_comparison?.verdict
+    }
+
+    (task_id, _, first, second) = key
+    if after.first_task_id(task_id) is none { return first < second }
+    after.pieces.get((task_id, second))?.first_draft_id == first
   })
 }
 
@@ -334,8 +335,9 @@ fn State.is_withheld(self, task_id: Str, piece_id: Str) -> Bool {
 fn withheld_pieces_are_out_of_play(before: State, after: State) -> Bool {
   none_is_dealt = after.comparisons.all_changes(before.comparisons, (key, old_comparison, _) => {
     (task_id, _, first, second) = key
+    home = after.first_task_id(task_id) else task_id
     old_comparison is not none
-      or not (after.is_withheld(task_id, first) or after.is_withheld(task_id, second))
+      or not (after.is_withheld(home, first) or after.is_withheld(task_id, second))
   })
 
   none_is_dealt and after.pieces.all_changes(before.pieces, (key, old_piece, new_piece) => {

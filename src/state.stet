@@ -5,6 +5,7 @@ part anonymity
 part dealing
 part lemmas
 part meanings
+part round_dealing
 part rules
 part student_access
 part teacher_access
@@ -91,7 +92,7 @@ pub type Reason = Text
 pub data Verdict { first_won: Bool, reason: Reason }
 
 // The task, the judge, and the pair's first and second piece. So a judge has room for only one
-// verdict on each pair.
+// verdict on each pair. In a round, the pieces are a first draft and its second draft.
 pub type ComparisonKey = (Text, Text, Text, Text)
 
 // A pair that has been dealt to a student. They know it only by its `id`, and never learn a
@@ -124,6 +125,11 @@ pub type State {
 }
 
 pub State is store.Tables
+
+// This is none unless the task is a round.
+fn State.first_task_id(self, task_id: Str) -> Text? {
+  try @tasks.read(task_id, task => task.first_task_id)
+}
 
 // The id of the task's round of second drafts, if it has one.
 pub fn State.round_of(self, task_id: Str) -> Text? {

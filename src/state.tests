@@ -217,6 +217,23 @@ test "nobody judges a pair twice" {
   expect broken_by("ann", judged_sample(), db => db.comparisons.remove(key_of("ann", "bc"))) == rule
 }
 
+fn force_drafts(edit db: State, judge_id: Str, pair: Str) {
+  db.comparisons.put(("round", judge_id, pair[..1], pair[1..]), Comparison {
+    id: "id",
+    is_first_on_left: true,
+  })
+}
+
+test "a round's pair is one classmate's first draft and then their second" {
+  before = round_sample(:judging)
+  (not_for_ann, mixed) = (each("aA", "aB", "bA", "Bb", "bc"), each("aB", "cB"))
+  expect broken_by("ann", before, db => force_drafts(edit db, "ann", "bB")) is none
+  expect broken_by("ann", before, db => force_drafts(edit db, "ann", not_for_ann))
+    == "nobody is dealt their own piece"
+  expect broken_by("di", before, db => force_drafts(edit db, "di", mixed))
+    == "nobody judges a pair twice"
+}
+
 test "students judge only for themselves, while the judging is open" {
   rule = "students judge only for themselves, while the judging is open"
   expect broken_by("ann", dealt_sample(), db => force_pair(edit db, "ann", "bc", true)) is none

@@ -57,12 +57,9 @@ pub fn State.open_pair(self, student: Student) -> ShownPair? {
 
   ((task_id, _, first, second), comparison) =
     try @dealt_to(student.task_id, student.id).first_where(it => it.1.verdict is none)
-  (left, right) = if comparison.is_first_on_left { (first, second) } else { (second, first) }
-  ShownPair {
-    id: comparison.id,
-    left: @piece(task_id, left).text,
-    right: @piece(task_id, right).text,
-  }
+  (a, b) = (@piece(@home_of_first(task_id), first).text, @piece(task_id, second).text)
+  (left, right) = if comparison.is_first_on_left { (a, b) } else { (b, a) }
+  ShownPair { id: comparison.id, left, right }
 }
 
 pub fn State.give_verdict(
@@ -111,7 +108,8 @@ pub fn State.give_verdict(
 // ## Feedback
 
 // All that a writer is told of a comparison. The rival's text is none if the teacher has withheld
-// it, and so is a reason that they've hidden.
+// it, and so is a reason that they've hidden. In a round there's no rival, and this says how the
+// second draft did against the writer's own first.
 pub data Outcome { rival: Text?, own_side: Side, won: Bool, reason: Text? }
 
 // The verdicts that count for or against the student's piece, once the teacher has shared them.
@@ -199,11 +197,11 @@ fn outcome_of(key: ComparisonKey, comparison: Comparison, pieces: Pieces, own_id
   if comparison.is_struck or (own_id != first and own_id != second) { return none }
   verdict = try comparison.verdict
   rival_id = if own_id == first { second } else { first }
-  rival = pieces.get((task_id, rival_id)) else panic("a piece is never removed")
+  rival = pieces.get((task_id, rival_id))  // A round doesn't have its first drafts.
   left = if comparison.is_first_on_left { first } else { second }
   winner = if verdict.first_won { first } else { second }
   Outcome {
-    rival: if rival.is_withheld { none } else { rival.text },
+    rival: if rival?.is_withheld == true { none } else { rival?.text },
     own_side: if own_id == left { :left } else { :right },
     won: own_id == winner,
     reason: if comparison.is_reason_hidden { none } else { verdict.reason },

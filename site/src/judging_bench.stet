@@ -5,6 +5,7 @@ import ../../src/writing_tasks { TaskDetails }
 
 pub view JudgingBench(details: TaskDetails) {
   live turn = Server.judging.turn(details.id)
+  live is_round = details.first_task_id is not none
 
   if @turn is some(turn) {
     (judged, goal) = (turn.progress.judged, turn.progress.goal)
@@ -14,14 +15,14 @@ pub view JudgingBench(details: TaskDetails) {
         <span class="end muted" role="status">"Pair {judged + 1} of {goal}"</span>
         <progress aria-label="Pairs judged" max={goal} value={judged}></progress>
       </div>
-      <VerdictForm key={pair.id} task_id={details.id} pair={pair}/>
+      <VerdictForm key={pair.id} task_id={details.id} pair={pair} is_round={@is_round}/>
     } else {
-      <WithoutPair task_id={details.id} turn={turn}/>
+      <WithoutPair task_id={details.id} turn={turn} is_round={@is_round}/>
     }
   }
 }
 
-view VerdictForm(task_id: Text, pair: ShownPair) {
+view VerdictForm(task_id: Text, pair: ShownPair, is_round: Bool) {
   // Each new pair is read from the top, even if the last one's button was a long way down.
   task start_at_question { Window.focus("question") }
 
@@ -42,7 +43,8 @@ view VerdictForm(task_id: Text, pair: ShownPair) {
     </div>
     <div class="row">
       <p class="muted">
-        "Both writers will read your reason. Only your teacher will know that it's yours."
+        if is_round { "Both drafts are by one writer, who" } else { "Both writers" }
+        " will read your reason. Only your teacher will know that it's yours."
       </p>
       <button class="primary end">"Send my verdict"</button>
     </div>
@@ -66,7 +68,7 @@ view Contender(side: Side, text: Str) {
   </article>
 }
 
-view WithoutPair(task_id: Text, turn: Turn) {
+view WithoutPair(task_id: Text, turn: Turn, is_round: Bool) {
   live judged = turn.progress.judged
   live to_go = turn.progress.goal - @judged
 
@@ -75,7 +77,8 @@ view WithoutPair(task_id: Text, turn: Turn) {
     if @to_go > 0 {
       <h2>"You have {@to_go.with_noun("pair", "pairs")} to judge"</h2>
       <p>
-        "Read two classmates' pieces, pick the stronger and say why. You'll never be shown your own."
+        if is_round { "Read a classmate's two drafts" } else { "Read two classmates' pieces" }
+        ", pick the stronger and say why. You'll never be shown your own."
       </p>
       <button class="primary" on.click={await Server.judging.ask_for_pair(task_id)}>
         "Show me a pair"
@@ -85,7 +88,13 @@ view WithoutPair(task_id: Text, turn: Turn) {
       <p>"That's all of yours. Writers get their feedback when your teacher shares it."</p>
     } else {
       <h2>"There's no pair for you to judge"</h2>
-      <p>"It takes two pieces besides your own."</p>
+      <p>
+        if is_round {
+          "It takes a classmate's two drafts."
+        } else {
+          "It takes two pieces besides your own."
+        }
+      </p>
     }
   </div>
 }

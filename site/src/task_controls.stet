@@ -17,7 +17,8 @@ pub view TaskControls(details: TaskDetails) {
   action close_writing() {
     skip if running
 
-    detail = "Nobody can hand in or revise after this. It takes three pieces for every writer to have a pair to judge."
+    needed = if details.first_task_id is none { "three pieces" } else { "two second drafts" }
+    detail = "Nobody can hand in or revise after this. It takes {needed} for every writer to have a pair to judge."
     if await dialog.confirm("Close the writing?", detail, accept: "Start the judging") {
       await move_to(:judging)
     }

@@ -33,6 +33,7 @@ view NewTaskScreen(class_id: Text) at "/classes/{class_id}/new-task" in Shell {
 
 view EditTaskScreen(id: Text) at "/tasks/{id}/edit" in Shell {
   live brief = await Server.writing_tasks.brief_to_edit(id)
+  live details = await Server.writing_tasks.one(id)
   var draft = Draft.of(@brief)
 
   <title>"Edit the task"</title>
@@ -46,7 +47,7 @@ view EditTaskScreen(id: Text) at "/tasks/{id}/edit" in Shell {
       router.push("/tasks/{id}")
     }
   >
-    <BriefFields brief={edit @draft}/>
+    <BriefFields brief={edit @draft} is_round={@details.first_task_id is not none}/>
     <footer>
       <button type="button" on.click={router.push("/tasks/{id}")}>"Cancel"</button>
       <button class="primary">"Save"</button>
@@ -54,7 +55,7 @@ view EditTaskScreen(id: Text) at "/tasks/{id}/edit" in Shell {
   </form>
 }
 
-view BriefFields(edit brief: Draft<Brief>) {
+view BriefFields(edit brief: Draft<Brief>, is_round: Bool = false) {
   <Field label="Title" value={edit @brief.title} required autocomplete="off"/>
   <div>
     <label>
@@ -73,7 +74,11 @@ view BriefFields(edit brief: Draft<Brief>) {
   </div>
   if @brief.pairs_each.value() is some(pairs) {
     <p class="muted">
-      "If everyone writes and judges that many, each piece is compared about {2 * pairs} times."
+      if is_round {
+        "If everyone redrafts and judges that many, each writer gets about {pairs.with_noun("verdict", "verdicts")}."
+      } else {
+        "If everyone writes and judges that many, each piece is compared about {2 * pairs} times."
+      }
     </p>
   }
 }
