@@ -312,6 +312,21 @@ test "nobody is dealt a withheld piece, or left with one to judge" {
   expect broken_by("tess", judged_sample(), db => withhold(edit db, piece_id)) is none
 }
 
+test "nobody is dealt a pair with a withheld draft, or left with one to judge" {
+  rule = "nobody is dealt a withheld piece, or left with one to judge"
+  key: (Text, Text) = each(("task", "b"), ("round", "B"))
+  var withheld = round_sample(:judging), dealt = round_sample(:judging)
+  _ = withheld.pieces.update(key, piece => { piece.is_withheld = true })
+  expect broken_by("di", withheld, db => force_drafts(edit db, "di", "bB")) == rule
+  expect broken_by("di", withheld, db => force_drafts(edit db, "di", "aA")) is none
+
+  force_drafts(edit dealt, "di", "bB")
+  expect broken_by("tess", dealt, db => withhold(edit db, "a")) is none
+  expect rule == broken_by("tess", dealt, db => {
+    _ = db.pieces.update(key, piece => { piece.is_withheld = true })
+  })
+}
+
 fn judge_and_deal_again(edit db: State) {
   force_pair(edit db, "ann", "bc", first_won: true)
   force_pair(edit db, "ann", "bd")

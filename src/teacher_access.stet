@@ -132,18 +132,24 @@ pub fn State.set_struck(edit self, teacher: Teacher, judge_id: Str, is_struck: B
   }
 }
 
-// Withholding a piece also takes it off the screens of those who have yet to judge it.
+// Withholding a piece also takes it off the screens of those who have yet to judge it, here or
+// as a first draft in the task's round.
 pub fn State.set_withheld(edit self, teacher: Teacher, piece_id: Str, is_withheld: Bool) {
   piece = @pieces.get((teacher.task_id, piece_id))
     else fail calls.not_found("This task has no such piece.")
   @pieces.put((teacher.task_id, piece_id), Piece { ..piece, is_withheld })
   if not is_withheld { return }
 
-  keys = @comparisons.all().under(teacher.task_id).keys()
+  @take_back_pairs(teacher.task_id, piece_id)
+  if @round_of(teacher.task_id) is some(round_id) { @take_back_pairs(round_id, piece_id) }
+}
+
+fn State.take_back_pairs(edit self, task_id: Str, piece_id: Str) {
+  keys = @comparisons.all().under(task_id).keys()
   for done, key in keys {
     invariant every other: ComparisonKey {
       @comparisons.row(other) == (old @comparisons).row(other)
-        or (other.0 == teacher.task_id and @comparisons.row(other) is none)
+        or (other.0 == task_id and @comparisons.row(other) is none)
     }
 
     invariant every earlier in keys[..done] {

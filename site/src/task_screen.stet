@@ -30,7 +30,12 @@ view TaskScreen(id: Text) at "/tasks/{id}" in Shell {
   if @details.is_teacher {
     <ResultsBoard details={@details}/>
   } else {
-    <WithheldNotice task_id={id}/>
+    if @details.first_task_id is some(first_task_id) {
+      <WithheldNotice task_id={first_task_id} name="first draft" is_draft/>
+      <WithheldNotice task_id={id} name="second draft" is_draft/>
+    } else {
+      <WithheldNotice task_id={id} name="piece"/>
+    }
     match @details.stage {
       :writing => if @details.first_task_id is some(first_task_id) {
         <RedraftingDesk details={@details} first_task_id={first_task_id}/>
@@ -72,12 +77,13 @@ view CheckingNotice() {
   </div>
 }
 
-view WithheldNotice(task_id: Text) {
+view WithheldNotice(task_id: Text, name: Str, is_draft: Bool = false) {
   live piece = Server.writing.own_piece(task_id)
 
   if @piece?.is_withheld == true {
     <p class="alert warning">
-      "Your teacher has withheld your piece, so your classmates aren't being shown it."
+      "Your teacher has withheld your {name}, so your classmates aren't being shown "
+      if is_draft { "either of your drafts." } else { "it." }
     </p>
   }
 }
