@@ -86,7 +86,7 @@ fn set_up_users(name: Str) -> Customer {
   }
 }
 
-// Leaves a task at each stage.
+// Leaves a task at each stage, and a round of the one that's shared.
 fn set_up_tasks(room: Room, name: Str, writers: [TestClient], judge: TestClient) {
   for stage in writing_tasks.Stage.all.reversed() {
     task_id = room.set_task()
@@ -103,7 +103,9 @@ fn set_up_tasks(room: Room, name: Str, writers: [TestClient], judge: TestClient)
     room.teacher.send(Server.moderation.withhold_piece(task_id, piece_id, false))
     room.teacher.send(Server.moderation.hide_reason(task_id, verdict_id, false))
     room.strike(task_id, "judge-{name}", is_struck: false)
-    _ = room.teacher.send(Server.writing_tasks.start_round(task_id))
+    round_id = room.teacher.send(Server.writing_tasks.start_round(task_id))
+    hand_in(writers[0], round_id, "This is a second draft of {name}.")
+    _ = room.teacher.send(Server.results.first_order(round_id))
   }
 
   spare = room.teacher.send(Server.writing_tasks.one(room.set_task()))

@@ -203,6 +203,17 @@ pub fn judge_drafts(student: TestClient, round_id: Str, improved: Str) -> List<T
   reasons.sorted()
 }
 
+// Everyone judges a round of `without_di`'s task. Ann's second draft wins 3 of 3, and Bo's and Cy's
+// 1 of 3 each.
+pub fn Contest.judged_round(self) -> Contest {
+  round = @redrafted("ABC")
+  for (judge, improved) in [(copy @ann, "B"), (copy @bo, "A"), (copy @cy, "A"), (copy @di, "AC")] {
+    _ = judge_drafts(judge, round.id, improved)
+  }
+
+  round
+}
+
 // Returns a line for each comparison, such as "Lost to Bells. B beats A".
 pub fn feedback_of(writer: TestClient, task_id: Str) -> List<Text> {
   writer.send(Server.writing.feedback(task_id)).map(it => {

@@ -26,7 +26,7 @@ test "the box starts with the first draft and its feedback, and nothing is hande
 
     board = room.teacher.open_tab("/tasks/{id}")
     expect board.texts(css(".stats dd")) == ["0 of 3"]
-      and board.is_visible("No piece has been handed in.")
+      and board.is_visible("No second draft has been handed in.")
     board.click("Students")
     expect board.texts(css("tbody td:nth-child(2)"))
       == ["Not handed in", "Not handed in", "Not handed in", "No first draft"]

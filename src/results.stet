@@ -20,7 +20,10 @@ pub data Standing {
   comparisons: Int,
 }
 
-// The winner and the loser are writers' names, and their ids are the pieces'.
+pub type WhichDraft = first | second
+
+// The winner and the loser are writers' names, and their ids are the pieces'. In a round they're
+// one writer, and only there is there a `winning_draft`.
 pub data ListedVerdict {
   key id: Text,
   judge: Text,
@@ -29,6 +32,7 @@ pub data ListedVerdict {
   winner_id: Text,
   loser: Text,
   loser_id: Text,
+  winning_draft: WhichDraft?,
   reason: Text,
   is_hidden: Bool,
   is_struck: Bool,
@@ -48,7 +52,7 @@ pub ListedVerdict is fields.Fields
 pub StudentProgress is fields.Fields
 
 // The best piece is first, and the unranked ones are last. Those that tie go by their writers'
-// names.
+// names. A round's pieces are its second drafts, which win or lose against their first drafts.
 export query order(user: User, db: State, task_id: Text) -> List<Standing> {
   claim succeeds == db.teaches_task(user, task_id)
   claim if succeeds { lists_each_piece(db, task_id, result) }
@@ -82,6 +86,20 @@ export query order(user: User, db: State, task_id: Text) -> List<Standing> {
 
   prove has_right_places(standings)
   standings.sorted_by(it => (it.place else Int.max_value(), unicode.name_key(it.writer)))
+}
+
+// The present order of a round's first task. For any other task it's empty.
+export query first_order(user: User, db: State, task_id: Text) -> List<Standing> {
+  claim if succeeds { db.teaches_task(user, task_id) }
+  claim if succeeds and db.first_task_of(task_id) is some(id) {
+    db.teaches_task(user, id)
+      and lists_each_piece(db, id, result)
+      and counts_each_verdict(db, id, result)
+      and has_right_places(result)
+  }
+
+  first_task_id = db.teacher(user, task_id).task.first_task_id else return []
+  order(user, db, first_task_id)
 }
 
 // Returns the scores by piece.
@@ -118,6 +136,11 @@ export query verdicts(user: User, db: State, task_id: Text) -> List<ListedVerdic
     winner_id: verdict.winner,
     loser: writers.get(verdict.loser) else panic("every piece has a writer"),
     loser_id: verdict.loser,
+    winning_draft: teacher.task.first_task_id.map(_ => if verdict.first_won {
+      WhichDraft.first
+    } else {
+      WhichDraft.second
+    }),
     reason: verdict.reason,
     is_hidden: verdict.is_hidden,
     is_struck: verdict.is_struck,
@@ -218,6 +241,11 @@ spec fn reports(db: State, listed: ListedVerdict, dealt: Dealt) -> Bool {
     and listed.judge == (db.names.row(dealt.0.1) else "")
     and is_won_by(listed.winner_id, dealt)
     and is_lost_by(listed.loser_id, dealt)
+    and match listed.winning_draft {
+      none => db.first_task_of(dealt.0.0) is none
+      some(:first) => db.first_task_of(dealt.0.0) is not none and is_won_by(dealt.0.2, dealt)
+      some(:second) => db.first_task_of(dealt.0.0) is not none and is_won_by(dealt.0.3, dealt)
+    }
     and dealt.1.verdict?.reason == listed.reason
     and dealt.1.is_reason_hidden == listed.is_hidden
     and dealt.1.is_struck == listed.is_struck

@@ -39,6 +39,7 @@ pub data SignedVerdict {
   judge_id: Text,
   winner: Text,
   loser: Text,
+  first_won: Bool,
   reason: Text,
   is_hidden: Bool,
   is_struck: Bool,
@@ -73,6 +74,7 @@ spec fn is_verdict_of(signed: SignedVerdict, dealt: Dealt) -> Bool {
     and signed.judge_id == dealt.0.1
     and is_won_by(signed.winner, dealt)
     and is_lost_by(signed.loser, dealt)
+    and dealt.1.verdict?.first_won == signed.first_won
     and dealt.1.verdict?.reason == signed.reason
     and dealt.1.is_reason_hidden == signed.is_hidden
     and dealt.1.is_struck == signed.is_struck
@@ -87,6 +89,7 @@ fn signed_verdict(dealt: Dealt) -> SignedVerdict? {
     judge_id,
     winner,
     loser,
+    first_won: verdict.first_won,
     reason: verdict.reason,
     is_hidden: comparison.is_reason_hidden,
     is_struck: comparison.is_struck,

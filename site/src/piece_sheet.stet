@@ -1,4 +1,5 @@
-// One piece in full, for the teacher, with the verdicts that count for or against it.
+// One piece in full, for the teacher, with the verdicts that count for or against it. In a
+// round, the piece is a second draft, and follows its `first_draft`.
 import icons { Icon }
 import widgets/dialog
 import ../../share/words { word_count }
@@ -9,6 +10,7 @@ import ./email_line { EmailLine }
 pub view PieceSheet(
   task_id: Text,
   standing: Standing,
+  first_draft: Standing?,
   verdicts: [ListedVerdict],
   emails: Map<Text, Text>,
   on.close,
@@ -24,20 +26,51 @@ pub view PieceSheet(
         <hgroup>
           <h2>{standing.writer}</h2>
           <EmailLine emails={emails} student_id={standing.writer_id}/>
-          <p>{word_count(standing.text).with_noun("word", "words")}</p>
+          <p>
+            if first_draft is some(first) { "From {word_count(first.text)} to " }
+            {word_count(standing.text).with_noun("word", "words")}
+          </p>
         </hgroup>
         <button class="ghost icon end" aria-label="Close" on.click={on.close()}>
           <Icon name={icons.x}/>
         </button>
       </div>
+      if first_draft is some(first) {
+        <h3 class="eyebrow">"First draft"</h3>
+        <p class="paper prose">{first.text}</p>
+        <small class="muted">
+          if first.is_withheld {
+            "It's withheld in the first task, so classmates aren't being shown either draft."
+          } else {
+            "To withhold this draft, go to the first task."
+          }
+        </small>
+        <h3 class="eyebrow">"Second draft"</h3>
+      }
       <p class="paper prose">{standing.text}</p>
       <WithholdButton task_id={task_id} standing={standing}/>
       <ul class="list">
         for verdict in verdicts if verdict.winner_id == standing.id {
-          <VerdictLine verdict={verdict} emails={emails} outcome="Won against {verdict.loser}"/>
+          <VerdictLine
+            verdict={verdict}
+            emails={emails}
+            outcome={
+              if first_draft is none {
+                "Won against {verdict.loser}"
+              } else {
+                "Second draft preferred"
+              }
+            }
+          />
         }
         for verdict in verdicts if verdict.loser_id == standing.id {
-          <VerdictLine verdict={verdict} emails={emails} outcome="Lost to {verdict.winner}"/>
+          <VerdictLine
+            verdict={verdict}
+            emails={emails}
+            outcome={
+              if first_draft is none { "Lost to {verdict.winner}" } else { "First draft preferred" }
+            }
+          />
         }
       </ul>
     </div>

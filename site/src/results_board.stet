@@ -5,7 +5,9 @@ import ../../src/roster
 import ../../src/writing_tasks { TaskDetails }
 import ./judge_table { JudgeTable }
 import ./piece_sheet { PieceSheet }
+import ./redraft_table { RedraftTable, redrafts_of }
 import ./results_tables { OrderTable, StudentTable, VerdictTable }
+import ./stages { full_title }
 
 type Tab = pieces | verdicts | judges | students
 
@@ -19,14 +21,17 @@ table label_of(tab: Tab, is_writing: Bool) -> Str {
 
 pub view ResultsBoard(details: TaskDetails) {
   live standings = Server.results.order(details.id)
+  live first_order = Server.results.first_order(details.id)
   live verdicts = Server.results.verdicts(details.id)
   live students = Server.results.students(details.id)
   live emails = Server.roster.emails(details.class_id)
   live is_writing = details.stage is :writing
+  live is_round = details.first_task_id is not none
   var selected = Tab.pieces
   var open_piece: Text? = none
 
   if @standings is some(standings)
+      and @first_order is some(first_order)
       and @verdicts is some(verdicts)
       and @students is some(students)
       and @emails is some(emails) {
@@ -42,6 +47,13 @@ pub view ResultsBoard(details: TaskDetails) {
     </tabs.Tabs>
     <tabs.Panel id="results" class="stack">
       match @selected {
+        :pieces if @is_round => <RedraftTable
+          title={full_title(details)}
+          redrafts={redrafts_of(standings, first_order)}
+          emails={emails}
+          is_writing={@is_writing}
+          on.open={@open_piece = value}
+        />
         :pieces => <OrderTable
           title={details.brief.title}
           standings={standings}
@@ -49,7 +61,12 @@ pub view ResultsBoard(details: TaskDetails) {
           is_writing={@is_writing}
           on.open={@open_piece = value}
         />
-        :verdicts => <VerdictTable task_id={details.id} verdicts={verdicts} emails={emails}/>
+        :verdicts => <VerdictTable
+          task_id={details.id}
+          verdicts={verdicts}
+          emails={emails}
+          is_round={@is_round}
+        />
         :judges => <JudgeTable task_id={details.id} verdicts={verdicts} emails={emails}/>
         :students => <StudentTable students={students} emails={emails} is_writing={@is_writing}/>
       }
@@ -58,6 +75,7 @@ pub view ResultsBoard(details: TaskDetails) {
       <PieceSheet
         task_id={details.id}
         standing={standing}
+        first_draft={first_order.first_where(it => it.writer_id == standing.writer_id)}
         verdicts={verdicts.filter(it => not it.is_struck)}
         emails={emails}
         on.close={@open_piece = none}

@@ -53,7 +53,7 @@ pub view OrderTable(
   </DataTable>
 }
 
-view Place(standing: Standing) {
+pub view Place(standing: Standing) {
   if standing.place is some(place) {
     <span class="place">"{place}"</span>
     if standing.is_tied { <small class="muted">" tied"</small> }
@@ -62,17 +62,30 @@ view Place(standing: Standing) {
   }
 }
 
-view Bar(value: Int, max: Int, text: Str) {
+pub view Bar(value: Int, max: Int, text: Str) {
   <span class="bar">
     <progress aria-hidden="true" max={max} value={value}></progress><span>{text}</span>
   </span>
 }
 
-pub view VerdictTable(task_id: Text, verdicts: List<ListedVerdict>, emails: Map<Text, Text>) {
+pub view VerdictTable(
+  task_id: Text,
+  verdicts: List<ListedVerdict>,
+  emails: Map<Text, Text>,
+  is_round: Bool,
+) {
   live columns = [
     column("judge", "Judge", width: 190),
-    column("winner", "Preferred", width: 160),
-    column("loser", "Over", width: 160),
+    if is_round {
+      column("winner", "Drafts by", width: 160)
+    } else {
+      column("winner", "Preferred", width: 160)
+    },
+    if is_round {
+      column("winning_draft", "Preferred", width: 160)
+    } else {
+      column("loser", "Over", width: 160)
+    },
     column("reason", "Reason", sortable: false, cell_class: "wrap"),
     data_table.actions_column("Hide or show", 80),
   ]
@@ -82,6 +95,11 @@ pub view VerdictTable(task_id: Text, verdicts: List<ListedVerdict>, emails: Map<
     view cell(verdict, field) {
       match field {
         "actions" => <HideButton task_id={task_id} verdict={verdict}/>
+        "winning_draft" => if verdict.winning_draft == :first {
+          "First draft"
+        } else {
+          "Second draft"
+        }
         else => "{@table.cell_text(verdict, field)}"
       }
       if field == "judge" {
