@@ -12,7 +12,7 @@
 
 h1 { font-size: 2.1rem }
 h2 { font: 700 1.4rem/1.25 var(--font-serif) }
-:is(.brief, .task-card, .code-card, .contender, .callout, .rival, .own-piece) > * { margin-block: 0 }
+:is(.brief, .task-card, .code-card, .contender, .callout, .rival, .own-piece, .own-draft) > * { margin-block: 0 }
 .brand, .wordmark { font: 700 1.2rem var(--font-serif); color: var(--primary-text) }
 .short-form { max-width: 30rem }
 .tiles { display: grid; grid-template-columns: repeat(auto-fill, minmax(min(100%, 24rem), 1fr)); gap: 1.25rem; align-items: start }
@@ -95,7 +95,7 @@ fieldset[name=code] { display: contents }
 .callout p { max-width: 30rem; color: var(--muted-foreground) }
 
 /* Feedback */
-.own-piece { align-self: start; border-top: 3px solid var(--primary) }
+.own-piece, .own-draft { align-self: start; border-top: 3px solid var(--primary) }
 @media screen and (min-width: 50.01rem) {
   .own-piece { position: sticky; top: 4.5rem; max-height: calc(100dvh - 6rem); overflow-y: auto }
 }

@@ -73,10 +73,14 @@ view Remark(outcome: Outcome) {
       </strong>
       <small class="muted end">"Yours was piece {letter_of(outcome.own_side)}"</small>
     </div>
-    if outcome.reason is some(reason) {
-      <q>{reason}</q>
-    } else {
-      <span class="muted">"Your teacher has hidden this reason."</span>
-    }
+    <ReasonText reason={outcome.reason}/>
   </div>
+}
+
+pub view ReasonText(reason: Text?) {
+  if reason is some(text) {
+    <q>{text}</q>
+  } else {
+    <span class="muted">"Your teacher has hidden this reason."</span>
+  }
 }

@@ -7,6 +7,7 @@ import ./feedback { Feedback }
 import ./judging_bench { JudgingBench }
 import ./layout { Shell }
 import ./results_board { ResultsBoard }
+import ./round_feedback { FoldedDrafts, RoundFeedback }
 import ./stages { RoundBadge, StageTrack, full_title }
 import ./task_controls { TaskControls }
 import ./writing_desk { RedraftingDesk, WritingDesk }
@@ -29,23 +30,30 @@ view TaskScreen(id: Text) at "/tasks/{id}" in Shell {
   <BriefText brief={@details.brief}/>
   if @details.is_teacher {
     <ResultsBoard details={@details}/>
+  } else if @details.first_task_id is some(first_task_id) {
+    <StudentsRound details={@details} first_task_id={first_task_id}/>
   } else {
-    if @details.first_task_id is some(first_task_id) {
-      <WithheldNotice task_id={first_task_id} name="first draft" is_draft/>
-      <WithheldNotice task_id={id} name="second draft" is_draft/>
-    } else {
-      <WithheldNotice task_id={id} name="piece"/>
-    }
+    <WithheldNotice task_id={id} name="piece"/>
     match @details.stage {
-      :writing => if @details.first_task_id is some(first_task_id) {
-        <RedraftingDesk details={@details} first_task_id={first_task_id}/>
-      } else {
-        <WritingDesk details={@details}/>
-      }
+      :writing => <WritingDesk details={@details}/>
       :judging => <JudgingBench details={@details}/>
       :checking => <CheckingNotice/>
       :feedback => <Feedback task_id={id}/>
     }
+  }
+}
+
+view StudentsRound(details: TaskDetails, first_task_id: Text) {
+  <WithheldNotice task_id={first_task_id} name="first draft" is_draft/>
+  <WithheldNotice task_id={details.id} name="second draft" is_draft/>
+  match details.stage {
+    :writing => <RedraftingDesk details={details} first_task_id={first_task_id}/>
+    :judging => <JudgingBench details={details}/>
+    :checking => <CheckingNotice/>
+    :feedback => <RoundFeedback round_id={details.id} first_task_id={first_task_id}/>
+  }
+  if details.stage is :judging | :checking {
+    <FoldedDrafts round_id={details.id} first_task_id={first_task_id}/>
   }
 }
 

@@ -1,0 +1,85 @@
+// What a writer is told of a round.
+import test_tabs { css }
+import server/scenarios
+import ./classroom { Contest, next_pair }
+import ./judging
+import ./main { play }
+import ./writing
+import ./writing_tasks { Stage }
+
+with scenarios, test_tabs
+
+const second_won = "A reader preferred your second draft"
+const first_won = "A reader preferred your first draft"
+
+test "once a round is shared, a writer has both drafts, their tally and their own reasons" {
+  play(() => {
+    Contest { room, id, ann, di, .. } = Contest.without_di().judged_round()
+    room.move_to(id, :checking)
+    expect ann.send(Server.writing.feedback(id)).is_empty()
+
+    room.share(id)
+    tab = ann.open_tab("/tasks/{id}")
+    expect tab.is_visible("Readers preferred your second draft in 3 of 3 comparisons")
+    expect tab.texts(css(".own-draft > *"))
+      == ["Your first draft", "Apples.", "Your second draft", "Ripe apples."]
+    expect tab.texts(css(".remark strong")) == [second_won, second_won, second_won]
+    expect tab.texts(css(".remark q")) == ["Bo on A: second", "Cy on A: second", "Di on A: second"]
+    expect di.open_tab("/tasks/{id}").has_text(css("main"), "You didn't hand in a second draft")
+  })
+}
+
+test "a struck verdict is left out of a round's feedback, and a hidden reason's verdict isn't" {
+  play(() => {
+    Contest { room, id, bo, .. } = Contest.without_di().judged_round()
+    room.share(id)
+    room.strike(id, "Di")
+    room.hide(id, "Cy on B: first")
+    tab = bo.open_tab("/tasks/{id}")
+    expect tab.is_visible("Readers preferred your second draft in 1 of 2 comparisons")
+    expect tab.texts(css(".remark strong")) == [second_won, first_won]
+    expect tab.texts(css(".remark > :last-child"))
+      == ["Ann on B: second", "Your teacher has hidden this reason."]
+  })
+}
+
+test "a writer is told which draft was A, since a reason may use the letter" {
+  play(() => {
+    Contest { room, id, ann, bo, cy, di } = Contest.without_di().redrafted("A")
+    var expected = List<(Text, Text, Text)>()
+    for i, judge in [bo, cy, di, room.enroll("Ed"), room.enroll("Flo"), room.enroll("Gus")] {
+      pair = next_pair(judge, id) else never
+      judge.send(Server.judging.judge(id, pair.id, :left, "A is better, says {i}."))
+      (remark, draft) = if pair.left == "Apples." {
+        (first_won, "first")
+      } else {
+        (second_won, "second")
+      }
+
+      expected.push(("A is better, says {i}.", remark, "Piece A was your {draft} draft"))
+    }
+
+    room.share(id)
+    shown = ann.open_tab("/tasks/{id}").texts(css(".remark :is(strong, small, q)"))
+    expect shown.chunks(3).map(it => (copy it[2], copy it[0], copy it[1])).sorted() == expected
+  })
+}
+
+test "a writer sees both drafts at every stage, even while both are withheld" {
+  play(() => {
+    first = Contest.without_di()
+    Contest { room, id, ann, .. } = first.redrafted("A")
+    room.withhold(first.id, "Apples.")
+    room.withhold(id, "Ripe apples.")
+    for stage in [Stage.checking, Stage.feedback] {
+      tab = ann.open_tab("/tasks/{id}")
+      tab.click("Your two drafts")
+      expect tab.texts(css(".own-draft .prose")) == ["Apples.", "Ripe apples."]
+      room.move_to(id, stage)
+    }
+
+    tab = ann.open_tab("/tasks/{id}")
+    expect tab.texts(css(".own-draft .prose")) == ["Apples.", "Ripe apples."]
+    expect tab.is_visible("Your drafts weren't compared")
+  })
+}
