@@ -19,7 +19,7 @@ fn alerts(student: TestClient, task_id: Str) -> List<Text> {
 }
 
 fn notice(draft: Str) -> Text {
-  "Your teacher has withheld your {draft} draft, so your classmates aren't being shown either of your drafts."
+  "Your teacher has withheld your {draft} draft, so your classmates aren't being shown your drafts in this round."
 }
 
 test "withholding either draft takes its pair back, and tells its writer, until it's put back"

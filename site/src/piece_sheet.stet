@@ -40,7 +40,7 @@ pub view PieceSheet(
         <p class="paper prose">{first.text}</p>
         <small class="muted">
           if first.is_withheld {
-            "It's withheld in the first task, so classmates aren't being shown either draft."
+            "It's withheld in the first task, so this pair is dealt to nobody."
           } else {
             "To withhold this draft, go to the first task."
           }

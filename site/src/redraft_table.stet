@@ -30,10 +30,10 @@ pub view RedraftTable(
 ) {
   live columns = [
     column("second.place", "Place", width: 90, cell_class: "card-top"),
-    column("second.writer", "Writer", width: 180, cell_class: "card-top"),
+    column("second.writer", "Writer", width: 190, cell_class: "card-top"),
     column("first.text", "First draft", sortable: false, cell_class: "wrap"),
     column("second.text", "Second draft", sortable: false, cell_class: "wrap"),
-    column("second.percent", "Second preferred", width: 180),
+    column("second.percent", "Second preferred", width: 200),
     column("first.place", "Place in first task", width: 170),
   ].filter(it => not is_writing or it.field is not "second.place" | "second.percent")
   live table = data_table.table(redrafts, it => it.second.id, @columns)

@@ -91,7 +91,7 @@ view WithheldNotice(task_id: Text, name: Str, is_draft: Bool = false) {
   if @piece?.is_withheld == true {
     <p class="alert warning">
       "Your teacher has withheld your {name}, so your classmates aren't being shown "
-      if is_draft { "either of your drafts." } else { "it." }
+      if is_draft { "your drafts in this round." } else { "it." }
     </p>
   }
 }
