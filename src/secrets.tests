@@ -3,11 +3,12 @@
 import calls { Edit }
 import server/scenarios { Reply, TestClient }
 import server/two_worlds
-import ./classroom { Contest, Room, hand_in, judge_all, next_pair }
+import ./classroom { Contest, Room, hand_in, judge_all, judge_drafts, next_pair }
 import ./main { play }
 import ./classes
 import ./judging { Reason }
 import ./writing
+import ./writing_tasks
 
 with scenarios
 
@@ -267,5 +268,92 @@ test "a writer can't tell how their piece did in the checking, or if the judging
     })
 
     if is_checking { room.move_to(id, :checking) }
+  })
+}
+
+// ## Second drafts
+
+type Reached = dealt | judged | shared
+
+// Here it's Di who calls every route.
+test "a judge can't tell which of a classmate's drafts is the newer" {
+  set_time_limit(5m)
+  reached: Reached = each(:dealt, :judged, :shared)
+  two_worlds.run(play, worlds => {
+    room = Room()
+    first_id = room.set_task(pairs_each: 3)
+    (ann, di) = (room.enroll("Ann"), room.enroll("Di"))
+    (bo, cy) = (room.writer("Bo", first_id, "Bells."), room.writer("Cy", first_id, "Crows."))
+    first = Contest { room: copy room, id: copy first_id, ann, bo, cy, di: copy di }
+    _ = worlds.secretly_either(
+      owner: room.teacher,
+      outsiders: [di],
+      () => write_twice(first, "Apples.", "Ripe apples."),
+      () => write_twice(first, "Ripe apples.", "Apples."),
+    )
+
+    id = round_of(room, first_id)
+    room.move_to(id, :judging)
+    pair = next_pair(di, id) else panic("Ann has redrafted")
+    if reached is not :dealt { di.send(Server.judging.judge(id, pair.id, :left, "Vivid.")) }
+    if reached is :shared { room.share(id) }
+  })
+}
+
+fn write_twice(first: Contest, first_draft: Text, second_draft: Text) -> Reply {
+  hand_in(first.ann, first.id, first_draft)
+  hand_in(first.ann, first.start_round().id, second_draft)
+  any_reply(first.room)
+}
+
+fn round_of(room: Room, task_id: Str) -> Text {
+  room.teacher.send(Server.writing_tasks.one(task_id)).round_id else panic("it has a round")
+}
+
+test "a judge can't tell whose drafts they're dealt, or who didn't redraft" {
+  set_time_limit(5m)
+  two_worlds.run(play, worlds => {
+    room = Room()
+    first_id = room.set_task()
+    (ann, bo, cy) = (room.writer("Ann", first_id, "Apples."), room.enroll("Bo"), room.enroll("Cy"))
+    _ = worlds.secretly_either(
+      owner: room.teacher,
+      outsiders: [ann],
+      () => redraft_bells(room, first_id, bo, cy),
+      () => redraft_bells(room, first_id, cy, bo),
+    )
+
+    id = round_of(room, first_id)
+    room.move_to(id, :judging)
+    expect next_pair(ann, id) is not none
+  })
+}
+
+fn redraft_bells(room: Room, task_id: Str, writer: TestClient, other: TestClient) -> Reply {
+  _ = write_rivals(room, task_id, writer, other)
+  room.share(task_id)
+  hand_in(writer, room.teacher.send(Server.writing_tasks.start_round(task_id)), "Loud bells.")
+  any_reply(room)
+}
+
+test "a writer can't tell how a classmate's drafts did in the round" {
+  set_time_limit(5m)
+  two_worlds.run(play, worlds => {
+    Contest { room, id, ann, di, .. } = Contest.without_di().redrafted("AB")
+    _ = judge_drafts(ann, id, "B")
+    _ = worlds.secretly_either(
+      owner: room.teacher,
+      outsiders: [ann],
+      () => {
+        _ = judge_drafts(di, id, "AB")
+        any_reply(room)
+      },
+      () => {
+        _ = judge_drafts(di, id, "A")
+        any_reply(room)
+      },
+    )
+
+    room.share(id)
   })
 }
