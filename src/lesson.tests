@@ -17,20 +17,20 @@ import ./writing_tasks { Stage }
 with scenarios
 
 // Ed hands nothing in.
-table Pupil | title: Str | piece: Str {
-  ann       | "Ann"      | "Apples."
-  bo        | "Bo"       | "Bells."
-  cy        | "Cy"       | "Crows."
-  di        | "Di"       | "Dust."
-  ed        | "Ed"       | ""
+pub table Pupil | title: Str | piece: Str {
+  ann           | "Ann"      | "Apples."
+  bo            | "Bo"       | "Bells."
+  cy            | "Cy"       | "Crows."
+  di            | "Di"       | "Dust."
+  ed            | "Ed"       | ""
 }
 
-const writers: List<Pupil> = [:ann, :bo, :cy, :di]
+pub const writers: List<Pupil> = [:ann, :bo, :cy, :di]
 
-type Limit = Int where 1 <= it <= 7
-type Rounds = Int where 1 <= it <= 4
+pub type Limit = Int where 1 <= it <= 7
+pub type Rounds = Int where 1 <= it <= 4
 
-type Step =
+pub type Step =
   | ask(Pupil)
   | judge(Pupil, Side, Rounds)
   | toggle_withheld(Pupil)
@@ -43,7 +43,7 @@ type Step =
 
 type Steps = List<Step> where it.size <= 20
 
-data Showing {
+pub data Showing {
   judge: Pupil,
   left: Pupil,
   right: Pupil,
@@ -53,13 +53,13 @@ data Showing {
   is_struck: Bool = false,
 }
 
-fn Showing.has(self, writer: Pupil) -> Bool { @left == writer or @right == writer }
+pub fn Showing.has(self, writer: Pupil) -> Bool { @left == writer or @right == writer }
 
 fn Showing.rival_of(self, writer: Pupil) -> Pupil {
   if @left == writer { @right } else { @left }
 }
 
-data Model {
+pub data Model {
   showings: List<Showing> = [],
   withheld: Set<Pupil> = Set(),
   removed: Set<Pupil> = Set(),
@@ -109,14 +109,14 @@ fn Model.may_move_to(self, stage: Stage) -> Bool {
 }
 
 // Returns whether the pupil is in the set now.
-fn toggle(edit pupils: Set<Pupil>, pupil: Pupil) -> Bool {
+pub fn toggle(edit pupils: Set<Pupil>, pupil: Pupil) -> Bool {
   if pupils.has(pupil) { _ = pupils.swap_remove(pupil) } else { pupils.add(pupil) }
   pupils.has(pupil)
 }
 
 // ## Taking a step on both
 
-data Lesson { contest: Contest, clients: List<TestClient>, model: Model = Model {} }
+pub data Lesson { contest: Contest, clients: List<TestClient>, model: Model = Model {} }
 
 fn Lesson.pair_of(self, pupil: Pupil) -> ShownPair? {
   @clients[Int(pupil)].send(Server.judging.turn(@contest.id)).pair
@@ -126,7 +126,7 @@ fn writer_of(text: Str) -> Pupil {
   writers.first_where(it => it.piece == text) else panic("nobody wrote that")
 }
 
-fn Lesson.apply(edit self, step: Step) {
+pub fn Lesson.apply(edit self, step: Step) {
   (room, id) = (copy @contest.room, copy @contest.id)
   match step {
     :ask(pupil) => _ = @ask(pupil)
@@ -269,7 +269,8 @@ fn check_pupil(model: Model, pupil: Pupil, client: TestClient, id: Str) {
     :feedback => if writers.has(pupil) { :feedback_ready } else { :sat_out }
   }
 
-  expect client.send(Server.agenda.latest()).map(it => it.status) == [status]
+  listed = client.send(Server.agenda.latest()).filter(it => it.details.first_task_id is none)
+  expect listed.map(it => it.status) == [status]
 
   owed = model.verdicts_on(pupil).filter(_ => model.stage is :feedback).map(it => Outcome {
     rival: if model.withheld.has(it.rival_of(pupil)) { none } else { it.rival_of(pupil).piece },
@@ -284,18 +285,26 @@ fn check_pupil(model: Model, pupil: Pupil, client: TestClient, id: Str) {
 }
 
 // These end every lesson, so that its feedback is compared too.
-const sharing: List<Step> = [:move_to(:judging), :move_to(:checking), :move_to(:feedback)]
+pub const sharing: List<Step> = [:move_to(:judging), :move_to(:checking), :move_to(:feedback)]
+
+pub fn Lesson.new() -> Lesson {
+  contest = Contest()
+  Contest { room, ann, bo, cy, di, .. } = copy contest
+  Lesson { contest, clients: [ann, bo, cy, di, room.enroll("Ed")] }
+}
+
+pub fn Lesson.compare(self) {
+  check_teacher(@model, @contest.room.teacher, @contest.id)
+  for pupil in Pupil.all {
+    check_pupil(@model, pupil, @clients[Int(pupil)], @contest.id)
+  }
+}
 
 fn hold_lesson(steps: [Step]) {
-  contest = Contest()
-  Contest { room, id, ann, bo, cy, di } = copy contest
-  var lesson = Lesson { contest, clients: [ann, bo, cy, di, room.enroll("Ed")] }
+  var lesson = Lesson()
   for step in steps + sharing {
     lesson.apply(step)
-    check_teacher(lesson.model, room.teacher, id)
-    for pupil in Pupil.all {
-      check_pupil(lesson.model, pupil, lesson.clients[Int(pupil)], id)
-    }
+    lesson.compare()
   }
 }
 
