@@ -127,5 +127,6 @@ def hold_lesson():
     check_flood_is_stopped(teacher, students[0], students[1])
 
 
-with serving():
-    hold_lesson()
+if __name__ == "__main__":
+    with serving():
+        hold_lesson()
