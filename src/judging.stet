@@ -44,6 +44,7 @@ export mutation ask_for_pair(user: User, edit db: State, edit tx: Tx, task_id: T
   }
 
   claim db.adds_only_least_seen(old db, task_id, user.id)
+  claim db.spares_first_tasks(old db, task_id)
 
   student = db.student(user, task_id)
   check_is_open(student)
@@ -79,6 +80,8 @@ export mutation judge(
   claim if succeeds {
     db.has_open_pair(task_id, user.id) == db.has_more_to_judge(task_id, user.id)
   }
+
+  claim db.spares_first_tasks(old db, task_id)
 
   student = db.student(user, task_id)
   check_is_open(student)

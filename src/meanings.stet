@@ -239,6 +239,17 @@ pub spec fn State.feedback_owed(self, task_id: Str, writer_id: Str) -> [Outcome]
 
 // ## Moderation
 
+// Whether nobody has this piece in an open pair of this task's.
+pub spec fn State.is_off_screens(self, task_id: Str, piece_id: Str) -> Bool {
+  every key: ComparisonKey {
+    if key.0 == task_id
+        and (key.2 == piece_id or key.3 == piece_id)
+        and @comparisons.row(key) is some(row) {
+      row.verdict is not none
+    }
+  }
+}
+
 // Whether this piece is now withheld or not, as asked, and every piece is otherwise as it was.
 pub spec fn State.marks_piece(
   self,
@@ -287,4 +298,32 @@ pub spec fn State.marks_verdicts(
       @comparisons.row(key) == before.comparisons.row(key)
     }
   }
+}
+
+// ## Rounds
+
+// By rules.stet, a round is always in its first task's class.
+pub spec fn State.is_round_of(self, round_id: Str, task_id: Str) -> Bool {
+  @first_task_of(round_id) == task_id
+    and @tasks.row(round_id)?.class_id == @tasks.row(task_id)?.class_id
+}
+
+// Whether every task but this one has the row, pieces, writers and pairs that it had `before`. That
+// leaves out rounds, and so covers every first task.
+pub spec fn State.spares_first_tasks(self, before: State, task_id: Str) -> Bool {
+  every id: Text {
+    id == task_id or before.first_task_of(id) is not none or @has_task_as_it_was(before, id)
+  }
+}
+
+pub spec fn State.has_task_as_it_was(self, before: State, task_id: Str) -> Bool {
+  @tasks.row(task_id) == before.tasks.row(task_id)
+    and (every key: (Text, Text) {
+      key.0 != task_id
+        or (@pieces.row(key) == before.pieces.row(key)
+          and @authorship.row(key) == before.authorship.row(key))
+    })
+    and every key: ComparisonKey {
+      key.0 != task_id or @comparisons.row(key) == before.comparisons.row(key)
+    }
 }

@@ -20,6 +20,12 @@ fn drafts_in_play(pieces: Pieces, round_id: Str, first_task_id: Str) -> List<Pai
 
 // The pairs that this student may still be dealt.
 fn State.drafts_left(self, round_id: Str, first_task_id: Str, judge_id: Str) -> List<Pair> {
+  claim if @first_task_of(round_id) == first_task_id {
+    every a: Text, b: Text {
+      result.has((a, b)) == @may_be_dealt(round_id, judge_id, a, b)
+    }
+  }
+
   (own_first, judge) = (@authorship.get((first_task_id, judge_id)), @as_judge(round_id, judge_id))
   drafts_in_play(@pieces, round_id, first_task_id).filter(pair => {
     own_first != pair.0 and judge.own_piece != pair.1 and not judge.dealt.has(pair)
@@ -28,6 +34,10 @@ fn State.drafts_left(self, round_id: Str, first_task_id: Str, judge_id: Str) -> 
 
 // The first task's pairs that the student holds, or was told of in their feedback.
 fn State.pairs_met(self, first_task_id: Str, student_id: Str) -> List<ComparisonKey> {
+  claim every id: Text {
+    result.any(key => key.2 == id or key.3 == id) == @has_met(first_task_id, student_id, id)
+  }
+
   own_id = @authorship.get((first_task_id, student_id))
   @comparisons.all().under(first_task_id).keys().filter(key => {
     key.1 == student_id
@@ -44,6 +54,10 @@ fn State.draw_drafts(
   judge_id: Str,
   edit rng: random.Rng,
 ) -> Pair? {
+  proved require @first_task_of(round_id) == first_task_id
+  claim (result is not none) == @has_pair_left(round_id, judge_id)
+  claim if result is some((first, second)) { @is_least_seen(round_id, judge_id, first, second) }
+
   var left = @drafts_left(round_id, first_task_id, judge_id)
   rng.shuffle(edit left)
   (dealt, met) = (@pairs_dealt_in(round_id), @pairs_met(first_task_id, judge_id))

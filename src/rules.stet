@@ -343,13 +343,17 @@ fn withheld_pieces_are_out_of_play(before: State, after: State) -> Bool {
   none_is_dealt and after.pieces.all_changes(before.pieces, (key, old_piece, new_piece) => {
     if old_piece?.is_withheld == true or new_piece?.is_withheld != true { return true }
     (task_id, id) = key
+    if after.round_of(task_id) is some(round_id) and not after.has_no_open_pair_with(round_id, id) {
+      return false
+    }
+
     after.has_no_open_pair_with(task_id, id)
-      and (after.round_of(task_id).map(round_id => after.has_no_open_pair_with(round_id, id))
-        else true)
   })
 }
 
 fn State.has_no_open_pair_with(self, task_id: Str, piece_id: Str) -> Bool {
+  claim result == @is_off_screens(task_id, piece_id)
+
   @comparisons.all().under(task_id).to_list().all(((dealt, comparison)) => {
     comparison.verdict is not none or (dealt.2 != piece_id and dealt.3 != piece_id)
   })

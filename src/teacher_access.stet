@@ -148,6 +148,8 @@ pub fn State.set_withheld(edit self, teacher: Teacher, piece_id: Str, is_withhel
 }
 
 fn State.take_back_pairs(edit self, task_id: Str, piece_id: Str) {
+  claim @is_off_screens(task_id, piece_id)
+
   keys = @comparisons.all().under(task_id).keys()
   for done, key in keys {
     invariant every other: ComparisonKey {

@@ -49,9 +49,10 @@ export mutation hand_in(
 
   // A round takes only a new version of the student's own piece in the first task.
   claim if succeeds and db.first_task_of(task_id) is some(first_task_id) {
-    db.handed_in_by(first_task_id, user.id) is some(first)
-      and unicode.trim(first.text) != unicode.trim(result)
+    (old db).handed_in_by(first_task_id, user.id) is some(first) and is_reworded(first.text, result)
   }
+
+  claim db.spares_first_tasks(old db, task_id)
 
   student = db.student(user, task_id)
   if student.task.stage is not :writing {
@@ -64,7 +65,11 @@ export mutation hand_in(
   typed
 }
 
+spec fn is_reworded(first: Str, second: Str) -> Bool { unicode.trim(first) != unicode.trim(second) }
+
 fn check_redrafts(typed: Str, first_draft: Piece?) {
+  claim succeeds == (first_draft is some(first) and is_reworded(first.text, typed))
+
   first = first_draft else fail calls.forbidden("This round is for those who wrote a first draft.")
   if unicode.trim(typed) == unicode.trim(first.text) {
     fail calls.invalid("That's the same as your first draft. Change something, and hand it in.")

@@ -61,12 +61,11 @@ export mutation start_round(user: User, edit db: State, edit tx: Tx, task_id: Te
       and round.stage == :writing
   }
 
+  claim db.has_task_as_it_was(old db, task_id)
+
   // No task gets a second round.
   claim if succeeds {
-    every id: Text {
-      (old db).first_task_of(id) != task_id
-        or (old db).tasks.row(id)?.class_id != (old db).tasks.row(task_id)?.class_id
-    }
+    every id: Text { not (old db).is_round_of(id, task_id) }
   }
 
   teacher = db.teacher(user, task_id)
@@ -97,6 +96,8 @@ export query brief_to_edit(user: User, db: State, task_id: Text) -> Brief {
 }
 
 export mutation update(user: User, edit db: State, task_id: Text, change: Edit<Brief>) -> Brief {
+  claim db.spares_first_tasks(old db, task_id)
+
   task = db.teacher(user, task_id).task
   brief = change.over(task.brief)
   db.tasks.put(task_id, Task { ..task, brief })
@@ -119,6 +120,7 @@ export mutation move_to(
 
   // So reopening the judging gives each student their open pair back, on the same sides.
   claim identical(db.dealt_in(task_id), (old db).dealt_in(task_id))
+  claim db.spares_first_tasks(old db, task_id)
 
   teacher = db.teacher(user, task_id)
   seen.check_unchanged(teacher.task.stage)
@@ -147,6 +149,8 @@ spec fn is_one_move(from: Stage, to: Stage) -> Bool {
 }
 
 export mutation delete(user: User, edit db: State, seen: Seen<TaskDetails>) {
+  claim db.spares_first_tasks(old db, seen.value.id)
+
   teacher = db.teacher(user, seen.value.id)
   seen.check_unchanged(details(db, user, teacher.task_id))
   if db.piece_count(teacher) > 0 {
