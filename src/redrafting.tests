@@ -1,7 +1,7 @@
 // Writing a second draft.
 import calls { Edit }
 import test_tabs { css }
-import server/scenarios { wait }
+import server/scenarios { becomes_true, wait }
 import ./briefs { Brief }
 import ./classroom { Contest, feedback_of, hand_in }
 import ./main { play }
@@ -56,6 +56,37 @@ test "a writer hands in a second draft and revises it, and their first stays as 
       == ["Bells.", "Crows.", "Apples."]
     expect feedback_of(bo, first.id)
       == ["Won against Apples. B beats A", "Won against Crows. B beats C"]
+  })
+}
+
+test "a box that's untouched follows a draft from another device, and one that's in use keeps its text"
+    with test_tabs {
+  play(() => {
+    first = Contest.without_di()
+    Contest { room, id, ann, bo, .. } = first.start_round()
+    (anns, bos) = (ann.open_tab("/tasks/{id}"), bo.open_tab("/tasks/{id}"))
+    bos.type("Your piece", "Loud bel")
+    hand_in(ann, id, "Ripe apples.")
+    room.withhold(first.id, "Bells.")
+    expect becomes_true(
+      5s,
+      () => anns.value("Your piece") == "Ripe apples." and anns.is_visible("Handed in"),
+    )
+    expect becomes_true(5s, () => bos.count(css(".alert")) == 1)
+      and bos.value("Your piece") == "Loud bel"
+  })
+}
+
+test "a first draft that was left in the box is no second draft when the writing closes"
+    with test_tabs {
+  play(() => {
+    Contest { room, id, ann, .. } = Contest.without_di().start_round()
+    tab = ann.open_tab("/tasks/{id}")
+    wait(5s)
+    room.move_to(id, :judging)
+    expect becomes_true(5s, () => tab.is_visible("There's no pair for you to judge"))
+    expect not tab.screen().contains("Apples.")
+      and room.teacher.send(Server.results.order(id)).is_empty()
   })
 }
 

@@ -75,7 +75,7 @@ test "two starts at once make one round" {
   })
 }
 
-test "editing a round leaves its first task alone, and it's still a round" {
+test "editing a round leaves its first task alone, and it's still a round" with test_tabs {
   play(() => {
     first = Contest.without_di()
     Contest { room, id, .. } = first.start_round()
@@ -84,6 +84,8 @@ test "editing a round leaves its first task alone, and it's still a round" {
     _ = room.teacher.send(Server.writing_tasks.update(id, change))
     expect details_of(room, id).brief.title == "Again" and details_of(room, first.id).brief == brief
     expect details_of(room, id).first_task_id == first.id
+    expect room.teacher.open_tab("/tasks/{id}/edit")
+      .has_text(css("form"), "each writer gets about 3 verdicts")
   })
 }
 
