@@ -66,7 +66,7 @@ In a round of second drafts, which is a task too:
 - A student has one pair at a time, and can't skip it. Reloading shows the same one.
 - A pair is seen from the moment that it's dealt, even if its judge walks away or is removed.
 - Among pairs that have been seen equally, the app prefers pieces that this student has read least, then pieces that have met least, and then draws lots.
-- A reason has up to 1,000 characters. Both writers read it, and are told whether their piece was A or B.
+- A reason has up to 1,000 characters. The pieces' writers read it, and are told whether their piece was A or B.
 - Pieces that tie share a place, and the next place is skipped: 1, 2, 2, 4. Shares are compared exactly, and only rounded to be shown.
 
 **Striking out**
