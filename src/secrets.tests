@@ -15,6 +15,11 @@ with scenarios
 // A secret step has to end in a reply, and any will do.
 fn any_reply(room: Room) -> Reply { room.teacher.post_call(Server.classes.one(room.id)) }
 
+// Unless the task is shared, the test can't work out this call by itself.
+fn try_to_start_round(student: TestClient, task_id: Str) {
+  expect student.send(Server.writing_tasks.start_round(task_id)) fails e and e.kind is :forbidden
+}
+
 test "a student can't tell who wrote the pieces that they judge or meet" {
   set_time_limit(5m)
   shares_feedback = each(false, true)
@@ -33,6 +38,7 @@ test "a student can't tell who wrote the pieces that they judge or meet" {
     room.move_to(id, :judging)
     _ = (judge_all(ann, id, "ABC"), judge_all(ed, id, "BAC"))
     if shares_feedback { room.share(id) }
+    try_to_start_round(ann, id)
   })
 }
 
@@ -115,6 +121,7 @@ test "a removal, a withheld piece and a reopening give no writer away" {
     room.move_to(id, :judging)
     expect next_pair(ann, id) is not none
     if shares_feedback { room.share(id) }
+    try_to_start_round(ann, id)
   })
 }
 
@@ -174,6 +181,7 @@ test "a student can't tell what a withheld piece says, even if theirs has met it
     room.withhold(id, bo.send(Server.writing.own_piece(id)).text)
     expect next_pair(ann, id) is none
     if shares_feedback { room.share(id) }
+    try_to_start_round(ann, id)
   })
 }
 
@@ -232,6 +240,7 @@ test "a judge can't tell that their own verdicts were struck out" {
     Contest { room, id, ann, .. } = Contest()
     ann.send(Server.judging.judge(id, (next_pair(ann, id) else never).id, :left, "Vivid."))
     _ = worlds.secretly(owner: room.teacher, outsiders: [ann], () => strike(room, id, "Ann"))
+    try_to_start_round(ann, id)
   })
 }
 
