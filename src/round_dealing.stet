@@ -32,7 +32,7 @@ fn State.drafts_left(self, round_id: Str, first_task_id: Str, judge_id: Str) -> 
   })
 }
 
-// The first task's pairs that the student holds, or was told of in their feedback.
+// The first task's pairs that the student holds, and those in which their own piece was judged.
 fn State.pairs_met(self, first_task_id: Str, student_id: Str) -> List<ComparisonKey> {
   claim every id: Text {
     result.any(key => key.2 == id or key.3 == id) == @has_met(first_task_id, student_id, id)
