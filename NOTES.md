@@ -1,7 +1,8 @@
 # Notes
 
 ## Open questions
-None.
+- **Should a class ever go to a colleague who has joined it as a student?** The ticket allows any other teacher or admin, but rule 12 says that a class's teacher is never a student in it, so they're refused. That includes one who has been removed: they're still on the roster, their pieces and verdicts still count, and as its teacher they'd learn who wrote and judged (rules 3, 4 and 11) and could let themselves back in. So a successor who joined just to look can never be handed that class. An exception could be made for one who is removed and never wrote or judged.
+- **Should a class's old teacher be kept from joining it with the code?** The code stays as it is, so today they can join as anyone can, and may remember who wrote what. The new teacher can change the code or remove them.
 
 ## Rules that always hold
 From the brief:
@@ -35,13 +36,18 @@ In a round of second drafts, which is a task too:
 22. Every pair is one writer's two drafts. No student is dealt their own drafts or a withheld draft, or judges one writer's drafts twice.
 23. Nothing done in a round changes the first task's pieces, order or feedback.
 
+When a class is handed over:
+
+24. A class has exactly one teacher, and only that teacher can hand it over. An admin can't do it for them.
+25. Handing over changes no task, piece, pair, verdict or feedback, and no other class.
+
 ## Other rules
 **Accounts**
 - Anyone can create an account, and starts as a student. An admin makes teachers, and can teach too.
 - Teachers can invite students. Only admins list all the accounts or withdraw an invitation. Admins can demote or disable each other.
 - Any teacher may invite again a student who hasn't accepted. That replaces their name, and ends their link with a new one.
 - Teachers and admins can change their own names. Students can't.
-- A teacher who is made a student can't open the classes that they taught, until they're a teacher again.
+- A teacher who is made a student can't open their classes or hand them over, until they're a teacher again.
 - An account can save 5,000 changes a day from the page.
 
 **Classes**
@@ -49,6 +55,14 @@ In a round of second drafts, which is a task too:
 - A student who is removed loses the class, and no code lets them back in. The teacher can. Their pieces and verdicts still count, since removal strikes out nothing.
 - Students can have the same name. So the teacher is shown their email addresses, in the roster, the results and the download.
 - Students don't see the code, who is in the class, or who has handed in. While there are few pieces, they can work out how many from the number of pairs that they're due.
+
+**Handing over**
+- On the class's screen, its teacher types a colleague's email address and confirms, under a warning that they'll lose the class. The address's case, and white space at its ends, don't matter.
+- The colleague is another teacher or an admin, whose account isn't disabled or still an invitation, and who isn't on the class's roster, even as removed.
+- Every other address, including the teacher's own, is refused in the same words, and nothing changes.
+- It takes effect at once, at any stage, and the colleague needn't accept. They have all that the teacher had, for old tasks and rounds too, and can hand it on or back.
+- The old teacher is taken to their list of classes, and is then an outsider, even on a screen that was already open.
+- Students see the new teacher's name, and carry on where they were. The code, the roster and its removals stay as they are.
 
 **Tasks**
 - A task goes writing, judging, checking, feedback, one stage at a time. The teacher can reopen the writing while no pair is open or judged, even if someone has read one that was taken back.
