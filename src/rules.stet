@@ -33,6 +33,12 @@ pub State is saved_state.Stored {
     )
     proved require kept_classes
 
+    kept_apart = tx.keeps_rule(
+      "a class isn't handed to anyone on its roster",
+      new_teachers_are_not_students(before, after),
+    )
+    proved require kept_apart
+
     kept_enrollments = tx.keeps_rule(
       "students join by themselves, and only their teacher removes or readmits them",
       enrollments_are_changed_by_right(before, after, tx),
@@ -160,9 +166,22 @@ fn State.is_open_to(self, task_id: Str, user_id: Str, stage: Stage) -> Bool {
     and @enrollments.get((task.class_id, user_id))?.is_removed == false
 }
 
+// A change that hands a class over leaves the rest of its row alone.
 fn classes_are_changed_by_teacher(before: State, after: State, tx: saved_state.Tx) -> Bool {
-  after.classes.all_changes(before.classes, (id, old_class, _) => {
-    after.is_taught_by(id, tx) and (old_class is none or before.is_taught_by(id, tx))
+  after.classes.all_changes(before.classes, (id, old_class, new_class) => {
+    earlier = old_class else return after.is_taught_by(id, tx)
+    later = new_class else return false
+    before.is_taught_by(id, tx)
+      and (after.is_taught_by(id, tx) or later == Class { ..earlier, teacher_id: later.teacher_id })
+  })
+}
+
+// A removed student counts, since their work stays and they could let themselves back in. The next
+// rule keeps the teacher from joining afterwards.
+fn new_teachers_are_not_students(before: State, after: State) -> Bool {
+  after.classes.all_changes(before.classes, (id, old_class, new_class) => {
+    (some(earlier), some(later)) = (old_class, new_class) else return true
+    later.teacher_id == earlier.teacher_id or not after.enrollments.has((id, later.teacher_id))
   })
 }
 

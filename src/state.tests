@@ -57,6 +57,22 @@ test "only its teacher starts or changes a class" {
   expect broken_by("ulla", sample(), db => db.classes.remove("class")) == rule
 }
 
+fn hand_to(edit db: State, teacher_id: Str) { db.classes.put("class", class_of(teacher_id)) }
+
+test "only its teacher hands a class over, and that leaves its code alone" {
+  rule = "only its teacher starts or changes a class"
+  expect broken_by("tess", sample(), db => hand_to(edit db, "ulla")) is none
+  expect broken_by(each("ann", "ulla"), sample(), db => hand_to(edit db, "vic")) == rule
+  expect broken_by("tess", sample(), db => db.classes.put("class", class_of("ulla", "NEW"))) == rule
+  expect broken_by("tess", sample(), db => db.classes.remove("class")) == rule
+}
+
+test "a class isn't handed to anyone on its roster" {
+  student_id = each("ann", "rex")
+  expect broken_by("tess", sample(), db => hand_to(edit db, student_id))
+    == "a class isn't handed to anyone on its roster"
+}
+
 fn enroll(edit db: State, student_id: Str, is_removed: Bool = false) {
   db.enrollments.put(("class", student_id), Enrollment { is_removed })
 }
