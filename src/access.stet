@@ -26,6 +26,15 @@ pub spec fn State.has_ever_joined(self, student_id: Str, task_id: Str) -> Bool {
   @tasks.row(task_id) is some(task) and @enrollments.row((task.class_id, student_id)) is not none
 }
 
+// Someone who has been removed from the class is still on its roster.
+pub spec fn State.may_take_over(self, account: members.Member, class_id: Str) -> Bool {
+  account.role >= Role.teacher.rank()
+    and not account.disabled
+    and not account.invited
+    and @classes.row(class_id)?.teacher_id != account.id
+    and @enrollments.row((class_id, account.id)) is none
+}
+
 pub fn may_teach(user: User) -> Bool { user.role >= Role.teacher.rank() }
 
 pub fn check_may_teach(user: User) {
@@ -89,6 +98,23 @@ pub fn State.class_to_join(self, user: User, code: Str) -> Text {
   }
 
   id
+}
+
+// Returns the account's id, if the user may hand their class to it. Every refusal is the same, so
+// that this can't be used to look people up.
+pub fn State.successor(self, user: User, class_id: Str, account: members.Member?) -> Text {
+  if account is some(colleague)
+      and colleague.role >= Role.teacher.rank()
+      and not (colleague.disabled or colleague.invited)
+      and colleague.id != user.id
+      and not @enrollments.has((class_id, colleague.id)) {
+    return colleague.id
+  }
+
+  fail calls.invalid(
+    "Enter the address of another teacher or an admin, who has an active account and has never joined this class as a student.",
+    field: "email",
+  )
 }
 
 // The ids of a class's tasks, newest first.

@@ -67,6 +67,8 @@ fn set_up_users(name: Str) -> Customer {
   admin.send(Server.people.set_role(leaver_id, :teacher))
   admin.send(Server.people.set_disabled(leaver_id, false))
   _ = leaver.send(Server.classes.start("Class of left-{name}"))
+  spare_id = teacher.send(Server.classes.start("Spare class of {name}"))
+  teacher.send(Server.classes.hand_over(spare_id, "left-{name}@example.com"))
   class_id = teacher.send(Server.classes.start("Class of {name}"))
   code = teacher.send(Server.roster.of_class(class_id)).code
   _ = student.send(Server.classes.join(code))

@@ -1,5 +1,6 @@
-// Starting a class, joining one, and finding the ones that you're in.
+// Starting a class, handing it over, joining one, and finding the ones that you're in.
 import calls { Edit }
+import unicode
 import server/backend { Tx, User }
 import ./account
 import ./class_codes
@@ -50,6 +51,31 @@ export mutation rename(
   new_name = name.over(class.name)
   db.classes.put(class_id, Class { ..class, name: new_name })
   new_name
+}
+
+// Makes the colleague with this address the class's teacher, in place of the user.
+export mutation hand_over(user: User, edit db: State, edit tx: Tx, class_id: Text, email: Text) {
+  spec named = (old tx).members.by_name(unicode.trim(email))
+  claim succeeds
+    == ((old db).teaches_class(user, class_id)
+      and named is some(colleague)
+      and (old db).may_take_over(colleague, class_id))
+  claim if succeeds {
+    named is some(colleague) and db.changes_only_teacher(old db, class_id, colleague.id)
+  }
+  claim if fails { identical(db, old db) }
+
+  // The old teacher stops teaching it, and no student loses their place or becomes its teacher.
+  claim if succeeds { not db.teaches_class(user, class_id) }
+  claim every other: User {
+    if (old db).attends_class(other, class_id) and other.id != user.id {
+      db.attends_class(other, class_id)
+    }
+  }
+
+  class = db.taught_class(user, class_id)
+  teacher_id = db.successor(user, class_id, tx.members.by_name(unicode.trim(email)))
+  db.classes.put(class_id, Class { ..class, teacher_id })
 }
 
 // Returns the class's id. Joining again changes nothing.

@@ -1,7 +1,7 @@
 // A class for scenes to start from.
 import calls { Edit, Seen }
 import server/scenarios { TestClient }
-import ./account { joined }
+import ./account { joined, signed_in }
 import ./briefs { Brief, PairLimit }
 import ./classes
 import ./judging
@@ -63,6 +63,12 @@ pub fn Room.writer(self, name: Str, task_id: Str, text: Text) -> TestClient {
 
 pub fn Room.remove(self, name: Str) {
   @teacher.send(Server.roster.set_removed(@id, @id_of(name), true))
+}
+
+// Hands the class to a teacher or an admin who has an account, and returns it as theirs.
+pub fn Room.hand_to(self, name: Str) -> Room {
+  @teacher.send(Server.classes.hand_over(@id, "{name.lower_ascii()}@example.com"))
+  Room { ..self, teacher: signed_in(name) }
 }
 
 pub fn Room.withhold(self, task_id: Str, text: Str, is_withheld: Bool = true) {
@@ -212,6 +218,14 @@ pub fn Contest.judged_round(self) -> Contest {
   }
 
   round
+}
+
+// Returns a line for each piece, such as "1 Bo 2/2".
+pub fn order_of(room: Room, task_id: Str) -> List<Text> {
+  room.teacher.send(Server.results.order(task_id)).map(it => {
+    place = it.place.map(number => "{number}") else "Unranked"
+    "{place} {it.writer} {it.wins}/{it.comparisons}"
+  })
 }
 
 // Returns a line for each comparison, such as "Lost to Bells. B beats A".

@@ -327,3 +327,18 @@ pub spec fn State.has_task_as_it_was(self, before: State, task_id: Str) -> Bool 
       key.0 != task_id or @comparisons.row(key) == before.comparisons.row(key)
     }
 }
+
+// ## Handing over
+
+// Whether the class now has this teacher, and everything is otherwise as it was.
+pub spec fn State.changes_only_teacher(
+  self,
+  before: State,
+  class_id: Str,
+  teacher_id: Str,
+) -> Bool {
+  identical(self, State { ..before, classes: @classes })
+    and @classes.differs_only_at(before.classes, class_id)
+    and before.classes.row(class_id) is some(class)
+    and @classes.row(class_id) == Class { ..class, teacher_id }
+}

@@ -2,7 +2,7 @@
 import tasks
 import test_tabs { css }
 import server/scenarios { wait }
-import ./classroom { Contest, Room, feedback_of, hand_in, judge_all, next_pair }
+import ./classroom { Contest, Room, feedback_of, hand_in, judge_all, next_pair, order_of }
 import ./main { play }
 import ./judging
 import ./moderation
@@ -15,31 +15,22 @@ with scenarios
 // Di prefers Ann's piece to both of the others, and Cy's to Bo's.
 const dis_taste = "ACB"
 
-// Returns a line for each piece, such as "1 Bo 2/2".
-fn order_of(contest: Contest) -> List<Text> {
-  contest.room.teacher.send(Server.results.order(contest.id)).map(it => {
-    place = it.place.map(number => "{number}") else "Unranked"
-    "{place} {it.writer} {it.wins}/{it.comparisons}"
-  })
-}
-
 fn counted_verdicts(room: Room, task_id: Str) -> Int {
   room.teacher.send(Server.results.order(task_id)).sum(it => it.wins)
 }
 
 test "a second account's verdicts can be struck out, even after it's removed" with test_tabs {
   play(() => {
-    contest = Contest.without_di()
-    Contest { room, id, ann, di, .. } = contest
+    Contest { room, id, ann, di, .. } = Contest.without_di()
     expect judge_all(di, id, dis_taste) == ["A beats B", "A beats C", "C beats B"]
-    expect order_of(contest) == ["1 Ann 2/4", "1 Bo 2/4", "1 Cy 2/4"]
+    expect order_of(room, id) == ["1 Ann 2/4", "1 Bo 2/4", "1 Cy 2/4"]
     room.remove("Di")
-    expect order_of(contest) == ["1 Ann 2/4", "1 Bo 2/4", "1 Cy 2/4"]
+    expect order_of(room, id) == ["1 Ann 2/4", "1 Bo 2/4", "1 Cy 2/4"]
 
     board = room.teacher.open_tab("/tasks/{id}")
     board.click("Judges")
     board.click("Strike out Di's verdicts")
-    expect order_of(contest) == ["1 Bo 2/2", "2 Cy 1/2", "3 Ann 0/2"]
+    expect order_of(room, id) == ["1 Bo 2/2", "2 Cy 1/2", "3 Ann 0/2"]
 
     board.click("The order")
     board.click("Download")
@@ -67,18 +58,17 @@ test "a second account's verdicts can be struck out, even after it's removed" wi
 test "striking out and restoring work after the sharing, and a hidden reason stays hidden"
     with test_tabs {
   play(() => {
-    contest = Contest.without_di()
-    Contest { room, id, ann, di, .. } = contest
+    Contest { room, id, ann, di, .. } = Contest.without_di()
     _ = judge_all(di, id, dis_taste)
     room.hide(id, "A beats B")
     room.share(id)
     for name in ["Di", "Bo", "Cy"] { room.strike(id, name) }
-    expect order_of(contest) == ["1 Bo 1/1", "2 Cy 0/1", "Unranked Ann 0/0"]
+    expect order_of(room, id) == ["1 Bo 1/1", "2 Cy 0/1", "Unranked Ann 0/0"]
     expect feedback_of(ann, id).is_empty()
     expect ann.open_tab("/tasks/{id}").is_visible("There are no verdicts on it for you to read.")
 
     room.strike(id, "Di", is_struck: false)
-    expect order_of(contest) == ["1 Ann 2/2", "2 Bo 1/3", "2 Cy 1/3"]
+    expect order_of(room, id) == ["1 Ann 2/2", "2 Bo 1/3", "2 Cy 1/3"]
     expect feedback_of(ann, id) == ["Won against Bells. No reason", "Won against Crows. A beats C"]
   })
 }
@@ -113,8 +103,7 @@ test "a student judges on as before, and their later verdicts count" with test_t
 
 test "only the class's teacher strikes out, in just that task, and the pairs stay judged" {
   play(() => {
-    contest = Contest.without_di()
-    Contest { room, id, ann, bo, cy, .. } = contest
+    Contest { room, id, ann, bo, cy, .. } = Contest.without_di()
     other_id = room.set_task()
     hand_in(ann, other_id, "Acorns.")
     hand_in(cy, other_id, "Clouds.")
@@ -128,7 +117,7 @@ test "only the class's teacher strikes out, in just that task, and the pairs sta
     expect counted_verdicts(room, id) == 3
 
     for name in ["Ann", "Bo", "Cy"] { room.strike(id, name) }
-    expect order_of(contest) == ["Unranked Ann 0/0", "Unranked Bo 0/0", "Unranked Cy 0/0"]
+    expect order_of(room, id) == ["Unranked Ann 0/0", "Unranked Bo 0/0", "Unranked Cy 0/0"]
     expect room.move_to(id, :writing) fails e and e.message.starts_with("Students have begun")
     expect counted_verdicts(room, other_id) == 1
   })

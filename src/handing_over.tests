@@ -1,0 +1,167 @@
+// Handing a class over to a colleague.
+import tasks
+import server/scenarios { TestClient, kill, start }
+import ./account { joined, signed_in }
+import ./classes
+import ./classroom { Contest, Room, feedback_of, hand_in, next_pair, order_of }
+import ./judging
+import ./main { play }
+import ./people { invited }
+import ./results
+import ./roster
+
+with scenarios
+
+const refusal = "Enter the address of another teacher or an admin, who has an active account and has never joined this class as a student."
+
+fn colleague(name: Str) -> TestClient { invited(name, :teacher).0 }
+
+fn classes_of(client: TestClient) -> List<Text> {
+  client.send(Server.classes.mine()).map(it => Text(it.name))
+}
+
+fn expect_refused(room: Room, email: Str) {
+  expect room.teacher.send(Server.classes.hand_over(room.id, email)) fails e
+    and e.kind is :invalid
+    and e.message == refusal
+  expect room.teacher.send(Server.classes.one(room.id)).is_teacher
+}
+
+test "the colleague gets just that class, with its code, its roster and its removals" {
+  play(() => {
+    Contest { room, ann, di, .. } = Contest.without_di()
+    (tess, uma, ed) = (copy room.teacher, colleague("Uma"), joined("Ed"))
+    _ = tess.send(Server.classes.start("Poetry"))
+    room.remove("Di")
+    (listing, emails) = (Server.roster.of_class(room.id), Server.roster.emails(room.id))
+    seen = (tess.send(listing), tess.send(emails))
+
+    tess.send(Server.classes.hand_over(room.id, " Uma@Example.com "))
+    expect classes_of(tess) == ["Poetry"] and classes_of(uma) == ["Fiction"]
+    expect ann.send(Server.classes.one(room.id)).teacher == "Uma"
+    expect (uma.send(listing), uma.send(emails)) == seen
+
+    expect ed.send(Server.classes.join(room.code)) == room.id
+    expect di.send(Server.classes.join(room.code)) fails e and e.kind is :forbidden
+    di_id = Room { ..room, teacher: copy uma }.id_of("Di")
+    uma.send(Server.roster.set_removed(room.id, di_id, false))
+    expect di.send(Server.classes.join(room.code)) == room.id
+  })
+}
+
+test "a student keeps their open pair, and the new teacher finishes the task" {
+  play(() => {
+    Contest { room, id, di, .. } = Contest.without_di()
+    (uma, pair) = (colleague("Uma"), next_pair(di, id) else never)
+    umas = room.hand_to("Uma")
+    expect di.send(Server.judging.turn(id)).pair == pair
+    di.send(Server.judging.judge(id, pair.id, :left, "Vivid."))
+    expect uma.send(Server.results.verdicts(id)).size == 4
+    umas.move_to(id, :checking)
+  })
+}
+
+test "an address that can't take the class is refused in the same words, whatever the reason" {
+  play(() => {
+    room = Contest.without_di().room
+    (admin, (_, vic_id), _) = (signed_in("admin"), invited("Vic", :teacher), joined("Ed"))
+    admin.send(Server.people.set_disabled(vic_id, true))
+    admin.send(Server.people.invite("Wyn", "wyn@example.com", :teacher))
+    for name in ["nobody", "ed", "ann", "vic", "wyn", "tess", "TESS"] {
+      expect_refused(room, "{name}@example.com")
+    }
+
+    for text in ["", " ", "admin", "a".repeat(100_000)] { expect_refused(room, text) }
+
+    admin.send(Server.people.set_disabled(vic_id, false))
+    room.teacher.send(Server.classes.hand_over(room.id, "\u{a0}vic@example.com\t"))
+    expect classes_of(signed_in("Vic")) == ["Fiction"]
+  })
+}
+
+test "a colleague who has joined the class can't be handed it, even once they're removed" {
+  (has_written, is_removed) = (each(false, true), each(false, true))
+  play(() => {
+    (room, uma) = (Room(), colleague("Uma"))
+    task_id = room.set_task()
+    _ = uma.send(Server.classes.join(room.code))
+    if has_written { hand_in(uma, task_id, "Umbrellas.") }
+    if is_removed { room.remove("Uma") }
+    expect_refused(room, "uma@example.com")
+
+    // That's no bar to another class.
+    poetry_id = room.teacher.send(Server.classes.start("Poetry"))
+    room.teacher.send(Server.classes.hand_over(poetry_id, "uma@example.com"))
+    expect uma.send(Server.classes.one(poetry_id)).is_teacher
+  })
+}
+
+test "only its teacher hands a class over, and an admin can be handed one" {
+  play(() => {
+    Contest { room, id, ann, .. } = Contest.without_di()
+    (uma, vic, admin) = (colleague("Uma"), colleague("Vic"), signed_in("admin"))
+
+    // The answer doesn't depend on the address, so they can't look anyone up either.
+    for email in ["vic@example.com", "nobody@example.com"] {
+      handing = Server.classes.hand_over(room.id, email)
+      expect ann.send(handing) fails e and e.kind is :forbidden
+      expect uma.send(handing) fails e and e.kind is :not_found
+      expect admin.send(handing) fails e and e.kind is :not_found
+    }
+
+    expect classes_of(vic).is_empty()
+    expect order_of(room.hand_to("admin"), id) == ["1 Bo 2/2", "2 Cy 1/2", "3 Ann 0/2"]
+  })
+}
+
+test "the new teacher can hand it on, and can't join it, and the old one can join as anyone can" {
+  play(() => {
+    (room, uma, vic) = (Room(), colleague("Uma"), colleague("Vic"))
+    task_id = room.set_task()
+    vics = room.hand_to("Uma").hand_to("Vic")
+    expect classes_of(uma).is_empty() and classes_of(vic) == ["Fiction"]
+    expect vic.send(Server.classes.join(room.code)) fails e and e.kind is :forbidden
+
+    _ = room.teacher.send(Server.classes.join(room.code))
+    expect room.teacher.send(Server.results.order(task_id)) fails e and e.kind is :forbidden
+    expect_refused(vics, "tess@example.com")
+  })
+}
+
+test "of two hand-overs at once, one is accepted, and it outlasts a restart" {
+  play(() => {
+    room = Contest.without_di().room
+    (names, colleagues) = (["uma", "vic"], [colleague("Uma"), colleague("Vic")])
+    simulate(only: [], () => {
+      statuses = tasks.map_index(2, i => {
+        room.teacher.post_call(Server.classes.hand_over(room.id, "{names[i]}@example.com")).status()
+      })
+
+      expect statuses.sorted() == [200, 404]
+      expected = statuses.map(it => Int(it == 200))
+      expect colleagues.map(it => classes_of(it).size) == expected
+      kill()
+      start([])
+      expect colleagues.map(it => classes_of(it).size) == expected
+      expect classes_of(room.teacher).is_empty()
+    })
+  })
+}
+
+test "a colleague who joins as the class is handed to them is its student or its teacher" {
+  play(() => {
+    (room, uma) = (Room(), colleague("Uma"))
+    simulate(only: [], () => {
+      statuses = tasks.map_index(2, i => if i == 0 {
+        room.teacher.post_call(Server.classes.hand_over(room.id, "uma@example.com")).status()
+      } else {
+        uma.post_call(Server.classes.join(room.code)).status()
+      })
+
+      is_teacher = uma.send(Server.classes.one(room.id)).is_teacher
+      expect statuses == if is_teacher { [200, 403] } else { [400, 200] }
+      teacher = if is_teacher { copy uma } else { copy room.teacher }
+      expect teacher.send(Server.roster.of_class(room.id)).students.size == Int(not is_teacher)
+    })
+  })
+}
