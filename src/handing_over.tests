@@ -1,7 +1,10 @@
 // Handing a class over to a colleague.
+import calls { Seen }
 import tasks
-import server/scenarios { TestClient, kill, start }
+import test_tabs { BrowserTab, css }
+import server/scenarios { TestClient, becomes_true, kill, start, wait }
 import ./account { joined, signed_in }
+import ./briefs { Brief }
 import ./classes
 import ./classroom { Contest, Room, feedback_of, hand_in, next_pair, order_of }
 import ./judging
@@ -9,6 +12,7 @@ import ./main { play }
 import ./people { invited }
 import ./results
 import ./roster
+import ./writing_tasks
 
 with scenarios
 
@@ -163,5 +167,133 @@ test "a colleague who joins as the class is handed to them is its student or its
       teacher = if is_teacher { copy uma } else { copy room.teacher }
       expect teacher.send(Server.roster.of_class(room.id)).students.size == Int(not is_teacher)
     })
+  })
+}
+
+// ## On the page
+
+fn begin_handing_over(room: Room, email: Str) -> BrowserTab {
+  tab = room.teacher.open_tab("/classes/{room.id}")
+  tab.click("Hand over")
+  tab.type("Your colleague's email", email)
+  tab
+}
+
+test "the teacher is warned, and is then taken to their list, even if the reply is lost"
+    with test_tabs {
+  loses_reply = each(false, true)
+  play(() => {
+    Contest { room, ann, .. } = Contest.without_di()
+    (uma, _) = (colleague("Uma"), room.teacher.send(Server.classes.start("Poetry")))
+    (anns_tab, umas_tab) = (ann.open_tab("/classes/{room.id}"), uma.open_tab("/"))
+    expect not anns_tab.is_visible("Hand over")
+
+    tab = begin_handing_over(room, " Uma@Example.com ")
+    expect tab.has_text(css("dialog"), "You'll lose Fiction at once")
+    if loses_reply { tab.set_network(:lost_reply(1)) }
+    tab.click("Hand it over")
+    expect becomes_true(45s, () => tab.is_visible("You've handed Fiction over."))
+    expect tab.address() == "/" and tab.texts(css(".class-card h2")) == ["Poetry"]
+    expect not tab.screen().contains("Example.com")
+
+    expect becomes_true(5s, () => anns_tab.is_visible("Taught by Uma"))
+    expect becomes_true(5s, () => umas_tab.texts(css(".class-card h2")) == ["Fiction"])
+    umas_tab.click("Fiction")
+    expect umas_tab.is_visible(room.code)
+    expect umas_tab.texts(css(".roster .name")) == ["Ann", "Bo", "Cy", "Di"]
+  })
+}
+
+test "a refusal is shown in the form, and canceling keeps the class" with test_tabs {
+  play(() => {
+    (room, _) = (Room(), colleague("Uma"))
+    tab = begin_handing_over(room, "umma@example.com")
+    tab.click("Hand it over")
+    expect tab.has_text(css("dialog"), refusal)
+    tab.type("Your colleague's email", "uma@example.com")
+    tab.click("Cancel")
+    expect tab.count(css("dialog")) == 0 and classes_of(room.teacher) == ["Fiction"]
+  })
+}
+
+// Returns the status of each of the teacher's calls. The last hands the class to Vic.
+fn try_teaching(client: TestClient, class_id: Str, task_id: Str) -> List<Int> {
+  replies = [
+    client.post_call(Server.results.order(task_id)),
+    client.post_call(Server.roster.of_class(class_id)),
+    client.post_call(Server.writing_tasks.move_to(task_id, Seen.of(:judging), :checking)),
+    client.post_call(Server.writing_tasks.set(class_id, Brief { title: "Ends", prompt: "Stop." })),
+    client.post_call(Server.classes.hand_over(class_id, "vic@example.com")),
+  ]
+
+  replies.map(it => Int(it.status()))
+}
+
+test "the old teacher loses the screens that they had open, until it's handed back" with test_tabs {
+  play(() => {
+    Contest { room, id, .. } = Contest.without_di()
+    (tess, uma, vic) = (copy room.teacher, colleague("Uma"), colleague("Vic"))
+    paths = ["/tasks/{id}", "/tasks/{id}/edit", "/classes/{room.id}", "/classes/{room.id}/new-task"]
+    tabs = paths.map(path => tess.open_tab(path))
+    expect tabs[0].is_visible("Bells.") and tabs.all(it => it.count(css(".refusal")) == 0)
+
+    begin_handing_over(room, "uma@example.com").click("Hand it over")
+    expect becomes_true(5s, () => tabs.all(it => it.count(css(".refusal")) == 1))
+    expect not tabs.any(it => it.screen().contains("Bells.") or it.screen().contains(room.code))
+    expect try_teaching(tess, room.id, id) == [404, 404, 404, 404, 404]
+
+    uma.send(Server.classes.hand_over(room.id, "tess@example.com"))
+    expect try_teaching(uma, room.id, id) == [404, 404, 404, 404, 404]
+    expect try_teaching(tess, room.id, id) == [200, 200, 200, 200, 200]
+    expect classes_of(vic) == ["Fiction"]
+  })
+}
+
+test "Back doesn't show the old teacher a task that they had been reading" with test_tabs {
+  play(() => {
+    Contest { room, id, .. } = Contest.without_di()
+    (tab, _) = (room.teacher.open_tab("/tasks/{id}"), colleague("Uma"))
+    tab.click("Fiction")
+    tab.click("Hand over")
+    tab.type("Your colleague's email", "uma@example.com")
+    tab.click("Hand it over")
+    tab.back()
+    expect tab.address() == "/tasks/{id}" and tab.count(css(".refusal")) == 1
+    expect not tab.screen().contains("Bells.")
+  })
+}
+
+// Returns the task's order, its download and its reasons, as they're shown to the teacher.
+fn board_of(room: Room, task_id: Str) -> List<Text> {
+  board = room.teacher.open_tab("/tasks/{task_id}")
+  order = board.texts(css("main"))
+  board.click("Download")
+  download = board.downloads().last()?.text() else panic("it was just downloaded")
+  board.click("Reasons")
+  order + [download] + board.texts(css("main"))
+}
+
+test "the new teacher has a shared task and its round just as the old one left them"
+    with test_tabs {
+  play(() => {
+    contest = Contest.without_di()
+    Contest { room, id, ann, bo, cy, .. } = contest
+    room.strike(id, "Bo")
+    room.hide(id, "B beats A")
+    room.withhold(id, "Crows.")
+    round_id = contest.start_round().id
+    hand_in(ann, round_id, "Ripe apples.")
+    expect order_of(room, id) == ["1 Bo 2/2", "2 Ann 0/1", "2 Cy 0/1"]
+    (writers, _) = ([ann, bo, cy], colleague("Uma"))
+    (board, feedback) = (board_of(room, id), writers.map(it => feedback_of(it, id)))
+
+    umas = room.hand_to("Uma")
+    expect board_of(umas, id) == board and writers.map(it => feedback_of(it, id)) == feedback
+    round_board = umas.teacher.open_tab("/tasks/{round_id}")
+    expect round_board.is_visible("Apples.") and round_board.is_visible("Ripe apples.")
+    expect room.teacher.send(Server.results.order(round_id)) fails e and e.kind is :not_found
+
+    umas.strike(id, "Bo", is_struck: false)
+    expect order_of(umas, id) == ["1 Bo 2/2", "2 Cy 1/2", "3 Ann 0/2"]
   })
 }

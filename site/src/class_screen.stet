@@ -2,7 +2,9 @@
 import editing { Draft }
 import icons { Icon }
 import locale
+import router
 import widgets/dialog
+import widgets/toasts
 import ../../src/agenda { ListedTask }
 import ../../src/classes { ClassSummary }
 import ./layout { Field, Shell }
@@ -13,6 +15,7 @@ view ClassScreen(id: Text) at "/classes/{id}" in Shell {
   live summary = await Server.classes.one(id)
   live class_tasks = await Server.agenda.of_class(id)
   var is_renaming = false
+  var is_handing_over = false
 
   <title>{@summary.name}</title>
   <header>
@@ -20,6 +23,9 @@ view ClassScreen(id: Text) at "/classes/{id}" in Shell {
     if @summary.is_teacher {
       <button class="ghost" on.click={@is_renaming = true}>
         <Icon name={icons.pencil}/>"Rename"
+      </button>
+      <button class="ghost" on.click={@is_handing_over = true}>
+        <Icon name={icons.arrow_right_left}/>"Hand over"
       </button>
       <a class="button primary" href="/classes/{id}/new-task">
         <Icon name={icons.plus}/>"Set a task"
@@ -35,6 +41,9 @@ view ClassScreen(id: Text) at "/classes/{id}" in Shell {
   </div>
   if @is_renaming {
     <RenameDialog summary={@summary} on.close={@is_renaming = false}/>
+  }
+  if @is_handing_over {
+    <HandOverDialog summary={@summary} on.close={@is_handing_over = false}/>
   }
 }
 
@@ -74,6 +83,35 @@ view RenameDialog(summary: ClassSummary, on.close) {
       <footer>
         <button type="button" on.click={on.close()}>"Cancel"</button>
         <button class="primary">"Save"</button>
+      </footer>
+    </form>
+  </dialog.Dialog>
+}
+
+view HandOverDialog(summary: ClassSummary, on.close) {
+  <dialog.Dialog aria-label="Hand the class over" on.close={on.close()}>
+    <form
+      on.submit={
+        await Server.classes.hand_over(summary.id, form)
+        toasts.show("You've handed {summary.name} over.", kind: :success)
+        router.replace("/")
+      }
+    >
+      <h2>"Hand the class over"</h2>
+      <p class="alert warning">
+        "You'll lose {summary.name} at once, with its tasks and the students' work. Only its new teacher can hand it back."
+      </p>
+      <Field
+        label="Your colleague's email"
+        name="email"
+        type="email"
+        required
+        autofocus
+        autocomplete="off"
+      />
+      <footer>
+        <button type="button" on.click={on.close()}>"Cancel"</button>
+        <button class="danger">"Hand it over"</button>
       </footer>
     </form>
   </dialog.Dialog>
