@@ -4,10 +4,12 @@ import calls { Edit }
 import server/scenarios { TestClient }
 import ./agenda
 import ./briefs { Brief }
+import ./classes
 import ./classroom { Contest }
 import ./judging { ShownPair, Side }
 import ./main { play }
 import ./moderation
+import ./people { invited }
 import ./results
 import ./roster
 import ./state { Progress }
@@ -40,6 +42,7 @@ pub type Step =
   | restore(Pupil)
   | move_to(Stage)
   | set_limit(Limit)
+  | hand_over
 
 type Steps = List<Step> where it.size <= 20
 
@@ -65,6 +68,7 @@ pub data Model {
   removed: Set<Pupil> = Set(),
   stage: Stage = :judging,
   limit: Int = 5,
+  teacher: Text = "Tess",
 }
 
 fn Model.verdicts_on(self, writer: Pupil) -> List<Showing> {
@@ -116,7 +120,13 @@ pub fn toggle(edit pupils: Set<Pupil>, pupil: Pupil) -> Bool {
 
 // ## Taking a step on both
 
-pub data Lesson { contest: Contest, clients: List<TestClient>, model: Model = Model {} }
+// Tess and Uma hand the class back and forth, and `colleague` is the one who doesn't have it.
+pub data Lesson {
+  contest: Contest,
+  clients: List<TestClient>,
+  colleague: TestClient,
+  model: Model = Model {},
+}
 
 fn Lesson.pair_of(self, pupil: Pupil) -> ShownPair? {
   @clients[Int(pupil)].send(Server.judging.turn(@contest.id)).pair
@@ -172,6 +182,11 @@ pub fn Lesson.apply(edit self, step: Step) {
       change = Edit.of(brief, Brief { ..brief, pairs_each: limit })
       _ = room.teacher.send(Server.writing_tasks.update(id, change))
       @model.limit = limit
+    }
+    :hand_over => {
+      @model.teacher = if @model.teacher == "Tess" { "Uma" } else { "Tess" }
+      room.teacher.send(Server.classes.hand_over(room.id, "{@model.teacher}@example.com"))
+      @contest.room.teacher = replace(edit @colleague, room.teacher)
     }
   }
 }
@@ -290,11 +305,17 @@ pub const sharing: List<Step> = [:move_to(:judging), :move_to(:checking), :move_
 pub fn Lesson.new() -> Lesson {
   contest = Contest()
   Contest { room, ann, bo, cy, di, .. } = copy contest
-  Lesson { contest, clients: [ann, bo, cy, di, room.enroll("Ed")] }
+  Lesson {
+    contest,
+    clients: [ann, bo, cy, di, room.enroll("Ed")],
+    colleague: invited("Uma", :teacher).0,
+  }
 }
 
 pub fn Lesson.compare(self) {
   check_teacher(@model, @contest.room.teacher, @contest.id)
+  expect @contest.room.teacher.send(Server.classes.one(@contest.room.id)).teacher == @model.teacher
+  expect @colleague.send(Server.results.order(@contest.id)) fails e and e.kind is :not_found
   for pupil in Pupil.all {
     check_pupil(@model, pupil, @clients[Int(pupil)], @contest.id)
   }
@@ -330,5 +351,14 @@ test "a lesson in which verdicts are struck out at each stage agrees with the mo
     :strike(:ed), :judge(:ann, :right, 2), :judge(:ed, :right, 4), :toggle_withheld(:cy),
     :toggle_hidden(6), :toggle_removed(:ann), :move_to(:checking), :strike(:ann), :restore(:ed),
     :move_to(:feedback), :toggle_removed(:ann), :strike(:ed), :restore(:ann),
+  ]))
+}
+
+test "a lesson in which the class is handed over at each stage agrees with the model" {
+  play(() => hold_lesson([
+    :move_to(:writing), :hand_over, :move_to(:judging), :judge(:ed, :left, 2), :ask(:ann),
+    :toggle_removed(:bo), :toggle_hidden(0), :hand_over, :judge(:ann, :right, 2), :strike(:ed),
+    :move_to(:checking), :hand_over, :toggle_removed(:bo), :toggle_withheld(:cy),
+    :move_to(:feedback), :hand_over, :restore(:ed),
   ]))
 }

@@ -305,3 +305,11 @@ test "a round in which the teacher keeps stepping in agrees with the model" {
     :withhold_first(:di), :in_first_task(:toggle_removed(:bo)),
   ]))
 }
+
+test "a round in which the class is handed over at each stage agrees with the model" {
+  play(() => hold_round([:judge(:ann, :left, 1)], :di, [
+    :move_to(:writing), :in_first_task(:hand_over), :redraft(:di), :move_to(:judging),
+    :judge(:ed, :left, 2), :in_first_task(:hand_over), :judge(:ed, :right, 2), :move_to(:checking),
+    :in_first_task(:hand_over), :strike(:ed, true), :move_to(:feedback), :in_first_task(:hand_over),
+  ]))
+}

@@ -7,6 +7,7 @@ import ./classroom { Contest, Room, hand_in, judge_all, judge_drafts, next_pair 
 import ./main { play }
 import ./classes
 import ./judging { Reason }
+import ./people { invited }
 import ./writing
 import ./writing_tasks
 
@@ -364,5 +365,23 @@ test "a writer can't tell how a classmate's drafts did in the round" {
     )
 
     room.share(id)
+  })
+}
+
+// ## Handing over
+
+// Here it's Tess who calls every route, once the class is Uma's. Joining is left out, since the
+// code makes a student of whoever has it. handing_over.tests covers that.
+test "the old teacher can't tell what happens in the class afterwards" {
+  set_time_limit(5m)
+  two_worlds.run(play, except: ["POST /_calls/classes/join"], worlds => {
+    Duel { room, id, ed, .. } = Duel()
+    _ = invited("Uma", :teacher)
+    umas = room.hand_to("Uma")
+    _ = worlds.secretly(owner: umas.teacher, outsiders: [room.teacher], () => {
+      _ = judge_all(ed, id, "AB")
+      umas.share(id)
+      any_reply(umas)
+    })
   })
 }
