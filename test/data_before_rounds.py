@@ -6,6 +6,7 @@ import shutil
 from pathlib import Path
 
 from built_server import serving, signed_in
+from large_class import new_colleague
 
 UNJUDGED = [("Ann", None, 0, 0), ("Bo", None, 0, 0), ("Cy", None, 0, 0)]
 JUDGED = [("Bo", 1, 2, 2), ("Cy", 2, 1, 2), ("Ann", 3, 0, 2)]
@@ -43,3 +44,8 @@ with serving():
     first_task_id = ann.call("writing_tasks/one", task_id=round_id)["first_task_id"]
     assert ann.call("writing/own_piece", task_id=first_task_id)["text"] == "Apples."
     ann.call("writing/hand_in", task_id=round_id, change={"was": "", "now": "Ripe apples."})
+
+    # A class that was saved before there was any handing over can be handed over too.
+    colleague = new_colleague(teacher, 1)
+    teacher.call("classes/hand_over", class_id=class_id, email="s1@example.com")
+    assert {task["brief"]["title"]: state_of(task, colleague, ann) for task in tasks} == loaded

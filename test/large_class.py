@@ -27,6 +27,14 @@ def sign_up(number):
     return student
 
 
+def new_colleague(admin, number):
+    """Returns someone who has signed up as s{number}@example.com, and been made a teacher."""
+    colleague = sign_up(number)
+    account = next(row for row in admin.call("people/list") if row["name"] == str(number))
+    admin.call("people/set_role", id=account["id"], role="teacher")
+    return colleague
+
+
 def piece_by(number):
     """Returns 2,000 words in 20,000 characters, which begin with their writer's number."""
     return f"{number:09} " + "wörterbär " * 1_999

@@ -1,12 +1,12 @@
 #!/usr/bin/env python3
 """Takes large_class.py's class through its task and then a round of second drafts, on the built
-server. Both have the longest pieces and reasons and the most pairs."""
+server. Both have the longest pieces and reasons and the most pairs. It's then handed over."""
 from collections import Counter
 from concurrent.futures import ThreadPoolExecutor
 from fractions import Fraction
 
 from built_server import serving, signed_in
-from large_class import CLASS_SIZE, PAIRS_EACH, judge_all, piece_by, set_and_close_task, sign_up
+from large_class import CLASS_SIZE, PAIRS_EACH, judge_all, new_colleague, piece_by, set_and_close_task, sign_up
 
 
 def second_draft_by(number):
@@ -75,3 +75,8 @@ with serving(), ThreadPoolExecutor(CLASS_SIZE) as pool:
     # Withholding a first draft goes through both tasks' pairs, and leaves its verdicts counting.
     teacher.call("moderation/withhold_piece", task_id=task_id, piece_id=first_order[0]["id"], is_withheld=True)
     check_results(teacher, students, round_id, results)
+
+    colleague, [taught] = new_colleague(teacher, CLASS_SIZE), teacher.call("classes/mine")
+    teacher.call("classes/hand_over", class_id=taught["id"], email=f"s{CLASS_SIZE}@example.com")
+    assert teacher.call("classes/mine") == []
+    check_results(colleague, students, round_id, results)
