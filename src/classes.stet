@@ -63,6 +63,7 @@ export mutation hand_over(user: User, edit db: State, edit tx: Tx, class_id: Tex
   claim if succeeds {
     named is some(colleague) and db.changes_only_teacher(old db, class_id, colleague.id)
   }
+
   claim if fails { identical(db, old db) }
 
   // The old teacher stops teaching it, and no student loses their place or becomes its teacher.
