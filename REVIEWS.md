@@ -40,3 +40,34 @@ Neither file names these, and an owner could fairly accept them:
 - The download puts a ' before each line of a piece that starts with a hyphen, as dialogue may. That's its guard against formulas.
 - A teacher can tell whether an address has an account by inviting it, although handing over is careful not to say.
 - A Hebrew piece is laid out left to right, so its closing punctuation is at the wrong end.
+
+## 2027-01-08, at 5eb9290
+This looked where the review above didn't, at the same code, so its two bugs still stand. I found one more, which is small. I saw no lost work, no panic, no wrong count or place, and no wrong access.
+
+### What I tried
+All of it was on the built server, with the page in Chromium.
+- **Accounts:** invitations that were used twice, withdrawn, disabled or crossed with a sign-up; joining with a taken address; changing and resetting a password; two admins demoting each other at once; and a teacher demoted or disabled with the order open.
+- **Mail,** through a relay that was slow or down, that refused or hung on one address among 30, and across a kill. The rest all arrived.
+- **A shared computer:** signing out, Back, and a session that ends, each followed by another student. None was shown the last one's work.
+- **Typing:** a reason for a pair that was then judged on another device; a piece in two tabs, on two devices, during a slow save and before the script had come; two edits of one task; going offline; and a restart. No text went to the wrong pair or task.
+- **The teacher's screens:** sorting, paging, double clicks, a stale question, odd numbers and titles, other time zones and languages, phone and tablet widths, and nine tabs at once. I also tried plain HTTP under a host name, as on a school's network.
+- **Size:** 500 students gave 2,500 verdicts in 43 seconds, while the teacher's screen kept up. Each piece was compared ten times.
+- **Not tried:** backing up and restoring, since `stet deploy docker` doesn't run on this machine, and so there was no out/backup.
+
+### Bug
+**1. A reason, a piece or a name with nothing to see is accepted.**
+- Input: a student pastes just U+FFFC as their reason, as their piece, or as their name on joining. That character stands in for a picture in copied text, and Chromium draws nothing for it.
+- Right answer: each is refused, as a piece of U+200B or U+2800 is. NOTES.md's rule 8 says that every reason has "something in it that can be seen", and its Tasks section refuses a piece or a name of only invisible characters.
+- What it did: it accepted all three. The verdict counted, and the writer's feedback gave its reason as “”. The piece was "Handed in", was dealt, took a place in the order, and was an empty rival in the feedback. The roster had an address with no name.
+- The teacher also has nothing to click in that piece's row, so they can open and withhold it only by the keyboard.
+- The server took pieces of just U+FFF9, U+13430, U+16FE4 or U+1D159 too. I didn't look at how those are drawn.
+
+### For the owner to decide
+I saw each of these happen, and those most likely to hurt are first. README.md names only the third.
+1. **The teacher doesn't check a reason as its writer will see it.** The list of reasons drops line breaks, and the feedback keeps them. The teacher read "Lovely Opening So Easy to Read" on one line, and the writer got five lines whose first letters spell LOSER.
+2. **The teacher isn't told which piece was A,** though judges are shown the letters and writers are told theirs. So with a reason such as "A is dull", the teacher has to guess whose piece is meant.
+3. **A round of one pair each can leave a writer with no verdict, even when everyone judges.** With six writers, that happened in 15 of 150 rounds. With two pairs each, it never did.
+4. **An unsent piece stays on a shared computer after its writer signs out.** The page shows it only to them, but the next student can read it in the browser's storage.
+5. **A class code is refused if its hyphen has become a dash or a non-breaking hyphen,** as a word processor may make it. NOTES.md says that hyphens don't matter.
+6. **Ordinary names are cut short in the order,** even on a wide screen, as in "Alexandra Richa…". The address below is whole.
+7. **A title of 100 Chinese characters downloaded no file,** where one of five did. That was headless Chromium on Linux, and another browser may ask for a shorter name.
