@@ -1,4 +1,5 @@
 """What the scripts use to start the built server, and to call it as the page would."""
+import fcntl
 import json
 import os
 import subprocess
@@ -58,9 +59,17 @@ def is_serving():
 
 
 @contextmanager
+def apart_from_browser():
+    """Any number of scripts can be in here at once, but not while play.sh runs. That file says why."""
+    with Path(__file__).with_name("play.sh").open() as lock:
+        fcntl.flock(lock, fcntl.LOCK_SH)
+        yield
+
+
+@contextmanager
 def serving():
     settings = {"ADMIN_EMAIL": "admin@example.com", "ADMIN_PASSWORD": PASSWORD, "SMTP": "log"}
-    with LOG.open("w") as log:
+    with apart_from_browser(), LOG.open("w") as log:
         server = subprocess.Popen([os.environ["PROGRAM"]], env=os.environ | settings, stdout=log, stderr=log)
         try:
             eventually(is_serving)
