@@ -10,7 +10,7 @@ From the brief:
 2. No student judges the same pair twice, whichever way round it's shown.
 3. A student is never told who wrote another piece.
 4. A writer sees only the comparisons that their own piece was in. Only the teacher sees the order.
-5. The app chooses each pair. Of those that the student may judge, it takes one whose two pieces have been seen least in total, or in a round one that has been dealt least there. That holds even where it can point to an early judge's piece.
+5. The app chooses each pair. Of those that the student may judge, it takes one whose two pieces have been seen least in total, or in a round one that has been dealt least there. That holds even where it can point to an early judge's piece. The order in which pieces were handed in makes no difference to which pairs are dealt.
 6. Pieces are ordered by their share of wins. Equal shares tie, and a piece with no comparisons is unranked.
 7. Nobody judges before the teacher closes the writing, and no piece is handed in or reworded while it's closed.
 8. Every verdict has a reason, with something in it that can be seen.
@@ -79,7 +79,7 @@ When a class is handed over:
 - A student who handed nothing in may judge.
 - A student has one pair at a time, and can't skip it. Reloading shows the same one.
 - A pair is seen from the moment that it's dealt, even if its judge walks away or is removed.
-- Among pairs that have been seen equally, the app prefers pieces that this student has read least, then pieces that have met least, and then draws lots.
+- Among pairs that have been seen equally, the app prefers pieces that this student has read least, then pieces that have met least, and then draws lots. Each pair that's still level has the same chance.
 - A reason has up to 1,000 characters. The pieces' writers read it, and are told whether their piece was A or B.
 - Pieces that tie share a place, and the next place is skipped: 1, 2, 2, 4. Shares are compared exactly, and only rounded to be shown.
 

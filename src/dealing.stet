@@ -96,13 +96,12 @@ fn State.draw_pair(self, task_id: Str, judge_id: Str, edit rng: random.Rng) -> P
     return @draw_drafts(task_id, first_task_id, judge_id, edit rng)
   }
 
-  var pieces = pieces_in_play(@pieces, task_id)
-  rng.shuffle(edit pieces)
+  pieces = pieces_in_play(@pieces, task_id)
   (dealt, judge) = (@pairs_dealt_in(task_id), @as_judge(task_id, judge_id))
   prove every a: Text, b: Text {
     @may_be_dealt(task_id, judge_id, a, b)
       == (pieces.has(a) and pieces.has(b) and pairing.may_judge(judge, a, b))
   }
 
-  pairing.choose(pieces, dealt, judge)
+  pairing.choose(pieces, dealt, judge, edit rng)
 }

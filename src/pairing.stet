@@ -1,6 +1,8 @@
 // Chooses the pair that a student judges next. Pieces are known here only by their ids.
 part pair_counting
 
+import random
+
 // Two pieces. The lower id is first, so that there's just one way to write each pair.
 pub type Pair = (Text, Text)
 
@@ -24,9 +26,9 @@ pub spec fn showings(dealt: [Pair], piece: Str) -> Int {
 }
 
 // `dealt` has every pair that anyone has been dealt. This takes the pieces that have been seen
-// least, then those that the student has read least, and then those that have met least. Of equally
-// good pairs it takes the first, so shuffle `pieces` to draw lots.
-pub fn choose(pieces: [Text], dealt: [Pair], judge: Judge) -> Pair? {
+// least, then those that the student has read least, and then those that have met least. The lot
+// is drawn among whole pairs, since an id shows when its piece was handed in, and mustn't count.
+pub fn choose(pieces: [Text], dealt: [Pair], judge: Judge, edit rng: random.Rng) -> Pair? {
   claim if result is some((a, b)) { pieces.has(a) and pieces.has(b) and may_judge(judge, a, b) }
 
   // It runs out just when `count_left` gets to 0.
@@ -54,14 +56,99 @@ pub fn choose(pieces: [Text], dealt: [Pair], judge: Judge) -> Pair? {
     }
   }
 
+  (first, second) = try rng.choice(best_pairs(pieces, dealt, judge))
+  prove pieces.count(b => may_judge(judge, pieces[first], b)) > 0
+  (pieces[first], pieces[second])
+}
+
+// Returns the pairs that the lot is drawn among, as positions in `pieces`.
+fn best_pairs(pieces: [Text], dealt: [Pair], judge: Judge) -> List<(Int, Int)> {
+  // Each pair that no other goes before is in the lot exactly once, and no other pair is in it.
+  claim every i: Int, j: Int { result.has((i, j)) == is_best(pieces, dealt, judge, i, j) }
+  claim result.all_distinct(it => it)
+  claim every i: Int, j: Int {
+    if is_open(pieces, judge, i, j) { not result.is_empty() }
+  }
+
   meetings = count_meetings(dealt)
   seen = pieces.map(piece => times_seen(dealt, piece))
   reread = pieces.map(piece => times_seen(judge.dealt, piece))
-  (first, second) = try open_pairs(pieces, judge).min_by(((i, j)) => {
-    (seen[i] + seen[j], reread[i] + reread[j], meetings.get((pieces[i], pieces[j])) else 0)
-  })
+  least_seen = all_least(open_pairs(pieces, judge), (i, j) => seen[i] + seen[j])
+  prove every i: Int, j: Int {
+    if is_best(pieces, dealt, judge, i, j) { least_seen.has((i, j)) }
+  }
 
-  (pieces[first], pieces[second])
+  least_read = all_least(least_seen, (i, j) => reread[i] + reread[j])
+  prove every i: Int, j: Int {
+    if least_read.has((i, j)) { is_open(pieces, judge, i, j) }
+  }
+
+  prove every i: Int, j: Int {
+    if is_best(pieces, dealt, judge, i, j) { least_read.has((i, j)) }
+  }
+
+  best = all_least(least_read, (i, j) => meetings.get((pieces[i], pieces[j])) else 0)
+  prove every i: Int, j: Int {
+    if best.has((i, j)) { is_open(pieces, judge, i, j) }
+  }
+
+  prove every i: Int, j: Int {
+    if best.has((i, j)) { is_best(pieces, dealt, judge, i, j) }
+  }
+
+  best
+}
+
+spec fn is_best(pieces: [Text], dealt: [Pair], judge: Judge, i: Int, j: Int) -> Bool {
+  is_open(pieces, judge, i, j) and every k: Int, l: Int {
+    if is_open(pieces, judge, k, l) {
+      rank(dealt, judge, pieces[i], pieces[j]) <= rank(dealt, judge, pieces[k], pieces[l])
+    }
+  }
+}
+
+spec fn rank(dealt: [Pair], judge: Judge, a: Text, b: Text) -> (Int, Int, Int) {
+  (
+    showings(dealt, a) + showings(dealt, b),
+    showings(judge.dealt, a) + showings(judge.dealt, b),
+    dealt.count(pair => pair == (a, b)),
+  )
+}
+
+// Keeps every pair that has the least count.
+fn all_least(pairs: [(Int, Int)], count: fn(Int, Int) -> Int) -> List<(Int, Int)> {
+  claim every i: Int, j: Int {
+    result.has((i, j))
+      == (pairs.has((i, j)) and every (k, l) in pairs { count(i, j) <= count(k, l) })
+  }
+
+  claim result.is_empty() == pairs.is_empty()
+  claim if pairs.all_distinct(it => it) { result.all_distinct(it => it) }
+
+  var kept = List<(Int, Int)>(), least = Int.max_value()
+  for done, pair in pairs {
+    invariant every i: Int, j: Int {
+      kept.has((i, j)) == (pairs[..done].has((i, j)) and count(i, j) == least)
+    }
+
+    invariant if pairs.all_distinct(it => it) { kept.all_distinct(it => it) }
+    invariant every (i, j) in pairs[..done] { least <= count(i, j) }
+    invariant if done == 0 {
+      least == Int.max_value()
+    } else {
+      any (i, j) in pairs[..done] { count(i, j) == least }
+    }
+
+    counted = count(pair.0, pair.1)
+    if counted < least {
+      least = counted
+      kept.clear()
+    }
+
+    if counted == least { kept.push(pair) }
+  }
+
+  kept
 }
 
 // Returns how many more pairs this student could be dealt. Every open screen asks for this after
@@ -90,6 +177,8 @@ fn open_pairs(pieces: [Text], judge: Judge) -> List<(Int, Int)> {
     if is_open(pieces, judge, i, j) { result.has((i, j)) }
   }
 
+  claim result.all_distinct(it => it)
+
   var open = List<(Int, Int)>()
   for first, a in pieces {
     // It has every open pair that begins with an earlier piece.
@@ -97,10 +186,14 @@ fn open_pairs(pieces: [Text], judge: Judge) -> List<(Int, Int)> {
       if i < first and is_open(pieces, judge, i, j) { open.has((i, j)) }
     }
 
+    invariant open.all_distinct(it => it) and every (i, _) in open { i < first }
+
     for second, b in pieces {
       invariant every i: Int, j: Int {
         if (i, j) < (first, second) and is_open(pieces, judge, i, j) { open.has((i, j)) }
       }
+
+      invariant open.all_distinct(it => it) and every pair in open { pair < (first, second) }
 
       has_own_piece = judge.own_piece == a or judge.own_piece == b
       if a < b and not has_own_piece and not judge.dealt.has((a, b)) { open.push((first, second)) }
@@ -115,6 +208,8 @@ spec fn is_open(pieces: [Text], judge: Judge, i: Int, j: Int) -> Bool {
 }
 
 fn count_meetings(dealt: [Pair]) -> Map<Pair, Int> {
+  claim every pair: Pair { (result.get(pair) else 0) == dealt.count(it => it == pair) }
+
   var meetings = Map<Pair, Int>()
   for pair in dealt { meetings.get_or_insert(pair, 0) += 1 }
 
