@@ -1,5 +1,6 @@
 // The teacher reads each reason as its writers will. These measure the layout, so they run in
 // Chromium.
+import random
 import test_tabs { BrowserTab, css }
 import server/scenarios { TestClient }
 import ./classroom { Room, hand_in, next_pair }
@@ -69,5 +70,51 @@ test "a reason of five lines is five lines for the teacher too, in a task and in
     give_verdict(cy, round_id, "Clearer.")
     give_verdict(di, round_id, acrostic)
     expect_five_lines(room, round_id, ["Read Ann's second draft"], [ann])
+  })
+}
+
+// Returns a reason that has `tag` in it, with blank lines, indents and breaks at either end. No
+// line is long enough to wrap.
+fn draw_reason(edit rng: random.Rng, tag: Str) -> Text {
+  parts: [Str] = ["\n", "\n\n", "\r\n", "\n  So", "\nRead ", "\n雪", "\n<br>"]
+  var drawn = List.filled_by(rng.below(8), _ => Text(parts[rng.below(parts.size)]))
+  drawn.insert(rng.between(0, drawn.size), Text(tag))
+  drawn.join("")
+}
+
+test "whatever its shape, the teacher and the writers get all of a reason, on the same lines" {
+  set_time_limit(5m)
+  play(() => {
+    room = Room()
+    id = room.set_task()
+    (ann, _) = (room.writer("Ann", id, "Apples."), room.writer("Bo", id, "Bells."))
+    room.move_to(id, :judging)
+    var rng = random.new(1)
+    shaped = List.filled_by(8, i => draw_reason(edit rng, "#{i}")) + ["#8" + "\nI".repeat(499)]
+    for i, reason in shaped + ["Clearer.", "W".repeat(1_000)] {
+      give_verdict(room.enroll("Judge{i}"), id, reason)
+    }
+
+    room.share(id)
+    (board, sheet) = (room.teacher.open_tab("/tasks/{id}"), room.teacher.open_tab("/tasks/{id}"))
+    board.click("Reasons")
+    sheet.click("Read Ann's piece")
+    for (tab, place) in [
+      (ann.open_tab("/tasks/{id}"), ".remark"),
+      (board, "tbody tr"),
+      (sheet, "dialog li"),
+    ] {
+      for i, reason in shaped {
+        typed = F64(reason.split('\n').list().size)
+        expect lines_of(tab, place, "#{i}") == [typed, typed]
+      }
+
+      for width in [390, 1280] {
+        tab.resize(width, 800)
+        expect not tab.overflows_horizontally(css(place))
+        (boxes, frames) = (tab.bounding_boxes(css("{place} q")), tab.bounding_boxes(css(place)))
+        for i, box in boxes { expect box.y + box.height <= frames[i].y + frames[i].height }
+      }
+    }
   })
 }
