@@ -41,6 +41,10 @@ When a class is handed over:
 24. A class has exactly one teacher, and only that teacher can hand it over. An admin can't do it for them.
 25. Handing over changes no task, piece, pair, verdict or feedback, and no other class.
 
+When the teacher checks the reasons:
+
+26. Wherever the teacher reads a reason, it's whole, with the line breaks that its writers get, even while it's hidden.
+
 ## Other rules
 **Accounts**
 - Anyone can create an account, and starts as a student. An admin makes teachers, and can teach too.

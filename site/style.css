@@ -100,7 +100,8 @@ fieldset[name=code] { display: contents }
   .own-piece { position: sticky; top: 4.5rem; max-height: calc(100dvh - 6rem); overflow-y: auto }
 }
 .rival .prose { font-size: 1.1rem }
-.remark { --tone: var(--warning); display: grid; gap: 0.25rem; padding: 0.75rem 1rem; border-radius: var(--radius); background: color-mix(in srgb, var(--tone) 9%, transparent); white-space: pre-wrap; overflow-wrap: anywhere }
+.reason { display: block; white-space: pre-wrap; overflow-wrap: anywhere }
+.remark { --tone: var(--warning); display: grid; gap: 0.25rem; padding: 0.75rem 1rem; border-radius: var(--radius); background: color-mix(in srgb, var(--tone) 9%, transparent) }
 .remark.won { --tone: var(--success) }
 .remark strong { display: flex; align-items: center; gap: 0.4rem; font-size: 0.88rem; color: var(--tone) }
 

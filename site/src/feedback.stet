@@ -2,6 +2,7 @@
 import icons { Icon }
 import ../../src/writing { Outcome }
 import ./judging_bench { letter_of }
+import ./reason_text { ReasonText }
 
 pub view Feedback(task_id: Text, piece_label: Str = "Your piece") {
   live piece = Server.writing.own_piece(task_id)
@@ -75,12 +76,4 @@ view Remark(outcome: Outcome) {
     </div>
     <ReasonText reason={outcome.reason}/>
   </div>
-}
-
-pub view ReasonText(reason: Text?) {
-  if reason is some(text) {
-    <q>{text}</q>
-  } else {
-    <span class="muted">"Your teacher has hidden this reason."</span>
-  }
 }

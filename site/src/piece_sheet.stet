@@ -6,6 +6,7 @@ import ../../share/words { word_count }
 import ../../src/moderation
 import ../../src/results { ListedVerdict, Standing }
 import ./email_line { EmailLine }
+import ./reason_text { ReasonText }
 
 pub view PieceSheet(
   task_id: Text,
@@ -100,7 +101,7 @@ view WithholdButton(task_id: Text, standing: Standing) {
 view VerdictLine(verdict: ListedVerdict, emails: Map<Text, Text>, outcome: Str) {
   <li>
     <div>
-      <q>{verdict.reason}</q>
+      <ReasonText reason={verdict.reason}/>
       <small>"{outcome}, as judged by {verdict.judge}"</small>
       <EmailLine emails={emails} student_id={verdict.judge_id}/>
     </div>

@@ -5,6 +5,7 @@ import ../../src/moderation
 import ../../src/results { ListedVerdict, Standing, StudentProgress }
 import ./email_line { EmailLine }
 import ./order_download { download }
+import ./reason_text { ReasonText }
 
 // `on.open` has a piece's id.
 pub view OrderTable(
@@ -95,6 +96,7 @@ pub view VerdictTable(
     view cell(verdict, field) {
       match field {
         "actions" => <HideButton task_id={task_id} verdict={verdict}/>
+        "reason" => <ReasonText reason={verdict.reason}/>
         "winning_draft" => if verdict.winning_draft == :first {
           "First draft"
         } else {

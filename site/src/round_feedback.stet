@@ -1,7 +1,7 @@
 // A writer's two drafts, and which of them readers preferred.
 import icons { Icon }
 import ../../src/writing { Outcome }
-import ./feedback { ReasonText }
+import ./reason_text { ReasonText }
 
 pub view RoundFeedback(round_id: Text, first_task_id: Text) {
   live second = Server.writing.own_piece(round_id)
