@@ -1,7 +1,8 @@
 // Search finds a row of the teacher's tables by what the row shows.
-import test_tabs { BrowserTab, css }
+import test_tabs { BrowserTab, css, role }
+import text_search
 import server/scenarios { wait }
-import ./classroom { Contest, next_pair }
+import ./classroom { Contest, judge_all, judge_drafts, next_pair }
 import ./judging
 import ./main { play }
 
@@ -65,5 +66,81 @@ test "a round's tables find the draft that was preferred, and a writer's address
       expect found(board, "Reasons", words) == ["Di"]
       expect board.texts(css("tbody td:nth-child(2)")) == [writer]
     }
+  })
+}
+
+// ## Whatever a table shows
+
+// Returns the text of each row's cells, apart from those that are just for buttons.
+fn cells_of(board: BrowserTab) -> List<List<Text>> {
+  List.filled_by(board.count(css("tbody tr:has(.email)")), i => {
+    board.texts(css("tbody tr:nth-child({i + 1}) td:not(:has(button.small))"))
+  })
+}
+
+// Searches each of a task's tables for the text of each cell, and expects the rows that show its
+// words. A number may also find one that a row holds and doesn't show, such as a round's
+// percentage.
+fn search_every_cell(contest: Contest) {
+  board = contest.room.teacher.open_tab("/tasks/{contest.id}")
+  for table in board.texts(role(:tab)) {
+    board.click(table)
+    rows = cells_of(board)
+    for words in Set.of(rows.flat_map(cells => cells)) {
+      wanted = rows.filter(
+        cells => words.words().list().all(it => text_search.contains(cells.join(" "), it))
+      )
+      search(board, words)
+      expect cells_of(board).filter(it => wanted.has(it) or not words.bytes.any(c => c.is_digit()))
+        == wanted
+    }
+  }
+}
+
+test "in a task, Search finds a row by anything that its cells show" {
+  play(() => {
+    contest = Contest()
+    Contest { room, id, ann, .. } = copy contest
+    _ = room.enroll("Ed")
+    room.withhold(id, "Dust.")
+    room.move_to(id, :writing)
+    search_every_cell(contest)
+
+    room.move_to(id, :judging)
+    for (judge, taste) in [
+      (ann, "BC"),
+      (copy contest.bo, "CA"),
+      (copy contest.cy, "AB"),
+      (copy contest.di, "ABC"),
+    ] {
+      _ = judge_all(judge, id, taste)
+    }
+
+    room.strike(id, "Di")
+    for reason in ["A beats C", "C beats A"] { room.hide(id, reason) }
+    search_every_cell(contest)
+  })
+}
+
+test "in a round, Search finds a row by anything that its cells show" {
+  play(() => {
+    first = Contest.without_di()
+    round = first.redrafted("ABC")
+    Contest { room, id, di, .. } = copy round
+    for name in ["Bo", "Cy"] { room.strike(first.id, name) }
+    room.withhold(first.id, "Crows.")
+    room.move_to(id, :writing)
+    search_every_cell(round)
+
+    room.move_to(id, :judging)
+    _ = (
+      judge_drafts(di, id, "A"),
+      judge_drafts(round.cy, id, "B"),
+      judge_drafts(round.ann, id, "B"),
+    )
+    room.strike(id, "Ann")
+    room.hide(id, "Di on A: second")
+    room.withhold(id, "Loud bells.")
+    search_every_cell(round)
   })
 }
