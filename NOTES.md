@@ -87,6 +87,10 @@ When the teacher checks the reasons:
 - A reason has up to 1,000 characters. The pieces' writers read it, and are told whether their piece was A or B.
 - Pieces that tie share a place, and the next place is skipped: 1, 2, 2, 4. Shares are compared exactly, and only rounded to be shown.
 
+**The teacher's tables**
+- Search finds a row by any name, text, number, address or label that its cells show, apart from the words on buttons. A row needs every word that was typed, even as part of a longer one, so "Handed in" also finds "Not handed in".
+- Under Reasons, a row shows only its judge's address, so an address finds the verdicts that its student gave.
+
 **Striking out**
 - In one step, the teacher can strike out all the verdicts that a student has given so far in a task, or restore them. That works at any stage, and after removal. Verdicts that the student gives later count.
 - A struck verdict is no win, loss or comparison in the order, the download or a piece's sheet. It stays in the teacher's list of reasons, marked, and in the task's total of verdicts. If its reason was hidden, it still is once restored.

@@ -48,7 +48,7 @@ test "a label finds just the rows that have it, for as long as they do" {
     expect found(board, "Reasons", "Hidden") == ["Ann"]
     board.click("Show “B beats C”")
     wait(1s)
-    expect board.count(css("tbody .email")) == 0 and board.has_text(css("tbody"), "No results")
+    expect board.count(css("tbody .email")) == 0 and board.has_text(css("main"), "No results")
   })
 }
 

@@ -6,15 +6,15 @@ import ../../src/moderation
 import ../../src/results { ListedVerdict }
 import ./email_line { EmailLine }
 
-data Judge { key id: Text, name: Text, counted: Int = 0, struck: Int = 0 }
+data Judge { key id: Text, name: Text, email: Text?, counted: Int = 0, struck: Int = 0 }
 
 Judge is fields.Fields
 
-fn judges_of(verdicts: [ListedVerdict]) -> List<Judge> {
+fn judges_of(verdicts: [ListedVerdict], emails: Map<Text, Text>) -> List<Judge> {
   var judges = Map<Text, Judge>()
   for verdict in verdicts {
     id = verdict.judge_id
-    edit judge = judges.get_or_insert(id, Judge { id, name: verdict.judge })
+    edit judge = judges.get_or_insert(id, Judge { id, name: verdict.judge, email: emails.get(id) })
     if verdict.is_struck { judge.struck += 1 } else { judge.counted += 1 }
   }
 
@@ -24,12 +24,12 @@ fn judges_of(verdicts: [ListedVerdict]) -> List<Judge> {
 
 pub view JudgeTable(task_id: Text, verdicts: List<ListedVerdict>, emails: Map<Text, Text>) {
   live columns = [
-    column("name", "Judge"),
+    column("name", "Judge", also_shows: ["email"]),
     column("counted", "Verdicts that count"),
     column("struck", "Struck out"),
     data_table.actions_column("Strike out or restore", 200),
   ]
-  live judges = judges_of(verdicts)
+  live judges = judges_of(verdicts, emails)
   live table = data_table.table(@judges, it => it.id, @columns, default_sort: "name")
 
   <p class="muted">
@@ -41,7 +41,7 @@ pub view JudgeTable(task_id: Text, verdicts: List<ListedVerdict>, emails: Map<Te
         "actions" => <StrikeButtons task_id={task_id} judge={judge}/>
         else => "{@table.cell_text(judge, field)}"
       }
-      if field == "name" { <EmailLine emails={emails} student_id={judge.id}/> }
+      if field == "name" { <EmailLine email={judge.email}/> }
     }
   </DataTable>
 }

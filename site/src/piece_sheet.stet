@@ -26,7 +26,7 @@ pub view PieceSheet(
       <div class="row">
         <hgroup>
           <h2>{standing.writer}</h2>
-          <EmailLine emails={emails} student_id={standing.writer_id}/>
+          <EmailLine email={emails.get(standing.writer_id)}/>
           <p>
             if first_draft is some(first) { "From {word_count(first.text)} to " }
             {word_count(standing.text).with_noun("word", "words")}
@@ -103,7 +103,7 @@ view VerdictLine(verdict: ListedVerdict, emails: Map<Text, Text>, outcome: Str) 
     <div>
       <ReasonText reason={verdict.reason}/>
       <small>"{outcome}, as judged by {verdict.judge}"</small>
-      <EmailLine emails={emails} student_id={verdict.judge_id}/>
+      <EmailLine email={emails.get(verdict.judge_id)}/>
     </div>
   </li>
 }

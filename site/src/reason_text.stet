@@ -1,4 +1,5 @@
-// Every screen draws a reason with this, so that the teacher checks just what the writers will read.
+// Every screen draws a reason with this, so that the teacher checks just what the writers will
+// read.
 
 // A writer is sent none for a reason that's hidden.
 pub view ReasonText(reason: Text?) {

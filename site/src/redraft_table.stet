@@ -5,12 +5,15 @@ import extra/data_table { DataTable, column }
 import ../../src/results { Standing }
 import ./email_line { EmailLine }
 import ./order_download { download_redrafts }
-import ./results_tables { Bar, Place }
+import ./result_rows { PieceRow }
+import ./results_tables { Bar, Mark, Place }
 
 // A writer's standing in the first task, and their standing in the round.
 pub data Redraft { first: Standing, second: Standing }
 
-pub Redraft is fields.Fields
+data RedraftRow { first: PieceRow, second: PieceRow }
+
+RedraftRow is fields.Fields
 
 pub fn redrafts_of(round_order: [Standing], first_order: [Standing]) -> List<Redraft> {
   round_order.map(second => {
@@ -29,14 +32,35 @@ pub view RedraftTable(
   on.open: Text,
 ) {
   live columns = [
-    column("second.place", "Place", width: 90, cell_class: "card-top"),
-    column("second.writer", "Writer", width: 190, cell_class: "card-top"),
-    column("first.text", "First draft", sortable: false, cell_class: "wrap"),
-    column("second.text", "Second draft", sortable: false, cell_class: "wrap"),
-    column("second.percent", "Second preferred", width: 200),
-    column("first.place", "Place in first task", width: 170),
-  ].filter(it => not is_writing or it.field is not "second.place" | "second.percent")
-  live table = data_table.table(redrafts, it => it.second.id, @columns)
+    column("second.standing.place", "Place", width: 90, cell_class: "card-top", also_shows: [
+      "second.place_label",
+    ]),
+    column("second.standing.writer", "Writer", width: 190, cell_class: "card-top", also_shows: [
+      "second.email",
+    ]),
+    column("first.standing.text", "First draft", sortable: false, cell_class: "wrap", also_shows: [
+      "first.withheld_label",
+    ]),
+    column(
+      "second.standing.text",
+      "Second draft",
+      sortable: false,
+      cell_class: "wrap",
+      also_shows: ["second.withheld_label"],
+    ),
+    column("second.standing.percent", "Second preferred", width: 200, also_shows: ["second.score"]),
+    column("first.standing.place", "Place in first task", width: 170, also_shows: [
+      "first.place_label",
+    ]),
+  ].filter(
+    it => not is_writing or it.field is not "second.standing.place" | "second.standing.percent"
+  )
+  live rows = redrafts.map(it => RedraftRow {
+    first: PieceRow(it.first, emails),
+    second: PieceRow(it.second, emails),
+  })
+
+  live table = data_table.table(@rows, it => it.second.standing.id, @columns)
 
   if not is_writing {
     (wins, verdicts) =
@@ -52,34 +76,42 @@ pub view RedraftTable(
         <Icon name={icons.download}/>"Download"
       </button>
     }
-    view cell(redraft, field) {
-      (first, second) = (redraft.first, redraft.second)
+    view cell(row, field) {
+      (first, second) = (row.first, row.second)
       match field {
-        "second.place" => <Place standing={second}/>
-        "second.writer" => {
-          "{second.writer}"
-          <EmailLine emails={emails} student_id={second.writer_id}/>
+        "second.standing.place" => <Place row={second}/>
+        "second.standing.writer" => {
+          "{second.standing.writer}"
+          <EmailLine email={second.email}/>
         }
-        "first.text" => <Opening draft={first} name="first" on.open={on.open(second.id)}/>
-        "second.text" => <Opening draft={second} name="second" on.open={on.open(second.id)}/>
-        "second.percent" => if second.percent is some(percent) {
-          <Bar value={percent} max={100} text="{second.wins} of {second.comparisons}"/>
+        "first.standing.text" => <Opening
+          draft={first}
+          name="first"
+          on.open={on.open(second.standing.id)}
+        />
+        "second.standing.text" => <Opening
+          draft={second}
+          name="second"
+          on.open={on.open(second.standing.id)}
+        />
+        "second.standing.percent" => if second.standing.percent is some(percent) {
+          <Bar value={percent} max={100} text={second.score}/>
         } else {
-          "0 of 0"
+          "{second.score}"
         }
-        else => <Place standing={first}/>
+        else => <Place row={first}/>
       }
     }
   </DataTable>
 }
 
-view Opening(draft: Standing, name: Str, on.open) {
+view Opening(draft: PieceRow, name: Str, on.open) {
   <button
     class="plain opening"
-    aria-label="Read {draft.writer}'s {name} draft"
+    aria-label="Read {draft.standing.writer}'s {name} draft"
     on.click={on.open()}
   >
-    <span class="excerpt">{draft.text}</span>
+    <span class="excerpt">{draft.standing.text}</span>
   </button>
-  if draft.is_withheld { <small class="danger">" Withheld"</small> }
+  <Mark label={draft.withheld_label}/>
 }

@@ -6,6 +6,7 @@ import ../../src/results { ListedVerdict, Standing, StudentProgress }
 import ./email_line { EmailLine }
 import ./order_download { download }
 import ./reason_text { ReasonText }
+import ./result_rows { PieceRow, StudentRow, VerdictRow }
 
 // `on.open` has a piece's id.
 pub view OrderTable(
@@ -16,13 +17,18 @@ pub view OrderTable(
   on.open: Text,
 ) {
   live columns = [
-    column("place", "Place", width: 90, cell_class: "card-top"),
-    column("writer", "Writer", width: 190, cell_class: "card-top"),
-    column("text", "Piece", sortable: false, cell_class: "wrap"),
-    column("wins", "Wins", width: 100),
-    column("percent", "Share of wins", width: 190),
-  ].filter(it => not is_writing or it.field is "writer" | "text")
-  live table = data_table.table(standings, it => it.id, @columns)
+    column("standing.place", "Place", width: 90, cell_class: "card-top", also_shows: [
+      "place_label",
+    ]),
+    column("standing.writer", "Writer", width: 190, cell_class: "card-top", also_shows: [
+      "withheld_label", "email",
+    ]),
+    column("standing.text", "Piece", sortable: false, cell_class: "wrap"),
+    column("standing.wins", "Wins", width: 100, also_shows: ["score"]),
+    column("standing.percent", "Share of wins", width: 190, also_shows: ["share"]),
+  ].filter(it => not is_writing or it.field is "standing.writer" | "standing.text")
+  live rows = standings.map(it => PieceRow(it, emails))
+  live table = data_table.table(@rows, it => it.standing.id, @columns)
 
   <DataTable table={@table} label="Pieces" empty="No piece has been handed in.">
     view buttons() {
@@ -30,37 +36,43 @@ pub view OrderTable(
         <Icon name={icons.download}/>"Download"
       </button>
     }
-    view cell(standing, field) {
+    view cell(row, field) {
+      standing = row.standing
       match field {
-        "place" => <Place standing={standing}/>
-        "text" => <button
+        "standing.place" => <Place row={row}/>
+        "standing.writer" => {
+          "{standing.writer}"
+          <Mark label={row.withheld_label}/>
+          <EmailLine email={row.email}/>
+        }
+        "standing.text" => <button
           class="plain opening"
           aria-label="Read {standing.writer}'s piece"
           on.click={on.open(standing.id)}
         >
           <span class="excerpt">{standing.text}</span>
         </button>
-        "wins" => "{standing.wins} of {standing.comparisons}"
-        "percent" => if standing.percent is some(percent) {
-          <Bar value={percent} max={100} text="{percent}%"/>
+        "standing.wins" => "{row.score}"
+        else => if standing.percent is some(percent) and row.share is some(share) {
+          <Bar value={percent} max={100} text={share}/>
         }
-        else => "{@table.cell_text(standing, field)}"
-      }
-      if field == "writer" and standing.is_withheld { <small class="danger">" Withheld"</small> }
-      if field == "writer" {
-        <EmailLine emails={emails} student_id={standing.writer_id}/>
       }
     }
   </DataTable>
 }
 
-pub view Place(standing: Standing) {
-  if standing.place is some(place) {
+pub view Place(row: PieceRow) {
+  if row.standing.place is some(place) {
     <span class="place">"{place}"</span>
-    if standing.is_tied { <small class="muted">" tied"</small> }
-  } else {
-    <span class="muted">"Unranked"</span>
+    if row.place_label is some(label) { <small class="muted">" {label}"</small> }
+  } else if row.place_label is some(label) {
+    <span class="muted">{label}</span>
   }
+}
+
+// Says what the teacher has done to a piece or a verdict, if anything.
+pub view Mark(label: Text?) {
+  if label is some(text) { <small class="danger">" {text}"</small> }
 }
 
 pub view Bar(value: Int, max: Int, text: Str) {
@@ -76,41 +88,37 @@ pub view VerdictTable(
   is_round: Bool,
 ) {
   live columns = [
-    column("judge", "Judge", width: 190),
+    column("verdict.judge", "Judge", width: 190, also_shows: ["email"]),
     if is_round {
-      column("winner", "Drafts by", width: 160)
+      column("verdict.winner", "Drafts by", width: 160)
     } else {
-      column("winner", "Preferred", width: 160)
+      column("verdict.winner", "Preferred", width: 160)
     },
     if is_round {
-      column("winning_draft", "Preferred", width: 160)
+      column("draft_label", "Preferred", width: 160)
     } else {
-      column("loser", "Over", width: 160)
+      column("verdict.loser", "Over", width: 160)
     },
-    column("reason", "Reason", sortable: false, cell_class: "wrap"),
+    column("verdict.reason", "Reason", sortable: false, cell_class: "wrap", also_shows: [
+      "struck_label", "hidden_label",
+    ]),
     data_table.actions_column("Hide or show", 80),
   ]
-  live table = data_table.table(verdicts, it => it.id, @columns)
+  live rows = verdicts.map(it => VerdictRow(it, emails))
+  live table = data_table.table(@rows, it => it.verdict.id, @columns)
 
   <DataTable table={@table} label="Verdicts" empty="Nobody has judged a pair yet.">
-    view cell(verdict, field) {
+    view cell(row, field) {
       match field {
-        "actions" => <HideButton task_id={task_id} verdict={verdict}/>
-        "reason" => <ReasonText reason={verdict.reason}/>
-        "winning_draft" => if verdict.winning_draft == :first {
-          "First draft"
-        } else {
-          "Second draft"
+        "actions" => <HideButton task_id={task_id} verdict={row.verdict}/>
+        "verdict.reason" => {
+          <ReasonText reason={row.verdict.reason}/>
+          <Mark label={row.struck_label}/>
+          <Mark label={row.hidden_label}/>
         }
-        else => "{@table.cell_text(verdict, field)}"
+        else => "{@table.cell_text(row, field)}"
       }
-      if field == "judge" {
-        <EmailLine emails={emails} student_id={verdict.judge_id}/>
-      }
-      if field == "reason" and verdict.is_struck { <small class="danger">" Struck out"</small> }
-      if field == "reason" and verdict.is_hidden {
-        <small class="danger">" Hidden from the writers"</small>
-      }
+      if field == "verdict.judge" { <EmailLine email={row.email}/> }
     }
   </DataTable>
 }
@@ -129,33 +137,23 @@ view HideButton(task_id: Text, verdict: ListedVerdict) {
 
 pub view StudentTable(students: List<StudentProgress>, emails: Map<Text, Text>, is_writing: Bool) {
   live columns = [
-    column("name", "Student"),
-    column("has_handed_in", "Piece"),
-    column("judged", "Pairs judged"),
-  ].filter(it => not is_writing or it.field != "judged")
-  live table = data_table.table(students, it => it.id, @columns, default_sort: "name")
+    column("student.name", "Student", also_shows: ["email"]),
+    column("student.has_handed_in", "Piece", also_shows: ["piece_label"]),
+    column("student.judged", "Pairs judged", also_shows: ["progress"]),
+  ].filter(it => not is_writing or it.field != "student.judged")
+  live rows = students.map(it => StudentRow(it, emails))
+  live table = data_table.table(@rows, it => it.student.id, @columns, default_sort: "student.name")
 
   <DataTable table={@table} label="Progress" empty="Nobody has joined the class yet.">
-    view cell(student, field) {
+    view cell(row, field) {
+      student = row.student
       match field {
-        "name" => {
+        "student.name" => {
           "{student.name}"
-          <EmailLine emails={emails} student_id={student.id}/>
+          <EmailLine email={row.email}/>
         }
-        "judged" => <Bar
-          value={student.judged}
-          max={student.goal}
-          text="{student.judged} of {student.goal}"
-        />
-        else => <span class="status" class.success={student.has_handed_in}>
-          if student.has_handed_in {
-            "Handed in"
-          } else if not student.may_hand_in {
-            "No first draft"
-          } else {
-            "Not handed in"
-          }
-        </span>
+        "student.judged" => <Bar value={student.judged} max={student.goal} text={row.progress}/>
+        else => <span class="status" class.success={student.has_handed_in}>{row.piece_label}</span>
       }
     }
   </DataTable>

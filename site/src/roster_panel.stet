@@ -44,7 +44,7 @@ view StudentRow(class_id: Text, student: RosterEntry, emails: Map<Text, Text>) {
     <Avatar name={student.name}/>
     <div>
       <span class="name">{student.name}</span>
-      <EmailLine emails={emails} student_id={student.id}/>
+      <EmailLine email={emails.get(student.id)}/>
       if student.is_removed { <small>"Removed"</small> }
     </div>
     if student.is_removed {

@@ -1,0 +1,74 @@
+// The rows of the teacher's tables. Search reads a row's fields, and not what its cells draw. So a
+// row holds each address and label that it shows, and its column names that in `also_shows`.
+import fields
+import ../../src/results { ListedVerdict, Standing, StudentProgress }
+
+// `place_label` is "Unranked" or "tied".
+pub data PieceRow {
+  standing: Standing,
+  email: Text?,
+  place_label: Text?,
+  withheld_label: Text?,
+  score: Text,
+  share: Text?,
+}
+
+pub PieceRow is fields.Fields
+
+pub fn PieceRow.new(standing: Standing, emails: Map<Text, Text>) -> PieceRow {
+  PieceRow {
+    standing,
+    email: emails.get(standing.writer_id),
+    place_label: label_if(standing.place is none, "Unranked")
+      else label_if(standing.is_tied, "tied"),
+    withheld_label: label_if(standing.is_withheld, "Withheld"),
+    score: "{standing.wins} of {standing.comparisons}",
+    share: standing.percent.map(it => "{it}%"),
+  }
+}
+
+// `email` is the judge's.
+pub data VerdictRow {
+  verdict: ListedVerdict,
+  email: Text?,
+  draft_label: Text?,
+  struck_label: Text?,
+  hidden_label: Text?,
+}
+
+pub VerdictRow is fields.Fields
+
+pub fn VerdictRow.new(verdict: ListedVerdict, emails: Map<Text, Text>) -> VerdictRow {
+  VerdictRow {
+    verdict,
+    email: emails.get(verdict.judge_id),
+    draft_label: verdict.winning_draft.map(
+      it => Text(if it is :first { "First draft" } else { "Second draft" })
+    ),
+    struck_label: label_if(verdict.is_struck, "Struck out"),
+    hidden_label: label_if(verdict.is_hidden, "Hidden from the writers"),
+  }
+}
+
+pub data StudentRow { student: StudentProgress, email: Text?, piece_label: Text, progress: Text }
+
+pub StudentRow is fields.Fields
+
+pub fn StudentRow.new(student: StudentProgress, emails: Map<Text, Text>) -> StudentRow {
+  StudentRow {
+    student,
+    email: emails.get(student.id),
+    piece_label: if student.has_handed_in {
+      "Handed in"
+    } else if not student.may_hand_in {
+      "No first draft"
+    } else {
+      "Not handed in"
+    },
+    progress: "{student.judged} of {student.goal}",
+  }
+}
+
+fn label_if(applies: Bool, label: Str) -> Text? {
+  if applies { Text(label) } else { none }
+}
