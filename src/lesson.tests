@@ -252,6 +252,9 @@ fn check_teacher(model: Model, teacher: TestClient, id: Str) {
       "{it.judge.title}: {winner.title} over {it.rival_of(winner).title}. {it.reason} {it.is_hidden}"
     })
 
+  expect listed.map(it => if it.winner_side is :left { it.winner } else { it.loser })
+    == model.showings.reversed().filter(it => it.winner is not none).map(it => Text(it.left.title))
+
   expect listed.filter(it => it.is_struck).map(it => it.reason)
     == model.showings.reversed().filter(it => it.is_struck).map(it => it.reason)
 

@@ -4,7 +4,9 @@ import unicode
 import server/backend { User }
 import ./account { name_of }
 import ./ranking { Score, has_greater_share }
-import ./state { Dealt, SignedPiece, SignedVerdict, State, is_lost_by, is_won_by }
+import ./state {
+  Dealt, Side, SignedPiece, SignedVerdict, State, is_lost_by, is_won_by, piece_facing, piece_on,
+}
 
 // `place` and `percent` are none for a piece that's unranked.
 pub data Standing {
@@ -23,13 +25,14 @@ pub data Standing {
 pub type WhichDraft = first | second
 
 // The winner and the loser are writers' names, and their ids are the pieces'. In a round they're
-// one writer, and only there is there a `winning_draft`.
+// one writer, and only there is there a `winning_draft`. The judge saw the winner on `winner_side`.
 pub data ListedVerdict {
   key id: Text,
   judge: Text,
   judge_id: Text,
   winner: Text,
   winner_id: Text,
+  winner_side: Side,
   loser: Text,
   loser_id: Text,
   winning_draft: WhichDraft?,
@@ -134,6 +137,7 @@ export query verdicts(user: User, db: State, task_id: Text) -> List<ListedVerdic
     judge_id: verdict.judge_id,
     winner: writers.get(verdict.winner) else panic("every piece has a writer"),
     winner_id: verdict.winner,
+    winner_side: verdict.winner_side,
     loser: writers.get(verdict.loser) else panic("every piece has a writer"),
     loser_id: verdict.loser,
     winning_draft: teacher.task.first_task_id.map(_ => if verdict.first_won {
@@ -241,6 +245,8 @@ spec fn reports(db: State, listed: ListedVerdict, dealt: Dealt) -> Bool {
     and listed.judge == (db.names.row(dealt.0.1) else "")
     and is_won_by(listed.winner_id, dealt)
     and is_lost_by(listed.loser_id, dealt)
+    and piece_on(listed.winner_side, dealt) == listed.winner_id
+    and piece_facing(listed.winner_side, dealt) == listed.loser_id
     and match listed.winning_draft {
       none => db.first_task_of(dealt.0.0) is none
       some(:first) => db.first_task_of(dealt.0.0) is not none and is_won_by(dealt.0.2, dealt)

@@ -220,6 +220,9 @@ fn Round.check_teacher(self) {
         it.is_struck,
       )
     })
+
+  expect listed.map(it => it.winner_side is :left)
+    == @readings.reversed().filter_map(it => (try it.second_won) == (it.side_of_second is :left))
 }
 
 fn Round.check_pupil(self, pupil: Pupil) {

@@ -40,6 +40,7 @@ pub data SignedVerdict {
   winner: Text,
   loser: Text,
   first_won: Bool,
+  winner_side: Side,
   reason: Text,
   is_hidden: Bool,
   is_struck: Bool,
@@ -74,6 +75,7 @@ spec fn is_verdict_of(signed: SignedVerdict, dealt: Dealt) -> Bool {
     and signed.judge_id == dealt.0.1
     and is_won_by(signed.winner, dealt)
     and is_lost_by(signed.loser, dealt)
+    and piece_on(signed.winner_side, dealt) == signed.winner
     and dealt.1.verdict?.first_won == signed.first_won
     and dealt.1.verdict?.reason == signed.reason
     and dealt.1.is_reason_hidden == signed.is_hidden
@@ -90,6 +92,7 @@ fn signed_verdict(dealt: Dealt) -> SignedVerdict? {
     winner,
     loser,
     first_won: verdict.first_won,
+    winner_side: if verdict.first_won == comparison.is_first_on_left { :left } else { :right },
     reason: verdict.reason,
     is_hidden: comparison.is_reason_hidden,
     is_struck: comparison.is_struck,
