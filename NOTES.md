@@ -44,6 +44,7 @@ When a class is handed over:
 When the teacher checks the reasons:
 
 26. Wherever the teacher reads a reason, it's whole, with the line breaks that its writers get, even while it's hidden.
+27. With each verdict, the teacher is given the letters that its judge saw: both pieces' in a task, and the preferred draft's in a round.
 
 ## Other rules
 **Accounts**

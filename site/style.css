@@ -106,7 +106,7 @@ fieldset[name=code] { display: contents }
 .remark strong { display: flex; align-items: center; gap: 0.4rem; font-size: 0.88rem; color: var(--tone) }
 
 /* The teacher's results */
-small.email { display: block; color: var(--muted-foreground); font-weight: 400; white-space: normal; overflow-wrap: anywhere }
+small:is(.email, .letter) { display: block; color: var(--muted-foreground); font-weight: 400; white-space: normal; overflow-wrap: anywhere }
 .place { font: 700 1.25rem var(--font-serif) }
 td.wrap { grid-column: 1 / -1; flex-basis: 100%; padding-block: 0.6rem; overflow-wrap: anywhere }
 .opening { font: 1.05rem/1.4 var(--font-serif); text-align: start; white-space: normal; overflow-wrap: anywhere }

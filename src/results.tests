@@ -77,7 +77,7 @@ test "the teacher reads a piece with its verdicts" with test_tabs {
     tab.click("Read Bo's piece")
     expect tab.texts(css("dialog .prose")) == ["Bells."]
     expect tab.texts(css("dialog q")) == ["B beats C", "D beats B"]
-    expect tab.texts(css("dialog li small")) == [
+    expect tab.texts(css("dialog li small:not(.letter)")) == [
       "Won against Cy, as judged by Ann",
       "ann@example.com",
       "Lost to Di, as judged by Ann",
@@ -109,7 +109,9 @@ test "a verdict goes from a student's screen to the teacher's, and the third pie
       and column(board, 5) == ["100%", "0%", ""]
     wait(1s)
     board.click("Reasons")
-    expect board.texts(css("tbody td"))[..4] == ["Ann ann@example.com", "Cy", "Bo", "It's darker."]
+    other = if letter == "A" { "B" } else { "A" }
+    expect board.texts(css("tbody td"))[..4]
+      == ["Ann ann@example.com", "Cy Piece {letter}", "Bo Piece {other}", "It's darker."]
   })
 }
 

@@ -68,7 +68,8 @@ test "the teacher's reasons say whose drafts each is about, and which won" {
     Contest { room, id, .. } = Contest.without_di().judged_round()
     board = room.teacher.open_tab("/tasks/{id}")
     board.click("Reasons")
-    (whose, which, reasons) = (column(board, 2), column(board, 3), column(board, 4))
+    (whose, reasons) = (column(board, 2), column(board, 4))
+    which = column(board, 3).map(it => Text(it.cut_text(" Piece ").0))
     expect List.filled_by(reasons.size, i => "{reasons[i]} / {whose[i]} / {which[i]}").sorted() == [
       "Ann on B: second / Bo / Second draft",
       "Ann on C: first / Cy / First draft",
@@ -90,7 +91,7 @@ test "the teacher reads both drafts with their verdicts, and withholds the secon
     board = room.teacher.open_tab("/tasks/{id}")
     board.click("Read Bo's first draft")
     expect board.texts(css("dialog .prose")) == ["Bells.", "Loud bells."]
-    expect board.texts(css("dialog li small:not(.email)")) == [
+    expect board.texts(css("dialog li small:not(.email, .letter)")) == [
       "Second draft preferred, as judged by Ann",
       "First draft preferred, as judged by Di",
       "First draft preferred, as judged by Cy",

@@ -51,10 +51,14 @@ view VerdictForm(task_id: Text, pair: ShownPair, is_round: Bool) {
   </form>
 }
 
-// A reason may call a piece by its letter, so the feedback uses these too.
+// A reason may call a piece by its letter, so the feedback and the teacher's screens use these too.
 pub table letter_of(side: Side) -> Str {
   :left  => "A"
   :right => "B"
+}
+
+pub fn letter_facing(side: Side) -> Str {
+  letter_of(if side is :left { :right } else { :left })
 }
 
 view Contender(side: Side, text: Str) {

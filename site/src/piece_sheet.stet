@@ -6,6 +6,7 @@ import ../../share/words { word_count }
 import ../../src/moderation
 import ../../src/results { ListedVerdict, Standing }
 import ./email_line { EmailLine }
+import ./judging_bench { letter_facing, letter_of }
 import ./reason_text { ReasonText }
 
 pub view PieceSheet(
@@ -52,26 +53,10 @@ pub view PieceSheet(
       <WithholdButton task_id={task_id} standing={standing}/>
       <ul class="list">
         for verdict in verdicts if verdict.winner_id == standing.id {
-          <VerdictLine
-            verdict={verdict}
-            emails={emails}
-            outcome={
-              if first_draft is none {
-                "Won against {verdict.loser}"
-              } else {
-                "Second draft preferred"
-              }
-            }
-          />
+          <VerdictLine verdict={verdict} emails={emails} won={true}/>
         }
         for verdict in verdicts if verdict.loser_id == standing.id {
-          <VerdictLine
-            verdict={verdict}
-            emails={emails}
-            outcome={
-              if first_draft is none { "Lost to {verdict.winner}" } else { "First draft preferred" }
-            }
-          />
+          <VerdictLine verdict={verdict} emails={emails} won={false}/>
         }
       </ul>
     </div>
@@ -98,10 +83,26 @@ view WithholdButton(task_id: Text, standing: Standing) {
   </div>
 }
 
-view VerdictLine(verdict: ListedVerdict, emails: Map<Text, Text>, outcome: Str) {
+// `won` says whether the sheet's piece did, which in a round is the second draft.
+view VerdictLine(verdict: ListedVerdict, emails: Map<Text, Text>, won: Bool) {
+  (picked, other) = (letter_of(verdict.winner_side), letter_facing(verdict.winner_side))
+  (letters, outcome) = match verdict.winning_draft {
+    some(:first) => ("The first draft was piece {picked}", "First draft preferred")
+    some(:second) => ("The second draft was piece {picked}", "Second draft preferred")
+    none if won => (
+      "This was piece {picked}, and {verdict.loser}'s was piece {other}",
+      "Won against {verdict.loser}",
+    )
+    none => (
+      "This was piece {other}, and {verdict.winner}'s was piece {picked}",
+      "Lost to {verdict.winner}",
+    )
+  }
+
   <li>
     <div>
       <ReasonText reason={verdict.reason}/>
+      <small class="letter">{letters}</small>
       <small>"{outcome}, as judged by {verdict.judge}"</small>
       <EmailLine email={emails.get(verdict.judge_id)}/>
     </div>

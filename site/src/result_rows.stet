@@ -2,6 +2,7 @@
 // row holds each address and label that it shows, and its column names that in `also_shows`.
 import fields
 import ../../src/results { ListedVerdict, Standing, StudentProgress }
+import ./judging_bench { letter_facing, letter_of }
 
 // `place_label` is "Unranked" or "tied".
 pub data PieceRow {
@@ -31,6 +32,8 @@ pub fn PieceRow.new(standing: Standing, emails: Map<Text, Text>) -> PieceRow {
 pub data VerdictRow {
   verdict: ListedVerdict,
   email: Text?,
+  winner_label: Text,
+  loser_label: Text,
   draft_label: Text?,
   struck_label: Text?,
   hidden_label: Text?,
@@ -42,6 +45,8 @@ pub fn VerdictRow.new(verdict: ListedVerdict, emails: Map<Text, Text>) -> Verdic
   VerdictRow {
     verdict,
     email: emails.get(verdict.judge_id),
+    winner_label: "Piece {letter_of(verdict.winner_side)}",
+    loser_label: "Piece {letter_facing(verdict.winner_side)}",
     draft_label: verdict.winning_draft.map(
       it => Text(if it is :first { "First draft" } else { "Second draft" })
     ),

@@ -92,18 +92,19 @@ pub view VerdictTable(
     if is_round {
       column("verdict.winner", "Drafts by", width: 160)
     } else {
-      column("verdict.winner", "Preferred", width: 160)
+      column("verdict.winner", "Preferred", width: 160, also_shows: ["winner_label"])
     },
     if is_round {
-      column("draft_label", "Preferred", width: 160)
+      column("draft_label", "Preferred", width: 160, also_shows: ["winner_label"])
     } else {
-      column("verdict.loser", "Over", width: 160)
+      column("verdict.loser", "Over", width: 160, also_shows: ["loser_label"])
     },
     column("verdict.reason", "Reason", sortable: false, cell_class: "wrap", also_shows: [
       "struck_label", "hidden_label",
     ]),
     data_table.actions_column("Hide or show", 80),
   ]
+  live preferred = if is_round { "draft_label" } else { "verdict.winner" }
   live rows = verdicts.map(it => VerdictRow(it, emails))
   live table = data_table.table(@rows, it => it.verdict.id, @columns)
 
@@ -119,6 +120,8 @@ pub view VerdictTable(
         else => "{@table.cell_text(row, field)}"
       }
       if field == "verdict.judge" { <EmailLine email={row.email}/> }
+      if field == @preferred { <small class="letter">{row.winner_label}</small> }
+      if field == "verdict.loser" { <small class="letter">{row.loser_label}</small> }
     }
   </DataTable>
 }
