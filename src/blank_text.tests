@@ -1,22 +1,24 @@
 // Text with nothing to see is refused. The page wouldn't send it, so most of these post it by hand.
+import calls { Edit }
 import json
 import test_tabs
-import server/scenarios { TestClient, anonymous }
+import server/scenarios { Reply, TestClient, anonymous }
 import ./classroom { Contest, Room, hand_in, next_pair }
 import ./judging
 import ./main { play }
 import ./writing
+import ./writing_tasks
 import ./classes
 
 with scenarios
 
-fn give_reason(judge: TestClient, task_id: Str, reason: Text) -> scenarios.Reply {
+fn give_reason(judge: TestClient, task_id: Str, reason: Text) -> Reply {
   pair = next_pair(judge, task_id) else never
   fields = "\"task_id\":\"{task_id}\",\"pair_id\":\"{pair.id}\",\"stronger\":\"left\""
   judge.post("/_calls/judging/judge", "\{{fields},\"reason\":{json.encode(reason)}}")
 }
 
-fn join_as(name: Text) -> scenarios.Reply {
+fn join_as(name: Text) -> Reply {
   fields = `"email":"ed@example.com","password":"a-password"`
   anonymous().post("/_calls/account/join", "\{{fields},\"name\":{json.encode(name)}}")
 }
@@ -69,5 +71,63 @@ test "nor a class's, as its teacher is told on starting or renaming one" with te
     }
 
     expect room.teacher.send(Server.classes.mine()).map(it => Text(it.name)) == ["Fiction"]
+  })
+}
+
+// ## Any blank text, anywhere
+
+const blanks: List<Char> = [
+  ' ', '\n', '\u{0}', '\u{85}', '\u{a0}', '\u{ad}', '\u{200b}', '\u{202e}', '\u{2800}', '\u{3164}',
+  '\u{fe0f}', '\u{feff}', '\u{fff9}', '\u{fffa}', '\u{fffb}', '\u{fffc}', '\u{e0041}',
+]
+
+// Sends the text to every export that saves someone's words. Returns each reply, with how its
+// refusal of U+200B begins.
+fn send_everywhere(contest: Contest, writing_id: Str, text: Text) -> List<(Reply, Text)> {
+  Contest { room, id, di, .. } = contest
+  (teacher, quoted) = (room.teacher, json.encode(text))
+  invitation = "\{\"name\":{quoted},\"email\":\"flo@example.com\",\"role\":\"student\"}"
+  renaming = "\{\"class_id\":\"{room.id}\",\"name\":\{\"was\":\"Fiction\",\"now\":{quoted}}}"
+  var replies: List<(Reply, Text)> = [
+    (di.post_call(Server.writing.hand_in(writing_id, Edit.of("", text))), "Write something"),
+    (give_reason(di, id, text), "Give a reason"),
+    (join_as(text), "Enter a name"),
+    (teacher.post("/_calls/account/rename", "\{\"name\":{quoted}}"), "Enter a name"),
+    (teacher.post("/_calls/people/invite", invitation), "Enter a name"),
+    (teacher.post("/_calls/classes/start", "\{\"name\":{quoted}}"), "Name the class"),
+    (teacher.post("/_calls/classes/rename", renaming), "Name the class"),
+  ]
+
+  for (field, refusal) in [
+    ("title", "Enter a title"), ("prompt", "Say what to write"), ("question", "Enter a question"),
+  ] {
+    saved = teacher.post_call(Server.writing_tasks.brief_to_edit(id))
+    (was, now) = (saved.body, saved.body.replace("\"{saved.text_at(field)}\"", quoted))
+    setting = "\{\"class_id\":\"{room.id}\",\"brief\":{now}}"
+    editing = "\{\"task_id\":\"{id}\",\"change\":\{\"was\":{was},\"now\":{now}}}"
+    replies.push((teacher.post("/_calls/writing_tasks/set", setting), refusal))
+    replies.push((teacher.post("/_calls/writing_tasks/update", editing), refusal))
+  }
+
+  replies
+}
+
+type Picks = List<u8> where 1 <= it.size <= 6
+
+test "any mix of invisible characters is refused, until it has something to see" (picks: Picks) {
+  set_time_limit(5m)
+  play(() => {
+    contest = Contest.without_di()
+    writing_id = contest.room.set_task()
+    mix = picks.map(it => "{blanks[it % blanks.size]}").join("")
+    for blank in ["\u{200b}", "\u{fff9}", "\u{fffa}", "\u{fffb}", "\u{fffc}", copy mix] {
+      for (reply, refusal) in send_everywhere(contest, writing_id, blank) {
+        expect 400 <= reply.status() < 500 and reply.contains(refusal)
+      }
+    }
+
+    for (reply, _) in send_everywhere(contest, writing_id, mix + "雪") {
+      expect reply.status() == 200
+    }
   })
 }

@@ -146,6 +146,18 @@ pub State is saved_state.Stored {
     kept_visible =
       tx.keeps_rule("a piece or a reason has something to read", texts_are_visible(before, after))
     proved require kept_visible
+
+    kept_named = tx.keeps_rule(
+      "a person's or a class's name has something to read",
+      names_are_visible(before, after),
+    )
+    proved require kept_named
+
+    kept_briefs = tx.keeps_rule(
+      "a task's title, prompt and question have something to read",
+      briefs_are_visible(before, after),
+    )
+    proved require kept_briefs
   }
 }
 
@@ -417,5 +429,23 @@ fn texts_are_visible(before: State, after: State) -> Bool {
   pieces_pass and after.comparisons.all_changes(before.comparisons, (_, earlier, later) => {
     verdict = later?.verdict else return true
     earlier?.verdict == verdict or is_visible(verdict.reason)
+  })
+}
+
+// A name that's saved already may be blank, and mustn't stop its class from being changed.
+fn names_are_visible(before: State, after: State) -> Bool {
+  after.names.all_new_values(before.names, name => name, name => is_visible(name))
+    and after.classes.all_new_values(before.classes, class => class.name, name => is_visible(name))
+}
+
+// So may a task's words, which it keeps through an edit and passes on to its round.
+fn briefs_are_visible(before: State, after: State) -> Bool {
+  after.tasks.all_changes(before.tasks, (id, old_task, new_task) => {
+    task = new_task else return true
+    source_id = if old_task is none { task.first_task_id else id } else { id }
+    (brief, saved) = (task.brief, before.tasks.get(source_id)?.brief)
+    (saved?.title == brief.title or is_visible(brief.title))
+      and (saved?.prompt == brief.prompt or is_visible(brief.prompt))
+      and (saved?.question == brief.question or is_visible(brief.question))
   })
 }

@@ -395,3 +395,41 @@ test "a piece or a reason has something to read" {
     _ = db.comparisons.update(key_of("ann", "bc"), row => { row.is_reason_hidden = true })
   })
 }
+
+fn name_class(edit db: State, name: ClassName) {
+  _ = db.classes.update("class", class => { class.name = name })
+}
+
+test "a person's or a class's name has something to read" {
+  rule = "a person's or a class's name has something to read"
+  expect broken_by("tess", sample(), db => db.names.put("ann", "\u{2800}")) == rule
+  expect broken_by("tess", sample(), db => name_class(edit db, "\u{2800}")) == rule
+
+  // A class that's saved with such a name can still be handed over.
+  var before = sample()
+  name_class(edit before, "\u{2800}")
+  expect none == broken_by("tess", before, db => {
+    _ = db.classes.update("class", class => { class.teacher_id = "ulla" })
+  })
+}
+
+test "a task's title, prompt and question have something to read" {
+  rule = "a task's title, prompt and question have something to read"
+  brief = each(
+    Brief { title: "\u{2800}", prompt: "Begin." },
+    Brief { title: "Openings", prompt: "\u{2800}" },
+    Brief { title: "Openings", prompt: "Begin.", question: "\u{2800}" },
+  )
+  blank = Task { ..task_in("class"), brief }
+  for id in ["task", "new"] {
+    expect broken_by("tess", sample(), db => db.tasks.put(id, blank)) == rule
+  }
+
+  // One that's saved already can still have its limits changed, and have a round.
+  var before = sample()
+  before.tasks.put("task", Task { ..blank, stage: :feedback })
+  expect none == broken_by("tess", before, db => {
+    limit_pairs(edit db, 1)
+    db.tasks.put("round", Task { ..blank, first_task_id: "task" })
+  })
+}
