@@ -13,7 +13,7 @@ From the brief:
 5. The app chooses each pair. Of those that the student may judge, it takes one whose two pieces have been seen least in total, or in a round one that has been dealt least there. That holds even where it can point to an early judge's piece. The order in which pieces were handed in makes no difference to which pairs are dealt.
 6. Pieces are ordered by their share of wins. Equal shares tie, and a piece with no comparisons is unranked.
 7. Nobody judges before the teacher closes the writing, and no piece is handed in or reworded while it's closed.
-8. Every verdict has a reason, with something in it that can be seen.
+8. Every verdict has a reason. A new reason, piece or name has something in it that can be seen.
 
 Added here:
 
@@ -75,9 +75,12 @@ When the teacher checks the reasons:
 - Feedback waits until the teacher shares it.
 - The teacher can edit a task at any stage. A lower limit on words or pairs leaves alone what's been handed in or dealt.
 - A task can be deleted until its first piece is handed in, even if it was shared with none.
-- A piece of only spaces or invisible characters is refused, as is such a name for an account.
 - A piece has to fit the task's word limit, and 20,000 characters. A word is whatever stands between spaces.
 - If the reply is lost as a piece of over 32 KB is handed in, the piece is saved, and the page asks for a reload.
+
+**Blank text**
+- A piece, a reason, a name for an account or a class, or a task's title, prompt or question is refused if it has only spaces or invisible characters. Those include U+FFF9 to U+FFFC. Text that also has something to see is saved as it was typed.
+- Blank text that's saved already stays and works. A teacher can replace a blank class name, title, prompt or question, or leave it while they edit the rest, and a round copies it.
 
 **Judging**
 - The teacher sets the number of pairs each, and it's a limit too, so that one keen student can't outvote the class.

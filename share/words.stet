@@ -12,7 +12,13 @@ pub fn is_visible(text: Str) -> Bool {
   for character in text.chars {
     is_control = character is '\u{0}'..='\u{1f}' | '\u{7f}'..='\u{9f}'
     is_gap = character.is_space() or character == blank_braille_cell
-    if not (is_control or is_gap or unicode.is_default_ignorable(character)) { return true }
+
+    // Copied text has these in place of its pictures and around its notes. Unicode doesn't count
+    // them as ignorable, but they draw nothing.
+    is_stand_in = character is '\u{fff9}'..='\u{fffc}'
+    if not (is_control or is_gap or is_stand_in or unicode.is_default_ignorable(character)) {
+      return true
+    }
   }
 
   false
@@ -20,8 +26,8 @@ pub fn is_visible(text: Str) -> Bool {
 
 const blank_braille_cell: Char = '\u{2800}'
 
-expect is_visible(each(".", " \u{200b}é", "雪", "👍"))
+expect is_visible(each(".", " \u{200b}é", "雪", "👍", "\u{fffd}"))
 
 expect not is_visible(
-  each("", " \n", "\u{200b}\u{2060}", "\u{ad}", "\u{3164}", "\u{2800}", "\u{0}")
+  each("", " \n", "\u{200b}\u{2060}", "\u{ad}", "\u{3164}", "\u{2800}", "\u{0}", "\u{fff9}\u{fffc}")
 )

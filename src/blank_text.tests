@@ -74,6 +74,19 @@ test "nor a class's, as its teacher is told on starting or renaming one" with te
   })
 }
 
+test "nor a task's title, which its teacher can then put right" with test_tabs {
+  play(() => {
+    room = Room()
+    tab = room.teacher.open_tab("/tasks/{room.set_task()}/edit")
+    tab.type("Title", "\u{fffc}")
+    tab.click("Save")
+    expect tab.is_visible("Enter a title of up to 100 characters.")
+    tab.type("Title", "Endings")
+    tab.click("Save")
+    expect tab.title().starts_with("Endings")
+  })
+}
+
 // ## Any blank text, anywhere
 
 const blanks: List<Char> = [
