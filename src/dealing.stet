@@ -61,6 +61,16 @@ pub fn State.deal(edit self, edit tx: saved_state.Tx, student: Student) {
       or identical(@comparisons.row(key), (old @comparisons).row(key))
   }
 
+  // It adds one pair at most, which nobody has judged or marked.
+  claim every key: ComparisonKey {
+    if (old @comparisons).row(key) is none and @comparisons.row(key) is some(row) {
+      @comparisons.differs_only_at(old @comparisons, key)
+        and row.verdict is none
+        and not row.is_reason_hidden
+        and not row.is_struck
+    }
+  }
+
   claim @adds_only_least_seen(old self, task_id, judge_id)
   claim if @tasks.row(task_id) == student.task {
     @has_open_pair(task_id, judge_id) == (old self).has_more_to_judge(task_id, judge_id)

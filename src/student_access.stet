@@ -86,6 +86,10 @@ pub fn State.give_verdict(
     (@comparisons.row(key) is none) == ((old @comparisons).row(key) is none)
   }
 
+  claim every key: ComparisonKey {
+    @comparisons.row(key)?.is_reason_hidden == (old @comparisons).row(key)?.is_reason_hidden
+  }
+
   claim every id: Text {
     @showings(student.task_id, id) == (old self).showings(student.task_id, id)
   }
