@@ -1,8 +1,7 @@
 # Notes
 
 ## Open questions
-- **Should a class ever go to a colleague who has joined it as a student?** The ticket allows any other teacher or admin, but rule 12 says that a class's teacher is never a student in it, so they're refused. That includes one who has been removed: they're still on the roster, their pieces and verdicts still count, and as its teacher they'd learn who wrote and judged (rules 3, 4 and 11) and could let themselves back in. So a successor who joined just to look can never be handed that class. An exception could be made for one who is removed and never wrote or judged.
-- **Should a class's old teacher be kept from joining it with the code?** The code stays as it is, so today they can join as anyone can, and may remember who wrote what. The new teacher can change the code or remove them.
+None.
 
 ## Rules that always hold
 From the brief:
@@ -66,7 +65,7 @@ When the teacher checks the reasons:
 - The colleague is another teacher or an admin, whose account isn't disabled or still an invitation, and who isn't on the class's roster, even as removed.
 - Every other address, including the teacher's own, is refused in the same words, and nothing changes.
 - It takes effect at once, at any stage, and the colleague needn't accept. They have all that the teacher had, for old tasks and rounds too, and can hand it on or back.
-- The old teacher is taken to their list of classes, and is then an outsider, even on a screen that was already open.
+- The old teacher is taken to their list of classes, and is then an outsider, even on a screen that was already open. They may join with the code, as anyone may.
 - Students see the new teacher's name, and carry on where they were. The code, the roster and its removals stay as they are.
 
 **Tasks**
