@@ -1,5 +1,5 @@
 import test_tabs { css }
-import server/scenarios
+import server/scenarios { TestClient }
 import ./classroom { Contest, feedback_of, next_pair }
 import ./main { play }
 import ./writing
@@ -100,5 +100,27 @@ test "a writer is told which letter their piece had, since a reason may use it" 
         expect shown == ["A reader preferred yours", "Yours was piece B"]
       }
     }
+  })
+}
+
+// Returns each rival's heading, its text and the reasons under it.
+fn rivals_shown(writer: TestClient, task_id: Str) -> List<Text> {
+  tab = writer.open_tab("/tasks/{task_id}")
+  expect tab.is_visible("Readers preferred yours in 0 of 2 comparisons")
+  tab.texts(css(".rival :is(h3, .prose, q)"))
+}
+
+test "withheld rivals come last, under one heading, with their reasons and the same tally"
+    with test_tabs {
+  play(() => {
+    Contest { room, id, ann, .. } = Contest.without_di()
+    room.share(id)
+    expect rivals_shown(ann, id)
+      == ["Rival 1", "Bells.", "B beats A", "Rival 2", "Crows.", "C beats A"]
+    room.withhold(id, "Bells.")
+    expect rivals_shown(ann, id)
+      == ["Rival 1", "Crows.", "C beats A", "Withheld by your teacher", "B beats A"]
+    room.withhold(id, "Crows.")
+    expect rivals_shown(ann, id) == ["Withheld by your teacher", "B beats A", "C beats A"]
   })
 }

@@ -1,7 +1,7 @@
 // What a writer is told of a round.
 import test_tabs { css }
-import server/scenarios
-import ./classroom { Contest, next_pair }
+import server/scenarios { becomes_true }
+import ./classroom { Contest, judge_drafts, next_pair }
 import ./judging
 import ./main { play }
 import ./writing
@@ -81,5 +81,33 @@ test "a writer sees both drafts at every stage, even while both are withheld" {
     tab = ann.open_tab("/tasks/{id}")
     expect tab.texts(css(".own-draft .prose")) == ["Apples.", "Ripe apples."]
     expect tab.is_visible("Your drafts weren't compared")
+  })
+}
+
+test "a sheet says where a first draft is withheld, and each student is told how their round went" {
+  play(() => {
+    first = Contest.without_di()
+    Contest { room, id, ann, bo, cy, di } = first.redrafted("AB")
+    expect judge_drafts(ann, id, "B") == ["Ann on B: second"]
+    board = room.teacher.open_tab("/tasks/{id}")
+    board.click("Read Ann's second draft")
+    how_to_withhold = "To withhold this draft, go to the first task."
+    expect board.is_visible("From 1 to 2 words") and board.is_visible(how_to_withhold)
+
+    room.withhold(first.id, "Apples.")
+    withheld = "It's withheld in the first task, so this pair is dealt to nobody."
+    expect becomes_true(5s, () => board.is_visible(withheld))
+    expect not board.is_visible(how_to_withhold)
+
+    room.share(id)
+    sat_out = "You didn't hand in a second draft, so there's no feedback for you this time."
+    for (student, words) in [
+      (bo, "Readers preferred your second draft in 1 of 1 comparison"),
+      (ann, "Your drafts weren't compared"),
+      (cy, sat_out),
+      (di, sat_out),
+    ] {
+      expect student.open_tab("/tasks/{id}").is_visible(words)
+    }
   })
 }
