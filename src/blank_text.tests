@@ -1,4 +1,5 @@
-// Text with nothing to see is refused. The page wouldn't send it, so most of these post it by hand.
+// Text that's too long, or has nothing to see, is refused. The page wouldn't send it, so most of
+// these post it by hand.
 import calls { Edit }
 import json
 import test_tabs
@@ -9,6 +10,7 @@ import ./main { play }
 import ./writing
 import ./writing_tasks
 import ./classes
+import ./account
 
 with scenarios
 
@@ -87,43 +89,82 @@ test "nor a task's title, which its teacher can then put right" with test_tabs {
   })
 }
 
-// ## Any blank text, anywhere
+// ## Every export that saves someone's words
+
+table Entry   | longest: Int | refusal: Str {
+  class_name  | 80           | "Name the class, in up to 80 characters."
+  person_name | 100          | "Enter a name of up to 100 characters."
+  title       | 100          | "Enter a title of up to 100 characters."
+  question    | 200          | "Enter a question of up to 200 characters."
+  reason      | 1_000        | "Give a reason, in up to 1,000 characters."
+  prompt      | 3_000        | "Say what to write, in up to 3,000 characters."
+  piece       | 20_000       | "Write something, in up to 20,000 characters."
+}
+
+// Sends the text to each export that takes such an entry, and returns their replies.
+fn send_as(entry: Entry, contest: Contest, writing_id: Str, text: Text) -> List<Reply> {
+  Contest { room, id, di, .. } = contest
+  (teacher, quoted) = (room.teacher, json.encode(text))
+  match entry {
+    :piece => [di.post_call(Server.writing.hand_in(writing_id, Edit.of("", text)))]
+    :reason => [give_reason(di, id, text)]
+    :person_name => {
+      invitation = "\{\"name\":{quoted},\"email\":\"flo@example.com\",\"role\":\"student\"}"
+      [
+        join_as(text),
+        teacher.post("/_calls/account/rename", "\{\"name\":{quoted}}"),
+        teacher.post("/_calls/people/invite", invitation),
+      ]
+    }
+    :class_name => {
+      renaming = "\{\"class_id\":\"{room.id}\",\"name\":\{\"was\":\"Fiction\",\"now\":{quoted}}}"
+      [
+        teacher.post("/_calls/classes/start", "\{\"name\":{quoted}}"),
+        teacher.post("/_calls/classes/rename", renaming),
+      ]
+    }
+    :title | :prompt | :question => {
+      saved = teacher.post_call(Server.writing_tasks.brief_to_edit(id))
+      (was, now) = (saved.body, saved.body.replace("\"{saved.text_at(entry.name)}\"", quoted))
+      setting = "\{\"class_id\":\"{room.id}\",\"brief\":{now}}"
+      editing = "\{\"task_id\":\"{id}\",\"change\":\{\"was\":{was},\"now\":{now}}}"
+      [
+        teacher.post("/_calls/writing_tasks/set", setting),
+        teacher.post("/_calls/writing_tasks/update", editing),
+      ]
+    }
+  }
+}
+
+fn expect_refused(entry: Entry, replies: [Reply]) {
+  for reply in replies {
+    expect 400 <= reply.status() < 500 and reply.contains(entry.refusal)
+  }
+}
+
+fn expect_accepted(replies: [Reply]) {
+  for reply in replies { expect reply.status() == 200 }
+}
+
+test "each kind of text is accepted at its longest, and refused when it's a character longer" {
+  play(() => {
+    contest = Contest.without_di()
+    writing_id = contest.room.set_task()
+    for entry in Entry.all {
+      longest = "é".repeat(entry.longest)
+      expect_refused(entry, send_as(entry, contest, writing_id, longest + "é"))
+      expect_accepted(send_as(entry, contest, writing_id, longest))
+    }
+
+    name = "é".repeat(Entry.person_name.longest)
+    expect contest.room.enroll("Gus", alias: name).send(Server.account.my_name()) == name
+  })
+}
 
 const blanks: List<Char> = [
   ' ', '\n', '\u{0}', '\u{85}', '\u{a0}', '\u{ad}', '\u{200b}', '\u{202e}', '\u{2800}', '\u{3164}',
   '\u{fe0f}', '\u{feff}', '\u{fff9}', '\u{fffa}', '\u{fffb}', '\u{fffc}', '\u{e0041}',
 ]
-
-// Sends the text to every export that saves someone's words. Returns each reply, with how its
-// refusal of U+200B begins.
-fn send_everywhere(contest: Contest, writing_id: Str, text: Text) -> List<(Reply, Text)> {
-  Contest { room, id, di, .. } = contest
-  (teacher, quoted) = (room.teacher, json.encode(text))
-  invitation = "\{\"name\":{quoted},\"email\":\"flo@example.com\",\"role\":\"student\"}"
-  renaming = "\{\"class_id\":\"{room.id}\",\"name\":\{\"was\":\"Fiction\",\"now\":{quoted}}}"
-  var replies: List<(Reply, Text)> = [
-    (di.post_call(Server.writing.hand_in(writing_id, Edit.of("", text))), "Write something"),
-    (give_reason(di, id, text), "Give a reason"),
-    (join_as(text), "Enter a name"),
-    (teacher.post("/_calls/account/rename", "\{\"name\":{quoted}}"), "Enter a name"),
-    (teacher.post("/_calls/people/invite", invitation), "Enter a name"),
-    (teacher.post("/_calls/classes/start", "\{\"name\":{quoted}}"), "Name the class"),
-    (teacher.post("/_calls/classes/rename", renaming), "Name the class"),
-  ]
-
-  for (field, refusal) in [
-    ("title", "Enter a title"), ("prompt", "Say what to write"), ("question", "Enter a question"),
-  ] {
-    saved = teacher.post_call(Server.writing_tasks.brief_to_edit(id))
-    (was, now) = (saved.body, saved.body.replace("\"{saved.text_at(field)}\"", quoted))
-    setting = "\{\"class_id\":\"{room.id}\",\"brief\":{now}}"
-    editing = "\{\"task_id\":\"{id}\",\"change\":\{\"was\":{was},\"now\":{now}}}"
-    replies.push((teacher.post("/_calls/writing_tasks/set", setting), refusal))
-    replies.push((teacher.post("/_calls/writing_tasks/update", editing), refusal))
-  }
-
-  replies
-}
 
 type Picks = List<u8> where 1 <= it.size <= 6
 
@@ -133,14 +174,12 @@ test "any mix of invisible characters is refused, until it has something to see"
     contest = Contest.without_di()
     writing_id = contest.room.set_task()
     mix = picks.map(it => "{blanks[it % blanks.size]}").join("")
-    for blank in ["\u{200b}", "\u{fff9}", "\u{fffa}", "\u{fffb}", "\u{fffc}", copy mix] {
-      for (reply, refusal) in send_everywhere(contest, writing_id, blank) {
-        expect 400 <= reply.status() < 500 and reply.contains(refusal)
+    for entry in Entry.all {
+      for blank in ["\u{200b}", "\u{fff9}", "\u{fffa}", "\u{fffb}", "\u{fffc}", copy mix] {
+        expect_refused(entry, send_as(entry, contest, writing_id, blank))
       }
-    }
 
-    for (reply, _) in send_everywhere(contest, writing_id, mix + "雪") {
-      expect reply.status() == 200
+      expect_accepted(send_as(entry, contest, writing_id, mix + "雪"))
     }
   })
 }
