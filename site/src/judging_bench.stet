@@ -2,6 +2,7 @@
 import icons { Icon }
 import ../../src/judging { ShownPair, Side, Turn }
 import ../../src/writing_tasks { TaskDetails }
+import ./letters { letter_of }
 
 pub view JudgingBench(details: TaskDetails) {
   live turn = Server.judging.turn(details.id)
@@ -49,16 +50,6 @@ view VerdictForm(task_id: Text, pair: ShownPair, is_round: Bool) {
       <button class="primary end">"Send my verdict"</button>
     </div>
   </form>
-}
-
-// A reason may call a piece by its letter, so the feedback and the teacher's screens use these too.
-pub table letter_of(side: Side) -> Str {
-  :left  => "A"
-  :right => "B"
-}
-
-pub fn letter_facing(side: Side) -> Str {
-  letter_of(if side is :left { :right } else { :left })
 }
 
 view Contender(side: Side, text: Str) {

@@ -6,7 +6,7 @@ import ../../share/words { word_count }
 import ../../src/moderation
 import ../../src/results { ListedVerdict, Standing }
 import ./email_line { EmailLine }
-import ./judging_bench { letter_facing, letter_of }
+import ./letters { letter_facing, letter_of }
 import ./reason_text { ReasonText }
 
 pub view PieceSheet(

@@ -2,7 +2,7 @@
 // row holds each address and label that it shows, and its column names that in `also_shows`.
 import fields
 import ../../src/results { ListedVerdict, Standing, StudentProgress }
-import ./judging_bench { letter_facing, letter_of }
+import ./letters { letter_facing, letter_of }
 
 // `place_label` is "Unranked" or "tied".
 pub data PieceRow {

@@ -1,7 +1,6 @@
 // A writer's two drafts, and which of them readers preferred.
-import icons { Icon }
-import ../../src/writing { Outcome }
-import ./reason_text { ReasonText }
+import ../../src/writing
+import ./feedback_parts { Remark, Tally }
 
 pub view RoundFeedback(round_id: Text, first_task_id: Text) {
   live second = Server.writing.own_piece(round_id)
@@ -13,10 +12,23 @@ pub view RoundFeedback(round_id: Text, first_task_id: Text) {
         "You didn't hand in a second draft, so there's no feedback for you this time."
       </p>
     } else {
-      <Tally outcomes={outcomes}/>
+      <Tally
+        outcomes={outcomes}
+        counted="your second draft"
+        note="They weren't told which was newer."
+        empty_heading="Your drafts weren't compared"
+        empty_note="There are no verdicts on them for you to read."
+      />
       <OwnDrafts first_task_id={first_task_id} second_draft={second.text}/>
       <div class="stack">
-        for i, outcome in outcomes key i { <Remark outcome={outcome}/> }
+        // An outcome is the second draft's, and A was on the left.
+        for i, outcome in outcomes key i {
+          <Remark
+            outcome={outcome}
+            preferred="your {if outcome.won { "second" } else { "first" }} draft"
+            letters="Piece A was your {if outcome.own_side is :left { "second" } else { "first" }} draft"
+          />
+        }
       </div>
     }
   }
@@ -50,36 +62,4 @@ view OwnDraft(label: Str, text: Str) {
     <h3 class="eyebrow">{label}</h3>
     <p class="prose">{text}</p>
   </article>
-}
-
-view Tally(outcomes: [Outcome]) {
-  live wins = outcomes.count(it => it.won)
-
-  <hgroup class="bench-top">
-    if outcomes.is_empty() {
-      <h2>"Your drafts weren't compared"</h2>
-      <p>"There are no verdicts on them for you to read."</p>
-    } else {
-      <h2>
-        "Readers preferred your second draft in {@wins} of {outcomes.size.with_noun("comparison", "comparisons")}"
-      </h2>
-      <p>"They weren't told which was newer."</p>
-    }
-  </hgroup>
-}
-
-// An outcome is the second draft's. A reason may call a draft by its letter, and A was on the left.
-view Remark(outcome: Outcome) {
-  <div class="remark" class.won={outcome.won}>
-    <div class="row">
-      <strong>
-        <Icon name={if outcome.won { icons.star } else { icons.lightbulb }}/>
-        "A reader preferred your {if outcome.won { "second" } else { "first" }} draft"
-      </strong>
-      <small class="muted end">
-        "Piece A was your {if outcome.own_side is :left { "second" } else { "first" }} draft"
-      </small>
-    </div>
-    <ReasonText reason={outcome.reason}/>
-  </div>
 }
