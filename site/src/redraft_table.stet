@@ -1,27 +1,10 @@
 // The teacher's order of a round, which has each writer's two drafts.
-import fields
 import icons { Icon }
 import extra/data_table { DataTable, column }
-import ../../src/results { Standing }
 import ./email_line { EmailLine }
 import ./order_download { download_redrafts }
-import ./result_rows { PieceRow }
+import ./result_rows { PieceRow, Redraft, RedraftRow }
 import ./results_tables { Bar, Mark, Place }
-
-// A writer's standing in the first task, and their standing in the round.
-pub data Redraft { first: Standing, second: Standing }
-
-data RedraftRow { first: PieceRow, second: PieceRow }
-
-RedraftRow is fields.Fields
-
-pub fn redrafts_of(round_order: [Standing], first_order: [Standing]) -> List<Redraft> {
-  round_order.map(second => {
-    first = first_order.first_where(it => it.writer_id == second.writer_id)
-      else panic("a second draft has a first")
-    Redraft { first, second }
-  })
-}
 
 // `on.open` has a second draft's id.
 pub view RedraftTable(
@@ -55,11 +38,7 @@ pub view RedraftTable(
   ].filter(
     it => not is_writing or it.field is not "second.standing.place" | "second.standing.percent"
   )
-  live rows = redrafts.map(it => RedraftRow {
-    first: PieceRow(it.first, emails),
-    second: PieceRow(it.second, emails),
-  })
-
+  live rows = redrafts.map(it => RedraftRow(it, emails))
   live table = data_table.table(@rows, it => it.second.standing.id, @columns)
 
   if not is_writing {

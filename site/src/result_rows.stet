@@ -28,6 +28,25 @@ pub fn PieceRow.new(standing: Standing, emails: Map<Text, Text>) -> PieceRow {
   }
 }
 
+// A writer's standing in the first task, and their standing in the round.
+pub data Redraft { first: Standing, second: Standing }
+
+pub fn redrafts_of(round_order: [Standing], first_order: [Standing]) -> List<Redraft> {
+  round_order.map(second => {
+    first = first_order.first_where(it => it.writer_id == second.writer_id)
+      else panic("a second draft has a first")
+    Redraft { first, second }
+  })
+}
+
+pub data RedraftRow { first: PieceRow, second: PieceRow }
+
+pub RedraftRow is fields.Fields
+
+pub fn RedraftRow.new(redraft: Redraft, emails: Map<Text, Text>) -> RedraftRow {
+  RedraftRow { first: PieceRow(redraft.first, emails), second: PieceRow(redraft.second, emails) }
+}
+
 // `email` is the judge's.
 pub data VerdictRow {
   verdict: ListedVerdict,

@@ -5,7 +5,8 @@ import ../../src/roster
 import ../../src/writing_tasks { TaskDetails }
 import ./judge_table { JudgeTable }
 import ./piece_sheet { PieceSheet }
-import ./redraft_table { RedraftTable, redrafts_of }
+import ./redraft_table { RedraftTable }
+import ./result_rows { redrafts_of }
 import ./results_tables { OrderTable, StudentTable, VerdictTable }
 import ./stages { full_title }
 
