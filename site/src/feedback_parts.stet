@@ -4,13 +4,7 @@ import ../../src/writing { Outcome }
 import ./reason_text { ReasonText }
 
 // `counted` is what the wins are for, such as "yours".
-pub view Tally(
-  outcomes: [Outcome],
-  counted: Str,
-  note: Str,
-  empty_heading: Str,
-  empty_note: Str,
-) {
+pub view Tally(outcomes: [Outcome], counted: Str, note: Str, empty_heading: Str, empty_note: Str) {
   live wins = outcomes.count(it => it.won)
 
   <hgroup class="bench-top">

@@ -38,10 +38,13 @@ pub view JudgeTable(task_id: Text, verdicts: List<ListedVerdict>, emails: Map<Te
   <DataTable table={@table} label="Verdicts by judge" empty="Nobody has judged a pair yet.">
     view cell(judge, field) {
       match field {
+        "name" => {
+          "{judge.name}"
+          <EmailLine email={judge.email}/>
+        }
         "actions" => <StrikeButtons task_id={task_id} judge={judge}/>
         else => "{@table.cell_text(judge, field)}"
       }
-      if field == "name" { <EmailLine email={judge.email}/> }
     }
   </DataTable>
 }

@@ -3,8 +3,8 @@ import icons { Icon }
 import extra/data_table { DataTable, column }
 import ./email_line { EmailLine }
 import ./order_download { download_redrafts }
-import ./result_rows { PieceRow, Redraft, RedraftRow }
-import ./results_tables { Bar, Mark, Place }
+import ./result_rows { Redraft, RedraftRow }
+import ./table_cells { Bar, Mark, Opening, Place }
 
 // `on.open` has a second draft's id.
 pub view RedraftTable(
@@ -63,16 +63,22 @@ pub view RedraftTable(
           "{second.standing.writer}"
           <EmailLine email={second.email}/>
         }
-        "first.standing.text" => <Opening
-          draft={first}
-          name="first"
-          on.open={on.open(second.standing.id)}
-        />
-        "second.standing.text" => <Opening
-          draft={second}
-          name="second"
-          on.open={on.open(second.standing.id)}
-        />
+        "first.standing.text" => {
+          <Opening
+            standing={first.standing}
+            name="first draft"
+            on.open={on.open(second.standing.id)}
+          />
+          <Mark label={first.withheld_label}/>
+        }
+        "second.standing.text" => {
+          <Opening
+            standing={second.standing}
+            name="second draft"
+            on.open={on.open(second.standing.id)}
+          />
+          <Mark label={second.withheld_label}/>
+        }
         "second.standing.percent" => if second.standing.percent is some(percent) {
           <Bar value={percent} max={100} text={second.score}/>
         } else {
@@ -82,15 +88,4 @@ pub view RedraftTable(
       }
     }
   </DataTable>
-}
-
-view Opening(draft: PieceRow, name: Str, on.open) {
-  <button
-    class="plain opening"
-    aria-label="Read {draft.standing.writer}'s {name} draft"
-    on.click={on.open()}
-  >
-    <span class="excerpt">{draft.standing.text}</span>
-  </button>
-  <Mark label={draft.withheld_label}/>
 }

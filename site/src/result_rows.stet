@@ -47,12 +47,13 @@ pub fn RedraftRow.new(redraft: Redraft, emails: Map<Text, Text>) -> RedraftRow {
   RedraftRow { first: PieceRow(redraft.first, emails), second: PieceRow(redraft.second, emails) }
 }
 
-// `email` is the judge's.
+// `email` is the judge's. Only a round's verdict has `drafts_by` and `draft_label`.
 pub data VerdictRow {
   verdict: ListedVerdict,
   email: Text?,
   winner_label: Text,
   loser_label: Text,
+  drafts_by: Text?,
   draft_label: Text?,
   struck_label: Text?,
   hidden_label: Text?,
@@ -66,6 +67,7 @@ pub fn VerdictRow.new(verdict: ListedVerdict, emails: Map<Text, Text>) -> Verdic
     email: emails.get(verdict.judge_id),
     winner_label: "Piece {letter_of(verdict.winner_side)}",
     loser_label: "Piece {letter_facing(verdict.winner_side)}",
+    drafts_by: verdict.winning_draft.map(_ => verdict.winner),
     draft_label: verdict.winning_draft.map(
       it => Text(if it is :first { "First draft" } else { "Second draft" })
     ),

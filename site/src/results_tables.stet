@@ -1,12 +1,13 @@
 // The tables on the teacher's view of a task.
 import icons { Icon }
-import extra/data_table { DataTable, column }
+import extra/data_table { Column, DataTable, column }
 import ../../src/moderation
 import ../../src/results { ListedVerdict, Standing, StudentProgress }
 import ./email_line { EmailLine }
 import ./order_download { download }
 import ./reason_text { ReasonText }
 import ./result_rows { PieceRow, StudentRow, VerdictRow }
+import ./table_cells { Bar, Mark, Opening, Place }
 
 // `on.open` has a piece's id.
 pub view OrderTable(
@@ -45,13 +46,11 @@ pub view OrderTable(
           <Mark label={row.withheld_label}/>
           <EmailLine email={row.email}/>
         }
-        "standing.text" => <button
-          class="plain opening"
-          aria-label="Read {standing.writer}'s piece"
-          on.click={on.open(standing.id)}
-        >
-          <span class="excerpt">{standing.text}</span>
-        </button>
+        "standing.text" => <Opening
+          standing={standing}
+          name="piece"
+          on.open={on.open(standing.id)}
+        />
         "standing.wins" => "{row.score}"
         else => if standing.percent is some(percent) and row.share is some(share) {
           <Bar value={percent} max={100} text={share}/>
@@ -61,24 +60,19 @@ pub view OrderTable(
   </DataTable>
 }
 
-pub view Place(row: PieceRow) {
-  if row.standing.place is some(place) {
-    <span class="place">"{place}"</span>
-    if row.place_label is some(label) { <small class="muted">" {label}"</small> }
-  } else if row.place_label is some(label) {
-    <span class="muted">{label}</span>
+// A round's pair has just one writer, so there it's a draft that's preferred.
+fn outcome_columns(is_round: Bool) -> List<Column> {
+  if is_round {
+    [
+      column("drafts_by", "Drafts by", width: 160),
+      column("draft_label", "Preferred", width: 160, also_shows: ["winner_label"]),
+    ]
+  } else {
+    [
+      column("verdict.winner", "Preferred", width: 160, also_shows: ["winner_label"]),
+      column("verdict.loser", "Over", width: 160, also_shows: ["loser_label"]),
+    ]
   }
-}
-
-// Says what the teacher has done to a piece or a verdict, if anything.
-pub view Mark(label: Text?) {
-  if label is some(text) { <small class="danger">" {text}"</small> }
-}
-
-pub view Bar(value: Int, max: Int, text: Str) {
-  <span class="bar">
-    <progress aria-hidden="true" max={max} value={value}></progress><span>{text}</span>
-  </span>
 }
 
 pub view VerdictTable(
@@ -87,41 +81,39 @@ pub view VerdictTable(
   emails: Map<Text, Text>,
   is_round: Bool,
 ) {
-  live columns = [
-    column("verdict.judge", "Judge", width: 190, also_shows: ["email"]),
-    if is_round {
-      column("verdict.winner", "Drafts by", width: 160)
-    } else {
-      column("verdict.winner", "Preferred", width: 160, also_shows: ["winner_label"])
-    },
-    if is_round {
-      column("draft_label", "Preferred", width: 160, also_shows: ["winner_label"])
-    } else {
-      column("verdict.loser", "Over", width: 160, also_shows: ["loser_label"])
-    },
+  live judge_column = column("verdict.judge", "Judge", width: 190, also_shows: ["email"])
+  live columns = [@judge_column] + outcome_columns(is_round) + [
     column("verdict.reason", "Reason", sortable: false, cell_class: "wrap", also_shows: [
       "struck_label", "hidden_label",
     ]),
     data_table.actions_column("Hide or show", 80),
   ]
-  live preferred = if is_round { "draft_label" } else { "verdict.winner" }
   live rows = verdicts.map(it => VerdictRow(it, emails))
   live table = data_table.table(@rows, it => it.verdict.id, @columns)
 
   <DataTable table={@table} label="Verdicts" empty="Nobody has judged a pair yet.">
     view cell(row, field) {
       match field {
-        "actions" => <HideButton task_id={task_id} verdict={row.verdict}/>
+        "verdict.judge" => {
+          "{row.verdict.judge}"
+          <EmailLine email={row.email}/>
+        }
+        "verdict.winner" | "draft_label" => {
+          "{@table.cell_text(row, field)}"
+          <small class="letter">{row.winner_label}</small>
+        }
+        "verdict.loser" => {
+          "{row.verdict.loser}"
+          <small class="letter">{row.loser_label}</small>
+        }
         "verdict.reason" => {
           <ReasonText reason={row.verdict.reason}/>
           <Mark label={row.struck_label}/>
           <Mark label={row.hidden_label}/>
         }
+        "actions" => <HideButton task_id={task_id} verdict={row.verdict}/>
         else => "{@table.cell_text(row, field)}"
       }
-      if field == "verdict.judge" { <EmailLine email={row.email}/> }
-      if field == @preferred { <small class="letter">{row.winner_label}</small> }
-      if field == "verdict.loser" { <small class="letter">{row.loser_label}</small> }
     }
   </DataTable>
 }
