@@ -2,20 +2,17 @@
 import calls
 import server/backend { Password, Session, Staff, User }
 import ../share/joining { anyone_may_join }
-import ../share/words { is_visible }
 import ./account_mail
+import ./blank_text { NewUserName }
 import ./roles { Role }
 import ./state { database, State }
-
-// This is stricter than the saved type, which has to fit every name that's on the disk.
-pub type UserName = state.UserName where is_visible(it), "Enter a name of up to 100 characters."
 
 pub fn name_of(db: State, user_id: Str) -> Text { db.names.get(user_id) else "" }
 
 export query my_name(user: User, db: State) -> Text { name_of(db, user.id) }
 
 // A student can't do this, or they could sign an unkind reason with a classmate's name.
-export mutation rename(staff: Staff, edit db: State, name: UserName) {
+export mutation rename(staff: Staff, edit db: State, name: NewUserName) {
   db.names.put(staff.id, name)
 }
 
@@ -28,7 +25,7 @@ export query is_admin(user: User) -> Bool { user.role >= Role.admin.rank() }
 // save rows.
 export mutation join(
   edit session: Session,
-  name: UserName,
+  name: NewUserName,
   email: Text,
   password: Password,
   code: Text?,

@@ -3,6 +3,7 @@
 import random
 import test_tabs { BrowserTab, css }
 import server/scenarios { TestClient }
+import ./blank_text { NewReason }
 import ./classroom { Room, hand_in, next_pair }
 import ./judging
 import ./main { play }
@@ -14,7 +15,7 @@ const acrostic = "Lovely\nOpening\nSo\nEasy to\nRead"
 
 fn give_verdict(judge: TestClient, task_id: Str, reason: Str) {
   pair = next_pair(judge, task_id) else never
-  judge.send(Server.judging.judge(task_id, pair.id, :left, judging.Reason(reason)))
+  judge.send(Server.judging.judge(task_id, pair.id, :left, NewReason(reason)))
 }
 
 fn height_of(tab: BrowserTab, place: Str, words: Str) -> F64 {

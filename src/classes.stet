@@ -2,19 +2,10 @@
 import calls { Edit }
 import unicode
 import server/backend { Tx, User }
-import ../share/words { is_visible }
 import ./account
+import ./blank_text
 import ./class_codes
-import ./state { Class, Enrollment, Member, State }
-
-// A name that's on the disk may have nothing to see, so only a new one is tested for that.
-pub type ClassName = state.ClassName
-
-fn check_is_visible(name: ClassName) {
-  if not is_visible(name) {
-    fail calls.invalid("Name the class, in up to 80 characters.", field: "name")
-  }
-}
+import ./state { Class, ClassName, Enrollment, Member, State }
 
 pub data ClassSummary { key id: Text, name: ClassName, teacher: Text, is_teacher: Bool }
 
@@ -44,7 +35,7 @@ export query taught_name(user: User, db: State, class_id: Text) -> Text {
 // Returns the new class's id.
 export mutation start(user: User, edit db: State, edit tx: Tx, name: ClassName) -> Text {
   state.check_may_teach(user)
-  check_is_visible(name)
+  blank_text.check_class_name(name)
   id = tx.new_id()
   db.classes.insert(id, Class { name, teacher_id: user.id, code: class_codes.draw(edit tx) })
   id
@@ -58,7 +49,7 @@ export mutation rename(
 ) -> ClassName {
   class = db.taught_class(user, class_id)
   new_name = name.over(class.name)
-  if new_name != class.name { check_is_visible(new_name) }
+  blank_text.check_class_name(new_name, saved: class.name)
   db.classes.put(class_id, Class { ..class, name: new_name })
   new_name
 }

@@ -1,14 +1,11 @@
 // A student judges pairs of their classmates' pieces, one pair at a time.
 import calls
 import server/backend { Tx, User }
-import ../share/words { is_visible }
+import ./blank_text { NewReason }
 import ./state { Progress, State, Student, piece_facing, piece_on }
 
 pub type ShownPair = state.ShownPair
 pub type Side = state.Side
-
-// This is stricter than the saved type, which has to fit every reason that's on the disk.
-pub type Reason = state.Reason where is_visible(it), "Give a reason, in up to 1,000 characters."
 
 pub data Turn { pair: ShownPair?, progress: Progress }
 
@@ -59,7 +56,7 @@ export mutation judge(
   task_id: Text,
   pair_id: Text,
   stronger: Side,
-  reason: Reason,
+  reason: NewReason,
 ) {
   // A verdict on the pair that `turn` shows is accepted, and the win goes to the piece that was
   // shown on the side that the student picked.

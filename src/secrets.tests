@@ -3,10 +3,11 @@
 import calls { Edit }
 import server/scenarios { Reply, TestClient }
 import server/two_worlds
+import ./blank_text { NewReason }
 import ./classroom { Contest, Room, hand_in, judge_all, judge_drafts, next_pair }
 import ./main { play }
 import ./classes
-import ./judging { Reason }
+import ./judging
 import ./people { invited }
 import ./writing
 import ./writing_tasks
@@ -204,7 +205,7 @@ test "a writer can't tell what a hidden reason says" {
   })
 }
 
-fn be_unkind(room: Room, task_id: Str, critic: TestClient, reason: Reason) -> Reply {
+fn be_unkind(room: Room, task_id: Str, critic: TestClient, reason: NewReason) -> Reply {
   pair = next_pair(critic, task_id) else panic("there are two pieces")
   side: judging.Side = if pair.left == "Bells." { :left } else { :right }
   critic.send(Server.judging.judge(task_id, pair.id, side, reason))

@@ -25,7 +25,7 @@ import ./pairing { Pair }
 import ./roles { Role }
 import ./writing
 
-// A form shows the message that follows each `where`.
+// A form shows the message that follows each `where`. blank_text.stet asks more of new text.
 pub type UserName = Text
   where not it.is_blank() and it.char_count() <= 100, "Enter a name of up to 100 characters."
 

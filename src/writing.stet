@@ -2,8 +2,9 @@
 import calls { Edit }
 import unicode
 import server/backend { Tx, User }
-import ../share/words { is_visible, word_count }
-import ./state { Piece, PieceText, State, counts_against, counts_for }
+import ../share/words { word_count }
+import ./blank_text
+import ./state { Piece, State, counts_against, counts_for }
 
 pub type Outcome = state.Outcome
 
@@ -61,7 +62,8 @@ export mutation hand_in(
 
   typed = change.over(db.own_piece(student)?.text else "")
   if student.task.first_task_id is not none { check_redrafts(typed, db.own_first_draft(student)) }
-  db.save_piece(edit tx, student, within_limit(typed, student.task.brief.word_limit))
+  check_word_limit(typed, student.task.brief.word_limit)
+  db.save_piece(edit tx, student, blank_text.checked_piece(typed))
   typed
 }
 
@@ -76,12 +78,9 @@ fn check_redrafts(typed: Str, first_draft: Piece?) {
   }
 }
 
-fn within_limit(typed: Text, word_limit: Int) -> PieceText {
+fn check_word_limit(typed: Str, word_limit: Int) {
   words = word_count(typed)
   if words > word_limit {
     fail calls.invalid("That's {words} words, and the limit is {word_limit}.")
   }
-
-  if PieceText.of(typed) is some(text) and is_visible(text) { return text }
-  fail calls.invalid("Write something, in up to 20,000 characters.")
 }

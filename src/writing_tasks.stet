@@ -1,6 +1,7 @@
 // The tasks that a teacher sets a class.
 import calls { Edit, Seen }
 import server/backend { Tx, User }
+import ./blank_text
 import ./briefs { Brief }
 import ./state { State, Task }
 
@@ -45,7 +46,7 @@ export query one(user: User, db: State, task_id: Text) -> TaskDetails {
 // Returns the new task's id.
 export mutation set(user: User, edit db: State, edit tx: Tx, class_id: Text, brief: Brief) -> Text {
   _ = db.taught_class(user, class_id)
-  brief.check_is_visible()
+  blank_text.check_brief(brief)
   id = tx.new_id()
   db.tasks.insert(id, Task { class_id, brief, set_at: tx.now })
   id
@@ -101,7 +102,7 @@ export mutation update(user: User, edit db: State, task_id: Text, change: Edit<B
 
   task = db.teacher(user, task_id).task
   brief = change.over(task.brief)
-  brief.check_is_visible(saved: task.brief)
+  blank_text.check_brief(brief, saved: task.brief)
   db.tasks.put(task_id, Task { ..task, brief })
   brief
 }
