@@ -71,7 +71,7 @@ pub fn State.deal(edit self, edit tx: saved_state.Tx, student: Student) {
     }
   }
 
-  claim @adds_only_least_seen(old self, task_id, judge_id)
+  claim @adds_only_fair_pairs(old self, task_id, judge_id)
   claim if @tasks.row(task_id) == student.task {
     @has_open_pair(task_id, judge_id) == (old self).has_more_to_judge(task_id, judge_id)
   }
@@ -100,7 +100,7 @@ pub fn State.deal(edit self, edit tx: saved_state.Tx, student: Student) {
 
 fn State.draw_pair(self, task_id: Str, judge_id: Str, edit rng: random.Rng) -> Pair? {
   claim (result is not none) == @has_pair_left(task_id, judge_id)
-  claim if result is some((first, second)) { @is_least_seen(task_id, judge_id, first, second) }
+  claim if result is some((first, second)) { @is_fair_to_deal(task_id, judge_id, first, second) }
 
   if @first_task_id(task_id) is some(first_task_id) {
     return @draw_drafts(task_id, first_task_id, judge_id, edit rng)

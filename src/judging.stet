@@ -40,7 +40,7 @@ export mutation ask_for_pair(user: User, edit db: State, edit tx: Tx, task_id: T
     db.has_open_pair(task_id, user.id) == (old db).has_more_to_judge(task_id, user.id)
   }
 
-  claim db.adds_only_least_seen(old db, task_id, user.id)
+  claim db.adds_only_fair_pairs(old db, task_id, user.id)
   claim db.spares_first_tasks(old db, task_id)
 
   student = db.student(user, task_id)
@@ -73,7 +73,7 @@ export mutation judge(
     (old db).dealt_to_judge(task_id, user.id).any(it => it.1.id == pair_id and it.1.verdict is none)
   }
 
-  claim db.adds_only_least_seen(old db, task_id, user.id)
+  claim db.adds_only_fair_pairs(old db, task_id, user.id)
   claim if succeeds {
     db.has_open_pair(task_id, user.id) == db.has_more_to_judge(task_id, user.id)
   }

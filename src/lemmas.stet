@@ -5,8 +5,9 @@ part of state
 
 spec fn signing_keeps_score(rows: [Dealt], id: Text) -> Bool {
   signed = rows.filter_map(signed_verdict)
-  signed.count(it => it.winner == id and not it.is_struck) == rows.count(it => counts_for(id, it))
-    and signed.count(it => it.loser == id and not it.is_struck)
+  signed.count(it => it.winner_id == id and not it.is_struck)
+      == rows.count(it => counts_for(id, it))
+    and signed.count(it => it.loser_id == id and not it.is_struck)
       == rows.count(it => counts_against(id, it))
 }
 

@@ -107,9 +107,16 @@ spec fn State.has_met(self, task_id: Str, student_id: Str, piece_id: Str) -> Boo
   }
 }
 
-// In a round, a second draft is seen once each time that its pair is dealt. Of pairs that are level
-// there, one whose first draft the student has met never goes before one that they haven't.
-spec fn State.is_least_seen(self, task_id: Str, judge_id: Str, first: Text, second: Text) -> Bool {
+// Whether the student may be dealt this pair, and no other that they may be dealt should go first.
+// One goes first if it has been seen less. In a round, where a second draft is seen once each time
+// that its pair is dealt, so does one that's level and has a first draft that they haven't met.
+spec fn State.is_fair_to_deal(
+  self,
+  task_id: Str,
+  judge_id: Str,
+  first: Text,
+  second: Text,
+) -> Bool {
   @may_be_dealt(task_id, judge_id, first, second) and every a: Text, b: Text {
     if @may_be_dealt(task_id, judge_id, a, b) {
       match @first_task_of(task_id) {
@@ -124,14 +131,14 @@ spec fn State.is_least_seen(self, task_id: Str, judge_id: Str, first: Text, seco
   }
 }
 
-// Whether every pair that's new since `before` is this student's, and was among their least seen.
-pub spec fn State.adds_only_least_seen(self, before: State, task_id: Str, judge_id: Str) -> Bool {
+// Whether every pair that's new since `before` is this student's, and was fair to deal them.
+pub spec fn State.adds_only_fair_pairs(self, before: State, task_id: Str, judge_id: Str) -> Bool {
   every key: ComparisonKey {
     @comparisons.row(key) is none
       or before.comparisons.row(key) is not none
       or (key.0 == task_id
         and key.1 == judge_id
-        and before.is_least_seen(task_id, judge_id, key.2, key.3))
+        and before.is_fair_to_deal(task_id, judge_id, key.2, key.3))
   }
 }
 
@@ -203,10 +210,16 @@ pub spec fn State.has_verdict(self, dealt: Dealt, stronger: Side, reason: Str) -
 
 // Whether the winner has one more win than `before`, the loser has one more loss, and every other
 // score in the task is as it was.
-pub spec fn State.adds_one_win(self, before: State, task_id: Str, winner: Str, loser: Str) -> Bool {
+pub spec fn State.adds_one_win(
+  self,
+  before: State,
+  task_id: Str,
+  winner_id: Str,
+  loser_id: Str,
+) -> Bool {
   every id: Text {
-    @wins_of(task_id, id) == before.wins_of(task_id, id) + Int(id == winner)
-      and @losses_of(task_id, id) == before.losses_of(task_id, id) + Int(id == loser)
+    @wins_of(task_id, id) == before.wins_of(task_id, id) + Int(id == winner_id)
+      and @losses_of(task_id, id) == before.losses_of(task_id, id) + Int(id == loser_id)
   }
 }
 

@@ -67,20 +67,20 @@ fn best_pairs(pieces: [Text], dealt: [Pair], judge: Judge) -> List<(Int, Int)> {
   claim every i: Int, j: Int { result.has((i, j)) == is_best(pieces, dealt, judge, i, j) }
   claim result.all_distinct(it => it)
   claim every i: Int, j: Int {
-    if is_open(pieces, judge, i, j) { not result.is_empty() }
+    if is_allowed(pieces, judge, i, j) { not result.is_empty() }
   }
 
   meetings = count_meetings(dealt)
   seen = pieces.map(piece => times_seen(dealt, piece))
   reread = pieces.map(piece => times_seen(judge.dealt, piece))
-  least_seen = all_least(open_pairs(pieces, judge), (i, j) => seen[i] + seen[j])
+  least_seen = all_least(allowed_pairs(pieces, judge), (i, j) => seen[i] + seen[j])
   prove every i: Int, j: Int {
     if is_best(pieces, dealt, judge, i, j) { least_seen.has((i, j)) }
   }
 
   least_read = all_least(least_seen, (i, j) => reread[i] + reread[j])
   prove every i: Int, j: Int {
-    if least_read.has((i, j)) { is_open(pieces, judge, i, j) }
+    if least_read.has((i, j)) { is_allowed(pieces, judge, i, j) }
   }
 
   prove every i: Int, j: Int {
@@ -89,7 +89,7 @@ fn best_pairs(pieces: [Text], dealt: [Pair], judge: Judge) -> List<(Int, Int)> {
 
   best = all_least(least_read, (i, j) => meetings.get((pieces[i], pieces[j])) else 0)
   prove every i: Int, j: Int {
-    if best.has((i, j)) { is_open(pieces, judge, i, j) }
+    if best.has((i, j)) { is_allowed(pieces, judge, i, j) }
   }
 
   prove every i: Int, j: Int {
@@ -100,8 +100,8 @@ fn best_pairs(pieces: [Text], dealt: [Pair], judge: Judge) -> List<(Int, Int)> {
 }
 
 spec fn is_best(pieces: [Text], dealt: [Pair], judge: Judge, i: Int, j: Int) -> Bool {
-  is_open(pieces, judge, i, j) and every k: Int, l: Int {
-    if is_open(pieces, judge, k, l) {
+  is_allowed(pieces, judge, i, j) and every k: Int, l: Int {
+    if is_allowed(pieces, judge, k, l) {
       rank(dealt, judge, pieces[i], pieces[j]) <= rank(dealt, judge, pieces[k], pieces[l])
     }
   }
@@ -151,7 +151,7 @@ fn all_least(pairs: [(Int, Int)], count: fn(Int, Int) -> Int) -> List<(Int, Int)
   kept
 }
 
-// Returns how many more pairs this student could be dealt. Every open screen asks for this after
+// Returns how many more pairs this student could be dealt. Every allowed screen asks for this after
 // every change, so it doesn't list them.
 pub fn count_left(pieces: [Text], judge: Judge) -> Int {
   proved require pieces.all_distinct(it => it) and judge.dealt.all_distinct(it => it)
@@ -171,39 +171,41 @@ pub fn count_left(pieces: [Text], judge: Judge) -> Int {
 }
 
 // Returns the pairs that this student may judge, as positions in `pieces`.
-fn open_pairs(pieces: [Text], judge: Judge) -> List<(Int, Int)> {
-  claim every (i, j) in result { is_open(pieces, judge, i, j) }
+fn allowed_pairs(pieces: [Text], judge: Judge) -> List<(Int, Int)> {
+  claim every (i, j) in result { is_allowed(pieces, judge, i, j) }
   claim every i: Int, j: Int {
-    if is_open(pieces, judge, i, j) { result.has((i, j)) }
+    if is_allowed(pieces, judge, i, j) { result.has((i, j)) }
   }
 
   claim result.all_distinct(it => it)
 
-  var open = List<(Int, Int)>()
+  var allowed = List<(Int, Int)>()
   for first, a in pieces {
-    // It has every open pair that begins with an earlier piece.
+    // It has every allowed pair that begins with an earlier piece.
     invariant every i: Int, j: Int {
-      if i < first and is_open(pieces, judge, i, j) { open.has((i, j)) }
+      if i < first and is_allowed(pieces, judge, i, j) { allowed.has((i, j)) }
     }
 
-    invariant open.all_distinct(it => it) and every (i, _) in open { i < first }
+    invariant allowed.all_distinct(it => it) and every (i, _) in allowed { i < first }
 
     for second, b in pieces {
       invariant every i: Int, j: Int {
-        if (i, j) < (first, second) and is_open(pieces, judge, i, j) { open.has((i, j)) }
+        if (i, j) < (first, second) and is_allowed(pieces, judge, i, j) { allowed.has((i, j)) }
       }
 
-      invariant open.all_distinct(it => it) and every pair in open { pair < (first, second) }
+      invariant allowed.all_distinct(it => it) and every pair in allowed { pair < (first, second) }
 
       has_own_piece = judge.own_piece == a or judge.own_piece == b
-      if a < b and not has_own_piece and not judge.dealt.has((a, b)) { open.push((first, second)) }
+      if a < b and not has_own_piece and not judge.dealt.has((a, b)) {
+        allowed.push((first, second))
+      }
     }
   }
 
-  open
+  allowed
 }
 
-spec fn is_open(pieces: [Text], judge: Judge, i: Int, j: Int) -> Bool {
+spec fn is_allowed(pieces: [Text], judge: Judge, i: Int, j: Int) -> Bool {
   0 <= i < pieces.size and 0 <= j < pieces.size and may_judge(judge, pieces[i], pieces[j])
 }
 

@@ -108,15 +108,16 @@ export query first_order(user: User, db: State, task_id: Text) -> List<Standing>
 // Returns the scores by piece.
 fn tally(judged: [SignedVerdict]) -> Map<Text, Score> {
   claim every id: Text {
-    (result.get(id)?.wins else 0) == judged.count(it => it.winner == id and not it.is_struck)
-      and (result.get(id)?.losses else 0) == judged.count(it => it.loser == id and not it.is_struck)
+    (result.get(id)?.wins else 0) == judged.count(it => it.winner_id == id and not it.is_struck)
+      and (result.get(id)?.losses else 0)
+        == judged.count(it => it.loser_id == id and not it.is_struck)
   }
 
   var scores = Map<Text, Score>()
   for verdict in judged {
     if verdict.is_struck { continue }
-    scores.get_or_insert(verdict.winner, Score {}).wins += 1
-    scores.get_or_insert(verdict.loser, Score {}).losses += 1
+    scores.get_or_insert(verdict.winner_id, Score {}).wins += 1
+    scores.get_or_insert(verdict.loser_id, Score {}).losses += 1
   }
 
   scores
@@ -135,11 +136,11 @@ export query verdicts(user: User, db: State, task_id: Text) -> List<ListedVerdic
     id: verdict.id,
     judge: name_of(db, verdict.judge_id),
     judge_id: verdict.judge_id,
-    winner: writers.get(verdict.winner) else panic("every piece has a writer"),
-    winner_id: verdict.winner,
+    winner: writers.get(verdict.winner_id) else panic("every piece has a writer"),
+    winner_id: verdict.winner_id,
     winner_side: verdict.winner_side,
-    loser: writers.get(verdict.loser) else panic("every piece has a writer"),
-    loser_id: verdict.loser,
+    loser: writers.get(verdict.loser_id) else panic("every piece has a writer"),
+    loser_id: verdict.loser_id,
     winning_draft: teacher.task.first_task_id.map(_ => if verdict.first_won {
       WhichDraft.first
     } else {

@@ -56,7 +56,7 @@ fn State.draw_drafts(
 ) -> Pair? {
   proved require @first_task_of(round_id) == first_task_id
   claim (result is not none) == @has_pair_left(round_id, judge_id)
-  claim if result is some((first, second)) { @is_least_seen(round_id, judge_id, first, second) }
+  claim if result is some((first, second)) { @is_fair_to_deal(round_id, judge_id, first, second) }
 
   var left = @drafts_left(round_id, first_task_id, judge_id)
   rng.shuffle(edit left)

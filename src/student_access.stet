@@ -203,11 +203,11 @@ fn outcome_of(key: ComparisonKey, comparison: Comparison, pieces: Pieces, own_id
   rival_id = if own_id == first { second } else { first }
   rival = pieces.get((task_id, rival_id))  // A round doesn't have its first drafts.
   left = if comparison.is_first_on_left { first } else { second }
-  winner = if verdict.first_won { first } else { second }
+  winner_id = if verdict.first_won { first } else { second }
   Outcome {
     rival: if rival?.is_withheld == true { none } else { rival?.text },
     own_side: if own_id == left { :left } else { :right },
-    won: own_id == winner,
+    won: own_id == winner_id,
     reason: if comparison.is_reason_hidden { none } else { verdict.reason },
   }
 }

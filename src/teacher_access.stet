@@ -33,12 +33,12 @@ pub fn State.has_dealt_pairs(self, teacher: Teacher) -> Bool {
   @comparisons.count_under(teacher.task_id) > 0
 }
 
-// A comparison that has been judged. The winner and the loser are pieces' ids.
+// A comparison that has been judged, with the ids of the pieces that won and lost.
 pub data SignedVerdict {
   id: Text,
   judge_id: Text,
-  winner: Text,
-  loser: Text,
+  winner_id: Text,
+  loser_id: Text,
   first_won: Bool,
   winner_side: Side,
   reason: Text,
@@ -49,11 +49,11 @@ pub data SignedVerdict {
 pub fn State.signed_verdicts(self, teacher: Teacher) -> List<SignedVerdict> {
   claim are_verdicts_of(result, @dealt_in(teacher.task_id))
   claim every id: Text {
-    result.count(it => it.winner == id and not it.is_struck) == @wins_of(teacher.task_id, id)
+    result.count(it => it.winner_id == id and not it.is_struck) == @wins_of(teacher.task_id, id)
   }
 
   claim every id: Text {
-    result.count(it => it.loser == id and not it.is_struck) == @losses_of(teacher.task_id, id)
+    result.count(it => it.loser_id == id and not it.is_struck) == @losses_of(teacher.task_id, id)
   }
 
   rows = dealt_for(@comparisons, teacher.task_id)
@@ -73,9 +73,9 @@ pub spec fn are_verdicts_of(verdicts: [SignedVerdict], rows: [Dealt]) -> Bool {
 spec fn is_verdict_of(signed: SignedVerdict, dealt: Dealt) -> Bool {
   signed.id == dealt.1.id
     and signed.judge_id == dealt.0.1
-    and is_won_by(signed.winner, dealt)
-    and is_lost_by(signed.loser, dealt)
-    and piece_on(signed.winner_side, dealt) == signed.winner
+    and is_won_by(signed.winner_id, dealt)
+    and is_lost_by(signed.loser_id, dealt)
+    and piece_on(signed.winner_side, dealt) == signed.winner_id
     and dealt.1.verdict?.first_won == signed.first_won
     and dealt.1.verdict?.reason == signed.reason
     and dealt.1.is_reason_hidden == signed.is_hidden
@@ -85,12 +85,12 @@ spec fn is_verdict_of(signed: SignedVerdict, dealt: Dealt) -> Bool {
 fn signed_verdict(dealt: Dealt) -> SignedVerdict? {
   ((_, judge_id, first, second), comparison) = dealt
   verdict = try comparison.verdict
-  (winner, loser) = if verdict.first_won { (first, second) } else { (second, first) }
+  (winner_id, loser_id) = if verdict.first_won { (first, second) } else { (second, first) }
   SignedVerdict {
     id: comparison.id,
     judge_id,
-    winner,
-    loser,
+    winner_id,
+    loser_id,
     first_won: verdict.first_won,
     winner_side: if verdict.first_won == comparison.is_first_on_left { :left } else { :right },
     reason: verdict.reason,
