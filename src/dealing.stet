@@ -86,16 +86,17 @@ pub fn State.deal(edit self, edit tx: saved_state.Tx, student: Student) {
 
   var rng = luck.generator(edit tx)
   (first, second) = @draw_pair(student.task_id, student.id, edit rng) else return
-
-  // A pair's first piece is the one that was handed in first, which the sides mustn't give away.
-  var is_first_on_left = rng.chance(0.5)
-  if student.task.first_task_id is some(first_task_id) {
-    (older, newer) = (@piece(first_task_id, first), @piece(student.task_id, second))
-    is_first_on_left = puts_first_draft_left(older.text, newer.text, is_first_on_left)
-  }
-
+  is_first_on_left = @puts_first_left(student, first, second, rng.chance(0.5))
   comparison = Comparison { id: tx.new_id(), is_first_on_left }
   @comparisons.insert((student.task_id, student.id, first, second), comparison)
+}
+
+// The sides go by lot. Otherwise they'd show which piece was handed in first, or in a round, which
+// draft is newer.
+fn State.puts_first_left(self, student: Student, first: Str, second: Str, lot: Bool) -> Bool {
+  first_task_id = student.task.first_task_id else return lot
+  (older, newer) = (@piece(first_task_id, first), @piece(student.task_id, second))
+  puts_first_draft_left(older.text, newer.text, lot)
 }
 
 fn State.draw_pair(self, task_id: Str, judge_id: Str, edit rng: random.Rng) -> Pair? {

@@ -225,15 +225,21 @@ pub spec fn State.adds_one_win(
 
 // ## Feedback
 
-// What the writer of a piece is owed about one pair. Who judged it has no part in that.
+// What the writer of a piece is owed about one pair. Who judged it has no part in that. A second
+// draft has no rival.
 spec fn outcome_owed(pieces: Pieces, own_id: Str, dealt: Dealt) -> Outcome? {
   verdict = dealt.1.verdict else return none
   if dealt.1.is_struck { return none }
   own_side: Side = if piece_on(:left, dealt) == own_id { :left } else { :right }
   if piece_on(own_side, dealt) != own_id { return none }
   rival = pieces.row((dealt.0.0, piece_facing(own_side, dealt)))
+  has_rival = pieces.row((dealt.0.0, own_id))?.first_draft_id is none
   Outcome {
-    rival: if rival is some(piece) and not piece.is_withheld { piece.text } else { none },
+    rival: if has_rival and rival is some(piece) and not piece.is_withheld {
+      piece.text
+    } else {
+      none
+    },
     own_side,
     won: is_won_by(own_id, dealt),
     reason: if dealt.1.is_reason_hidden { none } else { verdict.reason },

@@ -197,17 +197,27 @@ fn outcome_of(key: ComparisonKey, comparison: Comparison, pieces: Pieces, own_id
     if id != own_id and pieces.row((key.0, id))?.is_withheld == true { result?.rival is none }
   }
 
+  // A second draft's feedback has nobody else's text.
+  claim if pieces.row((key.0, own_id))?.first_draft_id is not none { result?.rival is none }
+
   (task_id, _, first, second) = key
   if comparison.is_struck or (own_id != first and own_id != second) { return none }
   verdict = try comparison.verdict
   rival_id = if own_id == first { second } else { first }
-  rival = pieces.get((task_id, rival_id))  // A round doesn't have its first drafts.
   left = if comparison.is_first_on_left { first } else { second }
   winner_id = if verdict.first_won { first } else { second }
   Outcome {
-    rival: if rival?.is_withheld == true { none } else { rival?.text },
+    rival: rival_text(pieces, task_id, own_id, rival_id),
     own_side: if own_id == left { :left } else { :right },
     won: own_id == winner_id,
     reason: if comparison.is_reason_hidden { none } else { verdict.reason },
   }
+}
+
+// A second draft has no rival, since it only meets its writer's own first draft.
+fn rival_text(pieces: Pieces, task_id: Str, own_id: Str, rival_id: Str) -> Text? {
+  is_second_draft = pieces.read((task_id, own_id), own => own.first_draft_id is not none) == true
+  if is_second_draft { return none }
+  rival = try pieces.get((task_id, rival_id))
+  if rival.is_withheld { none } else { rival.text }
 }
