@@ -9,21 +9,7 @@ pub type Pair = (Text, Text)
 // `dealt` has the pairs that this student has had already.
 pub data Judge { own_piece: Text?, dealt: List<Pair> }
 
-pub fn times_seen(dealt: [Pair], piece: Str) -> Int {
-  dealt.count(pair => pair.0 == piece or pair.1 == piece)
-}
-
-pub spec fn may_judge(judge: Judge, a: Text, b: Text) -> Bool {
-  a < b and judge.own_piece != a and judge.own_piece != b and not judge.dealt.has((a, b))
-}
-
-spec fn pairs_left(pieces: [Text], judge: Judge) -> Int {
-  pieces.sum(a => pieces.count(b => may_judge(judge, a, b)))
-}
-
-pub spec fn showings(dealt: [Pair], piece: Str) -> Int {
-  dealt.count(pair => pair.0 == piece or pair.1 == piece)
-}
+// ## Choosing a pair
 
 // `dealt` has every pair that anyone has been dealt. This takes the pieces that have been seen
 // least, then those that the student has read least, and then those that have met least. The lot
@@ -73,12 +59,16 @@ fn best_pairs(pieces: [Text], dealt: [Pair], judge: Judge) -> List<(Int, Int)> {
   meetings = count_meetings(dealt)
   seen = pieces.map(piece => times_seen(dealt, piece))
   reread = pieces.map(piece => times_seen(judge.dealt, piece))
+
   least_seen = all_least(allowed_pairs(pieces, judge), (i, j) => seen[i] + seen[j])
+  least_read = all_least(least_seen, (i, j) => reread[i] + reread[j])
+  least_met = all_least(least_read, (i, j) => meetings.get((pieces[i], pieces[j])) else 0)
+
+  // The proof needs to be told that no step drops a best pair, and that the last leaves no other.
   prove every i: Int, j: Int {
     if is_best(pieces, dealt, judge, i, j) { least_seen.has((i, j)) }
   }
 
-  least_read = all_least(least_seen, (i, j) => reread[i] + reread[j])
   prove every i: Int, j: Int {
     if least_read.has((i, j)) { is_allowed(pieces, judge, i, j) }
   }
@@ -87,32 +77,50 @@ fn best_pairs(pieces: [Text], dealt: [Pair], judge: Judge) -> List<(Int, Int)> {
     if is_best(pieces, dealt, judge, i, j) { least_read.has((i, j)) }
   }
 
-  best = all_least(least_read, (i, j) => meetings.get((pieces[i], pieces[j])) else 0)
   prove every i: Int, j: Int {
-    if best.has((i, j)) { is_allowed(pieces, judge, i, j) }
+    if least_met.has((i, j)) { is_allowed(pieces, judge, i, j) }
   }
 
   prove every i: Int, j: Int {
-    if best.has((i, j)) { is_best(pieces, dealt, judge, i, j) }
+    if least_met.has((i, j)) { is_best(pieces, dealt, judge, i, j) }
   }
 
-  best
+  least_met
 }
 
-spec fn is_best(pieces: [Text], dealt: [Pair], judge: Judge, i: Int, j: Int) -> Bool {
-  is_allowed(pieces, judge, i, j) and every k: Int, l: Int {
-    if is_allowed(pieces, judge, k, l) {
-      rank(dealt, judge, pieces[i], pieces[j]) <= rank(dealt, judge, pieces[k], pieces[l])
+// Returns the pairs that this student may judge, as positions in `pieces`.
+fn allowed_pairs(pieces: [Text], judge: Judge) -> List<(Int, Int)> {
+  claim every (i, j) in result { is_allowed(pieces, judge, i, j) }
+  claim every i: Int, j: Int {
+    if is_allowed(pieces, judge, i, j) { result.has((i, j)) }
+  }
+
+  claim result.all_distinct(it => it)
+
+  var allowed = List<(Int, Int)>()
+  for first, a in pieces {
+    // It has every allowed pair that begins with an earlier piece.
+    invariant every i: Int, j: Int {
+      if i < first and is_allowed(pieces, judge, i, j) { allowed.has((i, j)) }
+    }
+
+    invariant allowed.all_distinct(it => it) and every (i, _) in allowed { i < first }
+
+    for second, b in pieces {
+      invariant every i: Int, j: Int {
+        if (i, j) < (first, second) and is_allowed(pieces, judge, i, j) { allowed.has((i, j)) }
+      }
+
+      invariant allowed.all_distinct(it => it) and every pair in allowed { pair < (first, second) }
+
+      has_own_piece = judge.own_piece == a or judge.own_piece == b
+      if a < b and not has_own_piece and not judge.dealt.has((a, b)) {
+        allowed.push((first, second))
+      }
     }
   }
-}
 
-spec fn rank(dealt: [Pair], judge: Judge, a: Text, b: Text) -> (Int, Int, Int) {
-  (
-    showings(dealt, a) + showings(dealt, b),
-    showings(judge.dealt, a) + showings(judge.dealt, b),
-    dealt.count(pair => pair == (a, b)),
-  )
+  allowed
 }
 
 // Keeps every pair that has the least count.
@@ -151,6 +159,21 @@ fn all_least(pairs: [(Int, Int)], count: fn(Int, Int) -> Int) -> List<(Int, Int)
   kept
 }
 
+pub fn times_seen(dealt: [Pair], piece: Str) -> Int {
+  dealt.count(pair => pair.0 == piece or pair.1 == piece)
+}
+
+fn count_meetings(dealt: [Pair]) -> Map<Pair, Int> {
+  claim every pair: Pair { (result.get(pair) else 0) == dealt.count(it => it == pair) }
+
+  var meetings = Map<Pair, Int>()
+  for pair in dealt { meetings.get_or_insert(pair, 0) += 1 }
+
+  meetings
+}
+
+// ## Counting the pairs that are left
+
 // Returns how many more pairs this student could be dealt. Every allowed screen asks for this after
 // every change, so it doesn't list them.
 pub fn count_left(pieces: [Text], judge: Judge) -> Int {
@@ -170,50 +193,39 @@ pub fn count_left(pieces: [Text], judge: Judge) -> Int {
   Int(rivals.size) * (rivals.size - 1) / 2 - used
 }
 
-// Returns the pairs that this student may judge, as positions in `pieces`.
-fn allowed_pairs(pieces: [Text], judge: Judge) -> List<(Int, Int)> {
-  claim every (i, j) in result { is_allowed(pieces, judge, i, j) }
-  claim every i: Int, j: Int {
-    if is_allowed(pieces, judge, i, j) { result.has((i, j)) }
-  }
+// ## What the claims mean
+// None of this runs, and the code above mustn't share it, or one slip would change both.
 
-  claim result.all_distinct(it => it)
-
-  var allowed = List<(Int, Int)>()
-  for first, a in pieces {
-    // It has every allowed pair that begins with an earlier piece.
-    invariant every i: Int, j: Int {
-      if i < first and is_allowed(pieces, judge, i, j) { allowed.has((i, j)) }
-    }
-
-    invariant allowed.all_distinct(it => it) and every (i, _) in allowed { i < first }
-
-    for second, b in pieces {
-      invariant every i: Int, j: Int {
-        if (i, j) < (first, second) and is_allowed(pieces, judge, i, j) { allowed.has((i, j)) }
-      }
-
-      invariant allowed.all_distinct(it => it) and every pair in allowed { pair < (first, second) }
-
-      has_own_piece = judge.own_piece == a or judge.own_piece == b
-      if a < b and not has_own_piece and not judge.dealt.has((a, b)) {
-        allowed.push((first, second))
-      }
-    }
-  }
-
-  allowed
+pub spec fn may_judge(judge: Judge, a: Text, b: Text) -> Bool {
+  a < b and judge.own_piece != a and judge.own_piece != b and not judge.dealt.has((a, b))
 }
 
+// The same for two positions in `pieces`.
 spec fn is_allowed(pieces: [Text], judge: Judge, i: Int, j: Int) -> Bool {
   0 <= i < pieces.size and 0 <= j < pieces.size and may_judge(judge, pieces[i], pieces[j])
 }
 
-fn count_meetings(dealt: [Pair]) -> Map<Pair, Int> {
-  claim every pair: Pair { (result.get(pair) else 0) == dealt.count(it => it == pair) }
+spec fn pairs_left(pieces: [Text], judge: Judge) -> Int {
+  pieces.sum(a => pieces.count(b => may_judge(judge, a, b)))
+}
 
-  var meetings = Map<Pair, Int>()
-  for pair in dealt { meetings.get_or_insert(pair, 0) += 1 }
+pub spec fn showings(dealt: [Pair], piece: Str) -> Int {
+  dealt.count(pair => pair.0 == piece or pair.1 == piece)
+}
 
-  meetings
+// Of two pairs, the one with the lower rank goes first.
+spec fn rank(dealt: [Pair], judge: Judge, a: Text, b: Text) -> (Int, Int, Int) {
+  (
+    showings(dealt, a) + showings(dealt, b),
+    showings(judge.dealt, a) + showings(judge.dealt, b),
+    dealt.count(pair => pair == (a, b)),
+  )
+}
+
+spec fn is_best(pieces: [Text], dealt: [Pair], judge: Judge, i: Int, j: Int) -> Bool {
+  is_allowed(pieces, judge, i, j) and every k: Int, l: Int {
+    if is_allowed(pieces, judge, k, l) {
+      rank(dealt, judge, pieces[i], pieces[j]) <= rank(dealt, judge, pieces[k], pieces[l])
+    }
+  }
 }
