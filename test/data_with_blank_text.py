@@ -2,11 +2,9 @@
 """Starts the built server on data_with_blank_text/, which the build of commit 385a4b6 saved. That has
 a task at the judging. Its title, its class's name, Ann's piece and reason, and Cy's piece and name
 have nothing to see. The order here is the one that that build gave, and the sides are those picked."""
-import shutil
-from pathlib import Path
-
-from built_server import serving, signed_in
-from large_class import new_colleague
+from built_server import signed_in
+from saved_data import serving_copy_of
+from steps import hand_to_new_colleague, share
 
 BLANK = "\ufffc"
 
@@ -16,8 +14,7 @@ def order_of(teacher, task_id):
     return [(row["writer"], row["text"], row["place"], row["wins"], row["comparisons"]) for row in standings]
 
 
-shutil.copytree(Path(__file__).parent / "data_with_blank_text", "data")
-with serving():
+with serving_copy_of("data_with_blank_text"):
     teacher, bo, cy, di = map(signed_in, ["admin", "bo", "cy", "di"])
     [taught], [listed] = teacher.call("classes/mine"), teacher.call("agenda/latest")
     class_id, task_id, brief = taught["id"], listed["details"]["id"], listed["details"]["brief"]
@@ -37,14 +34,12 @@ with serving():
     teacher.call("writing_tasks/update", task_id=task_id, change={"was": brief, "now": brief | {"pairs_each": 2}})
     for is_hidden in [True, False]:
         teacher.call("moderation/hide_reason", task_id=task_id, verdict_id=verdicts[2]["id"], is_hidden=is_hidden)
-    teacher.call("writing_tasks/move_to", task_id=task_id, seen="judging", stage="checking")
-    teacher.call("writing_tasks/move_to", task_id=task_id, seen="checking", stage="feedback")
+    share(teacher, task_id)
     reasons = sorted(outcome["reason"] for outcome in bo.call("writing/feedback", task_id=task_id))
     assert reasons == ["Clearer.", "Vivid.", "Vivid.", BLANK], reasons
 
     round_id = teacher.call("writing_tasks/start_round", task_id=task_id)
     cy.call("writing/hand_in", task_id=round_id, change={"was": "", "now": "Crows."})
     teacher.call("roster/change_code", class_id=class_id)
-    colleague = new_colleague(teacher, 1)
-    teacher.call("classes/hand_over", class_id=class_id, email="s1@example.com")
+    colleague = hand_to_new_colleague(teacher, class_id, 1)
     assert colleague.call("classes/rename", class_id=class_id, name={"was": BLANK, "now": "Fiction"}) == "Fiction"

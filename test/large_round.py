@@ -1,12 +1,12 @@
 #!/usr/bin/env python3
-"""Takes large_class.py's class through its task and then a round of second drafts, on the built
-server. Both have the longest pieces and reasons and the most pairs. It's then handed over."""
+"""Takes a large class through a task and then a round of second drafts, on the built server.
+Both have the longest pieces and reasons and the most pairs. It's then handed over."""
 from collections import Counter
 from concurrent.futures import ThreadPoolExecutor
-from fractions import Fraction
 
 from built_server import serving, signed_in
-from large_class import CLASS_SIZE, PAIRS_EACH, judge_all, new_colleague, piece_by, set_and_close_task, sign_up
+from lecture_hall import CLASS_SIZE, PAIRS_EACH, check_scores, judge_all, piece_by, set_and_close_task
+from steps import hand_to_new_colleague, share, sign_up
 
 
 def second_draft_by(number):
@@ -30,11 +30,6 @@ def judge_drafts(student, number, round_id):
     return results
 
 
-def share(teacher, task_id):
-    teacher.call("writing_tasks/move_to", task_id=task_id, seen="judging", stage="checking")
-    teacher.call("writing_tasks/move_to", task_id=task_id, seen="checking", stage="feedback")
-
-
 def start_and_close_round(teacher, students, task_id):
     round_id = teacher.call("writing_tasks/start_round", task_id=task_id)
     for number, student in enumerate(students):
@@ -47,15 +42,9 @@ def check_results(teacher, students, round_id, results):
     seen = Counter(writer for writer, _ in results)
     wins = Counter(writer for writer, second_won in results if second_won)
     assert all(abs(seen[number] - PAIRS_EACH) <= 2 for number in range(CLASS_SIZE)), seen
-    shares = [Fraction(wins[number], seen[number]) for number in range(CLASS_SIZE)]
-    places = {int(row["writer"]): row["place"] for row in teacher.call("results/order", task_id=round_id)}
     listed = teacher.call("results/verdicts", task_id=round_id)
     assert Counter((int(row["winner"]), row["winning_draft"] == "second") for row in listed) == Counter(results)
-    assert all(row["judged"] == PAIRS_EACH for row in teacher.call("results/students", task_id=round_id))
-    for number, student in enumerate(students):
-        assert places[number] == 1 + sum(share > shares[number] for share in shares)
-        outcomes = student.call("writing/feedback", task_id=round_id)
-        assert (sum(outcome["won"] for outcome in outcomes), len(outcomes)) == (wins[number], seen[number])
+    check_scores(teacher, students, round_id, wins, seen)
 
 
 with serving(), ThreadPoolExecutor(CLASS_SIZE) as pool:
@@ -76,7 +65,7 @@ with serving(), ThreadPoolExecutor(CLASS_SIZE) as pool:
     teacher.call("moderation/withhold_piece", task_id=task_id, piece_id=first_order[0]["id"], is_withheld=True)
     check_results(teacher, students, round_id, results)
 
-    colleague, [taught] = new_colleague(teacher, CLASS_SIZE), teacher.call("classes/mine")
-    teacher.call("classes/hand_over", class_id=taught["id"], email=f"s{CLASS_SIZE}@example.com")
+    [taught] = teacher.call("classes/mine")
+    colleague = hand_to_new_colleague(teacher, taught["id"], CLASS_SIZE)
     assert teacher.call("classes/mine") == []
     check_results(colleague, students, round_id, results)
