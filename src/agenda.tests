@@ -1,7 +1,6 @@
 import test_tabs { css }
 import server/scenarios { TestClient }
-import ./classroom { Contest, Room, hand_in, next_pair }
-import ./judging
+import ./classroom { Contest, Room, give_verdict, hand_in }
 import ./main { play }
 import ./classes
 
@@ -14,7 +13,7 @@ fn statuses(person: TestClient) -> List<Text> {
 test "each person's first screen says where each task stands for them" {
   play(() => {
     Contest { room, id, ann, cy, .. } = Contest.judged()
-    cy.send(Server.judging.judge(id, (next_pair(cy, id) else never).id, :left, "Vivid."))
+    give_verdict(cy, id)
     hand_in(ann, room.set_task(), "Again.")
     expect statuses(ann) == ["Handed in", "Nothing left to judge"]
     expect statuses(cy) == ["Write your piece", "2 pairs to judge"]

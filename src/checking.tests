@@ -3,20 +3,13 @@
 import random
 import test_tabs { BrowserTab, css }
 import server/scenarios { TestClient }
-import ./blank_text { NewReason }
-import ./classroom { Room, hand_in, next_pair }
-import ./judging
+import ./classroom { Duel, Room, give_verdict, hand_in }
 import ./main { play }
 import ./writing_tasks
 
 with scenarios, test_tabs
 
 const acrostic = "Lovely\nOpening\nSo\nEasy to\nRead"
-
-fn give_verdict(judge: TestClient, task_id: Str, reason: Str) {
-  pair = next_pair(judge, task_id) else never
-  judge.send(Server.judging.judge(task_id, pair.id, :left, NewReason(reason)))
-}
 
 fn height_of(tab: BrowserTab, place: Str, words: Str) -> F64 {
   boxes = tab.bounding_boxes(css("{place} :is(td, q)", showing: words))
@@ -56,20 +49,17 @@ fn expect_five_lines(room: Room, id: Str, sheets: [Str], writers: [TestClient]) 
 test "a reason of five lines is five lines for the teacher too, in a task and in its round" {
   set_time_limit(5m)
   play(() => {
-    room = Room()
-    id = room.set_task()
-    (ann, bo) = (room.writer("Ann", id, "Apples."), room.writer("Bo", id, "Bells."))
-    (cy, di) = (room.enroll("Cy"), room.enroll("Di"))
-    room.move_to(id, :judging)
-    give_verdict(cy, id, "Clearer.")
-    give_verdict(di, id, acrostic)
+    Duel { room, id, ann, bo, ed } = Duel()
+    flo = room.enroll("Flo")
+    give_verdict(ed, id, reason: "Clearer.")
+    give_verdict(flo, id, reason: acrostic)
     expect_five_lines(room, id, ["Read Ann's piece", "Read Bo's piece"], [ann, bo])
 
     round_id = room.teacher.send(Server.writing_tasks.start_round(id))
     hand_in(ann, round_id, "Ripe apples.")
     room.move_to(round_id, :judging)
-    give_verdict(cy, round_id, "Clearer.")
-    give_verdict(di, round_id, acrostic)
+    give_verdict(ed, round_id, reason: "Clearer.")
+    give_verdict(flo, round_id, reason: acrostic)
     expect_five_lines(room, round_id, ["Read Ann's second draft"], [ann])
   })
 }
@@ -86,14 +76,11 @@ fn draw_reason(edit rng: random.Rng, tag: Str) -> Text {
 test "whatever its shape, the teacher and the writers get all of a reason, on the same lines" {
   set_time_limit(5m)
   play(() => {
-    room = Room()
-    id = room.set_task()
-    (ann, _) = (room.writer("Ann", id, "Apples."), room.writer("Bo", id, "Bells."))
-    room.move_to(id, :judging)
+    Duel { room, id, ann, .. } = Duel()
     var rng = random.new(1)
     shaped = List.filled_by(8, i => draw_reason(edit rng, "#{i}")) + ["#8" + "\nI".repeat(499)]
     for i, reason in shaped + ["Clearer.", "W".repeat(1_000)] {
-      give_verdict(room.enroll("Judge{i}"), id, reason)
+      give_verdict(room.enroll("Judge{i}"), id, reason: reason)
     }
 
     room.share(id)

@@ -2,6 +2,7 @@
 import calls { Edit, Seen }
 import server/scenarios { TestClient }
 import ./account { joined, signed_in }
+import ./blank_text { NewReason }
 import ./briefs { Brief, PairLimit }
 import ./classes
 import ./judging
@@ -107,10 +108,35 @@ pub fn Contest.new(pairs_each: PairLimit = 5) -> Contest {
   Contest { room, id, ann, bo, cy, di }
 }
 
+// A task at the judging for which only Ann and Bo have written, so Ed has just one pair to judge.
+pub data Duel { room: Room, id: Text, ann: TestClient, bo: TestClient, ed: TestClient }
+
+pub fn Duel.new() -> Duel {
+  room = Room()
+  id = room.set_task()
+  (ann, bo) = (room.writer("Ann", id, "Apples."), room.writer("Bo", id, "Bells."))
+  ed = room.enroll("Ed")
+  room.move_to(id, :judging)
+  Duel { room, id, ann, bo, ed }
+}
+
 // Returns the student's pair, which is dealt if they have none.
 pub fn next_pair(student: TestClient, task_id: Str) -> judging.ShownPair? {
   student.send(Server.judging.ask_for_pair(task_id))
   student.send(Server.judging.turn(task_id)).pair
+}
+
+// Has a student prefer the left piece of their next pair.
+pub fn give_verdict(student: TestClient, task_id: Str, reason: Str = "Vivid.") {
+  pair = next_pair(student, task_id) else panic("they're due a pair")
+  student.send(Server.judging.judge(task_id, pair.id, :left, NewReason(reason)))
+}
+
+// The same for all of their pairs.
+pub fn give_every_verdict(student: TestClient, task_id: Str) {
+  while next_pair(student, task_id) is some(pair) {
+    student.send(Server.judging.judge(task_id, pair.id, :left, "Vivid."))
+  }
 }
 
 // Has a student judge all of their pairs. `taste` has the pieces' first letters, from their

@@ -1,7 +1,6 @@
 // When a piece was handed in makes no difference to the lot.
 import server/scenarios
-import ./classroom { Room, hand_in, next_pair }
-import ./judging
+import ./classroom { Room, give_every_verdict, hand_in, next_pair }
 import ./main { play }
 import ./results
 
@@ -35,10 +34,7 @@ test "with too few verdicts to go round, each writer goes without about as often
       id = room.set_task(pairs_each: 5)
       for writer in writers { hand_in(writer, id, "Once.") }
       room.move_to(id, :judging)
-      while next_pair(di, id) is some(pair) {
-        di.send(Server.judging.judge(id, pair.id, :left, "Clearer."))
-      }
-
+      give_every_verdict(di, id)
       left_out = room.teacher.send(Server.results.order(id)).filter(it => it.place is none)
       expect left_out.size == 10
       unranked.extend(left_out.map(it => it.writer))

@@ -6,6 +6,7 @@ import ./briefs { Brief }
 import ./classroom { Contest, feedback_of, hand_in }
 import ./main { play }
 import ./results
+import ./screens { column }
 import ./writing
 import ./writing_tasks
 
@@ -28,8 +29,7 @@ test "the box starts with the first draft and its feedback, and nothing is hande
     expect board.texts(css(".stats dd")) == ["0 of 3"]
       and board.is_visible("No second draft has been handed in.")
     board.click("Students")
-    expect board.texts(css("tbody td:nth-child(2)"))
-      == ["Not handed in", "Not handed in", "Not handed in", "No first draft"]
+    expect column(board, 2) == ["Not handed in", "Not handed in", "Not handed in", "No first draft"]
   })
 }
 

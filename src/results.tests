@@ -1,9 +1,10 @@
-import test_tabs { BrowserTab, css }
+import test_tabs { css }
 import server/scenarios { becomes_true, wait }
 import ./classroom { Contest, Room, judge_all, next_pair }
 import ./main { play }
 import ./people { invited }
 import ./roster
+import ./screens { column }
 
 with scenarios
 
@@ -31,10 +32,6 @@ test "nobody but the class's teacher sees the results" {
 }
 
 // ## Through the page
-
-fn column(tab: BrowserTab, number: Int) -> List<Text> {
-  tab.texts(css("tbody td:nth-child({number})"))
-}
 
 fn with_emails(names: [Str]) -> List<Text> {
   names.map(name => "{name} {name.lower_ascii()}@example.com")

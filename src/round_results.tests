@@ -1,23 +1,19 @@
 // What the teacher sees of a round.
-import test_tabs { BrowserTab, css }
+import test_tabs { css }
 import server/scenarios { becomes_true }
 import ./classroom { Contest, feedback_of }
 import ./main { play }
 import ./results
+import ./screens { column, names_in }
 
 with scenarios, test_tabs
-
-fn column(tab: BrowserTab, number: Int) -> List<Text> {
-  tab.texts(css("tbody td:nth-child({number})"))
-}
-
-fn writers(tab: BrowserTab) -> List<Text> { column(tab, 2).map(it => Text(it.cut(' ').0)) }
 
 test "the order and the download have both drafts, the second's tally and the first's place" {
   play(() => {
     Contest { room, id, ann, .. } = Contest.without_di().judged_round()
     board = room.teacher.open_tab("/tasks/{id}")
-    expect column(board, 1) == ["1", "2 tied", "2 tied"] and writers(board) == ["Ann", "Bo", "Cy"]
+    expect column(board, 1) == ["1", "2 tied", "2 tied"]
+      and names_in(board, 2) == ["Ann", "Bo", "Cy"]
     expect column(board, 3) == ["Apples.", "Bells.", "Crows."]
     expect column(board, 4) == ["Ripe apples.", "Loud bells.", "Black crows."]
     expect column(board, 5) == ["3 of 3", "1 of 3", "1 of 3"]
@@ -50,7 +46,7 @@ test "striking out changes only its own task's order, and the places beside a ro
     room.strike(id, "Di")
     room.hide(id, "Cy on B: first")
     board = room.teacher.open_tab("/tasks/{id}")
-    expect column(board, 1) == ["1", "2", "3"] and writers(board) == ["Ann", "Bo", "Cy"]
+    expect column(board, 1) == ["1", "2", "3"] and names_in(board, 2) == ["Ann", "Bo", "Cy"]
     expect column(board, 5) == ["2 of 2", "1 of 2", "0 of 2"]
       and column(board, 6) == ["3", "1", "2"]
     expect board.is_visible("Second drafts preferred in 3 of 6")
@@ -109,7 +105,7 @@ test "a redrafter with no verdicts is unranked, and a writer who didn't redraft 
   play(() => {
     Contest { room, id, .. } = Contest.without_di().redrafted("AB")
     board = room.teacher.open_tab("/tasks/{id}")
-    expect column(board, 1) == ["Unranked", "Unranked"] and writers(board) == ["Ann", "Bo"]
+    expect column(board, 1) == ["Unranked", "Unranked"] and names_in(board, 2) == ["Ann", "Bo"]
     expect board.is_visible("Second drafts preferred in 0 of 0")
   })
 }

@@ -5,6 +5,7 @@ import server/scenarios { wait }
 import ./classroom { Contest, judge_all, judge_drafts, next_pair }
 import ./judging
 import ./main { play }
+import ./screens { column }
 
 with scenarios, test_tabs
 
@@ -64,7 +65,7 @@ test "a round's tables find the draft that was preferred, and a writer's address
     expect found(board, "The order", "bo@example.com") == ["Bo"]
     for (words, writer) in [("Second draft", "Ann"), ("First draft", "Bo")] {
       expect found(board, "Reasons", words) == ["Di"]
-      expect board.texts(css("tbody td:nth-child(2)")) == [writer]
+      expect column(board, 2) == [writer]
     }
   })
 }

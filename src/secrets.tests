@@ -4,7 +4,10 @@ import calls { Edit }
 import server/scenarios { Reply, TestClient }
 import server/two_worlds
 import ./blank_text { NewReason }
-import ./classroom { Contest, Room, hand_in, judge_all, judge_drafts, next_pair }
+import ./classroom {
+  Contest, Duel, Room, give_every_verdict, give_verdict, hand_in, judge_all, judge_drafts,
+  next_pair,
+}
 import ./main { play }
 import ./classes
 import ./judging
@@ -53,11 +56,8 @@ fn write_rivals(room: Room, task_id: Str, first: TestClient, second: TestClient)
 test "a writer can't tell who judged their piece" {
   set_time_limit(5m)
   two_worlds.run(play, worlds => {
-    room = Room()
-    id = room.set_task()
-    (ann, _) = (room.writer("Ann", id, "Apples."), room.writer("Bo", id, "Bells."))
-    (ed, flo) = (room.enroll("Ed"), room.enroll("Flo"))
-    room.move_to(id, :judging)
+    Duel { room, id, ann, ed, .. } = Duel()
+    flo = room.enroll("Flo")
     _ = worlds.secretly_either(
       owner: room.teacher,
       outsiders: [ann],
@@ -130,7 +130,7 @@ test "a removal, a withheld piece and a reopening give no writer away" {
 test "a removal, a hidden reason and a withheld rival give no judge away" {
   set_time_limit(5m)
   two_worlds.run(play, worlds => {
-    Duel { room, id, ann, ed } = Duel()
+    Duel { room, id, ann, ed, .. } = Duel()
     flo = room.enroll("Flo")
     _ = worlds.secretly_either(
       owner: room.teacher,
@@ -144,18 +144,6 @@ test "a removal, a hidden reason and a withheld rival give no judge away" {
     room.withhold(id, "Bells.")
     room.share(id)
   })
-}
-
-// Only Ann and Bo have written, so Ed has just one pair to judge.
-data Duel { room: Room, id: Text, ann: TestClient, ed: TestClient }
-
-fn Duel.new() -> Duel {
-  room = Room()
-  id = room.set_task()
-  (ann, _) = (room.writer("Ann", id, "Apples."), room.writer("Bo", id, "Bells."))
-  ed = room.enroll("Ed")
-  room.move_to(id, :judging)
-  Duel { room, id, ann, ed }
 }
 
 test "a student can't tell what a withheld piece says, even if theirs has met it" {
@@ -176,10 +164,7 @@ test "a student can't tell what a withheld piece says, even if theirs has met it
     )
 
     room.move_to(id, :judging)
-    while next_pair(ed, id) is some(pair) {
-      ed.send(Server.judging.judge(id, pair.id, :left, "Vivid."))
-    }
-
+    give_every_verdict(ed, id)
     room.withhold(id, bo.send(Server.writing.own_piece(id)).text)
     expect next_pair(ann, id) is none
     if shares_feedback { room.share(id) }
@@ -190,7 +175,7 @@ test "a student can't tell what a withheld piece says, even if theirs has met it
 test "a writer can't tell what a hidden reason says" {
   set_time_limit(5m)
   two_worlds.run(play, worlds => {
-    Duel { room, id, ann, ed } = Duel()
+    Duel { room, id, ann, ed, .. } = Duel()
     expect judge_all(room.enroll("Flo"), id, "BA") == ["B beats A"]
 
     // One sorts before Flo's reason, and the other after it.
@@ -217,7 +202,7 @@ fn be_unkind(room: Room, task_id: Str, critic: TestClient, reason: NewReason) ->
 test "a writer can't tell whose verdicts were struck out" {
   set_time_limit(5m)
   two_worlds.run(play, worlds => {
-    Duel { room, id, ann, ed } = Duel()
+    Duel { room, id, ann, ed, .. } = Duel()
     flo = room.enroll("Flo")
     _ = worlds.secretly_either(
       owner: room.teacher,
@@ -240,7 +225,7 @@ test "a judge can't tell that their own verdicts were struck out" {
   set_time_limit(5m)
   two_worlds.run(play, worlds => {
     Contest { room, id, ann, .. } = Contest()
-    ann.send(Server.judging.judge(id, (next_pair(ann, id) else never).id, :left, "Vivid."))
+    give_verdict(ann, id)
     _ = worlds.secretly(owner: room.teacher, outsiders: [ann], () => strike(room, id, "Ann"))
     try_to_start_round(ann, id)
   })
@@ -254,7 +239,7 @@ fn strike(room: Room, task_id: Str, name: Str) -> Reply {
 test "a removed student can't tell how their piece did, or that feedback was shared" {
   set_time_limit(5m)
   two_worlds.run(play, worlds => {
-    Duel { room, id, ann, ed } = Duel()
+    Duel { room, id, ann, ed, .. } = Duel()
     room.remove("Ann")
     _ = worlds.secretly(owner: room.teacher, outsiders: [ann], () => {
       _ = judge_all(ed, id, "AB")
@@ -268,7 +253,7 @@ test "a writer can't tell how their piece did in the checking, or if the judging
   set_time_limit(5m)
   is_checking = each(false, true)
   two_worlds.run(play, worlds => {
-    Duel { room, id, ann, ed } = Duel()
+    Duel { room, id, ann, ed, .. } = Duel()
     flo = room.enroll("Flo")
     _ = worlds.secretly(owner: room.teacher, outsiders: [ann], () => {
       _ = judge_all(ed, id, "AB")
@@ -305,8 +290,8 @@ test "a judge can't tell which of a classmate's drafts is the newer" {
 
     id = round_of(room, first_id)
     room.move_to(id, :judging)
-    pair = next_pair(di, id) else panic("Ann has redrafted")
-    if reached is not :dealt { di.send(Server.judging.judge(id, pair.id, :left, "Vivid.")) }
+    expect next_pair(di, id) is not none
+    if reached is not :dealt { give_verdict(di, id) }
     if reached is :shared { room.share(id) }
   })
 }

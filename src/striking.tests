@@ -2,12 +2,15 @@
 import tasks
 import test_tabs { css }
 import server/scenarios { wait }
-import ./classroom { Contest, Room, feedback_of, hand_in, judge_all, next_pair, order_of }
+import ./classroom {
+  Contest, Room, feedback_of, give_verdict, hand_in, judge_all, next_pair, order_of,
+}
 import ./main { play }
 import ./judging
 import ./moderation
 import ./people { invited }
 import ./results
+import ./screens { column }
 import ./state { Progress }
 
 with scenarios
@@ -41,7 +44,7 @@ test "a second account's verdicts can be struck out, even after it's removed" wi
     ]
 
     board.click("Reasons")
-    expect board.texts(css("tbody td:nth-child(4)")).sorted() == [
+    expect column(board, 4).sorted() == [
       "A beats B Struck out",
       "A beats C Struck out",
       "B beats A",
@@ -126,7 +129,7 @@ test "only the class's teacher strikes out, in just that task, and the pairs sta
 test "a verdict that races the striking out is saved, and the next one counts" {
   play(() => {
     Contest { room, id, di, .. } = Contest.without_di()
-    di.send(Server.judging.judge(id, (next_pair(di, id) else never).id, :left, "Early."))
+    give_verdict(di, id, reason: "Early.")
     verdict = Server.judging.judge(id, (next_pair(di, id) else never).id, :left, "Racing.")
     striking = Server.moderation.strike_verdicts(id, room.id_of("Di"), true)
     simulate(only: [], () => {
