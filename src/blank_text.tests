@@ -27,7 +27,7 @@ fn join_as(name: Text) -> Reply {
 
 test "a picture's stand-in is no reason by itself, and its judge keeps their pair" {
   play(() => {
-    Contest { id, di, .. } = Contest.without_di()
+    Contest { id, di, .. } = Contest.three_writers()
     pair = next_pair(di, id)
     for reason in ["\u{fffc}", "\u{fff9} \u{fffa}\u{fffb}\u{200b}"] {
       expect give_reason(di, id, reason).contains("Give a reason, in up to 1,000 characters.")
@@ -39,7 +39,7 @@ test "a picture's stand-in is no reason by itself, and its judge keeps their pai
   })
 }
 
-test "it's no piece either, though one character that can be seen is" {
+test "a picture's stand-in is no piece by itself, though one character that can be seen is" {
   play(() => {
     room = Room()
     id = room.set_task()
@@ -51,13 +51,13 @@ test "it's no piece either, though one character that can be seen is" {
   })
 }
 
-test "nor is it a student's name" {
+test "nobody joins under a name that's just a picture's stand-in" {
   play(() => {
     expect join_as("\u{fffc}").contains("Enter a name of up to 100 characters.")
   })
 }
 
-test "nor a class's, as its teacher is told on starting or renaming one" with test_tabs {
+test "a picture's stand-in is no name for a class, on starting or renaming one" with test_tabs {
   play(() => {
     room = Room()
     tab = room.teacher.open_tab("/")
@@ -76,7 +76,8 @@ test "nor a class's, as its teacher is told on starting or renaming one" with te
   })
 }
 
-test "nor a task's title, which its teacher can then put right" with test_tabs {
+test "a picture's stand-in is no title for a task, and its teacher can put that right"
+    with test_tabs {
   play(() => {
     room = Room()
     tab = room.teacher.open_tab("/tasks/{room.set_task()}/edit")
@@ -148,7 +149,7 @@ fn expect_accepted(replies: [Reply]) {
 
 test "each kind of text is accepted at its longest, and refused when it's a character longer" {
   play(() => {
-    contest = Contest.without_di()
+    contest = Contest.three_writers()
     writing_id = contest.room.set_task()
     for entry in Entry.all {
       longest = "é".repeat(entry.longest)
@@ -171,7 +172,7 @@ type Picks = List<u8> where 1 <= it.size <= 6
 test "any mix of invisible characters is refused, until it has something to see" (picks: Picks) {
   set_time_limit(5m)
   play(() => {
-    contest = Contest.without_di()
+    contest = Contest.three_writers()
     writing_id = contest.room.set_task()
     mix = picks.map(it => "{blanks[it % blanks.size]}").join("")
     for entry in Entry.all {

@@ -167,7 +167,7 @@ pub fn Contest.judged() -> Contest {
 
 // Ann, Bo and Cy write, and judge their one pair each. Bells wins 2 of 2, Crows 1 of 2, and Apples
 // 0 of 2. Di is in the class with no piece, and has three pairs still to judge.
-pub fn Contest.without_di() -> Contest {
+pub fn Contest.three_writers() -> Contest {
   room = Room()
   id = room.set_task(pairs_each: 3)
   (ann, bo) = (room.writer("Ann", id, "Apples."), room.writer("Bo", id, "Bells."))
@@ -235,8 +235,8 @@ pub fn judge_drafts(student: TestClient, round_id: Str, improved: Str) -> List<T
   reasons.sorted()
 }
 
-// Everyone judges a round of `without_di`'s task. Ann's second draft wins 3 of 3, and Bo's and Cy's
-// 1 of 3 each.
+// Everyone judges a round of `three_writers`'s task. Ann's second draft wins 3 of 3, and Bo's and
+// Cy's 1 of 3 each.
 pub fn Contest.judged_round(self) -> Contest {
   round = @redrafted("ABC")
   for (judge, improved) in [(copy @ann, "B"), (copy @bo, "A"), (copy @cy, "A"), (copy @di, "AC")] {

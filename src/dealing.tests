@@ -1,7 +1,14 @@
-// Whatever has been dealt so far, each of the pairs that NOTES.md prefers comes equally often.
+// These count the lots. Each of the pairs that NOTES.md prefers comes equally often, whenever its
+// pieces were handed in.
+import server/scenarios
+import ./classroom { Room, give_every_verdict, hand_in, next_pair }
+import ./main { play }
+import ./results
+
+// ## After any history
+
 // Students are numbered in the order that they handed in, and each piece's id is its writer's
 // number.
-
 type Writers = Int where 3 <= it <= 6
 type Number = Int where 0 <= it <= 6  // Student 6 never has a piece.
 
@@ -104,5 +111,45 @@ test "the pairs that are level in a round have equal chances" (
   choices.retain(it => not it.has(judge) and not dealt.has(it))
   expect_fair_lot(db, "round", choices, seed, pair => {
     (dealt.count(it => it.has(pair.a)), Int(had.any(it => it.has(pair.a))), 0)
+  })
+}
+
+// ## Over hundreds of tasks on the server
+
+test "of three pieces, each pair is dealt first about as often" with scenarios {
+  set_time_limit(5m)
+  play(() => {
+    room = Room()
+    (writers, di) = (["Ann", "Bo", "Cy"].map(name => room.enroll(name)), room.enroll("Di"))
+    var dealt = List<Text>()
+    for _ in 0..600 {
+      id = room.set_task(pairs_each: 3)
+      for i, text in ["A", "B", "C"] { hand_in(writers[i], id, text) }
+      room.move_to(id, :judging)
+      pair = next_pair(di, id) else never
+      dealt.push([pair.left, pair.right].sorted().join(""))
+    }
+
+    for pair in ["AB", "AC", "BC"] { expect 150 <= dealt.count(it => it == pair) <= 250 }
+  })
+}
+
+test "with too few verdicts to go round, each writer goes without about as often" with scenarios {
+  set_time_limit(5m)
+  play(() => {
+    room = Room()
+    (writers, di) = (List.filled_by(20, i => room.enroll("Writer{i}")), room.enroll("Di"))
+    var unranked = List<Text>()
+    for _ in 0..300 {
+      id = room.set_task(pairs_each: 5)
+      for writer in writers { hand_in(writer, id, "Once.") }
+      room.move_to(id, :judging)
+      give_every_verdict(di, id)
+      left_out = room.teacher.send(Server.results.order(id)).filter(it => it.place is none)
+      expect left_out.size == 10
+      unranked.extend(left_out.map(it => it.writer))
+    }
+
+    for i in 0..20 { expect 110 <= unranked.count(it => it == "Writer{i}") <= 190 }
   })
 }

@@ -16,7 +16,7 @@ fn sheet_of(rows: [Str]) -> List<u8> { "\u{feff}{rows.join("\r\n")}\r\n".into_by
 
 test "a task's download keeps a piece's quotes and lines, and guards against formulas" {
   play(() => {
-    Contest { room, ann, bo, cy, .. } = Contest.without_di()
+    Contest { room, ann, bo, cy, .. } = Contest.three_writers()
     id = room.set_task()
     hand_in(ann, id, "- Go, \"Zoë\".\n- No.")
     hand_in(bo, id, "Bells.")
@@ -34,7 +34,7 @@ test "a task's download keeps a piece's quotes and lines, and guards against for
 
 test "a round's download has each writer's present place in the first task, or says Unranked" {
   play(() => {
-    first = Contest.without_di()
+    first = Contest.three_writers()
     Contest { room, id, ann, .. } = first.redrafted("AB")
     expect judge_drafts(ann, id, "B") == ["Ann on B: second"]
     for name in ["Bo", "Cy"] { room.strike(first.id, name) }

@@ -56,7 +56,7 @@ test "ending the judging sends no reason to a writer" with test_tabs {
 
 test "a reason that's hidden in the checking isn't shared, and the sharing is final" {
   play(() => {
-    Contest { room, id, ann, di, .. } = Contest.without_di()
+    Contest { room, id, ann, di, .. } = Contest.three_writers()
     room.move_to(id, :checking)
     room.hide(id, "C beats A")
     room.move_to(id, :feedback)
@@ -113,7 +113,7 @@ fn rivals_shown(writer: TestClient, task_id: Str) -> List<Text> {
 test "withheld rivals come last, under one heading, with their reasons and the same tally"
     with test_tabs {
   play(() => {
-    Contest { room, id, ann, .. } = Contest.without_di()
+    Contest { room, id, ann, .. } = Contest.three_writers()
     room.share(id)
     expect rivals_shown(ann, id)
       == ["Rival 1", "Bells.", "B beats A", "Rival 2", "Crows.", "C beats A"]

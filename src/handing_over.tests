@@ -33,7 +33,7 @@ fn expect_refused(room: Room, email: Str) {
 
 test "the colleague gets just that class, with its code, its roster and its removals" {
   play(() => {
-    Contest { room, ann, di, .. } = Contest.without_di()
+    Contest { room, ann, di, .. } = Contest.three_writers()
     (tess, uma, ed) = (copy room.teacher, colleague("Uma"), joined("Ed"))
     _ = tess.send(Server.classes.start("Poetry"))
     room.remove("Di")
@@ -55,7 +55,7 @@ test "the colleague gets just that class, with its code, its roster and its remo
 
 test "a student keeps their open pair, and the new teacher finishes the task" {
   play(() => {
-    Contest { room, id, di, .. } = Contest.without_di()
+    Contest { room, id, di, .. } = Contest.three_writers()
     (uma, pair) = (colleague("Uma"), next_pair(di, id) else never)
     umas = room.hand_to("Uma")
     expect di.send(Server.judging.turn(id)).pair == pair
@@ -67,7 +67,7 @@ test "a student keeps their open pair, and the new teacher finishes the task" {
 
 test "an address that can't take the class is refused in the same words, whatever the reason" {
   play(() => {
-    room = Contest.without_di().room
+    room = Contest.three_writers().room
     (admin, (_, vic_id), _) = (signed_in("admin"), invited("Vic", :teacher), joined("Ed"))
     admin.send(Server.people.set_disabled(vic_id, true))
     admin.send(Server.people.invite("Wyn", "wyn@example.com", :teacher))
@@ -102,7 +102,7 @@ test "a colleague who has joined the class can't be handed it, even once they're
 
 test "only its teacher hands a class over, and an admin can be handed one" {
   play(() => {
-    Contest { room, id, ann, .. } = Contest.without_di()
+    Contest { room, id, ann, .. } = Contest.three_writers()
     (uma, vic, admin) = (colleague("Uma"), colleague("Vic"), signed_in("admin"))
 
     // The answer doesn't depend on the address, so they can't look anyone up either.
@@ -134,7 +134,7 @@ test "the new teacher can hand it on, and can't join it, and the old one can joi
 
 test "of two hand-overs at once, one is accepted, and it outlasts a restart" {
   play(() => {
-    room = Contest.without_di().room
+    room = Contest.three_writers().room
     (names, colleagues) = (["uma", "vic"], [colleague("Uma"), colleague("Vic")])
     simulate(only: [], () => {
       statuses = tasks.map_index(2, i => {
@@ -183,7 +183,7 @@ test "the teacher is warned, and is then taken to their list, even if the reply 
     with test_tabs {
   loses_reply = each(false, true)
   play(() => {
-    Contest { room, ann, .. } = Contest.without_di()
+    Contest { room, ann, .. } = Contest.three_writers()
     (uma, _) = (colleague("Uma"), room.teacher.send(Server.classes.start("Poetry")))
     (anns_tab, umas_tab) = (ann.open_tab("/classes/{room.id}"), uma.open_tab("/"))
     expect not anns_tab.is_visible("Hand over")
@@ -231,7 +231,7 @@ fn try_teaching(client: TestClient, class_id: Str, task_id: Str) -> List<Int> {
 
 test "the old teacher loses the screens that they had open, until it's handed back" with test_tabs {
   play(() => {
-    Contest { room, id, .. } = Contest.without_di()
+    Contest { room, id, .. } = Contest.three_writers()
     (tess, uma, vic) = (copy room.teacher, colleague("Uma"), colleague("Vic"))
     paths = ["/tasks/{id}", "/tasks/{id}/edit", "/classes/{room.id}", "/classes/{room.id}/new-task"]
     tabs = paths.map(path => tess.open_tab(path))
@@ -251,7 +251,7 @@ test "the old teacher loses the screens that they had open, until it's handed ba
 
 test "Back doesn't show the old teacher a task that they had been reading" with test_tabs {
   play(() => {
-    Contest { room, id, .. } = Contest.without_di()
+    Contest { room, id, .. } = Contest.three_writers()
     (tab, _) = (room.teacher.open_tab("/tasks/{id}"), colleague("Uma"))
     tab.click("Fiction")
     tab.click("Hand over")
@@ -276,7 +276,7 @@ fn board_of(room: Room, task_id: Str) -> List<Text> {
 test "the new teacher has a shared task and its round just as the old one left them"
     with test_tabs {
   play(() => {
-    contest = Contest.without_di()
+    contest = Contest.three_writers()
     Contest { room, id, ann, bo, cy, .. } = contest
     room.strike(id, "Bo")
     room.hide(id, "B beats A")

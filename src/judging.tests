@@ -245,7 +245,7 @@ test "a verdict that arrives after the end is refused, and its judge is told" wi
 test "the checking holds up a student's pair, and reopening the judging gives it back"
     with test_tabs {
   play(() => {
-    Contest { room, id, ann, di, .. } = Contest.without_di()
+    Contest { room, id, ann, di, .. } = Contest.three_writers()
     pair = next_pair(di, id) else never
     verdict = Server.judging.judge(id, pair.id, :left, "Vivid.")
     expect room.move_to(id, :feedback) fails e and e.message == "A task moves one stage at a time."

@@ -1,5 +1,5 @@
 // Plays random lessons on the server, and compares what everyone is sent with a plain model. The
-// model follows NOTES.md, and knows a piece only by the text that a judge saw.
+// model follows README.md and NOTES.md, and knows a piece only by the text that a judge saw.
 import calls { Edit }
 import server/scenarios { TestClient }
 import ./agenda
@@ -30,11 +30,11 @@ pub table Pupil | title: Str | piece: Str {
 pub const writers: List<Pupil> = [:ann, :bo, :cy, :di]
 
 pub type Limit = Int where 1 <= it <= 7
-pub type Rounds = Int where 1 <= it <= 4
+pub type VerdictCount = Int where 1 <= it <= 4
 
 pub type Step =
   | ask(Pupil)
-  | judge(Pupil, Side, Rounds)
+  | judge(Pupil, Side, VerdictCount)
   | toggle_withheld(Pupil)
   | toggle_hidden(u8)
   | toggle_removed(Pupil)
@@ -140,8 +140,8 @@ pub fn Lesson.apply(edit self, step: Step) {
   (room, id) = (copy @contest.room, copy @contest.id)
   match step {
     :ask(pupil) => _ = @ask(pupil)
-    :judge(pupil, side, rounds) => if @ask(pupil) {
-      for _ in 0..rounds { @judge(pupil, side) }
+    :judge(pupil, side, count) => if @ask(pupil) {
+      for _ in 0..count { @judge(pupil, side) }
     }
     :toggle_withheld(pupil) => {
       standings = room.teacher.send(Server.results.order(id))

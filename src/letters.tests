@@ -43,7 +43,7 @@ fn under_reasons(board: BrowserTab, reason: Str) -> Text {
 
 test "Reasons and both sheets give the judge's letters, and the writers are told the same" {
   play(() => {
-    Contest { room, id, ann, bo, cy, di } = Contest.without_di()
+    Contest { room, id, ann, bo, cy, di } = Contest.three_writers()
     bench = di.open_tab("/tasks/{id}")
     bench.click("Show me a pair")
     board = room.teacher.open_tab("/tasks/{id}")
@@ -86,7 +86,7 @@ test "Reasons and both sheets give the judge's letters, and the writers are told
 
 test "in a round, Reasons and the sheet give the preferred draft's letter" {
   play(() => {
-    Contest { room, id, di, .. } = Contest.without_di().redrafted("AB")
+    Contest { room, id, di, .. } = Contest.three_writers().redrafted("AB")
     bench = di.open_tab("/tasks/{id}")
     bench.click("Show me a pair")
     board = room.teacher.open_tab("/tasks/{id}")

@@ -17,7 +17,7 @@ const unchanged = "That's the same as your first draft. Change something, and ha
 test "the box starts with the first draft and its feedback, and nothing is handed in yet"
     with test_tabs {
   play(() => {
-    Contest { room, id, ann, .. } = Contest.without_di().start_round()
+    Contest { room, id, ann, .. } = Contest.three_writers().start_round()
     tab = ann.open_tab("/tasks/{id}")
     expect tab.value("Your piece") == "Apples." and tab.is_visible("Not handed in yet")
     expect tab.is_visible("Readers preferred yours in 0 of 2 comparisons")
@@ -36,7 +36,7 @@ test "the box starts with the first draft and its feedback, and nothing is hande
 test "a writer hands in a second draft and revises it, and their first stays as it was"
     with test_tabs {
   play(() => {
-    first = Contest.without_di()
+    first = Contest.three_writers()
     Contest { room, id, ann, bo, .. } = first.start_round()
     tab = ann.open_tab("/tasks/{id}")
     tab.type("Your piece", "Apples!")
@@ -62,7 +62,7 @@ test "a writer hands in a second draft and revises it, and their first stays as 
 test "a box that's untouched follows a draft from another device, and one that's in use keeps its text"
     with test_tabs {
   play(() => {
-    first = Contest.without_di()
+    first = Contest.three_writers()
     Contest { room, id, ann, bo, .. } = first.start_round()
     (anns, bos) = (ann.open_tab("/tasks/{id}"), bo.open_tab("/tasks/{id}"))
     bos.type("Your piece", "Loud bel")
@@ -80,7 +80,7 @@ test "a box that's untouched follows a draft from another device, and one that's
 test "a first draft that was left in the box is no second draft when the writing closes"
     with test_tabs {
   play(() => {
-    Contest { room, id, ann, .. } = Contest.without_di().start_round()
+    Contest { room, id, ann, .. } = Contest.three_writers().start_round()
     tab = ann.open_tab("/tasks/{id}")
     wait(5s)
     room.move_to(id, :judging)
@@ -92,7 +92,7 @@ test "a first draft that was left in the box is no second draft when the writing
 
 test "a draft that's the same as the first is refused, even as a revision, and so is a long one" {
   play(() => {
-    Contest { id, ann, .. } = Contest.without_di().start_round()
+    Contest { id, ann, .. } = Contest.three_writers().start_round()
     for text in ["Apples.", " Apples.\n", "\u{a0}Apples.\u{3000}"] {
       expect hand_in(ann, id, text) fails e and e.message == unchanged
     }
@@ -107,7 +107,7 @@ test "a draft that's the same as the first is refused, even as a revision, and s
 
 test "a first draft's own ends don't matter, and the round's word limit doesn't bind it" {
   play(() => {
-    first = Contest.without_di()
+    first = Contest.three_writers()
     Contest { room, di, .. } = first
     long = Contest { ..first, id: room.set_task() }
     hand_in(di, long.id, " Dust in the hall.\n")
@@ -129,7 +129,7 @@ test "a first draft's own ends don't matter, and the round's word limit doesn't 
 test "a student with no first draft is refused, is told why, and isn't asked to write"
     with test_tabs {
   play(() => {
-    Contest { id, ann, di, .. } = Contest.without_di().start_round()
+    Contest { id, ann, di, .. } = Contest.three_writers().start_round()
     expect hand_in(di, id, "Dust.") fails e
       and e.message == "This round is for those who wrote a first draft."
     tab = di.open_tab("/tasks/{id}")

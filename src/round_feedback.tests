@@ -14,7 +14,7 @@ const first_won = "A reader preferred your first draft"
 
 test "once a round is shared, a writer has both drafts, their tally and their own reasons" {
   play(() => {
-    Contest { room, id, ann, di, .. } = Contest.without_di().judged_round()
+    Contest { room, id, ann, di, .. } = Contest.three_writers().judged_round()
     room.move_to(id, :checking)
     expect ann.send(Server.writing.feedback(id)).is_empty()
 
@@ -31,7 +31,7 @@ test "once a round is shared, a writer has both drafts, their tally and their ow
 
 test "a struck verdict is left out of a round's feedback, and a hidden reason's verdict isn't" {
   play(() => {
-    Contest { room, id, bo, .. } = Contest.without_di().judged_round()
+    Contest { room, id, bo, .. } = Contest.three_writers().judged_round()
     room.share(id)
     room.strike(id, "Di")
     room.hide(id, "Cy on B: first")
@@ -45,7 +45,7 @@ test "a struck verdict is left out of a round's feedback, and a hidden reason's 
 
 test "a writer is told which draft was A, since a reason may use the letter" {
   play(() => {
-    Contest { room, id, ann, bo, cy, di } = Contest.without_di().redrafted("A")
+    Contest { room, id, ann, bo, cy, di } = Contest.three_writers().redrafted("A")
     var expected = List<(Text, Text, Text)>()
     for i, judge in [bo, cy, di, room.enroll("Ed"), room.enroll("Flo"), room.enroll("Gus")] {
       pair = next_pair(judge, id) else never
@@ -67,7 +67,7 @@ test "a writer is told which draft was A, since a reason may use the letter" {
 
 test "a writer sees both drafts at every stage, even while both are withheld" {
   play(() => {
-    first = Contest.without_di()
+    first = Contest.three_writers()
     Contest { room, id, ann, .. } = first.redrafted("A")
     room.withhold(first.id, "Apples.")
     room.withhold(id, "Ripe apples.")
@@ -86,7 +86,7 @@ test "a writer sees both drafts at every stage, even while both are withheld" {
 
 test "a sheet says where a first draft is withheld, and each student is told how their round went" {
   play(() => {
-    first = Contest.without_di()
+    first = Contest.three_writers()
     Contest { room, id, ann, bo, cy, di } = first.redrafted("AB")
     expect judge_drafts(ann, id, "B") == ["Ann on B: second"]
     board = room.teacher.open_tab("/tasks/{id}")

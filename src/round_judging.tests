@@ -21,7 +21,7 @@ fn dealt(student: TestClient, round_id: Str) -> Text {
 
 test "a student judges each classmate's two drafts once, and never their own" {
   play(() => {
-    round = Contest.without_di().redrafted("ABC")
+    round = Contest.three_writers().redrafted("ABC")
     expect goals(round) == [2, 2, 2, 3]
     expect judge_drafts(round.ann, round.id, "B") == ["Ann on B: second", "Ann on C: first"]
     expect judge_drafts(round.di, round.id, "AC")
@@ -31,7 +31,7 @@ test "a student judges each classmate's two drafts once, and never their own" {
 
 test "a writer who didn't redraft has no pair" {
   play(() => {
-    round = Contest.without_di().redrafted("AB")
+    round = Contest.three_writers().redrafted("AB")
     expect goals(round) == [1, 1, 2, 2]
     expect judge_drafts(round.cy, round.id, "AB") == ["Cy on A: second", "Cy on B: second"]
   })
@@ -101,7 +101,7 @@ test "a pair that has been dealt less goes first, even if its first draft has be
 
 test "lots decide among equal pairs, and which side the second draft is on" {
   play(() => {
-    Contest { room, id, .. } = Contest.without_di().redrafted("AB")
+    Contest { room, id, .. } = Contest.three_writers().redrafted("AB")
     var seen = Set<Text>()
     ed = room.enroll("Ed")
     for _ in 0..40 {
@@ -120,7 +120,7 @@ test "lots decide among equal pairs, and which side the second draft is on" {
 
 test "students who ask at once are dealt different writers' drafts" {
   play(() => {
-    Contest { room, id, di, .. } = Contest.without_di().redrafted("ABC")
+    Contest { room, id, di, .. } = Contest.three_writers().redrafted("ABC")
     judges = [di, room.enroll("Ed"), room.enroll("Flo")]
     simulate(only: [], () => {
       expect tasks.map_index(3, i => dealt(judges[i], id)).sorted() == ["A", "B", "C"]
@@ -130,7 +130,7 @@ test "students who ask at once are dealt different writers' drafts" {
 
 test "a judge's screen has two drafts, and doesn't say which is newer" with test_tabs {
   play(() => {
-    Contest { room, id, ann, di, .. } = Contest.without_di().redrafted("A")
+    Contest { room, id, ann, di, .. } = Contest.three_writers().redrafted("A")
     expect ann.open_tab("/tasks/{id}").is_visible("It takes a classmate's two drafts.")
     tab = di.open_tab("/tasks/{id}")
     tab.click("Show me a pair")

@@ -1,12 +1,12 @@
 // Plays a random lesson and then a random round of it, and compares what everyone is sent in both
-// with a plain model. The model follows NOTES.md, and knows a draft only by its text.
+// with a plain model. The model follows README.md and NOTES.md, and knows a draft only by its text.
 import calls { Edit }
 import server/scenarios
 import ./agenda
 import ./briefs { Brief }
 import ./classroom { hand_in, second_draft_of, whose_drafts }
 import ./judging { ShownPair, Side }
-import ./lesson { Lesson, Limit, Pupil, Rounds, Step, sharing, toggle, writers }
+import ./lesson { Lesson, Limit, Pupil, Step, VerdictCount, sharing, toggle, writers }
 import ./main { play }
 import ./results
 import ./state { Progress }
@@ -18,7 +18,7 @@ with scenarios
 type RoundStep =
   | redraft(Pupil)
   | ask(Pupil)
-  | judge(Pupil, Side, Rounds)
+  | judge(Pupil, Side, VerdictCount)
   | withhold_first(Pupil)
   | withhold_second(Pupil)
   | toggle_hidden(u8)
@@ -112,8 +112,8 @@ fn Round.apply(edit self, step: RoundStep) {
       }
     }
     :ask(pupil) => _ = @ask(pupil)
-    :judge(pupil, side, rounds) => if @ask(pupil) {
-      for _ in 0..rounds { @judge(pupil, side) }
+    :judge(pupil, side, count) => if @ask(pupil) {
+      for _ in 0..count { @judge(pupil, side) }
     }
     :withhold_first(pupil) => @first.apply(:toggle_withheld(pupil))
     :withhold_second(pupil) => if @redrafters.has(pupil) {

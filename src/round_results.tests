@@ -10,7 +10,7 @@ with scenarios, test_tabs
 
 test "the order and the download have both drafts, the second's tally and the first's place" {
   play(() => {
-    Contest { room, id, ann, .. } = Contest.without_di().judged_round()
+    Contest { room, id, ann, .. } = Contest.three_writers().judged_round()
     board = room.teacher.open_tab("/tasks/{id}")
     expect column(board, 1) == ["1", "2 tied", "2 tied"]
       and names_in(board, 2) == ["Ann", "Bo", "Cy"]
@@ -38,7 +38,7 @@ test "the order and the download have both drafts, the second's tally and the fi
 
 test "striking out changes only its own task's order, and the places beside a round's follow" {
   play(() => {
-    first = Contest.without_di()
+    first = Contest.three_writers()
     Contest { room, id, ann, bo, cy, .. } = first.judged_round()
     first_order = room.teacher.send(Server.results.order(first.id))
     first_feedback = [copy ann, copy bo, copy cy].map(it => feedback_of(it, first.id))
@@ -61,7 +61,7 @@ test "striking out changes only its own task's order, and the places beside a ro
 
 test "the teacher's reasons say whose drafts each is about, and which won" {
   play(() => {
-    Contest { room, id, .. } = Contest.without_di().judged_round()
+    Contest { room, id, .. } = Contest.three_writers().judged_round()
     board = room.teacher.open_tab("/tasks/{id}")
     board.click("Reasons")
     (whose, reasons) = (column(board, 2), column(board, 4))
@@ -82,7 +82,7 @@ test "the teacher's reasons say whose drafts each is about, and which won" {
 
 test "the teacher reads both drafts with their verdicts, and withholds the second" {
   play(() => {
-    first = Contest.without_di()
+    first = Contest.three_writers()
     Contest { room, id, .. } = first.judged_round()
     board = room.teacher.open_tab("/tasks/{id}")
     board.click("Read Bo's first draft")
@@ -103,7 +103,7 @@ test "the teacher reads both drafts with their verdicts, and withholds the secon
 
 test "a redrafter with no verdicts is unranked, and a writer who didn't redraft has no row" {
   play(() => {
-    Contest { room, id, .. } = Contest.without_di().redrafted("AB")
+    Contest { room, id, .. } = Contest.three_writers().redrafted("AB")
     board = room.teacher.open_tab("/tasks/{id}")
     expect column(board, 1) == ["Unranked", "Unranked"] and names_in(board, 2) == ["Ann", "Bo"]
     expect board.is_visible("Second drafts preferred in 0 of 0")

@@ -25,7 +25,7 @@ fn notice(draft: Str) -> Text {
 test "withholding either draft takes its pair back, and tells its writer, until it's put back"
     with test_tabs {
   play(() => {
-    first = Contest.without_di()
+    first = Contest.three_writers()
     Contest { room, id, ann, bo, di, .. } = first.redrafted("AB")
     for (task_id, text, draft) in [
       (copy first.id, "Apples.", "first"),
@@ -53,7 +53,7 @@ test "withholding either draft takes its pair back, and tells its writer, until 
 test "a withheld draft's verdicts still count, and other open pairs stay" {
   is_first = each(true, false)
   play(() => {
-    first = Contest.without_di()
+    first = Contest.three_writers()
     Contest { room, id, ann, di, .. } = first.redrafted("AB")
     _ = judge_drafts(di, id, "A")
     pair = next_pair(ann, id)
@@ -67,7 +67,7 @@ test "a withheld draft's verdicts still count, and other open pairs stay" {
 
 test "a writer whose first draft is withheld can still redraft, and is told" with test_tabs {
   play(() => {
-    first = Contest.without_di()
+    first = Contest.three_writers()
     first.room.withhold(first.id, "Apples.")
     Contest { room, id, ann, di, .. } = first.start_round()
     expect alerts(ann, id) == [notice("first")]
@@ -80,7 +80,7 @@ test "a writer whose first draft is withheld can still redraft, and is told" wit
 
 test "a student who asks as a first draft is withheld isn't left with it" {
   play(() => {
-    first = Contest.without_di()
+    first = Contest.three_writers()
     Contest { room, id, di, .. } = first.redrafted("A")
     simulate(only: [], () => {
       _ = tasks.map_index(2, i => if i == 0 {

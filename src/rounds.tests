@@ -18,7 +18,7 @@ fn details_of(room: Room, task_id: Str) -> TaskDetails {
 
 test "only its teacher starts a task's round, and only once it's shared" {
   play(() => {
-    Contest { room, id, ann, .. } = Contest.without_di()
+    Contest { room, id, ann, .. } = Contest.three_writers()
     starting = Server.writing_tasks.start_round(id)
     room.move_to(id, :checking)
     expect room.teacher.send(starting) fails e
@@ -38,7 +38,7 @@ test "only its teacher starts a task's round, and only once it's shared" {
 
 test "a task has one round, which can be deleted and started again until a draft is in" {
   play(() => {
-    first = Contest.without_di()
+    first = Contest.three_writers()
     Contest { room, id, ann, .. } = first.start_round()
     expect first.start_round() fails e
       and e.message == "This task already has its round of second drafts."
@@ -54,7 +54,7 @@ test "a task has one round, which can be deleted and started again until a draft
 
 test "neither a round nor a task with no pieces can have a round" {
   play(() => {
-    round = Contest.without_di().start_round()
+    round = Contest.three_writers().start_round()
     hand_in(round.ann, round.id, "Ripe apples.")
     expect round.start_round() fails e and e.message == "Second drafts can't be redrafted again."
     expect Contest { ..round, id: round.room.set_task() }.start_round() fails e
@@ -64,7 +64,7 @@ test "neither a round nor a task with no pieces can have a round" {
 
 test "two starts at once make one round" {
   play(() => {
-    Contest { room, id, .. } = Contest.without_di()
+    Contest { room, id, .. } = Contest.three_writers()
     room.share(id)
     starting = Server.writing_tasks.start_round(id)
     simulate(only: [], () => {
@@ -77,7 +77,7 @@ test "two starts at once make one round" {
 
 test "editing a round leaves its first task alone, and it's still a round" with test_tabs {
   play(() => {
-    first = Contest.without_di()
+    first = Contest.three_writers()
     Contest { room, id, .. } = first.start_round()
     brief = details_of(room, id).brief
     change = Edit.of(brief, Brief { ..brief, title: "Again", word_limit: 1 })
@@ -92,7 +92,7 @@ test "editing a round leaves its first task alone, and it's still a round" with 
 test "a round is marked wherever it's listed, and it and its first task link to each other"
     with test_tabs {
   play(() => {
-    Contest { room, id, ann, .. } = Contest.without_di()
+    Contest { room, id, ann, .. } = Contest.three_writers()
     room.share(id)
     board = room.teacher.open_tab("/tasks/{id}")
     board.click("Start second drafts")

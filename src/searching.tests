@@ -23,7 +23,7 @@ fn found(board: BrowserTab, table: Str, words: Str) -> List<Text> {
 
 test "each table finds a student by their address" {
   play(() => {
-    Contest { room, id, .. } = Contest.without_di()
+    Contest { room, id, .. } = Contest.three_writers()
     board = room.teacher.open_tab("/tasks/{id}")
     for table in ["The order", "Reasons", "Judges", "Students"] {
       expect found(board, table, "ann@example.com") == ["Ann"]
@@ -38,7 +38,7 @@ test "each table finds a student by their address" {
 
 test "a label finds just the rows that have it, for as long as they do" {
   play(() => {
-    Contest { room, id, .. } = Contest.without_di()
+    Contest { room, id, .. } = Contest.three_writers()
     for name in ["Bo", "Cy"] { room.strike(id, name) }
     room.hide(id, "B beats C")
     room.withhold(id, "Crows.")
@@ -55,7 +55,7 @@ test "a label finds just the rows that have it, for as long as they do" {
 
 test "a round's tables find the draft that was preferred, and a writer's address" {
   play(() => {
-    Contest { room, id, di, .. } = Contest.without_di().redrafted("AB")
+    Contest { room, id, di, .. } = Contest.three_writers().redrafted("AB")
     while next_pair(di, id) is some(pair) {
       side: judging.Side = if pair.left is "Ripe apples." | "Bells." { :left } else { :right }
       di.send(Server.judging.judge(id, pair.id, side, "Clearer."))
@@ -125,7 +125,7 @@ test "in a task, Search finds a row by anything that its cells show" {
 
 test "in a round, Search finds a row by anything that its cells show" {
   play(() => {
-    first = Contest.without_di()
+    first = Contest.three_writers()
     round = first.redrafted("ABC")
     Contest { room, id, di, .. } = copy round
     for name in ["Bo", "Cy"] { room.strike(first.id, name) }

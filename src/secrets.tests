@@ -335,7 +335,7 @@ fn redraft_bells(room: Room, task_id: Str, writer: TestClient, other: TestClient
 test "a writer can't tell how a classmate's drafts did in the round" {
   set_time_limit(5m)
   two_worlds.run(play, worlds => {
-    Contest { room, id, ann, di, .. } = Contest.without_di().redrafted("AB")
+    Contest { room, id, ann, di, .. } = Contest.three_writers().redrafted("AB")
     _ = judge_drafts(ann, id, "B")
     _ = worlds.secretly_either(
       owner: room.teacher,

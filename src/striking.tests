@@ -24,7 +24,7 @@ fn counted_verdicts(room: Room, task_id: Str) -> Int {
 
 test "a second account's verdicts can be struck out, even after it's removed" with test_tabs {
   play(() => {
-    Contest { room, id, ann, di, .. } = Contest.without_di()
+    Contest { room, id, ann, di, .. } = Contest.three_writers()
     expect judge_all(di, id, dis_taste) == ["A beats B", "A beats C", "C beats B"]
     expect order_of(room, id) == ["1 Ann 2/4", "1 Bo 2/4", "1 Cy 2/4"]
     room.remove("Di")
@@ -61,7 +61,7 @@ test "a second account's verdicts can be struck out, even after it's removed" wi
 test "striking out and restoring work after the sharing, and a hidden reason stays hidden"
     with test_tabs {
   play(() => {
-    Contest { room, id, ann, di, .. } = Contest.without_di()
+    Contest { room, id, ann, di, .. } = Contest.three_writers()
     _ = judge_all(di, id, dis_taste)
     room.hide(id, "A beats B")
     room.share(id)
@@ -78,7 +78,7 @@ test "striking out and restoring work after the sharing, and a hidden reason sta
 
 test "a student judges on as before, and their later verdicts count" with test_tabs {
   play(() => {
-    Contest { room, id, di, .. } = Contest.without_di()
+    Contest { room, id, di, .. } = Contest.three_writers()
     first = next_pair(di, id) else never
     di.send(Server.judging.judge(id, first.id, :left, "Vivid."))
     turn = di.send(Server.judging.turn(id))
@@ -106,7 +106,7 @@ test "a student judges on as before, and their later verdicts count" with test_t
 
 test "only the class's teacher strikes out, in just that task, and the pairs stay judged" {
   play(() => {
-    Contest { room, id, ann, bo, cy, .. } = Contest.without_di()
+    Contest { room, id, ann, bo, cy, .. } = Contest.three_writers()
     other_id = room.set_task()
     hand_in(ann, other_id, "Acorns.")
     hand_in(cy, other_id, "Clouds.")
@@ -128,7 +128,7 @@ test "only the class's teacher strikes out, in just that task, and the pairs sta
 
 test "a verdict that races the striking out is saved, and the next one counts" {
   play(() => {
-    Contest { room, id, di, .. } = Contest.without_di()
+    Contest { room, id, di, .. } = Contest.three_writers()
     give_verdict(di, id, reason: "Early.")
     verdict = Server.judging.judge(id, (next_pair(di, id) else never).id, :left, "Racing.")
     striking = Server.moderation.strike_verdicts(id, room.id_of("Di"), true)
@@ -150,7 +150,7 @@ test "a verdict that races the striking out is saved, and the next one counts" {
 
 test "a piece's sheet shows no struck verdict as a win or a loss" with test_tabs {
   play(() => {
-    Contest { room, id, di, .. } = Contest.without_di()
+    Contest { room, id, di, .. } = Contest.three_writers()
     _ = judge_all(di, id, dis_taste)
     room.strike(id, "Di")
     board = room.teacher.open_tab("/tasks/{id}")

@@ -22,7 +22,7 @@ fn layout_of(contest: Contest) -> List<Text> {
 
 test "the tables of a task and of a round gain their scores when the writing closes" {
   play(() => {
-    first = Contest.without_di()
+    first = Contest.three_writers()
     task = Contest { ..first, id: first.room.set_task() }
     round = first.start_round()
     hand_in(first.ann, task.id, "Acorns.")
@@ -44,7 +44,7 @@ test "the tables of a task and of a round gain their scores when the writing clo
 
 test "the order sorts by share and by writer, and the reasons by who won and who lost" {
   play(() => {
-    Contest { room, id, .. } = Contest.without_di()
+    Contest { room, id, .. } = Contest.three_writers()
     board = room.teacher.open_tab("/tasks/{id}")
     sort_by(board, "Share of wins")
     expect names_in(board, 2) == ["Ann", "Cy", "Bo"]
@@ -63,7 +63,7 @@ test "the order sorts by share and by writer, and the reasons by who won and who
 
 test "a round's reasons sort by the draft that was preferred, and by its writer" {
   play(() => {
-    Contest { room, id, di, .. } = Contest.without_di().redrafted("AB")
+    Contest { room, id, di, .. } = Contest.three_writers().redrafted("AB")
     expect judge_drafts(di, id, "A") == ["Di on A: second", "Di on B: first"]
     board = room.teacher.open_tab("/tasks/{id}")
     board.click("Reasons")
