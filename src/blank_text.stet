@@ -34,8 +34,8 @@ pub fn checked_piece(typed: Text) -> PieceText {
   PieceText.of(typed) else fail calls.invalid(refusal_of<PieceText>())
 }
 
-// No form sends a saved name or reason back, so their exports can take stricter types. Those stop a
-// form before it's sent, and carry the proof into an invitation's transaction. Each has to repeat
-// its saved type's message, and blank_text.tests expects the same words of both.
+// A person's name and a reason are always typed afresh, so their exports can take stricter types.
+// Those stop a form before it's sent, and carry the proof into an invitation's transaction. Each
+// has to repeat its saved type's message, and blank_text.tests expects the same words of both.
 pub type NewUserName = UserName where is_visible(it), "Enter a name of up to 100 characters."
 pub type NewReason = Reason where is_visible(it), "Give a reason, in up to 1,000 characters."
